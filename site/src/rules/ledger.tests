@@ -1,0 +1,35 @@
+import ./examples { call, planned }
+
+fn outcomes(visits: [Visit], today: Day) -> List<Outcome> {
+  ledger = Ledger(visits, today, 30)
+  List.filled_by(ledger.visits.size, at => ledger.outcome(at))
+}
+
+expect Ledger([], 100, 30).jobs().is_empty()
+
+test "a job counts from the day that its callback period ends" {
+  expect outcomes([call(10)], 39) == [:too_recent]
+  expect outcomes([call(10)], 40) == [:held]
+}
+
+test "a recent job is left out even though it has already come back" {
+  expect outcomes([call(10), call(12)], 39) == [:too_recent, :too_recent]
+}
+
+test "a recent return still counts against an older job" {
+  expect outcomes([call(10), call(38)], 40) == [:called_back, :too_recent]
+}
+
+test "a planned visit is neither a job nor a callback" {
+  expect outcomes([call(0), planned(3)], 100) == [:held, :planned]
+  expect Ledger([call(0), planned(3)], 100, 30).jobs().size == 1
+}
+
+test "visits are put in order, and those in the future are unknown" {
+  expect outcomes([call(9_000_000), call(8), call(2)], 100) == [:called_back, :held]
+}
+
+test "a callback goes to whoever did the job, and not to whoever went back" {
+  jobs = Ledger([call(0, plumber: :dean), call(3, plumber: :rosa)], 100, 30).jobs()
+  expect jobs.map(job => (job.plumber, job.is_called_back)) == [(:dean, true), (:rosa, false)]
+}
