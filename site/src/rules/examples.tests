@@ -1,5 +1,6 @@
-// Small visits for the rules' tests to build on.
-import ./visit { Day, Fixture, Kind, Plumber, Site, Visit }
+// Small visits and jobs for the rules' tests to build on.
+import ./ledger { Job }
+import ./visit { Day, Fixture, Kind, Part, Plumber, Site, Visit }
 
 pub const easy = Kind { job_type: :faucet, age: :modern }
 pub const hard = Kind { job_type: :repipe, age: :prewar }
@@ -14,3 +15,14 @@ pub fn call(
 }
 
 pub fn planned(day: Day) -> Visit { Visit { ..call(day), is_planned: true } }
+
+// A run of like jobs, of which the first `callbacks` came back.
+pub fn batch(
+  plumber: Plumber,
+  kind: Kind,
+  jobs: Size,
+  callbacks: Size,
+  missing: Part? = none,
+) -> List<Job> {
+  List.filled_by(jobs, at => Job { at, plumber, kind, missing, is_called_back: at < callbacks })
+}

@@ -1,0 +1,64 @@
+// Works out how many callbacks a set of jobs would normally bring.
+import ./ledger { Job }
+import ./tally { Tally, one_callback }
+import ./visit { Kind }
+
+// How many jobs there were, and how many of them were called back.
+pub data Record { jobs: Size = 0, callbacks: Size = 0 }
+
+pub fn record_of(jobs: [Job]) -> Record {
+  Record { jobs: jobs.size, callbacks: jobs.count(job => job.is_called_back) }
+}
+
+// The whole team's record on each kind of job.
+pub type Norms { records: Map<Kind, Record> }
+
+pub fn Norms.record(self, kind: Kind) -> Record { @records.get(kind) else Record {} }
+
+pub fn Norms.new(jobs: [Job]) -> Norms {
+  claim every kind: Kind { is_record_of(result.record(kind), jobs, kind) }
+
+  var norms = Norms { records: Map() }
+  for at, job in jobs {
+    invariant every kind: Kind { is_record_of(norms.record(kind), jobs[..at], kind) }
+
+    edit record = norms.records.get_or_insert(job.kind, Record {})
+    record.jobs += 1
+    if job.is_called_back { record.callbacks += 1 }
+  }
+
+  norms
+}
+
+pub spec fn is_record_of(record: Record, jobs: [Job], kind: Kind) -> Bool {
+  record.jobs == jobs.count(job => job.kind == kind)
+    and record.callbacks == jobs.count(job => job.kind == kind and job.is_called_back)
+}
+
+// The share of a callback that a job like this normally brings, in millionths. A job with nothing
+// to compare it to is expected to go as it did, so that it counts neither for nor against anyone.
+pub fn Norms.risk(self, job: Job) -> Size {
+  spec team = @record(job.kind)
+  claim if team.jobs > 0 {
+    result * team.jobs <= team.callbacks * 1_000_000 < (result + 1) * team.jobs
+  }
+
+  record = @record(job.kind)
+  if record.jobs == 0 {
+    return if job.is_called_back { one_callback } else { 0 }
+  }
+
+  record.callbacks * one_callback / record.jobs
+}
+
+pub fn Norms.tally(self, jobs: [Job]) -> Tally {
+  claim result.jobs == jobs.size and result.callbacks == jobs.count(job => job.is_called_back)
+  claim result.expected_millionths == jobs.sum(job => @risk(job))
+
+  record = record_of(jobs)
+  Tally {
+    jobs: record.jobs,
+    callbacks: record.callbacks,
+    expected_millionths: jobs.sum(job => @risk(job)),
+  }
+}

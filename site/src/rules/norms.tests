@@ -1,0 +1,23 @@
+import ./examples { batch, easy, hard }
+
+test "hard jobs are expected to bring more callbacks than easy ones" {
+  // Hard jobs come back 30 times in 100, and easy ones 10 times in 100.
+  rosa = batch(:rosa, hard, 80, 20) + batch(:rosa, easy, 20, 0)
+  dean = batch(:dean, hard, 20, 10) + batch(:dean, easy, 80, 10)
+  norms = Norms(rosa + dean)
+  expect norms.tally(rosa) == Tally { jobs: 100, callbacks: 20, expected_millionths: 26_000_000 }
+  expect norms.tally(dean) == Tally { jobs: 100, callbacks: 20, expected_millionths: 14_000_000 }
+}
+
+test "the same job in an older building is a different kind" {
+  old_faucets = batch(:rosa, Kind { ..easy, age: :prewar }, 10, 5)
+  expect Norms(old_faucets + batch(:dean, easy, 90, 0)).tally(old_faucets).expected() == 5.0
+}
+
+test "jobs with nothing to compare them to show no gap" {
+  expect Norms([]).tally(batch(:rosa, hard, 40, 9)).excess() == 0.0
+}
+
+test "over the whole team, expected callbacks add up to the actual ones" (jobs: List<Job>) {
+  expect Norms(jobs).tally(jobs).excess().abs() <= F64(jobs.size) / 1_000_000.0
+}
