@@ -1,0 +1,36 @@
+import ./examples { batch, easy, hard }
+
+const jobs = batch(:rosa, hard, 1, 1)
+  + batch(:rosa, hard, 2, 1, missing: :coupling)
+  + batch(:dean, easy, 4, 0)
+  + batch(:dean, easy, 8, 3, missing: :cartridge)
+
+fn count_after(clicks: [Choice]) -> Int {
+  var filter = Filter()
+  for choice in clicks { filter = filter.toggling(choice) }
+  filter.apply(jobs).size
+}
+
+test "each choice picks out its own jobs" {
+  expect count_after([]) == 15
+  expect count_after([:job_type(:repipe)]) == 3
+  expect count_after([:age(:modern)]) == 12
+  expect count_after([:supply(:stocked)]) == 5
+  expect count_after([:supply(:missing(:cartridge))]) == 8
+}
+
+test "choices from different groups combine, and those from one group replace each other" {
+  expect count_after([:age(:modern), :supply(:stocked)]) == 4
+  expect count_after([:age(:modern), :job_type(:repipe)]) == 0
+  expect count_after([:age(:modern), :age(:prewar)]) == 3
+}
+
+test "a second click takes back only that choice" {
+  expect count_after([:age(:modern), :supply(:stocked), :age(:modern)]) == 5
+}
+
+test "a preview keeps the other groups' choices" {
+  filter = Filter().choosing(:supply(:stocked)).choosing(:age(:modern))
+  expect filter.preview(:supply(:missing(:cartridge)), jobs) == Record { jobs: 8, callbacks: 3 }
+  expect filter.preview(:supply(:missing(:coupling)), jobs) == Record {}
+}

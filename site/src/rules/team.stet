@@ -1,0 +1,101 @@
+// Compares the plumbers, and works out what kind of support a flagged one needs.
+import ./ledger { Job }
+import ./norms { Norms }
+import ./tally { Tally, Verdict, one_callback }
+import ./visit { JobType, Plumber }
+
+pub data Score { key plumber: Plumber, tally: Tally, verdict: Verdict }
+
+fn score(plumber: Plumber, jobs: [Job], usual: Norms) -> Score {
+  tally = usual.tally(jobs.filter(job => job.plumber == plumber))
+  Score { plumber, tally, verdict: tally.verdict() }
+}
+
+// Compares each plumber's share of these jobs with the whole team's record on them.
+pub fn scores(jobs: [Job]) -> List<Score> {
+  claim result.map(one => one.plumber) == Plumber.all
+  claim every one in result {
+    one.tally.jobs == jobs.count(job => job.plumber == one.plumber)
+      and one.tally.callbacks
+        == jobs.count(job => job.plumber == one.plumber and job.is_called_back)
+  }
+
+  // Nobody is flagged on only a few jobs, and everyone else gets a verdict.
+  claim every one in result {
+    (one.verdict == :too_few) == (jobs.count(job => job.plumber == one.plumber) < 30)
+  }
+
+  // Nobody is said to need support for one slip, or for doing no worse than expected.
+  claim every one in result {
+    if one.verdict == :above {
+      one.tally.callbacks >= 2
+        and one.tally.callbacks * one_callback > one.tally.expected_millionths
+    }
+  }
+
+  usual = Norms(jobs)
+  Plumber.all.map(plumber => score(plumber, jobs, usual))
+}
+
+// A plumber's place by raw callback rate, and by callbacks against expected. The best is 1.
+pub data Standing { score: Score, raw_place: Int, fair_place: Int }
+
+// Those with too few jobs have no place. Ties stay in the roster's order.
+pub fn standings(all: [Score]) -> List<Standing> {
+  judged = all.filter(one => one.verdict != :too_few)
+  raw = judged.sorted_by(one => F64(one.tally.callbacks) / F64(one.tally.jobs))
+  fair = judged.sorted_by(one => one.tally.ratio())
+  judged.map(one => Standing {
+    score: one,
+    raw_place: place(one, raw),
+    fair_place: place(one, fair),
+  })
+}
+
+fn place(one: Score, order: [Score]) -> Int {
+  1 + (order.find(one) else panic("sorting keeps every score"))
+}
+
+// Of those who clearly beat what was expected, the one whom the raw rate wrongs the most.
+pub fn most_underrated(all: [Standing]) -> Standing? {
+  wronged = all.filter(one => one.score.verdict == :below and one.fair_place < one.raw_place)
+  wronged.max_by(one => one.raw_place - one.fair_place)
+}
+
+pub data Share { key job_type: JobType, tally: Tally }
+
+// Splits one plumber's tally among the job types that they did.
+pub fn mix_of_work(plumber: Plumber, jobs: [Job]) -> List<Share> {
+  usual = Norms(jobs)
+  own = jobs.filter(job => job.plumber == plumber)
+  shares = JobType.all.map(job_type => Share {
+    job_type,
+    tally: usual.tally(own.filter(job => job.kind.job_type == job_type)),
+  })
+
+  shares.filter(share => share.tally.jobs > 0)
+}
+
+pub type Support = restock(stocked: Tally) | coach(weakest: Share, mentor: Plumber?) | review
+
+// Looks for the cause of a plumber's extra callbacks. It's the van if they do as expected once they
+// have the parts, and over half of the gap goes. Next it's a job type that earns a flag by itself.
+pub fn support_for(flagged: Score, jobs: [Job]) -> Support {
+  with_parts = jobs.filter(job => job.missing is none)
+  stocked = score(flagged.plumber, with_parts, Norms(with_parts))
+  if stocked.verdict is :as_expected | :below
+      and stocked.tally.excess() < flagged.tally.excess() / 2.0 {
+    return :restock(stocked.tally)
+  }
+
+  weak = mix_of_work(flagged.plumber, jobs).filter(share => share.tally.verdict() == :above)
+  weakest = weak.max_by(share => share.tally.excess()) else return :review
+  :coach(weakest, mentor_for(weakest.job_type, jobs))
+}
+
+// Whoever has saved the most callbacks on this job type, over enough jobs to tell.
+fn mentor_for(job_type: JobType, jobs: [Job]) -> Plumber? {
+  all = scores(jobs.filter(job => job.kind.job_type == job_type))
+  able = all.filter(one => one.verdict != :too_few and one.tally.excess() < 0.0)
+  able.min_by(one => one.tally.excess())?.plumber
+}

@@ -1,0 +1,54 @@
+import ./examples { batch, easy, hard }
+
+fn score_of(plumber: Plumber, jobs: [Job]) -> Score { scores(jobs)[Int(plumber)] }
+
+test "the best plumber has the worst jobs and the worst raw rate, and comes first" {
+  jobs = batch(:rosa, hard, 200, 50)
+    + batch(:dean, hard, 50, 35)
+    + batch(:dean, easy, 150, 6)
+    + batch(:june, easy, 100, 4)
+  places = standings(scores(jobs))
+  expect places.map(one => (one.score.plumber, one.raw_place, one.fair_place, one.score.verdict))
+    == [(:rosa, 3, 1, :below), (:dean, 2, 3, :above), (:june, 1, 2, :as_expected)]
+  expect most_underrated(places)?.score.plumber == :rosa
+}
+
+test "a newcomer with a dreadful start is neither flagged nor ranked" {
+  jobs = batch(:finn, easy, 29, 29) + batch(:june, easy, 500, 5)
+  expect score_of(:finn, jobs).verdict == :too_few
+  expect standings(scores(jobs)).map(one => one.score.plumber) == [:june]
+}
+
+test "with no jobs, nobody is judged" {
+  expect standings(scores([])).is_empty()
+  expect most_underrated([]) is none
+}
+
+test "a gap that closes when the parts are aboard is put down to the van" {
+  jobs = batch(:omar, easy, 100, 5)
+    + batch(:omar, easy, 60, 30, missing: :cartridge)
+    + batch(:june, easy, 400, 20)
+  expect support_for(score_of(:omar, jobs), jobs)
+    == :restock(Tally { jobs: 100, callbacks: 5, expected_millionths: 5_000_000 })
+}
+
+test "a gap on one job type gets a mentor, who has done enough of those jobs" {
+  jobs = batch(:dean, hard, 40, 30)
+    + batch(:dean, easy, 50, 1)
+    + batch(:rosa, hard, 40, 10)
+    + batch(:finn, hard, 20, 0)
+  repiping = Share {
+    job_type: :repipe,
+    tally: Tally { jobs: 40, callbacks: 30, expected_millionths: 16_000_000 },
+  }
+
+  expect support_for(score_of(:dean, jobs), jobs) == :coach(repiping, :rosa)
+}
+
+test "no job type is blamed on only a few jobs" {
+  jobs = batch(:dean, hard, 20, 15)
+    + batch(:dean, easy, 20, 15)
+    + batch(:rosa, hard, 200, 10)
+    + batch(:rosa, easy, 200, 10)
+  expect support_for(score_of(:dean, jobs), jobs) == :review
+}
