@@ -1,0 +1,26 @@
+import ./examples { batch, easy, hard }
+
+const stocked = batch(:june, easy, 100, 10) + batch(:rosa, hard, 100, 40)
+
+fn advice(short: List<Job>) -> List<(Part, F64, List<Plumber>)> {
+  shortages(short, stocked + short).map(one => (one.part, one.tally.excess(), one.vans_to_load))
+}
+
+expect advice([]).is_empty()
+
+test "a costly part goes on the vans that keep lacking it" {
+  short = batch(:omar, easy, 35, 15, missing: :cartridge)
+    + batch(:walt, easy, 3, 1, missing: :cartridge)
+    + batch(:ines, easy, 2, 0, missing: :cartridge)
+  expect advice(short) == [(:cartridge, 12.0, [:omar, :walt])]
+}
+
+test "a part isn't blamed for the hard jobs that it's used on" {
+  expect advice(batch(:rosa, hard, 50, 21, missing: :coupling)) == [(:coupling, 1.0, [])]
+}
+
+test "the costliest part comes first, but isn't recommended on a few jobs" {
+  short =
+    batch(:omar, easy, 90, 10, missing: :trap) + batch(:omar, easy, 20, 20, missing: :wax_ring)
+  expect advice(short) == [(:wax_ring, 18.0, []), (:trap, 1.0, [])]
+}
