@@ -1,0 +1,20 @@
+import ../rules/ledger { Ledger }
+import ../rules/team
+import ../rules/vans
+
+test "a sample is the same each time, and differs from the next" {
+  expect invent(2) == invent(2)
+  expect invent(2) != invent(3)
+}
+
+test "the rules find the habits that were planted in the first sample" {
+  jobs = Ledger(invent(1), last_day, 30).jobs()
+  scores = team.scores(jobs)
+  ace = team.most_underrated(team.standings(scores)) else panic("nobody is underrated")
+  expect (ace.score.plumber, ace.raw_place, ace.fair_place) == (:rosa, 9, 1)
+  expect scores.filter(one => one.verdict == :above).map(one => one.plumber) == [:dean, :omar]
+  expect scores.filter(one => one.verdict == :too_few).map(one => one.plumber) == [:finn]
+
+  costly = vans.shortages(jobs, jobs).filter(one => not one.vans_to_load.is_empty())
+  expect costly.map(one => one.part) == [:cartridge, :coupling, :thermocouple]
+}
