@@ -1,0 +1,117 @@
+// The plot of each plumber's actual callbacks against the expected ones.
+import ../dashboard
+import ../rules/tally { Verdict }
+import ../rules/team { Score }
+import ./plot_layout { Point, Scale, bottom, dot_radius, height, left, right, top, width }
+import ./words
+
+pub view Plot() {
+  live shown = dashboard.scores.filter(one => one.tally.jobs > 0)
+  live scale =
+    Scale(@shown.map(one => max(one.tally.expected(), F64(one.tally.callbacks))).max() else 0.0)
+  live dots = lay_out(@shown, @scale)
+
+  <section class="panel plot">
+    <header>
+      <hgroup>
+        <h2>"Actual against expected returns"</h2>
+        <p role="status">{words.count(dashboard.jobs.size, "job")}</p>
+      </hgroup>
+    </header>
+    <svg
+      viewBox="0 0 {width} {height}"
+      role="group"
+      aria-label="Plumbers, by actual and expected callbacks"
+    >
+      <LuckBand scale={@scale}/>
+      <Axes scale={@scale}/>
+      <MainPipe/>
+      for dot in @dots key dot.score.plumber { <Riser dot={dot}/> }
+      for dot in @dots key dot.score.plumber { <Marker dot={dot}/> }
+    </svg>
+    <Legend/>
+  </section>
+}
+
+// `foot` is where the plumber would be with exactly the expected callbacks.
+data Dot { score: Score, center: Point, foot: Point, name_offset: Point? }
+
+fn lay_out(scores: [Score], scale: Scale) -> List<Dot> {
+  centers = scores.map(one => scale.point(one.tally.expected(), F64(one.tally.callbacks)))
+  feet = scores.map(one => scale.point(one.tally.expected(), one.tally.expected()))
+  offsets = plot_layout.place_names(centers)
+  List.filled_by(scores.size, at => Dot {
+    score: scores[at],
+    center: centers[at],
+    foot: feet[at],
+    name_offset: offsets[at],
+  })
+}
+
+view LuckBand(scale: Scale) {
+  live corners = scale.luck_outline().map(corner => "{corner.x} {corner.y}").join(" L")
+
+  <clipPath id="plot-area">
+    <rect x={left} y={top} width={right - left} height={bottom - top}/>
+  </clipPath>
+  <path class="luck" d="M{@corners} Z" clip-path="url(#plot-area)"/>
+}
+
+view Axes(scale: Scale) {
+  <g class="axes" aria-hidden="true">
+    for tick in scale.ticks() {
+      at = scale.point(F64(tick), F64(tick))
+      <path d="M{left} {at.y} H{right} M{at.x} {top} V{bottom}"/>
+      <text class="y-tick" x={left - 14.0} y={at.y}>"{tick}"</text>
+      <text class="x-tick" x={at.x} y={bottom + 22.0}>"{tick}"</text>
+    }
+    <text class="title" x={(left + right) / 2.0} y={height - 9.0}>"Callbacks expected"</text>
+    <text class="title" transform="translate(8 {(top + bottom) / 2.0}) rotate(-90)">
+      "Actual callbacks"
+    </text>
+    <text class="hint" x={left + 12.0} y={top + 20.0}>"More returns than expected"</text>
+    <text class="hint" x={right - 12.0} y={bottom - 20.0} text-anchor="end">
+      "Fewer returns than expected"
+    </text>
+  </g>
+}
+
+// The line on which actual equals expected, drawn as a copper pipe.
+view MainPipe() {
+  <path class="pipe" d="M{left} {bottom} L{right} {top}"/>
+  <path class="shine" d="M{left} {bottom - 1.5} L{right} {top - 1.5}"/>
+}
+
+view Riser(dot: Dot) {
+  <path class="riser tone-{dot.score.verdict.name}" d="M{dot.foot.x} {dot.foot.y} V{dot.center.y}"/>
+  <circle class="joint" cx={dot.foot.x} cy={dot.foot.y} r="5"/>
+}
+
+view Marker(dot: Dot) {
+  live plumber = dot.score.plumber
+  live summary = "{@plumber.full_name()}: {words.comparison(dot.score.tally)}, on {words.count(dot.score.tally.jobs, "job")}"
+
+  <g
+    class="marker tone-{dot.score.verdict.name}"
+    transform="translate({dot.center.x} {dot.center.y})"
+    role="img"
+    aria-label={@summary}
+    data-tip={@summary}
+    data-plumber={@plumber.name}
+  >
+    <circle r={dot_radius}/>
+    <text class="initial">{@plumber.first_name.first_bytes(1)}</text>
+    if dot.name_offset is some(offset) {
+      <text class="name" x={offset.x} y={offset.y}>{@plumber.first_name}</text>
+    }
+  </g>
+}
+
+view Legend() {
+  <ul class="legend">
+    <li><i class="pipe-key"></i>"As expected"</li>
+    for verdict in Verdict.all {
+      <li><i class="tone-{verdict.name}"></i>{words.verdict(verdict)}</li>
+    }
+  </ul>
+}

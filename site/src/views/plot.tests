@@ -1,0 +1,34 @@
+import test_tabs { BrowserTab, css, open_tab }
+import ../model { Done }
+import ../rules/visit { Plumber }
+
+// Reads a plumber's dot off the axes, as (expected, actual).
+fn read_dot(tab: BrowserTab, plumber: Plumber) -> (F64, F64)? {
+  transform = try tab.attribute(css(".marker[data-plumber={plumber.name}]"), "transform")
+  (x, y) = (try (try transform.strip_prefix("translate(")).strip_suffix(")")).cut(' ')
+  across = (try x.to_float() - left) / (right - left)
+  up = (bottom - try (try y).to_float()) / (bottom - top)
+  (across * try last_tick(tab, ".x-tick"), up * try last_tick(tab, ".y-tick"))
+}
+
+fn last_tick(tab: BrowserTab, axis: Str) -> F64? { tab.texts(css(axis)).last()?.to_float() }
+
+// Checks that the plot shows these jobs, and no others.
+pub fn expect_plot_of(tab: BrowserTab, jobs: [Done]) {
+  busy = Plumber.all.filter(plumber => not model.by_plumber(plumber, jobs).is_empty())
+  expect tab.count(css(".marker")) == busy.size
+  for plumber in busy {
+    own = model.by_plumber(plumber, jobs)
+    (expected, actual) = read_dot(tab, plumber) else panic("{plumber.name}'s dot can't be read")
+    expect (expected - model.expected(own, jobs)).abs() < 0.05
+    expect (actual - F64(model.callbacks(own))).abs() < 0.05
+  }
+}
+
+test "each plumber is drawn at their expected and actual callbacks" with test_tabs {
+  tab = open_tab("/")
+  expect_plot_of(tab, model.jobs())
+  expect tab.texts(css(".marker.tone-above .initial")) == ["D", "O"]
+  expect tab.texts(css(".marker.tone-below .initial")) == ["R", "I"]
+  expect tab.texts(css(".marker.tone-too_few .initial")) == ["F"]
+}
