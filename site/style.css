@@ -51,4 +51,4 @@ main { display: grid; grid-template-columns: minmax(0, 1fr); gap: 1rem; padding:
 h2 { margin: 0; font: 700 1.35rem/1.25 var(--font-heading) }
 .panel hgroup p, .note { margin: 0; font-size: 0.8125rem; color: var(--muted-foreground) }
 
-.explorer { display: grid; gap: 1rem }
+.explorer { display: grid; grid-template-columns: 15rem minmax(0, 1fr); gap: 1rem }

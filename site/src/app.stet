@@ -1,5 +1,6 @@
 import icons { Icon }
 import widgets/tooltips
+import ./views/choices { Choices }
 import ./views/plot { Plot }
 
 view Page() {
@@ -9,6 +10,7 @@ view Page() {
     </header>
     <main>
       <div class="explorer">
+        <Choices/>
         <Plot/>
       </div>
     </main>

@@ -1,3 +1,7 @@
+.plot { position: relative }
+hgroup { flex: 1 }
+.nothing { position: absolute; top: 45%; align-self: center; padding: 0.75rem 1.25rem; background: var(--card); border: 1px solid var(--border); border-radius: 8px }
+
 svg { width: 100%; margin-block: auto; overflow: visible; font-size: 12px }
 text { dominant-baseline: central }
 

@@ -15,8 +15,17 @@ pub view Plot() {
     <header>
       <hgroup>
         <h2>"Actual against expected returns"</h2>
-        <p role="status">{words.count(dashboard.jobs.size, "job")}</p>
+        <p role="status">
+          "{words.scope(dashboard.chosen)} · {words.count(dashboard.jobs.size, "job")}"
+        </p>
       </hgroup>
+      <button
+        class="small"
+        disabled={dashboard.chosen.choices.is_empty()}
+        on.click={dashboard.show_all_jobs()}
+      >
+        "Show all work"
+      </button>
     </header>
     <svg
       viewBox="0 0 {width} {height}"
@@ -29,6 +38,7 @@ pub view Plot() {
       for dot in @dots key dot.score.plumber { <Riser dot={dot}/> }
       for dot in @dots key dot.score.plumber { <Marker dot={dot}/> }
     </svg>
+    if @shown.is_empty() { <p class="nothing">"No counted job fits these choices."</p> }
     <Legend/>
   </section>
 }

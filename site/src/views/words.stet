@@ -1,4 +1,5 @@
 // How figures and verdicts are put into words.
+import ../rules/filter { Choice, Filter }
 import ../rules/tally { Tally, Verdict }
 
 pub table verdict(of: Verdict) -> Str {
@@ -14,4 +15,26 @@ pub fn count(number: Int, noun: Str) -> Text {
 
 pub fn comparison(tally: Tally) -> Text {
   "{count(tally.callbacks, "callback")} against {tally.expected().to_fixed(1)} expected"
+}
+
+// A raw callback rate. With no jobs there isn't one.
+pub fn rate(callbacks: Int, jobs: Int) -> Text {
+  if jobs == 0 { "–" } else { "{(100.0 * F64(callbacks) / F64(jobs)).to_fixed(1)}%" }
+}
+
+// Says which jobs are showing.
+pub fn scope(chosen: Filter) -> Text {
+  if chosen.choices.is_empty() {
+    "All work"
+  } else {
+    chosen.choices.map(choice_in_full).join(" · ")
+  }
+}
+
+fn choice_in_full(choice: Choice) -> Text {
+  match choice {
+    :age(age) => "Built {age.label.lower_ascii()}"
+    :supply(:missing(part)) => "{part.label} missing"
+    :job_type(_) | :supply(:stocked) => choice.label()
+  }
 }

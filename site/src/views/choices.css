@@ -1,0 +1,34 @@
+.choices { justify-content: space-between; padding: 1rem }
+
+.group-title { display: flex; justify-content: space-between; margin: 0 0 0.3rem; font-size: 0.8125rem }
+.group-title span { font-size: 0.75rem; color: var(--muted-foreground) }
+.options { display: grid; gap: 2px }
+
+.choice {
+  position: relative;
+  isolation: isolate;
+  display: flex;
+  justify-content: space-between;
+  gap: 0.5rem;
+  min-height: 0;
+  padding: 0.2rem 0.5rem;
+  overflow: hidden;
+  border-radius: 5px;
+  background: var(--muted);
+  font-size: 0.8125rem;
+  white-space: nowrap;
+  cursor: pointer;
+}
+.choice:hover { background: var(--accent) }
+.choice.thin { color: var(--muted-foreground) }
+.choice[aria-pressed="true"] { color: var(--primary-foreground); background: var(--primary) }
+
+.bar { position: absolute; inset: 0 auto 0 0; z-index: -1; background: var(--copper); opacity: 0.35; transition: width 0.4s }
+.thin .bar { opacity: 0.12 }
+.rate { font-variant-numeric: tabular-nums }
+
+/* On a narrow screen each group is a row that scrolls, so that the plot stays in sight below. */
+@media (max-width: 50rem) {
+  .options { display: flex; gap: 0.35rem; overflow-x: auto }
+  .choice { flex: none; padding: 0.5rem 0.7rem }
+}

@@ -1,0 +1,45 @@
+// The job types, building ages and missing parts to click. Each is also a bar of its callback rate.
+import ../dashboard
+import ../rules/filter { Choice }
+import ../rules/tally { fewest_jobs }
+import ../rules/visit { BuildingAge, JobType, Part }
+import ./words
+
+const job_types = JobType.all.map(job_type => Choice.job_type(job_type))
+const ages = BuildingAge.all.map(age => Choice.age(age))
+const supplies = Part.all.map(part => Choice.supply(:missing(part))) + [Choice.supply(:stocked)]
+
+pub view Choices() {
+  <section class="panel choices" aria-label="Choose which jobs to show">
+    <Group title="Job type" choices={job_types}/>
+    <Group title="Building age" choices={ages}/>
+    <Group title="Missing part" choices={supplies}/>
+  </section>
+}
+
+view Group(title: Str, choices: [Choice]) {
+  <div role="group" aria-label={title}>
+    <p class="group-title"><b>{title}</b><span>"callback rate"</span></p>
+    <div class="options">
+      for at, choice in choices key at { <Option choice={choice}/> }
+    </div>
+  </div>
+}
+
+view Option(choice: Choice) {
+  live record = dashboard.chosen.preview(choice, dashboard.all_jobs)
+  live percent = 100 * @record.callbacks / max(@record.jobs, 1)
+
+  <button
+    class="plain choice"
+    class.thin={@record.jobs < fewest_jobs}
+    aria-label={choice.label()}
+    aria-pressed={dashboard.chosen.choices.has(choice)}
+    data-tip="{words.count(@record.callbacks, "callback")} on {words.count(@record.jobs, "job")}"
+    on.click={dashboard.toggle(choice)}
+  >
+    <span class="bar" style.width="{@percent}%"></span>
+    <span>{choice.label()}</span>
+    <span class="rate">{words.rate(@record.callbacks, @record.jobs)}</span>
+  </button>
+}

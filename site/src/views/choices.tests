@@ -1,0 +1,53 @@
+import test_tabs { css, open_tab }
+import ../model
+import ../rules/visit { Plumber }
+import ./plot { expect_plot_of }
+
+with test_tabs
+
+test "a job type, a building age and a missing part each reshape the plot" {
+  tab = open_tab("/")
+  faucets = model.jobs().filter(job => job.visit.kind.job_type == :faucet)
+  tab.click("Faucets")
+  expect_plot_of(tab, faucets)
+
+  prewar = faucets.filter(job => job.visit.kind.age == :prewar)
+  tab.click("Before 1940")
+  expect_plot_of(tab, prewar)
+
+  short = prewar.filter(job => job.visit.missing == :cartridge)
+  tab.click("Mixer cartridge")
+  expect_plot_of(tab, short)
+  expect tab.is_visible("Faucets · Built before 1940 · Mixer cartridge missing · {short.size} jobs")
+
+  unjudged = Plumber.all.count(plumber => 0 < model.by_plumber(plumber, short).size < 30)
+  expect unjudged > 0 and tab.count(css(".marker.tone-too_few")) == unjudged
+}
+
+test "a choice is replaced by its rival, taken back by a second click, or cleared with the rest" {
+  tab = open_tab("/")
+  pressed = css(".choice[aria-pressed=true]")
+  for label in ["Toilets", "Repiping", "Since 2000", "Since 2000"] { tab.click(label) }
+  expect tab.attribute(pressed, "aria-label") == "Repiping"
+
+  tab.click("Show all work")
+  expect tab.count(pressed) == 0 and tab.is_disabled("Show all work")
+  expect_plot_of(tab, model.jobs())
+}
+
+test "each choice shows the callback rate of the jobs that it leads to" {
+  tab = open_tab("/")
+  tab.click("Water heaters")
+  heaters = model.jobs().filter(job => job.visit.kind.job_type == :heater)
+  rates = BuildingAge.all.map(age => model.rate(heaters.filter(job => job.visit.kind.age == age)))
+  expect tab.texts(css("[aria-label='Building age'] .rate"))
+    == rates.map(rate => "{(100.0 * rate).to_fixed(1)}%")
+}
+
+test "choices that no job fits get a sentence" {
+  tab = open_tab("/")
+  tab.click("Water heaters")
+  tab.click("Wax ring")
+  expect tab.is_visible("No counted job fits these choices.")
+  expect_plot_of(tab, [])
+}
