@@ -12,6 +12,7 @@
   --worse: light-dark(#bf3a2b, #ff8d7c);
   --better: light-dark(#0c7a5b, #52d1a6);
   --ordinary: light-dark(#566a75, #a3b5be);
+  --ease: 0.55s cubic-bezier(0.2, 0.7, 0.2, 1);
   --gutter: max(1rem, 2vw, (100vw - 86rem) / 2);
 }
 
@@ -51,4 +52,15 @@ main { display: grid; grid-template-columns: minmax(0, 1fr); gap: 1rem; padding:
 h2 { margin: 0; font: 700 1.35rem/1.25 var(--font-heading) }
 .panel hgroup p, .note { margin: 0; font-size: 0.8125rem; color: var(--muted-foreground) }
 
-.explorer { display: grid; grid-template-columns: 15rem minmax(0, 1fr); gap: 1rem }
+.explorer { display: grid; grid-template-columns: 15rem minmax(0, 1fr) 21rem; gap: 1rem }
+.dimmed { opacity: 0.25 }
+
+@media (max-width: 72rem) {
+  .explorer { grid-template-columns: 14rem minmax(0, 1fr) }
+  .explorer .ranking { grid-column: 1 / -1 }
+}
+
+@media (max-width: 50rem) {
+  .explorer { grid-template-columns: minmax(0, 1fr) }
+  .panel { padding-inline: 1rem }
+}

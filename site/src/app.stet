@@ -2,6 +2,7 @@ import icons { Icon }
 import widgets/tooltips
 import ./views/choices { Choices }
 import ./views/plot { Plot }
+import ./views/ranking { Ranking }
 
 view Page() {
   <div class="page">
@@ -12,6 +13,7 @@ view Page() {
       <div class="explorer">
         <Choices/>
         <Plot/>
+        <Ranking/>
       </div>
     </main>
     <tooltips.Tooltips/>

@@ -34,7 +34,7 @@ text { dominant-baseline: central }
 .legend .tone-too_few { background: none; border: 1.5px dashed var(--verdict) }
 
 @media (prefers-reduced-motion: no-preference) {
-  .luck, .riser, .joint, .marker, .marker circle { transition: all 0.55s cubic-bezier(0.2, 0.7, 0.2, 1) }
+  .luck, .riser, .joint, .marker, .marker circle { transition: all var(--ease) }
 }
 
 /* The drawing shrinks on a phone, so its marks grow, and the initials stand in for the names. */

@@ -93,7 +93,11 @@ view MainPipe() {
 }
 
 view Riser(dot: Dot) {
-  <path class="riser tone-{dot.score.verdict.name}" d="M{dot.foot.x} {dot.foot.y} V{dot.center.y}"/>
+  <path
+    class="riser tone-{dot.score.verdict.name}"
+    class.dimmed={dashboard.is_dimmed(dot.score.plumber)}
+    d="M{dot.foot.x} {dot.foot.y} V{dot.center.y}"
+  />
   <circle class="joint" cx={dot.foot.x} cy={dot.foot.y} r="5"/>
 }
 
@@ -103,11 +107,14 @@ view Marker(dot: Dot) {
 
   <g
     class="marker tone-{dot.score.verdict.name}"
+    class.dimmed={dashboard.is_dimmed(@plumber)}
     transform="translate({dot.center.x} {dot.center.y})"
     role="img"
     aria-label={@summary}
     data-tip={@summary}
     data-plumber={@plumber.name}
+    on.pointerenter={dashboard.point_at(@plumber)}
+    on.pointerleave={dashboard.point_at(none)}
   >
     <circle r={dot_radius}/>
     <text class="initial">{@plumber.first_name.first_bytes(1)}</text>

@@ -1,6 +1,7 @@
 // How figures and verdicts are put into words.
 import ../rules/filter { Choice, Filter }
 import ../rules/tally { Tally, Verdict }
+import ../rules/visit { Plumber }
 
 pub table verdict(of: Verdict) -> Str {
   :above       => "Needs support"
@@ -38,3 +39,11 @@ fn choice_in_full(choice: Choice) -> Text {
     :job_type(_) | :supply(:stocked) => choice.label()
   }
 }
+
+// Joins items as in "a, b and c".
+pub fn series(items: [Text]) -> Text {
+  last = items.last() else return ""
+  if items.size == 1 { last } else { "{items[..items.size - 1].join(", ")} and {last}" }
+}
+
+pub fn names(plumbers: [Plumber]) -> Text { series(plumbers.map(one => "{one.first_name}")) }

@@ -1,0 +1,39 @@
+import test_tabs { css, open_tab }
+import ../model
+
+with test_tabs
+
+test "each pipe runs from a plumber's raw place and rate to their fair ones" {
+  tab = open_tab("/")
+  jobs = model.jobs()
+  ranked = Plumber.all.filter(plumber => plumber != :finn)
+  own = ranked.map(plumber => model.by_plumber(plumber, jobs))
+  rates = own.map(done => model.rate(done))
+  ratios = own.map(done => F64(model.callbacks(done)) / model.expected(done, jobs))
+  for at, plumber in ranked {
+    run = ".run[data-plumber={plumber.name}]"
+    from = level(1 + rates.count(rate => rate < rates[at]))
+    to = level(1 + ratios.count(ratio => ratio < ratios[at]))
+    expect tab.texts(css("{run} .figure"))
+      == ["{(100.0 * rates[at]).to_fixed(1)}%", "{ratios[at].to_fixed(2)}×"]
+    expect tab.attribute(css("{run} .raw"), "transform") == "translate(0 {from})"
+    expect tab.attribute(css("{run} .fair"), "transform") == "translate(0 {to})"
+    expect tab.attribute(css("{run} .bore"), "d") == "M102 {from} C145 {from} 145 {to} 188 {to}"
+  }
+
+  expect tab.is_visible("Not ranked, with under 30 jobs: Finn.")
+}
+
+test "pointing at a dot picks out its pipe, until the pointer leaves" {
+  tab = open_tab("/")
+  tab.hover(css(".marker[data-plumber=rosa]"))
+  expect tab.attribute(css(".run:not(.dimmed)"), "data-plumber") == "rosa"
+  tab.hover(css("h1"))
+  expect tab.count(css(".dimmed")) == 0
+}
+
+test "with too few jobs all round, there's no ranking" {
+  tab = open_tab("/")
+  tab.click("Wax ring")
+  expect tab.is_visible("Nobody has enough of these jobs to be ranked.")
+}
