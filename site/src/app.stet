@@ -1,6 +1,7 @@
 import icons { Icon }
 import widgets/tooltips
 import ./views/choices { Choices }
+import ./views/findings { Findings }
 import ./views/plot { Plot }
 import ./views/ranking { Ranking }
 
@@ -10,6 +11,7 @@ view Page() {
       <h1><Icon name={icons.wrench}/>"Return Visits"</h1>
     </header>
     <main>
+      <Findings/>
       <div class="explorer">
         <Choices/>
         <Plot/>

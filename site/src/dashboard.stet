@@ -2,6 +2,7 @@
 import ./rules/filter { Choice, Filter }
 import ./rules/ledger { Ledger }
 import ./rules/team
+import ./rules/vans
 import ./rules/visit { Plumber }
 import ./sample/year
 
@@ -16,6 +17,7 @@ pub live all_jobs = @books.jobs()
 pub live jobs = @chosen.apply(@all_jobs)
 pub live scores = team.scores(@jobs)
 pub live standings = team.standings(@scores)
+pub live shortages = vans.shortages(@jobs, @all_jobs)
 
 pub fn toggle(choice: Choice) { @chosen = @chosen.toggling(choice) }
 pub fn show_all_jobs() { @chosen = Filter() }

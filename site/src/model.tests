@@ -38,3 +38,9 @@ pub fn expected(done: [Done], yardstick: [Done]) -> F64 {
 
   total
 }
+
+pub fn excess(done: [Done], yardstick: [Done]) -> F64 {
+  F64(callbacks(done)) - expected(done, yardstick)
+}
+
+pub fn stocked(done: [Done]) -> List<Done> { done.filter(job => job.visit.missing is none) }

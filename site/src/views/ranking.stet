@@ -5,7 +5,7 @@ import ../rules/team { Standing }
 import ../rules/visit { Plumber }
 import ./words
 
-const row_height = 36
+const row_height = 44
 const height = (Plumber.all.size + 1) * row_height
 
 pub view Ranking() {
@@ -33,7 +33,7 @@ pub view Ranking() {
   </section>
 }
 
-fn level(place: Int) -> Int { place * row_height + 10 }
+fn level(place: Int) -> Int { place * row_height + 6 }
 
 view Run(standing: Standing) {
   live plumber = standing.score.plumber

@@ -1,6 +1,7 @@
 // How figures and verdicts are put into words.
 import ../rules/filter { Choice, Filter }
 import ../rules/tally { Tally, Verdict }
+import ../rules/team { Support }
 import ../rules/visit { Plumber }
 
 pub table verdict(of: Verdict) -> Str {
@@ -18,9 +19,11 @@ pub fn comparison(tally: Tally) -> Text {
   "{count(tally.callbacks, "callback")} against {tally.expected().to_fixed(1)} expected"
 }
 
-// A raw callback rate. With no jobs there isn't one.
-pub fn rate(callbacks: Int, jobs: Int) -> Text {
-  if jobs == 0 { "–" } else { "{(100.0 * F64(callbacks) / F64(jobs)).to_fixed(1)}%" }
+pub fn rate(callbacks: Int, jobs: Int) -> Text { percent(F64(callbacks), jobs) }
+pub fn expected_rate(tally: Tally) -> Text { percent(tally.expected(), tally.jobs) }
+
+fn percent(callbacks: F64, jobs: Int) -> Text {
+  if jobs == 0 { "–" } else { "{(100.0 * callbacks / F64(jobs)).to_fixed(1)}%" }
 }
 
 // Says which jobs are showing.
@@ -47,3 +50,27 @@ pub fn series(items: [Text]) -> Text {
 }
 
 pub fn names(plumbers: [Plumber]) -> Text { series(plumbers.map(one => "{one.first_name}")) }
+
+pub fn roughly(amount: F64, noun: Str) -> Text {
+  "about {count(amount.round().to_int_clamped(), noun)}"
+}
+
+// The roster is far too short for a 21st place.
+pub fn ordinal(place: Int) -> Text {
+  match place {
+    1 => "1st"
+    2 => "2nd"
+    3 => "3rd"
+    else => "{place}th"
+  }
+}
+
+pub fn advice(support: Support) -> Text {
+  match support {
+    :restock(_) => "Restock the van. With the parts, the work is fine."
+    :coach(weakest, some(mentor)) =>
+      "Pair with {mentor.first_name} on {weakest.job_type.label.lower_ascii()}."
+    :coach(weakest, none) => "Offer training on {weakest.job_type.label.lower_ascii()}."
+    :review => "Go through the callbacks together."
+  }
+}

@@ -1,0 +1,94 @@
+// The three things that a dispatcher came to find out, for the jobs that are showing.
+import icons { Icon }
+import ../dashboard
+import ../rules/tally { fewest_jobs }
+import ../rules/team
+import ./words
+
+pub view Findings() {
+  <div class="findings">
+    <Underrated/>
+    <NeedsSupport/>
+    <LoadTheVans/>
+  </div>
+}
+
+view Underrated() {
+  live beating = dashboard.scores.filter(one => one.verdict == :below).map(one => one.plumber)
+
+  <section class="panel underrated tone-below">
+    <h2><Icon name={icons.award}/>"Better than expected"<Scope/></h2>
+    if team.most_underrated(dashboard.standings) is some(best) {
+      name = best.score.plumber.first_name
+      tally = best.score.tally
+      <strong>
+        "{name} rises from {words.ordinal(best.raw_place)} place to {words.ordinal(best.fair_place)}"
+      </strong>
+      <p>
+        "Raw figures hide who gets the hard work. "
+        "{words.rate(tally.callbacks, tally.jobs)} of {name}’s jobs came back, "
+        "but jobs like those normally bring {words.expected_rate(tally)}."
+      </p>
+    } else if @beating.is_empty() {
+      <Nobody direction="fewer"/>
+    } else {
+      <strong>{words.names(@beating)}</strong>
+      <p>"Clearly fewer callbacks than jobs like theirs normally bring."</p>
+    }
+  </section>
+}
+
+view NeedsSupport() {
+  live flagged = dashboard.scores.filter(one => one.verdict == :above)
+
+  <section class="panel support tone-above">
+    <h2><Icon name={icons.life_buoy}/>"Needs support"<Scope/></h2>
+    if @flagged.is_empty() {
+      <Nobody direction="more"/>
+    } else {
+      extra = words.roughly(@flagged.sum(one => one.tally.excess()), "extra callback")
+      <strong>"{words.names(@flagged.map(one => one.plumber))} had {extra}"</strong>
+      for one in @flagged {
+        <p>
+          <b>"{one.plumber.first_name}: "</b>{words.advice(team.support_for(one, dashboard.jobs))}
+        </p>
+      }
+    }
+  </section>
+}
+
+view Nobody(direction: Str) {
+  if dashboard.standings.is_empty() {
+    <strong>"Too few jobs to say"</strong>
+    <p>"Nobody is judged on under {fewest_jobs} jobs."</p>
+  } else {
+    <strong>"Nobody stands out"</strong>
+    <p>"Of those with enough jobs, nobody has {direction} callbacks than luck would explain."</p>
+  }
+}
+
+view LoadTheVans() {
+  live wanted = dashboard.shortages.filter(one => not one.vans_to_load.is_empty())
+
+  <section class="panel load">
+    <h2><Icon name={icons.truck}/>"Load on the vans"<Scope/></h2>
+    if @wanted.is_empty() {
+      <strong>"No clear case for any part"</strong>
+      <p>
+        "A part has to be missing on {fewest_jobs} of these jobs, with more callbacks than luck would explain."
+      </p>
+    } else {
+      <strong>
+        "Missing parts cost {words.roughly(@wanted.sum(one => one.tally.excess()), "callback")}"
+      </strong>
+      for one in @wanted {
+        <p><b>"{one.part.label}: "</b>{words.names(one.vans_to_load)}</p>
+      }
+    }
+  </section>
+}
+
+// A finding about some of the jobs mustn't be taken for one about all of them.
+view Scope() {
+  if not dashboard.chosen.choices.is_empty() { <small>{words.scope(dashboard.chosen)}</small> }
+}
