@@ -22,6 +22,19 @@ html, body { background: var(--paper) }
 .tone-above { --verdict: var(--worse) }
 .tone-below { --verdict: var(--better) }
 .tone-as_expected, .tone-too_few { --verdict: var(--ordinary) }
+.tone-load { --verdict: light-dark(#8c4d19, var(--copper-shine)) }
+.toned { color: var(--verdict) }
+
+.verdict {
+  padding: 0.15rem 0.6rem;
+  border-radius: 1rem;
+  color: var(--verdict);
+  background: color-mix(in srgb, var(--verdict) 10%, transparent);
+  font-size: 0.75rem;
+  font-weight: 600;
+  white-space: nowrap;
+}
+.verdict.tone-too_few { background: none; border: 1px dashed }
 
 .masthead {
   display: flex;
@@ -53,6 +66,7 @@ h2 { margin: 0; font: 700 1.35rem/1.25 var(--font-heading) }
 .panel hgroup p, .note { margin: 0; font-size: 0.8125rem; color: var(--muted-foreground) }
 
 .explorer { display: grid; grid-template-columns: 15rem minmax(0, 1fr) 21rem; gap: 1rem }
+.details { min-height: 37rem }
 .dimmed { opacity: 0.25 }
 
 @media (max-width: 72rem) {

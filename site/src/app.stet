@@ -1,6 +1,7 @@
 import icons { Icon }
 import widgets/tooltips
 import ./views/choices { Choices }
+import ./views/details { Details }
 import ./views/findings { Findings }
 import ./views/plot { Plot }
 import ./views/ranking { Ranking }
@@ -17,6 +18,7 @@ view Page() {
         <Plot/>
         <Ranking/>
       </div>
+      <Details/>
     </main>
     <tooltips.Tooltips/>
   </div>

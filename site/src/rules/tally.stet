@@ -12,6 +12,11 @@ pub type Verdict = above | as_expected | below | too_few
 
 pub fn Tally.expected(self) -> F64 { F64(@expected_millionths) / F64(one_callback) }
 
+// The raw share of the jobs that were called back.
+pub fn Tally.rate(self) -> F64 {
+  if @jobs == 0 { 0.0 } else { F64(@callbacks) / F64(@jobs) }
+}
+
 // How many more callbacks there were than expected. It's negative if there were fewer.
 pub fn Tally.excess(self) -> F64 { F64(@callbacks) - @expected() }
 

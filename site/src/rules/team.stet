@@ -43,7 +43,7 @@ pub data Standing { score: Score, raw_place: Int, fair_place: Int }
 // Those with too few jobs have no place. Ties stay in the roster's order.
 pub fn standings(all: [Score]) -> List<Standing> {
   judged = all.filter(one => one.verdict != :too_few)
-  raw = judged.sorted_by(one => F64(one.tally.callbacks) / F64(one.tally.jobs))
+  raw = judged.sorted_by(one => one.tally.rate())
   fair = judged.sorted_by(one => one.tally.ratio())
   judged.map(one => Standing {
     score: one,

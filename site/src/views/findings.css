@@ -2,7 +2,6 @@
 
 /* The cards keep their height as their words change, so that the choices stay under the pointer. */
 .findings .panel { gap: 0; min-height: 9.1rem; padding-block: 0.85rem }
-.load { --verdict: light-dark(#96551f, var(--copper-shine)) }
 
 h2 { display: flex; align-items: center; gap: 0.4rem; font: 600 0.8125rem/1.3 var(--font-sans); letter-spacing: 0; color: var(--verdict) }
 small { flex: 1; overflow: hidden; font-size: 0.75rem; font-weight: 400; text-align: end; text-overflow: ellipsis; white-space: nowrap; color: var(--muted-foreground) }

@@ -70,7 +70,7 @@ view Nobody(direction: Str) {
 view LoadTheVans() {
   live wanted = dashboard.shortages.filter(one => not one.vans_to_load.is_empty())
 
-  <section class="panel load">
+  <section class="panel load tone-load">
     <h2><Icon name={icons.truck}/>"Load on the vans"<Scope/></h2>
     if @wanted.is_empty() {
       <strong>"No clear case for any part"</strong>

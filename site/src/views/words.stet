@@ -74,3 +74,11 @@ pub fn advice(support: Support) -> Text {
     :review => "Go through the callbacks together."
   }
 }
+
+pub fn signed(difference: F64) -> Text {
+  digits = difference.abs().to_fixed(1)
+  if digits == "0.0" { digits } else if difference > 0.0 { "+{digits}" } else { "−{digits}" }
+}
+
+expect [signed(2.26), signed(-0.04), signed(-3.0)] == ["+2.3", "0.0", "−3.0"]
+expect series(["a", "b", "c"]) == "a, b and c"

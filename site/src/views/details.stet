@@ -1,0 +1,31 @@
+// The tabs under the plot, which hold the figures behind it.
+import widgets/tabs
+import ./team_table { TeamTable }
+import ./van_table { VanTable }
+
+table Topic | label: Str {
+  plumbers  | "Plumbers"
+  vans      | "Van stock"
+}
+
+pub view Details() {
+  var topic = Topic.plumbers
+
+  <section class="panel details">
+    <tabs.Tabs
+      id="details"
+      aria-label="The figures"
+      items={Topic.all}
+      selected={@topic}
+      on.select={@topic = value}
+    >
+      view label(tab) { {tab.label} }
+    </tabs.Tabs>
+    <tabs.Panel id="details" class="stack">
+      match @topic {
+        :plumbers => <TeamTable/>
+        :vans => <VanTable/>
+      }
+    </tabs.Panel>
+  </section>
+}

@@ -1,0 +1,62 @@
+import test_tabs { BrowserTab, css, open_tab, role }
+import ../model
+import ../rules/visit { Part, Plumber }
+import ./words
+
+with test_tabs
+
+fn row_texts(tab: BrowserTab, at: Int) -> List<Text> {
+  tab.texts(css(".details tbody tr:nth-child({at + 1}) > *"))
+}
+
+test "the plumbers' table has everyone's figures, with the largest excess first" {
+  tab = open_tab("/")
+  jobs = model.jobs()
+  for at, plumber in Plumber.all.sorted_by(
+    one => -model.excess(model.by_plumber(one, jobs), jobs)
+  ) {
+    own = model.by_plumber(plumber, jobs)
+    verdict = match plumber {
+      :dean | :omar => "Needs support"
+      :rosa | :ines => "Better than expected"
+      :finn => "Too few jobs"
+      else => "Within luck"
+    }
+
+    expect row_texts(tab, at) == [
+      plumber.full_name(),
+      verdict,
+      own.size.with_commas(),
+      "{(100.0 * model.rate(own)).to_fixed(1)}%",
+      "{model.callbacks(own)}",
+      model.expected(own, jobs).to_fixed(1),
+      words.signed(model.excess(own, jobs)),
+    ]
+  }
+}
+
+test "the van table has each part's cost, and each van's shortages" {
+  tab = open_tab("/")
+  tab.click(role(:tab, "Van stock"))
+  jobs = model.jobs()
+  advice = [
+    (Part.cartridge, "Carry it"),
+    (Part.coupling, "Carry it"),
+    (Part.thermocouple, "Carry it"),
+    (Part.fill_valve, "No clear cost"),
+    (Part.wax_ring, "Too few jobs"),
+    (Part.trap, "No clear cost"),
+  ]
+
+  for at, (part, verdict) in advice {
+    short = jobs.filter(job => job.visit.missing == part)
+    extra = words.signed(model.excess(short, model.stocked(jobs)))
+    cells = row_texts(tab, at)
+    expect cells[..5] == [part.label, verdict, "{short.size}", "{model.callbacks(short)}", extra]
+    expect cells[5..] == Plumber.all.map(van => "{model.by_plumber(van, short).size}")
+  }
+
+  expect tab.count(css("mark")) == 5
+  tab.click("Nothing missing")
+  expect tab.is_visible("No part was missing on these jobs.")
+}

@@ -1,0 +1,83 @@
+// What each missing part cost, and how often each van was without it.
+import fields
+import extra/data_table { Column, column }
+import ../dashboard
+import ../rules/tally { Tally, Verdict }
+import ../rules/vans { Shortage, repeated_shortage }
+import ../rules/visit { Plumber }
+import ./words
+
+pub data Line { name: Text, shortage: Shortage, excess: F64, verdict: Verdict }
+pub Line is fields.Fields
+
+fn line_for(shortage: Shortage) -> Line {
+  Line {
+    name: shortage.part.label,
+    shortage,
+    excess: shortage.tally.excess(),
+    verdict: shortage.tally.verdict(),
+  }
+}
+
+fn columns() -> List<Column> {
+  figures: List<Column> = [
+    column("name", "Part"),
+    column("verdict", "Advice"),
+    column("shortage.tally.jobs", "Jobs without"),
+    column("shortage.tally.callbacks", "Callbacks"),
+    column("excess", "Extra"),
+  ]
+
+  figures + Plumber.all.map(van => column(van.name, van.first_name, numeric: true, has_data: false))
+}
+
+pub view VanTable() {
+  live table = data_table.table(
+    dashboard.shortages.map(line_for),
+    line => line.name,
+    columns(),
+    default_sort: "-excess",
+  )
+
+  <p class="note">
+    "{words.scope(dashboard.chosen)}. Extra callbacks are those beyond what the same kinds of jobs bring with nothing missing. "
+    "Under each name is how often that van lacked the part. A costly part should go on any van that lacked it {repeated_shortage} times or more."
+  </p>
+  <data_table.Table
+    table={@table}
+    label="Van stock"
+    empty="No part was missing on these jobs."
+    cards={false}
+    class="pin-first"
+  >
+    view cell(line, field) {
+      if Plumber.from_name(field) is some(van) {
+        <TimesShort shortage={line.shortage} van={van}/>
+      } else {
+        match field {
+          "verdict" => <Advice verdict={line.verdict}/>
+          "excess" => <b>{words.signed(line.excess)}</b>
+          else => "{@table.cell_text(line, field)}"
+        }
+      }
+    }
+  </data_table.Table>
+}
+
+view Advice(verdict: Verdict) {
+  match verdict {
+    :above => <span class="verdict tone-load">"Carry it"</span>
+    :as_expected | :below => <span class="verdict tone-as_expected">"No clear cost"</span>
+    :too_few => <span class="verdict tone-too_few">"Too few jobs"</span>
+  }
+}
+
+view TimesShort(shortage: Shortage, van: Plumber) {
+  times = shortage.times_short[Int(van)]
+
+  if shortage.vans_to_load.has(van) {
+    <mark class="times" data-tip="Load this on {van.first_name}’s van">"{times}"</mark>
+  } else {
+    <span class="times" class.never={times == 0}>"{times}"</span>
+  }
+}
