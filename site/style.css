@@ -5,7 +5,6 @@
 :root {
   --font-heading: "Iowan Old Style", Charter, Georgia, "Liberation Serif", serif;
   --paper: light-dark(#f5f1ea, #121617);
-  --deep: light-dark(#10343c, #0d262c);
   --copper: #c07a45;
   --copper-shine: #f2c59c;
   --water: light-dark(#e0eff3, #1a3138);
@@ -35,19 +34,6 @@ html, body { background: var(--paper) }
   white-space: nowrap;
 }
 .verdict.tone-too_few { background: none; border: 1px dashed }
-
-.masthead {
-  display: flex;
-  flex-wrap: wrap;
-  align-items: center;
-  gap: 0.75rem 1.5rem;
-  padding: 0.75rem var(--gutter);
-  color: #f7f2ea;
-  background: var(--deep);
-  border-bottom: 4px solid var(--copper);
-}
-.masthead h1 { display: flex; align-items: center; gap: 0.5rem; margin: 0 auto 0 0; font-size: 1.5rem }
-.masthead h1 svg { color: var(--copper-shine) }
 
 main { display: grid; grid-template-columns: minmax(0, 1fr); gap: 1rem; padding: 1rem var(--gutter) 3rem }
 

@@ -1,6 +1,6 @@
-import icons { Icon }
 import widgets/tooltips
 import ./views/choices { Choices }
+import ./views/controls { Masthead }
 import ./views/details { Details }
 import ./views/findings { Findings }
 import ./views/plot { Plot }
@@ -8,9 +8,7 @@ import ./views/ranking { Ranking }
 
 view Page() {
   <div class="page">
-    <header class="masthead">
-      <h1><Icon name={icons.wrench}/>"Return Visits"</h1>
-    </header>
+    <Masthead/>
     <main>
       <Findings/>
       <div class="explorer">

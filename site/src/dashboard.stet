@@ -1,19 +1,15 @@
-// The page's state: what the dispatcher has chosen, and all that follows from it.
+// Which jobs the dispatcher has chosen, and the figures that follow from them.
+import ./records
 import ./rules/filter { Choice, Filter }
-import ./rules/ledger { Ledger }
 import ./rules/team
 import ./rules/vans
 import ./rules/visit { Plumber }
-import ./sample/year
 
 pub var chosen = Filter()
 var pointed_at: Plumber? = none
 
-live visits = year.invent(1)
-pub live books = Ledger(@visits, year.last_day, 30)
-
 // `all_jobs` has every job that counts, and `jobs` has those that fit the choices.
-pub live all_jobs = @books.jobs()
+pub live all_jobs = records.books.jobs()
 pub live jobs = @chosen.apply(@all_jobs)
 pub live scores = team.scores(@jobs)
 pub live standings = team.standings(@scores)

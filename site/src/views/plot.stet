@@ -2,6 +2,7 @@
 import ../dashboard
 import ../rules/tally { Verdict }
 import ../rules/team { Score }
+import ./controls { Timeline }
 import ./plot_layout { Point, Scale, bottom, dot_radius, height, left, right, top, width }
 import ./words
 
@@ -38,8 +39,13 @@ pub view Plot() {
       for dot in @dots key dot.score.plumber { <Riser dot={dot}/> }
       for dot in @dots key dot.score.plumber { <Marker dot={dot}/> }
     </svg>
-    if @shown.is_empty() { <p class="nothing">"No counted job fits these choices."</p> }
+    if dashboard.all_jobs.is_empty() {
+      <p class="nothing">"No job has had its full callback period yet."</p>
+    } else if @shown.is_empty() {
+      <p class="nothing">"No counted job fits these choices."</p>
+    }
     <Legend/>
+    <Timeline/>
   </section>
 }
 

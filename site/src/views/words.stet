@@ -1,8 +1,10 @@
 // How figures and verdicts are put into words.
+import locale
 import ../rules/filter { Choice, Filter }
 import ../rules/tally { Tally, Verdict }
 import ../rules/team { Support }
-import ../rules/visit { Plumber }
+import ../rules/visit { Day, Plumber }
+import ../sample/year
 
 pub table verdict(of: Verdict) -> Str {
   :above       => "Needs support"
@@ -82,3 +84,5 @@ pub fn signed(difference: F64) -> Text {
 
 expect [signed(2.26), signed(-0.04), signed(-3.0)] == ["+2.3", "0.0", "−3.0"]
 expect series(["a", "b", "c"]) == "a, b and c"
+
+pub fn date(day: Day) -> Text { locale.date(year.date_of(day), style: :month_and_day) }

@@ -1,0 +1,25 @@
+.masthead {
+  display: flex;
+  flex-wrap: wrap;
+  align-items: center;
+  gap: 0.5rem 1.25rem;
+  padding: 0.6rem var(--gutter);
+  color: #f7f2ea;
+  background: #10343c;
+  border-bottom: 4px solid var(--copper);
+  font-size: 0.8125rem;
+}
+h1 { display: flex; align-items: center; gap: 0.5rem; margin: 0; font-size: 1.5rem }
+h1 :global(svg) { color: var(--copper-shine) }
+.sample { display: flex; align-items: baseline; gap: 0.75rem; margin: 0 auto 0 0; color: #b9cfd3 }
+
+.period { display: flex; flex-wrap: wrap; align-items: center; gap: 0.25rem 0.6rem }
+.segmented, .masthead > button { background: #ffffff1a }
+.masthead > button:hover { background: #ffffff30 }
+.segmented button { color: inherit }
+.segmented [aria-pressed="true"] { color: #10343c; background: var(--copper-shine) }
+
+.timeline { display: flex; align-items: center; gap: 0.75rem; padding-top: 0.6rem; border-top: 1px solid var(--border) }
+.timeline button { flex: none; min-width: 8.25rem }
+.timeline input { flex: 1; min-width: 0 }
+.today { min-width: 4.75rem; font-size: 0.8125rem; text-align: end; white-space: nowrap }
