@@ -35,6 +35,15 @@ html, body { background: var(--paper) }
 }
 .verdict.tone-too_few { background: none; border: 1px dashed }
 
+/* So has each outcome of a visit. */
+.outcome-held { --outcome: #4b9db0 }
+.outcome-called_back { --outcome: var(--worse) }
+.outcome-too_recent { --outcome: #dba53a }
+.outcome-planned { --outcome: #a39d94 }
+.outcome-word::before { content: ""; display: inline-block; width: 0.6rem; height: 0.6rem; margin-inline-end: 0.4rem; border-radius: 50%; background: var(--outcome) }
+
+.dialog-top { display: flex; align-items: start; justify-content: space-between; gap: 1rem }
+
 main { display: grid; grid-template-columns: minmax(0, 1fr); gap: 1rem; padding: 1rem var(--gutter) 3rem }
 
 .panel {

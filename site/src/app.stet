@@ -3,6 +3,7 @@ import ./views/choices { Choices }
 import ./views/controls { Masthead }
 import ./views/details { Details }
 import ./views/findings { Findings }
+import ./views/history { History }
 import ./views/plot { Plot }
 import ./views/ranking { Ranking }
 
@@ -18,6 +19,7 @@ view Page() {
       </div>
       <Details/>
     </main>
+    <History/>
     <tooltips.Tooltips/>
   </div>
 }

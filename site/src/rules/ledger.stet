@@ -1,6 +1,6 @@
 // Decides which visits count as jobs, and which of those jobs were called back.
 import ./links
-import ./visit { Day, Kind, Part, Plumber, Visit }
+import ./visit { Day, Kind, Part, Plumber, Site, Visit }
 
 pub table Outcome | label: Str    | is_counted: Bool {
   held            | "Held"        | true
@@ -32,6 +32,16 @@ pub fn Ledger.new(all_visits: [Visit], today: Day, period: Size) -> Ledger {
   var visits = all_visits.filter(visit => visit.day <= today)
   visits.sort_by(visit => visit.day)
   Ledger { returns: links.find_returns(visits, period), visits, today, period }
+}
+
+// The positions of all the visits to a site, planned ones included.
+pub fn Ledger.visits_to(self, site: Site) -> List<Size> {
+  var positions = List<Size>()
+  for at, visit in @visits {
+    if visit.site == site { positions.push(at) }
+  }
+
+  positions
 }
 
 // One return is never held against two visits.

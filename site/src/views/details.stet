@@ -2,10 +2,12 @@
 import widgets/tabs
 import ./team_table { TeamTable }
 import ./van_table { VanTable }
+import ./visit_log { VisitLog }
 
 table Topic | label: Str {
   plumbers  | "Plumbers"
   vans      | "Van stock"
+  visits    | "Visits"
 }
 
 pub view Details() {
@@ -25,6 +27,7 @@ pub view Details() {
       match @topic {
         :plumbers => <TeamTable/>
         :vans => <VanTable/>
+        :visits => <VisitLog/>
       }
     </tabs.Panel>
   </section>

@@ -1,0 +1,65 @@
+// The story of one fixture: each visit to it, how they're linked, and what counted.
+import icons { Icon }
+import widgets/dialog
+import ../records
+import ../rules/ledger { Ledger }
+import ../rules/visit { Site }
+import ./words
+
+var opened: Site? = none
+
+fn open(site: Site) {
+  records.pause()
+  @opened = site
+}
+
+pub view AddressButton(site: Site) {
+  <button class="link" on.click={open(site)}>{site.address}</button>
+}
+
+pub view History() {
+  if @opened is some(site) {
+    <dialog.Dialog class="history" aria-label="Visits to {site.address}" on.close={@opened = none}>
+      <header class="dialog-top">
+        <hgroup><h2>{site.address}</h2><p>{site.fixture.label}</p></hgroup>
+        <button class="ghost icon" aria-label="Close the history" on.click={@opened = none}>
+          <Icon name={icons.x}/>
+        </button>
+      </header>
+      <ol>
+        for at in records.books.visits_to(site) { <Entry at={at}/> }
+      </ol>
+    </dialog.Dialog>
+  }
+}
+
+view Entry(at: Size) {
+  visit = records.books.visits.get(at) else return
+
+  <li class="outcome-{records.books.outcome(at).name}">
+    <b>"{words.date(visit.day)} · {visit.plumber.full_name()} · {visit.kind.job_type.label}"</b>
+    <p>
+      {reason_for(records.books, at)}
+      if visit.missing is some(part) { " Missing from the van: {part.label}." }
+    </p>
+    <p class="muted">{consequence_of(records.books, at)}</p>
+  </li>
+}
+
+fn reason_for(books: Ledger, at: Size) -> Text {
+  visit = books.visits[at]
+  if visit.is_planned { return "A planned second visit." }
+  earlier = books.returns.find(some(at)) else return "A new call."
+  origin = books.visits[earlier]
+  "A return, {words.count(visit.day - origin.day, "day")} after {origin.plumber.first_name}’s job of {words.date(origin.day)}."
+}
+
+fn consequence_of(books: Ledger, at: Size) -> Text {
+  visit = books.visits[at]
+  match books.outcome(at) {
+    :held => "It held for the full {books.period} days."
+    :called_back => "It came back, which counts as a callback for {visit.plumber.first_name}."
+    :too_recent => "It isn’t counted as a job until {words.date(visit.day + books.period)}."
+    :planned => "It never counts."
+  }
+}
