@@ -5,6 +5,7 @@ import ./views/details { Details }
 import ./views/findings { Findings }
 import ./views/history { History }
 import ./views/plot { Plot }
+import ./views/profile { Profile }
 import ./views/ranking { Ranking }
 
 view Page() {
@@ -19,6 +20,7 @@ view Page() {
       </div>
       <Details/>
     </main>
+    <Profile/>
     <History/>
     <tooltips.Tooltips/>
   </div>

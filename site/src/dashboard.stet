@@ -1,12 +1,13 @@
 // Which jobs the dispatcher has chosen, and the figures that follow from them.
 import ./records
 import ./rules/filter { Choice, Filter }
-import ./rules/team
+import ./rules/team { Score }
 import ./rules/vans
 import ./rules/visit { Plumber }
 
 pub var chosen = Filter()
 var pointed_at: Plumber? = none
+var opened: Plumber? = none
 
 // `all_jobs` has every job that counts, and `jobs` has those that fit the choices.
 pub live all_jobs = records.books.jobs()
@@ -14,9 +15,19 @@ pub live jobs = @chosen.apply(@all_jobs)
 pub live scores = team.scores(@jobs)
 pub live standings = team.standings(@scores)
 pub live shortages = vans.shortages(@jobs, @all_jobs)
+pub live opened_score: Score? = @scores.first_where(one => @opened == one.plumber)
 
 pub fn toggle(choice: Choice) { @chosen = @chosen.toggling(choice) }
 pub fn show_all_jobs() { @chosen = Filter() }
+
+// A replay stops, so that the figures hold still while they're read.
+pub fn open_profile(plumber: Plumber) {
+  records.pause()
+  @pointed_at = none
+  @opened = plumber
+}
+
+pub fn close_profile() { @opened = none }
 
 // Pointing at a plumber in one drawing picks them out in both.
 pub fn point_at(plumber: Plumber?) { @pointed_at = plumber }

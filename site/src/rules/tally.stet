@@ -12,6 +12,9 @@ pub type Verdict = above | as_expected | below | too_few
 
 pub fn Tally.expected(self) -> F64 { F64(@expected_millionths) / F64(one_callback) }
 
+// How far a drawing has to reach to show both the actual and the expected callbacks.
+pub fn Tally.larger_count(self) -> F64 { max(F64(@callbacks), @expected()) }
+
 // The raw share of the jobs that were called back.
 pub fn Tally.rate(self) -> F64 {
   if @jobs == 0 { 0.0 } else { F64(@callbacks) / F64(@jobs) }

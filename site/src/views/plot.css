@@ -19,7 +19,7 @@ text { dominant-baseline: central }
 .riser { stroke: var(--verdict); stroke-width: 3.5 }
 .riser.tone-too_few { stroke-width: 1.5; stroke-dasharray: 3 3 }
 
-.marker { text-anchor: middle }
+.marker { text-anchor: middle; cursor: pointer }
 .marker circle { fill: var(--verdict); stroke: var(--card); stroke-width: 2 }
 .initial { fill: var(--card); font-weight: 700 }
 .name { fill: var(--verdict); stroke: var(--card); stroke-width: 3; stroke-linejoin: round; paint-order: stroke; font-size: 13px; font-weight: 600 }

@@ -8,8 +8,7 @@ import ./words
 
 pub view Plot() {
   live shown = dashboard.scores.filter(one => one.tally.jobs > 0)
-  live scale =
-    Scale(@shown.map(one => max(one.tally.expected(), F64(one.tally.callbacks))).max() else 0.0)
+  live scale = Scale(@shown.map(one => one.tally.larger_count()).max() else 0.0)
   live dots = lay_out(@shown, @scale)
 
   <section class="panel plot">
@@ -115,10 +114,14 @@ view Marker(dot: Dot) {
     class="marker tone-{dot.score.verdict.name}"
     class.dimmed={dashboard.is_dimmed(@plumber)}
     transform="translate({dot.center.x} {dot.center.y})"
-    role="img"
+    role="button"
+    tabindex="0"
     aria-label={@summary}
     data-tip={@summary}
     data-plumber={@plumber.name}
+    on.click={dashboard.open_profile(@plumber)}
+    on.keydown.enter.prevent={dashboard.open_profile(@plumber)}
+    on.keydown.space.prevent={dashboard.open_profile(@plumber)}
     on.pointerenter={dashboard.point_at(@plumber)}
     on.pointerleave={dashboard.point_at(none)}
   >

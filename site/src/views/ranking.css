@@ -4,6 +4,7 @@ text { dominant-baseline: central; fill: var(--verdict) }
 .figure { text-anchor: end; font-variant-numeric: tabular-nums }
 .empty { margin-block: auto }
 
+.run { cursor: pointer }
 path { fill: none }
 rect { fill: var(--verdict) }
 .casing { stroke: var(--card); stroke-width: 9 }

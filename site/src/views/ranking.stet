@@ -14,7 +14,7 @@ pub view Ranking() {
   <section class="panel ranking">
     <hgroup>
       <h2>"A fairer ranking"</h2>
-      <p>"Best first. 1.00× is just what their jobs predict."</p>
+      <p>"Best first. 1.00× is just what their jobs predict. Click anyone to see why."</p>
     </hgroup>
     if dashboard.standings.is_empty() {
       <p class="empty">"Nobody has enough of these jobs to be ranked."</p>
@@ -47,6 +47,7 @@ view Run(standing: Standing) {
     role="listitem"
     aria-label="{@plumber.first_name}: place {standing.raw_place} raw, and {standing.fair_place} against expected"
     data-plumber={@plumber.name}
+    on.click={dashboard.open_profile(@plumber)}
     on.pointerenter={dashboard.point_at(@plumber)}
     on.pointerleave={dashboard.point_at(none)}
   >

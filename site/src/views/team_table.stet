@@ -54,6 +54,9 @@ pub view TeamTable() {
   <data_table.Table table={@table} label="Plumbers" cards={false} class="pin-first">
     view cell(line, field) {
       match field {
+        "name" => <button class="link" on.click={dashboard.open_profile(line.plumber)}>
+          {line.name}
+        </button>
         "verdict" => <VerdictBadge verdict={line.verdict}/>
         "tally.jobs" => "{line.tally.jobs.with_commas()}"
         "rate" => "{words.rate(line.tally.callbacks, line.tally.jobs)}"
