@@ -6,6 +6,9 @@ import ./visit { Kind }
 // How many jobs there were, and how many of them were called back.
 pub data Record { jobs: Size = 0, callbacks: Size = 0 }
 
+// The callback rate in whole percent, for the length of a bar or the depth of a tint.
+pub fn Record.percent(self) -> Int { 100 * @callbacks / max(@jobs, 1) }
+
 pub fn record_of(jobs: [Job]) -> Record {
   Record { jobs: jobs.size, callbacks: jobs.count(job => job.is_called_back) }
 }

@@ -28,17 +28,16 @@ view Group(title: Str, choices: [Choice]) {
 
 view Option(choice: Choice) {
   live record = dashboard.chosen.preview(choice, dashboard.all_jobs)
-  live percent = 100 * @record.callbacks / max(@record.jobs, 1)
 
   <button
     class="plain choice"
     class.thin={@record.jobs < fewest_jobs}
     aria-label={choice.label()}
     aria-pressed={dashboard.chosen.choices.has(choice)}
-    data-tip="{words.count(@record.callbacks, "callback")} on {words.count(@record.jobs, "job")}"
+    data-tip={words.record(@record)}
     on.click={dashboard.toggle(choice)}
   >
-    <span class="bar" style.width="{@percent}%"></span>
+    <span class="bar" style.width="{@record.percent()}%"></span>
     <span>{choice.label()}</span>
     <span class="rate">{words.rate(@record.callbacks, @record.jobs)}</span>
   </button>

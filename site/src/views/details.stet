@@ -1,5 +1,6 @@
 // The tabs under the plot, which hold the figures behind it.
 import widgets/tabs
+import ./method { Method }
 import ./team_table { TeamTable }
 import ./van_table { VanTable }
 import ./visit_log { VisitLog }
@@ -8,6 +9,7 @@ table Topic | label: Str {
   plumbers  | "Plumbers"
   vans      | "Van stock"
   visits    | "Visits"
+  method    | "How it works"
 }
 
 pub view Details() {
@@ -28,6 +30,7 @@ pub view Details() {
         :plumbers => <TeamTable/>
         :vans => <VanTable/>
         :visits => <VisitLog/>
+        :method => <Method/>
       }
     </tabs.Panel>
   </section>

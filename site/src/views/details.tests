@@ -1,6 +1,6 @@
 import test_tabs { BrowserTab, css, open_tab, role }
 import ../model
-import ../rules/visit { Part, Plumber }
+import ../rules/visit { BuildingAge, JobType, Kind, Part, Plumber }
 import ./words
 
 with test_tabs
@@ -59,4 +59,20 @@ test "the van table has each part's cost, and each van's shortages" {
   expect tab.count(css("mark")) == 5
   tab.click("Nothing missing")
   expect tab.is_visible("No part was missing on these jobs.")
+}
+
+test "the method gives the period and the normal rates that are in use" {
+  tab = open_tab("/")
+  tab.click("14 days")
+  tab.click("Nothing missing")
+  tab.click(role(:tab, "How it works"))
+  expect tab.has_text(css(".method"), "within 14 days is a return")
+
+  jobs = model.stocked(model.jobs(period: 14))
+  for at, job_type in JobType.all {
+    kinds = BuildingAge.all.map(age => Kind { job_type, age })
+    rates = kinds.map(kind => model.rate(jobs.filter(job => job.visit.kind == kind)))
+    expect row_texts(tab, at)[0] == job_type.label
+    expect row_texts(tab, at)[1..] == rates.map(rate => "{(100.0 * rate).to_fixed(1)}%")
+  }
 }

@@ -1,6 +1,7 @@
 // How figures and verdicts are put into words.
 import locale
 import ../rules/filter { Choice, Filter }
+import ../rules/norms { Record }
 import ../rules/tally { Tally, Verdict }
 import ../rules/team { Support }
 import ../rules/visit { Day, Plumber }
@@ -15,6 +16,10 @@ pub table verdict(of: Verdict) -> Str {
 
 pub fn count(number: Int, noun: Str) -> Text {
   "{number.with_commas()} {noun}{if number == 1 { "" } else { "s" }}"
+}
+
+pub fn record(of: Record) -> Text {
+  "{count(of.callbacks, "callback")} on {count(of.jobs, "job")}"
 }
 
 pub fn comparison(tally: Tally) -> Text {

@@ -1,0 +1,81 @@
+// Explains the sums, beside the rates that the expected callbacks come from.
+import fields
+import extra/data_table { Column, column }
+import ../dashboard
+import ../records
+import ../rules/norms { Norms, Record }
+import ../rules/tally { fewest_jobs }
+import ../rules/visit { BuildingAge, JobType, Kind }
+import ./words
+
+pub view Method() {
+  <div class="method">
+    <ol>
+      <li>
+        <b>"Link the returns. "</b>
+        "A call to the same address and fixture within {records.period} days is a return. "
+        "It’s linked to the last job there, and to no other."
+      </li>
+      <li>
+        <b>"Leave out what can’t be judged. "</b>
+        "Planned second visits never count. Nor does a job until it’s {records.period} days old, "
+        "even if it has already come back."
+      </li>
+      <li>
+        <b>"Add up what’s expected. "</b>
+        "Each job carries the whole team’s rate for its type and its building’s age. "
+        "Ten jobs at 40% and ten at 5% should bring 4.5 callbacks."
+      </li>
+      <li>
+        <b>"Allow for luck. "</b>
+        "With 16 expected, anything from 8 to 25 could be luck. That’s the plot’s blue band. "
+        "A flag needs a dot outside it, and at least {fewest_jobs} jobs."
+      </li>
+      <li>
+        <b>"Then talk. "</b>
+        "Click through enough choices, and someone will land outside the band by chance. "
+        "A flag is a reason to ask, and doesn’t prove anything."
+      </li>
+    </ol>
+    <NormalRates/>
+  </div>
+}
+
+pub data Line { job_type: JobType }
+pub Line is fields.Fields
+
+fn columns() -> List<Column> {
+  ages = BuildingAge.all.map(age => column(age.name, age.label, numeric: true, has_data: false))
+  [column("job_type", "Job type", sortable: false)] + ages
+}
+
+view NormalRates() {
+  live usual = Norms(dashboard.jobs)
+  live lines = JobType.all.map(job_type => Line { job_type })
+  live table = data_table.table(@lines, line => line.job_type.name, columns())
+
+  <div class="rates">
+    <hgroup>
+      <h3>"What each kind of job normally brings"</h3><p>{words.scope(dashboard.chosen)}</p>
+    </hgroup>
+    <data_table.Table table={@table} label="Normal callback rates" cards={false}>
+      view cell(line, field) {
+        if BuildingAge.from_name(field) is some(age) {
+          <Rate record={@usual.record(Kind { job_type: line.job_type, age })}/>
+        } else {
+          "{line.job_type.label}"
+        }
+      }
+    </data_table.Table>
+  </div>
+}
+
+view Rate(record: Record) {
+  <span
+    class="heat"
+    style.background-color="rgb(192 122 69 / {record.percent()}%)"
+    data-tip={words.record(record)}
+  >
+    {words.rate(record.callbacks, record.jobs)}
+  </span>
+}
