@@ -4,7 +4,7 @@
 
 :root {
   --font-heading: "Iowan Old Style", Charter, Georgia, "Liberation Serif", serif;
-  --paper: light-dark(#f5f1ea, #121617);
+  --paper: light-dark(#f5f1ea, #131110);
   --copper: #c07a45;
   --copper-shine: #f2c59c;
   --water: light-dark(#e0eff3, #1a3138);
@@ -47,6 +47,7 @@ html, body { background: var(--paper) }
 main { display: grid; grid-template-columns: minmax(0, 1fr); gap: 1rem; padding: 1rem var(--gutter) 3rem }
 
 .panel {
+  --background: var(--card);
   display: flex;
   flex-direction: column;
   gap: 0.75rem;
@@ -60,8 +61,9 @@ main { display: grid; grid-template-columns: minmax(0, 1fr); gap: 1rem; padding:
 h2 { margin: 0; font: 700 1.35rem/1.25 var(--font-heading) }
 .panel hgroup p, .note { margin: 0; font-size: 0.8125rem; color: var(--muted-foreground) }
 
-.explorer { display: grid; grid-template-columns: 15rem minmax(0, 1fr) 21rem; gap: 1rem }
-.details { min-height: 37rem }
+.explorer { display: grid; grid-template-columns: clamp(13rem, 16vw, 15rem) minmax(0, 1fr) clamp(17.5rem, 23vw, 21rem); gap: 1rem }
+.details { min-height: 28rem }
+table .link { white-space: nowrap }
 .dimmed { opacity: 0.25 }
 
 @media (max-width: 72rem) {

@@ -1,6 +1,7 @@
 // Which jobs the dispatcher has chosen, and the figures that follow from them.
 import ./records
 import ./rules/filter { Choice, Filter }
+import ./rules/norms { Norms }
 import ./rules/team { Score }
 import ./rules/vans
 import ./rules/visit { Plumber }
@@ -12,7 +13,12 @@ var opened: Plumber? = none
 // `all_jobs` has every job that counts, and `jobs` has those that fit the choices.
 pub live all_jobs = records.books.jobs()
 pub live jobs = @chosen.apply(@all_jobs)
-pub live scores = team.scores(@jobs)
+
+// The norms ignore the choices. Otherwise the one van that lacks a part would be compared with
+// itself when that part is chosen, and would look fine.
+pub live usual = Norms(@all_jobs)
+
+pub live scores = team.scores(@jobs, @usual)
 pub live standings = team.standings(@scores)
 pub live shortages = vans.shortages(@jobs, @all_jobs)
 pub live opened_score: Score? = @scores.first_where(one => @opened == one.plumber)

@@ -11,8 +11,8 @@ fn score(plumber: Plumber, jobs: [Job], usual: Norms) -> Score {
   Score { plumber, tally, verdict: tally.verdict() }
 }
 
-// Compares each plumber's share of these jobs with the whole team's record on them.
-pub fn scores(jobs: [Job]) -> List<Score> {
+// Compares each plumber's share of these jobs with what jobs of those kinds usually bring.
+pub fn scores(jobs: [Job], usual: Norms) -> List<Score> {
   claim result.map(one => one.plumber) == Plumber.all
   claim every one in result {
     one.tally.jobs == jobs.count(job => job.plumber == one.plumber)
@@ -33,7 +33,6 @@ pub fn scores(jobs: [Job]) -> List<Score> {
     }
   }
 
-  usual = Norms(jobs)
   Plumber.all.map(plumber => score(plumber, jobs, usual))
 }
 
@@ -65,8 +64,7 @@ pub fn most_underrated(all: [Standing]) -> Standing? {
 pub data Share { key job_type: JobType, tally: Tally }
 
 // Splits one plumber's tally among the job types that they did.
-pub fn mix_of_work(plumber: Plumber, jobs: [Job]) -> List<Share> {
-  usual = Norms(jobs)
+pub fn mix_of_work(plumber: Plumber, jobs: [Job], usual: Norms) -> List<Share> {
   own = jobs.filter(job => job.plumber == plumber)
   shares = JobType.all.map(job_type => Share {
     job_type,
@@ -76,26 +74,24 @@ pub fn mix_of_work(plumber: Plumber, jobs: [Job]) -> List<Share> {
   shares.filter(share => share.tally.jobs > 0)
 }
 
-pub type Support = restock(stocked: Tally) | coach(weakest: Share, mentor: Plumber?) | review
+pub type Support = restock(short: Tally) | coach(weakest: Share, mentor: Plumber?) | review
 
-// Looks for the cause of a plumber's extra callbacks. It's the van if they do as expected once they
-// have the parts, and over half of the gap goes. Next it's a job type that earns a flag by itself.
-pub fn support_for(flagged: Score, jobs: [Job]) -> Support {
-  with_parts = jobs.filter(job => job.missing is none)
-  stocked = score(flagged.plumber, with_parts, Norms(with_parts))
-  if stocked.verdict is :as_expected | :below
-      and stocked.tally.excess() < flagged.tally.excess() / 2.0 {
-    return :restock(stocked.tally)
+// Looks for the cause of a plumber's extra callbacks. It's the van if their jobs with a part
+// missing hold over half of the gap, and would earn a flag alone. Next it's a job type that would.
+pub fn support_for(flagged: Score, jobs: [Job], usual: Norms) -> Support {
+  short = score(flagged.plumber, jobs.filter(job => job.missing is not none), usual)
+  if short.verdict == :above and short.tally.excess() > flagged.tally.excess() / 2.0 {
+    return :restock(short.tally)
   }
 
-  weak = mix_of_work(flagged.plumber, jobs).filter(share => share.tally.verdict() == :above)
+  weak = mix_of_work(flagged.plumber, jobs, usual).filter(share => share.tally.verdict() == :above)
   weakest = weak.max_by(share => share.tally.excess()) else return :review
-  :coach(weakest, mentor_for(weakest.job_type, jobs))
+  :coach(weakest, mentor_for(weakest.job_type, jobs, usual))
 }
 
 // Whoever has saved the most callbacks on this job type, over enough jobs to tell.
-fn mentor_for(job_type: JobType, jobs: [Job]) -> Plumber? {
-  all = scores(jobs.filter(job => job.kind.job_type == job_type))
+fn mentor_for(job_type: JobType, jobs: [Job], usual: Norms) -> Plumber? {
+  all = scores(jobs.filter(job => job.kind.job_type == job_type), usual)
   able = all.filter(one => one.verdict != :too_few and one.tally.excess() < 0.0)
   able.min_by(one => one.tally.excess())?.plumber
 }

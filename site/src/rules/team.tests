@@ -1,13 +1,17 @@
 import ./examples { batch, easy, hard }
 
-fn score_of(plumber: Plumber, jobs: [Job]) -> Score { scores(jobs)[Int(plumber)] }
+fn score_of(plumber: Plumber, jobs: [Job]) -> Score { scores(jobs, Norms(jobs))[Int(plumber)] }
+
+fn support_of(plumber: Plumber, jobs: [Job]) -> Support {
+  support_for(score_of(plumber, jobs), jobs, Norms(jobs))
+}
 
 test "the best plumber has the worst jobs and the worst raw rate, and comes first" {
   jobs = batch(:rosa, hard, 200, 50)
     + batch(:dean, hard, 50, 35)
     + batch(:dean, easy, 150, 6)
     + batch(:june, easy, 100, 4)
-  places = standings(scores(jobs))
+  places = standings(scores(jobs, Norms(jobs)))
   expect places.map(one => (one.score.plumber, one.raw_place, one.fair_place, one.score.verdict))
     == [(:rosa, 3, 1, :below), (:dean, 2, 3, :above), (:june, 1, 2, :as_expected)]
   expect most_underrated(places)?.score.plumber == :rosa
@@ -16,20 +20,27 @@ test "the best plumber has the worst jobs and the worst raw rate, and comes firs
 test "a newcomer with a dreadful start is neither flagged nor ranked" {
   jobs = batch(:finn, easy, 29, 29) + batch(:june, easy, 500, 5)
   expect score_of(:finn, jobs).verdict == :too_few
-  expect standings(scores(jobs)).map(one => one.score.plumber) == [:june]
+  expect standings(scores(jobs, Norms(jobs))).map(one => one.score.plumber) == [:june]
 }
 
 test "with no jobs, nobody is judged" {
-  expect standings(scores([])).is_empty()
+  expect standings(scores([], Norms([]))).is_empty()
   expect most_underrated([]) is none
 }
 
-test "a gap that closes when the parts are aboard is put down to the van" {
+test "a gap on jobs with a part missing is put down to the van" {
   jobs = batch(:omar, easy, 100, 5)
     + batch(:omar, easy, 60, 30, missing: :cartridge)
-    + batch(:june, easy, 400, 20)
-  expect support_for(score_of(:omar, jobs), jobs)
-    == :restock(Tally { jobs: 100, callbacks: 5, expected_millionths: 5_000_000 })
+    + batch(:june, easy, 340, 15)
+  expect support_of(:omar, jobs)
+    == :restock(Tally { jobs: 60, callbacks: 30, expected_millionths: 6_000_000 })
+}
+
+test "the van isn't blamed when most of the gap is on jobs that had their parts" {
+  jobs = batch(:dean, easy, 100, 50)
+    + batch(:dean, easy, 30, 15, missing: :cartridge)
+    + batch(:june, easy, 520, 0)
+  expect support_of(:dean, jobs) is :coach(_, some(:june))
 }
 
 test "a gap on one job type gets a mentor, who has done enough of those jobs" {
@@ -42,7 +53,7 @@ test "a gap on one job type gets a mentor, who has done enough of those jobs" {
     tally: Tally { jobs: 40, callbacks: 30, expected_millionths: 16_000_000 },
   }
 
-  expect support_for(score_of(:dean, jobs), jobs) == :coach(repiping, :rosa)
+  expect support_of(:dean, jobs) == :coach(repiping, :rosa)
 }
 
 test "no job type is blamed on only a few jobs" {
@@ -50,5 +61,5 @@ test "no job type is blamed on only a few jobs" {
     + batch(:dean, easy, 20, 15)
     + batch(:rosa, hard, 200, 10)
     + batch(:rosa, easy, 200, 10)
-  expect support_for(score_of(:dean, jobs), jobs) == :review
+  expect support_of(:dean, jobs) == :review
 }

@@ -1,4 +1,5 @@
 import ../rules/ledger { Ledger }
+import ../rules/norms { Norms }
 import ../rules/team
 import ../rules/vans
 
@@ -9,7 +10,7 @@ test "a sample is the same each time, and differs from the next" {
 
 test "the rules find the habits that were planted in the first sample" {
   jobs = Ledger(invent(1), last_day, 30).jobs()
-  scores = team.scores(jobs)
+  scores = team.scores(jobs, Norms(jobs))
   ace = team.most_underrated(team.standings(scores)) else panic("nobody is underrated")
   expect (ace.score.plumber, ace.raw_place, ace.fair_place) == (:rosa, 9, 1)
   expect scores.filter(one => one.verdict == :above).map(one => one.plumber) == [:dean, :omar]

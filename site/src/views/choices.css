@@ -1,4 +1,4 @@
-.choices { justify-content: space-between; padding: 1rem }
+.choices { gap: 1rem; padding: 1rem }
 
 .group-title { display: flex; justify-content: space-between; margin: 0 0 0.3rem; font-size: 0.8125rem }
 .group-title span { font-size: 0.75rem; color: var(--muted-foreground) }
@@ -11,7 +11,7 @@
   justify-content: space-between;
   gap: 0.5rem;
   min-height: 0;
-  padding: 0.2rem 0.5rem;
+  padding: 0.28rem 0.5rem;
   overflow: hidden;
   border-radius: 5px;
   background: var(--muted);

@@ -17,7 +17,7 @@ test "a job type, a building age and a missing part each reshape the plot" {
 
   short = prewar.filter(job => job.visit.missing == :cartridge)
   tab.click("Mixer cartridge")
-  expect_plot_of(tab, short)
+  expect_plot_of(tab, short, all: model.jobs())
   expect tab.is_visible("Faucets · Built before 1940 · Mixer cartridge missing · {short.size} jobs")
 
   unjudged = Plumber.all.count(plumber => 0 < model.by_plumber(plumber, short).size < 30)

@@ -11,13 +11,19 @@
 }
 h1 { display: flex; align-items: center; gap: 0.5rem; margin: 0; font-size: 1.5rem }
 h1 :global(svg) { color: var(--copper-shine) }
-.sample { display: flex; align-items: baseline; gap: 0.75rem; margin: 0 auto 0 0; color: #b9cfd3 }
+.sample { display: flex; flex: 1; flex-wrap: wrap; align-items: baseline; gap: 0 0.75rem; margin: 0; white-space: nowrap; color: #b9cfd3 }
 
 .period { display: flex; flex-wrap: wrap; align-items: center; gap: 0.25rem 0.6rem }
 .segmented, .masthead > button { background: #ffffff1a }
 .masthead > button:hover { background: #ffffff30 }
 .segmented button { color: inherit }
 .segmented [aria-pressed="true"] { color: #10343c; background: var(--copper-shine) }
+
+@media (max-width: 50rem) {
+  h1 { width: 100% }
+  .period { order: 1 }
+  .segmented button { padding-inline: 0.45rem; font-size: 0.8125rem }
+}
 
 .timeline { display: flex; align-items: center; gap: 0.75rem; padding-top: 0.6rem; border-top: 1px solid var(--border) }
 .timeline button { flex: none; min-width: 8.25rem }

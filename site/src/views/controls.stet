@@ -8,9 +8,9 @@ const periods: List<Size> = [14, 30, 60, 90]
 
 pub view Masthead() {
   <header class="masthead dark">
-    <h1><Icon name={icons.wrench}/>"Return Visits"</h1>
+    <h1><Icon name={icons.wrench}/>"Plumbing Return Visits"</h1>
     <p class="sample">
-      "Invented records, sample {records.sample}"
+      "Invented year no. {records.sample}"
       if records.sample != 1 {
         <button class="link" on.click={records.open_sample(1)}>"Back to the first"</button>
       }

@@ -21,9 +21,9 @@ test "another year keeps the choices, and the first can be had back" {
   tab = open_tab("/")
   tab.click("Nothing missing")
   tab.click("Invent another year")
-  expect_plot_of(tab, model.stocked(model.jobs(sample: 2)))
+  expect_plot_of(tab, model.stocked(model.jobs(sample: 2)), all: model.jobs(sample: 2))
   tab.click("Back to the first")
-  expect_plot_of(tab, model.stocked(model.jobs()))
+  expect_plot_of(tab, model.stocked(model.jobs()), all: model.jobs())
 }
 
 test "a replay runs to the year's end and stops" {

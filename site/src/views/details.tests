@@ -61,14 +61,14 @@ test "the van table has each part's cost, and each van's shortages" {
   expect tab.is_visible("No part was missing on these jobs.")
 }
 
-test "the method gives the period and the normal rates that are in use" {
+test "the method gives the period and the normal rates, which a choice doesn't change" {
   tab = open_tab("/")
   tab.click("14 days")
   tab.click("Nothing missing")
   tab.click(role(:tab, "How it works"))
   expect tab.has_text(css(".method"), "within 14 days is a return")
 
-  jobs = model.stocked(model.jobs(period: 14))
+  jobs = model.jobs(period: 14)
   for at, job_type in JobType.all {
     kinds = BuildingAge.all.map(age => Kind { job_type, age })
     rates = kinds.map(kind => model.rate(jobs.filter(job => job.visit.kind == kind)))

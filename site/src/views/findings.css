@@ -10,6 +10,10 @@ p { margin: 0; font-size: 0.875rem; line-height: 1.45; color: var(--muted-foregr
 b { font-weight: 600; color: var(--foreground) }
 
 @media (max-width: 84rem) {
+  strong { font-size: 1.125rem }
+}
+
+@media (max-width: 72rem) {
   .findings .panel { min-height: 10.6rem }
 }
 

@@ -50,7 +50,8 @@ view NeedsSupport() {
       <strong>"{words.names(@flagged.map(one => one.plumber))} had {extra}"</strong>
       for one in @flagged {
         <p>
-          <b>"{one.plumber.first_name}: "</b>{words.advice(team.support_for(one, dashboard.jobs))}
+          <b>"{one.plumber.first_name}: "</b>
+          {words.advice(team.support_for(one, dashboard.jobs, dashboard.usual))}
         </p>
       }
     }

@@ -20,7 +20,7 @@ test "the findings name the underrated plumber, those who need support and the p
   expect tab.texts(css(".support strong, .support p")) == [
     "Dean and Omar had about 67 extra callbacks",
     "Dean: Pair with Ines on blocked drains.",
-    "Omar: Restock the van. With the parts, the work is fine.",
+    "Omar: Restock the van.",
   ]
 
   short = jobs.filter(job => job.visit.missing is some(:cartridge | :coupling | :thermocouple))
@@ -46,4 +46,10 @@ test "on a handful of jobs, the findings name nobody" {
   tab.click("Wax ring")
   expect tab.texts(css(".findings strong"))
     == ["Too few jobs to say", "Too few jobs to say", "No clear case for any part"]
+}
+
+test "choosing a costly part flags the van that lacks it, even if no other van does" {
+  tab = open_tab("/")
+  tab.click("Pipe coupling")
+  expect tab.texts(css(".support p")) == ["Omar: Restock the van."]
 }

@@ -3,7 +3,7 @@ import fields
 import extra/data_table { Column, column }
 import ../dashboard
 import ../records
-import ../rules/norms { Norms, Record }
+import ../rules/norms { Record }
 import ../rules/tally { fewest_jobs }
 import ../rules/visit { BuildingAge, JobType, Kind }
 import ./words
@@ -50,18 +50,18 @@ fn columns() -> List<Column> {
 }
 
 view NormalRates() {
-  live usual = Norms(dashboard.jobs)
   live lines = JobType.all.map(job_type => Line { job_type })
   live table = data_table.table(@lines, line => line.job_type.name, columns())
 
   <div class="rates">
     <hgroup>
-      <h3>"What each kind of job normally brings"</h3><p>{words.scope(dashboard.chosen)}</p>
+      <h3>"What each kind of job normally brings"</h3>
+      <p>"From all the jobs that count, whatever is chosen above."</p>
     </hgroup>
     <data_table.Table table={@table} label="Normal callback rates" cards={false}>
       view cell(line, field) {
         if BuildingAge.from_name(field) is some(age) {
-          <Rate record={@usual.record(Kind { job_type: line.job_type, age })}/>
+          <Rate record={dashboard.usual.record(Kind { job_type: line.job_type, age })}/>
         } else {
           "{line.job_type.label}"
         }

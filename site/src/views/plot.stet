@@ -84,7 +84,7 @@ view Axes(scale: Scale) {
     <text class="title" transform="translate(8 {(top + bottom) / 2.0}) rotate(-90)">
       "Actual callbacks"
     </text>
-    <text class="hint" x={left + 12.0} y={top + 20.0}>"More returns than expected"</text>
+    <text class="hint" x={left + 4.0} y={top - 14.0}>"More returns than expected"</text>
     <text class="hint" x={right - 12.0} y={bottom - 20.0} text-anchor="end">
       "Fewer returns than expected"
     </text>

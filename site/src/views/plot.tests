@@ -13,14 +13,15 @@ fn read_dot(tab: BrowserTab, plumber: Plumber) -> (F64, F64)? {
 
 fn last_tick(tab: BrowserTab, axis: Str) -> F64? { tab.texts(css(axis)).last()?.to_float() }
 
-// Checks that the plot shows these jobs, and no others.
-pub fn expect_plot_of(tab: BrowserTab, jobs: [Done]) {
+// Checks that the plot shows these jobs, and no others. If they're a selection, `all` has what
+// they were selected from.
+pub fn expect_plot_of(tab: BrowserTab, jobs: [Done], all: [Done]? = none) {
   busy = Plumber.all.filter(plumber => not model.by_plumber(plumber, jobs).is_empty())
   expect tab.count(css(".marker")) == busy.size
   for plumber in busy {
     own = model.by_plumber(plumber, jobs)
     (expected, actual) = read_dot(tab, plumber) else panic("{plumber.name}'s dot can't be read")
-    expect (expected - model.expected(own, jobs)).abs() < 0.05
+    expect (expected - model.expected(own, all else jobs)).abs() < 0.05
     expect (actual - F64(model.callbacks(own))).abs() < 0.05
   }
 }

@@ -2,11 +2,11 @@
 import ../rules/tally
 
 pub const width = 680.0
-pub const height = 470.0
+pub const height = 480.0
 pub const left = 56.0
 pub const right = 660.0
-pub const top = 14.0
-pub const bottom = 418.0
+pub const top = 24.0
+pub const bottom = 428.0
 
 pub data Point { x: F64, y: F64 }
 
@@ -21,7 +21,7 @@ pub fn Scale.new(largest: F64) -> Scale {
     for multiple in [1, 2, 5] {
       step = multiple * power
       steps = (needed / F64(step)).ceil().to_int_clamped()
-      if steps <= 8 { return Scale { step, steps } }
+      if steps <= 10 { return Scale { step, steps } }
     }
 
     power *= 10

@@ -1,4 +1,5 @@
 .profile { width: min(40rem, 100vw); max-width: none }
+hgroup p { display: flex; flex-wrap: wrap; align-items: center; gap: 0.6rem }
 h3 { margin: 0; font-size: 0.9375rem }
 
 .figures { display: grid; grid-template-columns: repeat(3, 1fr) }

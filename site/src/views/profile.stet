@@ -1,5 +1,6 @@
 // One plumber's figures: where their callbacks came from, and what might help.
 import icons { Icon }
+import locale
 import extra/data_table { column }
 import widgets/dialog
 import ../dashboard
@@ -54,7 +55,7 @@ view Reading(score: Score) {
       :as_expected => "Any gap here is small enough to be luck."
       :below => "That’s clearly fewer callbacks than these kinds of jobs normally bring."
       :above => {
-        support = team.support_for(score, dashboard.jobs)
+        support = team.support_for(score, dashboard.jobs, dashboard.usual)
         <b>{words.advice(support)}</b>" {evidence(support)}"
       }
     }
@@ -63,14 +64,14 @@ view Reading(score: Score) {
 
 fn evidence(support: Support) -> Text {
   match support {
-    :restock(stocked) => "Jobs with nothing missing brought {words.comparison(stocked)}."
+    :restock(short) => "Jobs with a part missing brought {words.comparison(short)}."
     :coach(weakest, _) => "Those jobs brought {words.comparison(weakest.tally)}."
     :review => "Neither missing parts nor any one job type clearly explains the gap."
   }
 }
 
 view MixOfWork(plumber: Plumber) {
-  live shares = team.mix_of_work(plumber, dashboard.jobs)
+  live shares = team.mix_of_work(plumber, dashboard.jobs, dashboard.usual)
   live longest = @shares.map(one => max(one.tally.larger_count(), 1.0)).max() else 1.0
 
   <div>
@@ -111,10 +112,10 @@ view Callbacks(plumber: Plumber) {
     <h3>"The jobs that came back"</h3>
     <data_table.Table table={@table} label="Callbacks" empty="None of these jobs came back.">
       view cell(line, field) {
-        if field == "site.address" {
-          <AddressButton site={line.site}/>
-        } else {
-          "{@table.cell_text(line, field)}"
+        match field {
+          "site.address" => <AddressButton site={line.site}/>
+          "date" => "{locale.date(line.date)}"
+          else => "{@table.cell_text(line, field)}"
         }
       }
     </data_table.Table>

@@ -2,11 +2,9 @@
 import ../dashboard
 import ../rules/tally { fewest_jobs }
 import ../rules/team { Standing }
-import ../rules/visit { Plumber }
 import ./words
 
 const row_height = 44
-const height = (Plumber.all.size + 1) * row_height
 
 pub view Ranking() {
   live unranked = dashboard.scores.filter(one => one.verdict == :too_few).map(one => one.plumber)
@@ -19,7 +17,11 @@ pub view Ranking() {
     if dashboard.standings.is_empty() {
       <p class="empty">"Nobody has enough of these jobs to be ranked."</p>
     } else {
-      <svg viewBox="0 0 290 {height}" role="list" aria-label="Raw and fair rankings">
+      <svg
+        viewBox="0 0 290 {level(dashboard.standings.size) + 12}"
+        role="group"
+        aria-label="Raw and fair rankings"
+      >
         <text class="heading" x="0" y="12">"Raw callback rate"</text>
         <text class="heading" x="290" y="12" text-anchor="end">"Actual ÷ expected"</text>
         for standing in dashboard.standings key standing.score.plumber {
@@ -44,10 +46,13 @@ view Run(standing: Standing) {
   <g
     class="run tone-{standing.score.verdict.name}"
     class.dimmed={dashboard.is_dimmed(@plumber)}
-    role="listitem"
+    role="button"
+    tabindex="0"
     aria-label="{@plumber.first_name}: place {standing.raw_place} raw, and {standing.fair_place} against expected"
     data-plumber={@plumber.name}
     on.click={dashboard.open_profile(@plumber)}
+    on.keydown.enter.prevent={dashboard.open_profile(@plumber)}
+    on.keydown.space.prevent={dashboard.open_profile(@plumber)}
     on.pointerenter={dashboard.point_at(@plumber)}
     on.pointerleave={dashboard.point_at(none)}
   >

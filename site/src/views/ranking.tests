@@ -1,5 +1,6 @@
 import test_tabs { css, open_tab }
 import ../model
+import ../rules/visit { Plumber }
 
 with test_tabs
 

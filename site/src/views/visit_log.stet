@@ -1,5 +1,6 @@
 // Every visit in the records, and whether it counted.
 import fields
+import locale
 import time
 import extra/data_table { DataTable, FilterOption, column }
 import ../records
@@ -63,6 +64,7 @@ pub view VisitLog() {
     view cell(line, field) {
       match field {
         "site.address" => <AddressButton site={line.site}/>
+        "date" => "{locale.date(line.date)}"
         "outcome" => <span class="outcome-word outcome-{line.outcome.name}">
           {line.outcome.label}
         </span>
