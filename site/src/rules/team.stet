@@ -20,6 +20,12 @@ pub fn scores(jobs: [Job], usual: Norms) -> List<Score> {
         == jobs.count(job => job.plumber == one.plumber and job.is_called_back)
   }
 
+  claim every one in result {
+    own = jobs.filter(job => job.plumber == one.plumber)
+    one.tally.expected_millionths == own.sum(job => usual.risk(job))
+      and one.verdict == one.tally.verdict()
+  }
+
   // Nobody is flagged on only a few jobs, and everyone else gets a verdict.
   claim every one in result {
     (one.verdict == :too_few) == (jobs.count(job => job.plumber == one.plumber) < 30)
