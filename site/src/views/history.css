@@ -3,8 +3,8 @@ li { position: relative; margin: 0; padding: 0 0 1.25rem 2.25rem }
 li:last-child { padding-bottom: 0 }
 p { margin: 0; font-size: 0.875rem }
 
-/* A length of pipe joins each visit to the next. */
-li:not(:last-child)::before {
+/* A length of pipe joins a visit to the next, unless that's a new call. */
+li:has(+ .follows-on)::before {
   content: "";
   position: absolute;
   inset: 0.7rem auto -0.7rem 0.4rem;

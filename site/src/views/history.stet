@@ -36,7 +36,9 @@ pub view History() {
 view Entry(at: Size) {
   visit = records.books.visits.get(at) else return
 
-  <li class="outcome-{records.books.outcome(at).name}">
+  follows_on = visit.is_planned or records.books.returns.has(some(at))
+
+  <li class="outcome-{records.books.outcome(at).name}" class.follows-on={follows_on}>
     <b>"{words.date(visit.day)} · {visit.plumber.full_name()} · {visit.kind.job_type.label}"</b>
     <p>
       {reason_for(records.books, at)}

@@ -38,6 +38,8 @@ test "an address can be searched for, and opened to show its return" {
   tab.click(job.site.address)
   expect tab.count(css(".history li")) == story.size
   expect tab.has_text(css(".history"), "after {job.plumber.first_name}’s job")
+  expect tab.count(css(".history li:not(.follows-on)"))
+    == tab.count(css(".history li", showing: "A new call."))
   tab.press("escape")
   expect tab.count(css(".history")) == 0
 }
