@@ -51,3 +51,10 @@ test "choices that no job fits get a sentence" {
   expect tab.is_visible("No counted job fits these choices.")
   expect_plot_of(tab, [])
 }
+
+test "a choice's bar is as long as its callback rate" {
+  tab = open_tab("/")
+  rate = model.rate(model.jobs().filter(job => job.visit.missing == :coupling))
+  style = tab.attribute(css("[aria-label='Pipe coupling'] .bar"), "style") else ""
+  expect style.contains("width: {(100.0 * rate).floor().to_fixed(0)}%")
+}

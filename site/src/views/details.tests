@@ -76,3 +76,11 @@ test "the method gives the period and the normal rates, which a choice doesn't c
     expect row_texts(tab, at)[1..] == rates.map(rate => "{(100.0 * rate).to_fixed(1)}%")
   }
 }
+
+test "the plumbers can be sorted by their raw rates" {
+  tab = open_tab("/")
+  tab.click("Raw rate")
+  jobs = model.jobs()
+  order = Plumber.all.sorted_by(one => model.rate(model.by_plumber(one, jobs)))
+  expect tab.texts(css(".details tbody button")) == order.map(one => one.full_name())
+}

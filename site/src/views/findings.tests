@@ -52,4 +52,9 @@ test "choosing a costly part flags the van that lacks it, even if no other van d
   tab = open_tab("/")
   tab.click("Pipe coupling")
   expect tab.texts(css(".support p")) == ["Omar: Restock the van."]
+
+  // The part's cost is still measured against jobs that had their parts, though none is showing.
+  jobs = model.jobs()
+  cost = model.excess(jobs.filter(job => job.visit.missing == :coupling), model.stocked(jobs))
+  expect tab.is_visible("Missing parts cost about {cost.to_fixed(0)} callbacks")
 }

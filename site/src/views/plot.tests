@@ -33,3 +33,21 @@ test "each plumber is drawn at their expected and actual callbacks" with test_ta
   expect tab.texts(css(".marker.tone-below .initial")) == ["R", "I"]
   expect tab.texts(css(".marker.tone-too_few .initial")) == ["F"]
 }
+
+test "the band and the risers are drawn to the same scale as the dots" with test_tabs {
+  tab = open_tab("/")
+  scale = Scale { step: 20, steps: 8 }
+  expect last_tick(tab, ".x-tick") == 160.0
+
+  // With 40 expected, luck reaches from 27.35 to 53.65.
+  band = tab.attribute(css(".luck"), "d") else ""
+  for edge in [scale.point(40.0, 27.35), scale.point(40.0, 53.65)] {
+    expect band.contains("L{edge.x} {edge.y} ")
+  }
+
+  jobs = model.jobs()
+  rosa = model.by_plumber(:rosa, jobs)
+  foot = scale.point(model.expected(rosa, jobs), model.expected(rosa, jobs))
+  head = scale.point(0.0, F64(model.callbacks(rosa)))
+  expect tab.count(css(".riser.tone-below[d='M{foot.x} {foot.y} V{head.y}']")) == 1
+}
