@@ -97,9 +97,6 @@ pub fn Ledger.jobs(self) -> List<Job> {
   var jobs = List<Job>()
   for at in 0..@visits.size {
     invariant every job in jobs { job.at < at and @may_count(job.at) and @agrees_with(job) }
-    invariant every done in 0..at {
-      if @may_count(done) { jobs.count(job => job.at == done) == 1 }
-    }
 
     if @job(at) is some(job) { jobs.push(job) }
   }

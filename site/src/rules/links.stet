@@ -34,10 +34,9 @@ pub fn find_returns(visits: [Visit], period: Size) -> List<Size?> {
   var returns = List<Size?>.filled(visits.size, none)
   var next_call = Map<Site, Size>()
   for at in reverse 0..visits.size {
-    invariant returns.size == visits.size
-    invariant every waiting in 0..at { returns[waiting] is none }
     invariant every done in at..visits.size { is_right_link(visits, done, returns[done], period) }
 
+    // For each site, `next_call` has the earliest call among the visits seen so far.
     invariant every site, next in next_call {
       at <= next < visits.size and is_call_to(visits[next], site)
     }
