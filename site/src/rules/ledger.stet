@@ -2,6 +2,8 @@
 import ./links
 import ./visit { Day, Kind, Part, Plumber, Site, Visit }
 
+part proofs/ledger
+
 pub table Outcome | label: Str    | is_counted: Bool {
   held            | "Held"        | true
   called_back     | "Called back" | true
@@ -29,13 +31,51 @@ pub fn Ledger.new(all_visits: [Visit], today: Day, period: Size) -> Ledger {
   claim is_permutation(result.visits, all_visits.filter(visit => visit.day <= today))
   claim result.today == today and result.period == period
 
-  var visits = all_visits.filter(visit => visit.day <= today)
-  visits.sort_by(visit => visit.day)
+  // The order within a day decides which visit was the job, and which was its return.
+  claim every day in 0..=today { on_day(result.visits, day) == on_day(all_visits, day) }
+
+  known = all_visits.filter(visit => visit.day <= today)
+  prove every day in 0..=today { on_day(known, day) == on_day(all_visits, day) } by {
+    past_day_is_known(all_visits, today, day)
+  }
+
+  visits = by_day(known)
   Ledger { returns: links.find_returns(visits, period), visits, today, period }
+}
+
+pub spec fn on_day(visits: [Visit], day: Int) -> List<Visit> {
+  visits.filter(visit => visit.day == day)
+}
+
+// This sorts the positions, which tell the proof where each visit came from.
+fn by_day(given: [Visit]) -> List<Visit> {
+  claim is_permutation(result, given)
+  claim every at in 1..result.size { result[at - 1].day <= result[at].day }
+  claim every day: Day { on_day(result, day) == on_day(given, day) }
+
+  var sources = List<Int>.filled_by(given.size, at => at)
+  spec positions = sources
+  sources.sort_by(at => given[at].day)
+  sorted = sources.map(at => given[at])
+  proof permutation_map(sources, positions, at => given[at])
+  prove positions.map(at => given[at]) == given
+  prove is_permutation(sorted, given)
+  prove every day: Day { on_day(sorted, day) == on_day(given, day) } by {
+    day_keeps_its_order(sorted, given, sources, day)
+  }
+
+  sorted
 }
 
 // The positions of all the visits to a site, planned ones included.
 pub fn Ledger.visits_to(self, site: Site) -> List<Size> {
+  claim every at in result { at < @visits.size and @visits[at].site == site }
+  claim every at, visit in @visits {
+    if visit.site == site { result.has(at) }
+  }
+
+  claim every next in 1..result.size { result[next - 1] < result[next] }
+
   var positions = List<Size>()
   for at, visit in @visits {
     if visit.site == site { positions.push(at) }

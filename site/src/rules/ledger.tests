@@ -5,6 +5,10 @@ fn outcomes(visits: [Visit], today: Day) -> List<Outcome> {
   List.filled_by(ledger.visits.size, at => ledger.outcome(at))
 }
 
+fn blame(visits: [Visit]) -> List<(Plumber, Bool)> {
+  Ledger(visits, 100, 30).jobs().map(job => (job.plumber, job.is_called_back))
+}
+
 expect Ledger([], 100, 30).jobs().is_empty()
 
 test "a job counts from the day that its callback period ends" {
@@ -30,6 +34,19 @@ test "visits are put in order, and those in the future are unknown" {
 }
 
 test "a callback goes to whoever did the job, and not to whoever went back" {
-  jobs = Ledger([call(0, plumber: :dean), call(3, plumber: :rosa)], 100, 30).jobs()
-  expect jobs.map(job => (job.plumber, job.is_called_back)) == [(:dean, true), (:rosa, false)]
+  expect blame([call(0, plumber: :dean), call(3, plumber: :rosa)])
+    == [(:dean, true), (:rosa, false)]
+}
+
+test "of two calls on one day, the one that was written down first gets the callback" {
+  (dean, rosa) = (call(5, plumber: :dean), call(5, plumber: :rosa))
+  expect blame([dean, rosa]) == [(:dean, true), (:rosa, false)]
+  expect blame([rosa, dean]) == [(:rosa, true), (:dean, false)]
+}
+
+// A sort that mixes up ties may only do so on a long list.
+test "each day keeps its order when the days are jumbled" {
+  visits = List.filled_by(90, at => call(2 - at % 3, address: "{at * 37 % 90} Mill Lane"))
+  by_day = [0, 1, 2].flat_map(day => visits.filter(visit => visit.day == day))
+  expect Ledger(visits, 2, 30).visits == by_day
 }
