@@ -46,10 +46,53 @@ pub fn Tally.verdict(self) -> Verdict {
     result == :above
   }
 
+  // Nor is plainly good work: no callbacks where over four were expected, or at most half of an
+  // expected seventeen or more.
+  claim if @jobs >= 30 and @callbacks == 0 and @expected_millionths > 4_000_000 { result == :below }
+  claim if @jobs >= 30
+      and @expected_millionths >= 17_000_000
+      and 2 * @callbacks * 1_000_000 <= @expected_millionths {
+    result == :below
+  }
+
+  // These are the exact edges of luck.
+  claim (result == :above)
+    == (@jobs >= 30 and is_beyond_luck(@callbacks * 1_000_000, @expected_millionths))
+  claim (result == :below)
+    == (@jobs >= 30 and is_beyond_luck(@expected_millionths, (@callbacks + 1) * 1_000_000))
+
   if @jobs < fewest_jobs { return :too_few }
   actual = @callbacks * one_callback
   if is_clearly_more(actual, @expected_millionths) { return :above }
   if is_clearly_more(@expected_millionths, actual + one_callback) { :below } else { :as_expected }
+}
+
+// √high − √low > 1, for counts in millionths. It's squared another way than in `is_clearly_more`,
+// so that a slip in the algebra can't be in both.
+pub spec fn is_beyond_luck(high: Int, low: Int) -> Bool {
+  high - low > 1_000_000
+    and (high - low) * (high - low) + 1_000_000 * 1_000_000 > 2_000_000 * (high + low)
+}
+
+// Having fewer callbacks, or harder jobs, never brings a flag and never loses praise.
+pub proof fn better_work_is_never_judged_worse(worse: Tally, better: Tally) {
+  require better.jobs == worse.jobs and better.callbacks <= worse.callbacks
+  require better.expected_millionths >= worse.expected_millionths
+  claim if better.verdict() == :above { worse.verdict() == :above }
+  claim if worse.verdict() == :below { better.verdict() == :below }
+
+  (fewer, more) = (better.callbacks * 1_000_000, worse.callbacks * 1_000_000)
+  (easier, harder) = (worse.expected_millionths, better.expected_millionths)
+  wider_gap_is_beyond_luck(fewer, harder, more, easier)
+  wider_gap_is_beyond_luck(easier, more + 1_000_000, harder, fewer + 1_000_000)
+}
+
+proof fn wider_gap_is_beyond_luck(high: Int, low: Int, higher: Int, lower: Int) {
+  require high <= higher and 0 <= lower <= low
+  claim if is_beyond_luck(high, low) { is_beyond_luck(higher, lower) }
+
+  (gap, wider) = (high - low - 1_000_000, higher - lower - 1_000_000)
+  prove if gap > 0 { gap * gap <= wider * wider }
 }
 
 // Whether √high > √low + 1, for counts in millionths. Squaring twice gets rid of the roots.

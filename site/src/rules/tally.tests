@@ -9,6 +9,11 @@ test "however bad they look, 29 jobs are too few to flag" {
   expect verdict_on(30, 29, 1) == :above
 }
 
+test "however good they look, 29 jobs are too few to praise" {
+  expect verdict_on(29, 0, 20) == :too_few
+  expect verdict_on(30, 0, 20) == :below
+}
+
 test "with 16 expected, anything from 8 to 25 is luck" {
   expect verdict_on(200, 7, 16) == :below
   expect verdict_on(200, each(8..=25), 16) == :as_expected
