@@ -37,27 +37,67 @@ fn Choice.is_rival_of(self, other: Choice) -> Bool {
   (self, other) is (:job_type(_), :job_type(_)) | (:age(_), :age(_)) | (:supply(_), :supply(_))
 }
 
+// The three choices that lead to a job: its type, its building's age and what its van lacked.
+pub spec fn Choice.describes(self, job: Job) -> Bool {
+  supply = if job.missing is some(part) { Supply.missing(part) } else { Supply.stocked }
+  self == :job_type(job.kind.job_type) or self == :age(job.kind.age) or self == :supply(supply)
+}
+
+pub spec fn Choice.group(self) -> Int {
+  match self {
+    :job_type(_) => 1
+    :age(_) => 2
+    :supply(_) => 3
+  }
+}
+
 // A job has to fit all of the choices.
 pub type Filter { pub readonly choices: List<Choice> }
+  // Two choices from one group would hide every job.
+  claim every later in 0..@choices.size {
+    every earlier in 0..later { @choices[earlier].group() != @choices[later].group() }
+  }
 
-pub fn Filter.new() -> Filter { Filter { choices: [] } }
+pub spec fn Filter.shows(self, job: Job) -> Bool {
+  every choice in @choices { choice.describes(job) }
+}
+
+pub fn Filter.new() -> Filter {
+  claim result.choices.is_empty()
+
+  Filter { choices: [] }
+}
 
 // Adds a choice, in place of any other from its group.
 pub fn Filter.choosing(self, choice: Choice) -> Filter {
+  claim every other: Choice {
+    result.choices.has(other)
+      == if other.group() == choice.group() { other == choice } else { @choices.has(other) }
+  }
+
   Filter { choices: @choices.filter(other => not other.is_rival_of(choice)) + [choice] }
 }
 
 // What a click does. It makes a choice, or takes it back if it's already made.
 pub fn Filter.toggling(self, choice: Choice) -> Filter {
+  claim result.choices.has(choice) == not @choices.has(choice)
+  claim every other in result.choices { other == choice or @choices.has(other) }
+  claim every other in @choices { other.group() == choice.group() or result.choices.has(other) }
+
   if not @choices.has(choice) { return @choosing(choice) }
   Filter { choices: @choices.filter(other => other != choice) }
 }
 
 pub fn Filter.apply(self, jobs: [Job]) -> List<Job> {
+  claim result == jobs.filter(job => @shows(job))
+
   jobs.filter(job => @choices.all(choice => choice.fits(job)))
 }
 
 // The record of the jobs that would show if this choice were made.
 pub fn Filter.preview(self, choice: Choice, jobs: [Job]) -> Record {
+  spec shown = @choosing(choice).apply(jobs)
+  claim result.jobs == shown.size and result.callbacks == shown.count(job => job.is_called_back)
+
   norms.record_of(@choosing(choice).apply(jobs))
 }
