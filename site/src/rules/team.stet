@@ -4,7 +4,13 @@ import ./norms { Norms }
 import ./tally { Tally, Verdict, one_callback }
 import ./visit { JobType, Plumber }
 
-pub data Score { key plumber: Plumber, tally: Tally, verdict: Verdict }
+pub type Score {
+  pub readonly key plumber: Plumber,
+  pub readonly tally: Tally,
+  pub readonly verdict: Verdict,
+}
+  // Wherever a score is made, it can't flag or praise on only a few jobs.
+  claim (@verdict == :too_few) == (@tally.jobs < 30)
 
 fn score(plumber: Plumber, jobs: [Job], usual: Norms) -> Score {
   tally = usual.tally(jobs.filter(job => job.plumber == plumber))
@@ -43,18 +49,69 @@ pub fn scores(jobs: [Job], usual: Norms) -> List<Score> {
 }
 
 // A plumber's place by raw callback rate, and by callbacks against expected. The best is 1.
-pub data Standing { score: Score, raw_place: Int, fair_place: Int }
+pub type Standing {
+  pub readonly score: Score,
+  pub readonly raw_place: Int,
+  pub readonly fair_place: Int,
+}
+  claim @score.tally.jobs >= 30
 
 // Those with too few jobs have no place. Ties stay in the roster's order.
 pub fn standings(all: [Score]) -> List<Standing> {
+  claim result.map(one => one.score) == all.filter(one => one.tally.jobs >= 30)
+  claim every one in result {
+    1 <= one.raw_place <= result.size and 1 <= one.fair_place <= result.size
+  }
+
+  // No place is shared, and a lower figure always has the better one.
+  claim every a in result {
+    every b in result {
+      a.score == b.score or (a.raw_place != b.raw_place and a.fair_place != b.fair_place)
+    }
+  }
+
+  claim every a in result {
+    every b in result {
+      if a.score.tally.rate() < b.score.tally.rate() { a.raw_place < b.raw_place }
+    }
+  }
+
+  claim every a in result {
+    every b in result {
+      if a.score.tally.ratio() < b.score.tally.ratio() { a.fair_place < b.fair_place }
+    }
+  }
+
   judged = all.filter(one => one.verdict != :too_few)
+  proof filter_same(all, one => one.verdict != :too_few, one => one.tally.jobs >= 30)
   raw = judged.sorted_by(one => one.tally.rate())
   fair = judged.sorted_by(one => one.tally.ratio())
-  judged.map(one => Standing {
+  prove every later in 0..raw.size {
+    every earlier in 0..later { not (raw[later].tally.rate() < raw[earlier].tally.rate()) }
+  }
+
+  prove every later in 0..fair.size {
+    every earlier in 0..later {
+      not (fair[later].tally.ratio() < fair[earlier].tally.ratio())
+    }
+  }
+
+  ranked = judged.map(one => Standing {
     score: one,
     raw_place: place(one, raw),
     fair_place: place(one, fair),
   })
+
+  prove every one in ranked {
+    1 <= one.raw_place <= raw.size and identical(raw[one.raw_place - 1], one.score)
+  }
+
+  prove every one in ranked {
+    1 <= one.fair_place <= fair.size and identical(fair[one.fair_place - 1], one.score)
+  }
+
+  prove ranked.map(one => one.score) == judged
+  ranked
 }
 
 fn place(one: Score, order: [Score]) -> Int {
@@ -63,9 +120,21 @@ fn place(one: Score, order: [Score]) -> Int {
 
 // Of those who clearly beat what was expected, the one whom the raw rate wrongs the most.
 pub fn most_underrated(all: [Standing]) -> Standing? {
+  claim if result is some(best) {
+    all.has(best) and best.score.verdict == :below and rise(best) > 0
+  }
+
+  claim every one in all {
+    if one.score.verdict == :below and rise(one) > 0 {
+      result is some(best) and rise(best) >= rise(one)
+    }
+  }
+
   wronged = all.filter(one => one.score.verdict == :below and one.fair_place < one.raw_place)
   wronged.max_by(one => one.raw_place - one.fair_place)
 }
+
+pub spec fn rise(one: Standing) -> Int { one.raw_place - one.fair_place }
 
 pub data Share { key job_type: JobType, tally: Tally }
 

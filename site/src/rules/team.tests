@@ -23,6 +23,13 @@ test "a newcomer with a dreadful start is neither flagged nor ranked" {
   expect standings(scores(jobs, Norms(jobs))).map(one => one.score.plumber) == [:june]
 }
 
+test "thirty jobs earn a place, and a tie goes by the roster" {
+  jobs = batch(:finn, easy, 30, 3) + batch(:dean, easy, 60, 6) + batch(:june, easy, 30, 0)
+  places = standings(scores(jobs, Norms(jobs)))
+  expect places.map(one => (one.score.plumber, one.raw_place, one.fair_place))
+    == [(:dean, 2, 2), (:june, 1, 1), (:finn, 3, 3)]
+}
+
 test "with no jobs, nobody is judged" {
   expect standings(scores([], Norms([]))).is_empty()
   expect most_underrated([]) is none
