@@ -1,6 +1,6 @@
 // Works out how many callbacks a set of jobs would normally bring.
 import ./ledger { Job }
-import ./tally { Tally, one_callback }
+import ./tally { Tally, is_beyond_luck, one_callback }
 import ./visit { Kind }
 
 // How many jobs there were, and how many of them were called back.
@@ -42,6 +42,7 @@ pub spec fn is_record_of(record: Record, jobs: [Job], kind: Kind) -> Bool {
 // to compare it to is expected to go as it did, so that it counts neither for nor against anyone.
 pub fn Norms.risk(self, job: Job) -> Size {
   spec team = @record(job.kind)
+  claim result == @exact_risk(job)
   claim if team.jobs > 0 {
     result * team.jobs <= team.callbacks * 1_000_000 < (result + 1) * team.jobs
   }
@@ -56,7 +57,7 @@ pub fn Norms.risk(self, job: Job) -> Size {
 
 pub fn Norms.tally(self, jobs: [Job]) -> Tally {
   claim result.jobs == jobs.size and result.callbacks == jobs.count(job => job.is_called_back)
-  claim result.expected_millionths == jobs.sum(job => @risk(job))
+  claim result.expected_millionths == @expected(jobs)
 
   record = record_of(jobs)
   Tally {
@@ -64,4 +65,30 @@ pub fn Norms.tally(self, jobs: [Job]) -> Tally {
     callbacks: record.callbacks,
     expected_millionths: jobs.sum(job => @risk(job)),
   }
+}
+
+// The rest is for claims, whose arithmetic can't overflow. It's all in millionths of a callback.
+pub spec fn Norms.exact_risk(self, job: Job) -> Int {
+  team = @record(job.kind)
+  if team.jobs > 0 {
+    team.callbacks * 1_000_000 / team.jobs
+  } else {
+    Int(job.is_called_back) * 1_000_000
+  }
+}
+
+pub spec fn Norms.expected(self, jobs: [Job]) -> Int { jobs.sum(job => @exact_risk(job)) }
+
+pub spec fn actual(jobs: [Job]) -> Int { jobs.count(job => job.is_called_back) * 1_000_000 }
+
+pub spec fn Norms.excess(self, jobs: [Job]) -> Int { actual(jobs) - @expected(jobs) }
+
+pub spec fn Norms.earns_flag(self, jobs: [Job]) -> Bool {
+  jobs.size >= 30 and is_beyond_luck(actual(jobs), @expected(jobs))
+}
+
+pub spec fn Norms.is_tally_of(self, given: Tally, jobs: [Job]) -> Bool {
+  given.jobs == jobs.size
+    and given.callbacks == jobs.count(job => job.is_called_back)
+    and given.expected_millionths == @expected(jobs)
 }

@@ -23,6 +23,13 @@ pub fn Tally.rate(self) -> F64 {
 // How many more callbacks there were than expected. It's negative if there were fewer.
 pub fn Tally.excess(self) -> F64 { F64(@callbacks) - @expected() }
 
+// The same gap with nothing lost to rounding, for choosing between tallies.
+pub fn Tally.excess_millionths(self) -> Int {
+  claim result == @callbacks * 1_000_000 - @expected_millionths
+
+  @callbacks * one_callback - @expected_millionths
+}
+
 // Callbacks for each one that was expected. If none were expected, there's no gap to measure.
 pub fn Tally.ratio(self) -> F64 {
   if @expected_millionths == 0 { 1.0 } else { F64(@callbacks) / @expected() }

@@ -28,8 +28,7 @@ pub fn scores(jobs: [Job], usual: Norms) -> List<Score> {
 
   claim every one in result {
     own = jobs.filter(job => job.plumber == one.plumber)
-    one.tally.expected_millionths == own.sum(job => usual.risk(job))
-      and one.verdict == one.tally.verdict()
+    one.tally.expected_millionths == usual.expected(own) and one.verdict == one.tally.verdict()
   }
 
   // Nobody is flagged on only a few jobs, and everyone else gets a verdict.
@@ -138,35 +137,112 @@ pub spec fn rise(one: Standing) -> Int { one.raw_place - one.fair_place }
 
 pub data Share { key job_type: JobType, tally: Tally }
 
+pub spec fn done_by(plumber: Plumber, jobs: [Job]) -> List<Job> {
+  jobs.filter(job => job.plumber == plumber)
+}
+
+pub spec fn of_type(job_type: JobType, jobs: [Job]) -> List<Job> {
+  jobs.filter(job => job.kind.job_type == job_type)
+}
+
 // Splits one plumber's tally among the job types that they did.
 pub fn mix_of_work(plumber: Plumber, jobs: [Job], usual: Norms) -> List<Share> {
+  spec done = done_by(plumber, jobs)
+  claim every share in result {
+    share.tally.jobs > 0 and usual.is_tally_of(share.tally, of_type(share.job_type, done))
+  }
+
+  claim every job_type: JobType {
+    of_type(job_type, done).is_empty() or any share in result { share.job_type == job_type }
+  }
+
   own = jobs.filter(job => job.plumber == plumber)
   shares = JobType.all.map(job_type => Share {
     job_type,
     tally: usual.tally(own.filter(job => job.kind.job_type == job_type)),
   })
 
+  prove every job_type: JobType { shares[Int(job_type)].job_type == job_type }
   shares.filter(share => share.tally.jobs > 0)
 }
 
 pub type Support = restock(short: Tally) | coach(weakest: Share, mentor: Plumber?) | review
 
-// Looks for the cause of a plumber's extra callbacks. It's the van if their jobs with a part
-// missing hold over half of the gap, and would earn a flag alone. Next it's a job type that would.
+// Looks for the cause of a plumber's extra callbacks.
 pub fn support_for(flagged: Score, jobs: [Job], usual: Norms) -> Support {
+  spec done = done_by(flagged.plumber, jobs)
+  spec lacking = done_by(flagged.plumber, jobs.filter(job => job.missing is not none))
+
+  // It's the van if their jobs with a part missing hold over half of the gap, and would earn a flag
+  // alone. Next it's the worst job type that would.
+  claim (result is :restock(_))
+    == (usual.earns_flag(lacking) and 2 * usual.excess(lacking) > flagged.tally.excess_millionths())
+  claim match result {
+    :restock(blamed) => usual.is_tally_of(blamed, lacking)
+    :coach(blamed, mentor) => is_weakest(blamed, done, usual)
+      and is_best_mentor(mentor, of_type(blamed.job_type, jobs), usual)
+    :review => is_weakest(none, done, usual)
+  }
+
+  // Nothing is blamed on only a few jobs, and nobody is sent to learn from a novice or themselves.
+  claim if result is :restock(_) { lacking.size >= 30 }
+  claim if result is :coach(blamed, _) { of_type(blamed.job_type, done).size >= 30 }
+  claim if result is :coach(blamed, some(mentor)) {
+    mentor != flagged.plumber and done_by(mentor, of_type(blamed.job_type, jobs)).size >= 30
+  }
+
   short = score(flagged.plumber, jobs.filter(job => job.missing is not none), usual)
-  if short.verdict == :above and short.tally.excess() > flagged.tally.excess() / 2.0 {
+  if short.verdict == :above
+      and 2 * short.tally.excess_millionths() > flagged.tally.excess_millionths() {
     return :restock(short.tally)
   }
 
-  weak = mix_of_work(flagged.plumber, jobs, usual).filter(share => share.tally.verdict() == :above)
-  weakest = weak.max_by(share => share.tally.excess()) else return :review
+  weakest = weak_spot(flagged.plumber, jobs, usual) else return :review
+  proof same_jobs_either_way(flagged.plumber, weakest.job_type, jobs)
   :coach(weakest, mentor_for(weakest.job_type, jobs, usual))
 }
 
-// Whoever has saved the most callbacks on this job type, over enough jobs to tell.
+proof fn same_jobs_either_way(plumber: Plumber, job_type: JobType, jobs: [Job]) {
+  claim of_type(job_type, done_by(plumber, jobs)) == done_by(plumber, of_type(job_type, jobs))
+}
+
+// Of the job types that would earn a flag alone, it has the most extra callbacks. It's none only
+// if there's no such type.
+pub spec fn is_weakest(found: Share?, done: [Job], usual: Norms) -> Bool {
+  share = found
+    else return every job_type: JobType { not usual.earns_flag(of_type(job_type, done)) }
+  blamed = of_type(share.job_type, done)
+  usual.is_tally_of(share.tally, blamed) and usual.earns_flag(blamed) and every job_type: JobType {
+    others = of_type(job_type, done)
+    if usual.earns_flag(others) { usual.excess(others) <= usual.excess(blamed) }
+  }
+}
+
+fn weak_spot(plumber: Plumber, jobs: [Job], usual: Norms) -> Share? {
+  claim is_weakest(result, done_by(plumber, jobs), usual)
+
+  weak = mix_of_work(plumber, jobs, usual).filter(share => share.tally.verdict() == :above)
+  weak.max_by(share => share.tally.excess_millionths())
+}
+
+// Of those who did 30 of these jobs, they saved the most callbacks. It's none only if none of those
+// saved any.
+pub spec fn is_best_mentor(found: Plumber?, alike: [Job], usual: Norms) -> Bool {
+  best = if found is some(mentor) { usual.excess(done_by(mentor, alike)) } else { 0 }
+  (if found is some(mentor) { done_by(mentor, alike).size >= 30 and best < 0 })
+    and every other: Plumber {
+      theirs = done_by(other, alike)
+      theirs.size < 30 or best <= usual.excess(theirs)
+    }
+}
+
 fn mentor_for(job_type: JobType, jobs: [Job], usual: Norms) -> Plumber? {
+  spec alike = of_type(job_type, jobs)
+  claim is_best_mentor(result, alike, usual)
+
   all = scores(jobs.filter(job => job.kind.job_type == job_type), usual)
-  able = all.filter(one => one.verdict != :too_few and one.tally.excess() < 0.0)
-  able.min_by(one => one.tally.excess())?.plumber
+  prove every plumber: Plumber { all[Int(plumber)].plumber == plumber }
+  prove every one in all { usual.is_tally_of(one.tally, done_by(one.plumber, alike)) }
+  able = all.filter(one => one.verdict != :too_few and one.tally.excess_millionths() < 0)
+  able.min_by(one => one.tally.excess_millionths())?.plumber
 }

@@ -70,3 +70,18 @@ test "no job type is blamed on only a few jobs" {
     + batch(:rosa, easy, 200, 10)
   expect support_of(:dean, jobs) == :review
 }
+
+test "of two weak job types the costlier is blamed, and the mentor saved the most on it" {
+  jobs = batch(:dean, easy, 100, 30)
+    + batch(:dean, hard, 100, 80)
+    + batch(:rosa, easy, 300, 10)
+    + batch(:rosa, hard, 30, 0)
+    + batch(:ines, hard, 170, 40)
+  expect support_of(:dean, jobs) is :coach(Share { job_type: :repipe, .. }, some(:ines))
+}
+
+test "there's no mentor until someone better has done 30 of those jobs" {
+  dean = batch(:dean, hard, 30, 30)
+  expect support_of(:dean, dean + batch(:rosa, hard, 29, 0)) is :coach(_, none)
+  expect support_of(:dean, dean + batch(:rosa, hard, 30, 0)) is :coach(_, some(:rosa))
+}
