@@ -4,6 +4,8 @@ import ./norms { Norms }
 import ./tally { Tally }
 import ./visit { Part, Plumber }
 
+part proofs/vans
+
 // A van that has been without a part this often is taken not to stock it.
 pub const repeated_shortage = 3
 
@@ -16,7 +18,25 @@ pub data Shortage {
   vans_to_load: List<Plumber>,
 }
 
+pub spec fn lacking(part: Part, jobs: [Job]) -> List<Job> {
+  jobs.filter(job => job.missing == part)
+}
+
+// A van gets the part exactly when the jobs without it earn a flag, and that van did three of them.
+pub spec fn Shortage.is_right_for(self, jobs: [Job], with_parts: Norms) -> Bool {
+  without = lacking(@part, jobs)
+  with_parts.is_tally_of(@tally, without)
+    and @times_short.size == Plumber.all.size
+    and every van: Plumber {
+      times = without.count(job => job.plumber == van)
+      @times_short[Int(van)] == times
+        and @vans_to_load.has(van) == (with_parts.earns_flag(without) and times >= 3)
+    }
+}
+
 fn shortage_of(part: Part, jobs: [Job], with_parts: Norms) -> Shortage {
+  claim result.part == part and result.is_right_for(jobs, with_parts)
+
   // No part is recommended on only a few jobs, or for a van that has seldom been without it.
   claim result.vans_to_load.is_empty() or jobs.count(job => job.missing == part) >= 30
   claim every van in result.vans_to_load {
@@ -26,6 +46,12 @@ fn shortage_of(part: Part, jobs: [Job], with_parts: Norms) -> Shortage {
   without = jobs.filter(job => job.missing == part)
   tally = with_parts.tally(without)
   times_short = Plumber.all.map(van => without.count(job => job.plumber == van))
+  prove every van: Plumber {
+    times_short[Int(van)] == jobs.count(job => job.missing == part and job.plumber == van)
+  } by {
+    count_of_lacking(part, van, jobs)
+  }
+
   often_short = Plumber.all.filter(van => times_short[Int(van)] >= repeated_shortage)
   Shortage {
     part,
@@ -38,7 +64,41 @@ fn shortage_of(part: Part, jobs: [Job], with_parts: Norms) -> Shortage {
 // The parts that were missing on the `shown` jobs, the costliest first. The yardstick comes from
 // `all` the jobs, since a filter may hide every one that had its parts.
 pub fn shortages(shown: [Job], all: [Job]) -> List<Shortage> {
+  spec yardstick = Norms(all.filter(job => job.missing is none))
+  claim every one in result { one.is_right_for(shown, yardstick) }
+  claim every part: Part {
+    result.count(one => one.part == part) == if lacking(part, shown).is_empty() { 0 } else { 1 }
+  }
+
+  claim every at in 1..result.size {
+    result[at - 1].tally.excess_millionths() >= result[at].tally.excess_millionths()
+  }
+
+  // Nobody is told to buy a part on a few jobs, or when going without it cost nothing.
+  claim every one in result {
+    without = lacking(one.part, shown)
+    one.vans_to_load.is_empty() or (without.size >= 30 and yardstick.excess(without) > 0)
+  }
+
+  // The table says "Carry it" of a part that earns a flag, so there has to be a van to put it on.
+  claim every one in result {
+    if yardstick.earns_flag(lacking(one.part, shown)) { not one.vans_to_load.is_empty() }
+  }
+
   with_parts = Norms(all.filter(job => job.missing is none))
   found = Part.all.map(part => shortage_of(part, shown, with_parts))
-  found.filter(one => one.tally.jobs > 0).sorted_by(one => -one.tally.excess())
+  listed = found.filter(one => one.tally.jobs > 0)
+  prove every part: Part {
+    listed.count(one => one.part == part) == if lacking(part, shown).is_empty() { 0 } else { 1 }
+  } by {
+    listed_once(found, part)
+  }
+
+  prove every one in listed {
+    one.vans_to_load.is_empty() != with_parts.earns_flag(lacking(one.part, shown))
+  } by {
+    flagged_part_has_a_van(one, shown, with_parts)
+  }
+
+  listed.sorted_by(one => -one.tally.excess_millionths())
 }

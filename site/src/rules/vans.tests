@@ -24,3 +24,15 @@ test "the costliest part comes first, but isn't recommended on a few jobs" {
     batch(:omar, easy, 90, 10, missing: :trap) + batch(:omar, easy, 20, 20, missing: :wax_ring)
   expect advice(short) == [(:wax_ring, 18.0, []), (:trap, 1.0, [])]
 }
+
+test "thirty jobs are enough, even if they're spread over every van" {
+  short = Plumber.all.flat_map(van => batch(van, easy, 3, 2, missing: :trap))
+  expect advice(short) == [(:trap, 17.0, Plumber.all.list())]
+  expect advice(short[1..].list())[0].2.is_empty()
+}
+
+test "a part isn't recommended if no like job had its parts" {
+  short = batch(:omar, hard, 40, 40, missing: :coupling)
+  found = shortages(short, short + batch(:june, easy, 100, 10))
+  expect found.map(one => (one.tally.excess(), one.vans_to_load.size)) == [(0.0, 0)]
+}
