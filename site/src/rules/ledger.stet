@@ -92,6 +92,9 @@ pub proof fn no_return_counts_twice(ledger: Ledger, first: Size, second: Size) {
 
 pub fn Ledger.outcome(self, at: Size) -> Outcome {
   require at < @visits.size
+  claim (result == :planned) == @visits[at].is_planned
+  claim result.is_counted == @may_count(at)
+  claim (result == :called_back) == (@may_count(at) and @returns[at] is not none)
 
   visit = @visits[at]
   if visit.is_planned { return :planned }
