@@ -1,6 +1,6 @@
 // A slow, plain version of the sums, for the page tests to compare with. It shares no code with the
 // rules, and mustn't.
-import ./rules/visit { Kind, Plumber, Visit }
+import ./rules/visit { JobType, Kind, Part, Plumber, Visit }
 import ./sample/year
 
 pub data Done { visit: Visit, came_back: Bool }
@@ -44,3 +44,68 @@ pub fn excess(done: [Done], yardstick: [Done]) -> F64 {
 }
 
 pub fn stocked(done: [Done]) -> List<Done> { done.filter(job => job.visit.missing is none) }
+
+pub fn of_type(job_type: JobType, done: [Done]) -> List<Done> {
+  done.filter(job => job.visit.kind.job_type == job_type)
+}
+
+pub fn lacking(part: Part, done: [Done]) -> List<Done> {
+  done.filter(job => job.visit.missing == part)
+}
+
+pub fn is_flagged(done: [Done], yardstick: [Done]) -> Bool {
+  done.size >= 30 and F64(callbacks(done)).sqrt() > expected(done, yardstick).sqrt() + 1.0
+}
+
+pub fn is_praised(done: [Done], yardstick: [Done]) -> Bool {
+  done.size >= 30 and expected(done, yardstick).sqrt() > F64(callbacks(done) + 1).sqrt() + 1.0
+}
+
+pub data Placing { plumber: Plumber, rate: F64, ratio: F64, raw: Int, fair: Int }
+
+pub fn placings(shown: [Done], all: [Done]) -> List<Placing> {
+  ranked = Plumber.all.filter(plumber => by_plumber(plumber, shown).size >= 30)
+  own = ranked.map(plumber => by_plumber(plumber, shown))
+  rates = own.map(done => rate(done))
+  ratios = own.map(done => ratio(done, all))
+  List.filled_by(ranked.size, at => Placing {
+    plumber: ranked[at],
+    rate: rates[at],
+    ratio: ratios[at],
+    raw: place(at, rates),
+    fair: place(at, ratios),
+  })
+}
+
+fn ratio(done: [Done], all: [Done]) -> F64 {
+  usual = expected(done, all)
+  if usual == 0.0 { 1.0 } else { F64(callbacks(done)) / usual }
+}
+
+fn place(at: Int, figures: [F64]) -> Int {
+  1
+    + figures.count(other => other < figures[at])
+    + figures[..at].count(other => other == figures[at])
+}
+
+pub type Cause = van(List<Done>) | skill(JobType, mentor: Plumber?) | unclear
+
+pub fn cause(plumber: Plumber, shown: [Done], all: [Done]) -> Cause {
+  own = by_plumber(plumber, shown)
+  short = own.filter(job => job.visit.missing is not none)
+  if is_flagged(short, all) and excess(short, all) > excess(stocked(own), all) {
+    return :van(short)
+  }
+
+  weak = JobType.all.filter(job_type => is_flagged(of_type(job_type, own), all))
+  worst = weak.max_by(job_type => excess(of_type(job_type, own), all)) else return :unclear
+  records = Plumber.all.map(other => by_plumber(other, of_type(worst, shown)))
+  able = records.filter(done => done.size >= 30 and excess(done, all) < 0.0)
+  :skill(worst, able.min_by(done => excess(done, all)).map(done => done[0].visit.plumber))
+}
+
+pub fn vans_to_load(part: Part, shown: [Done], all: [Done]) -> List<Plumber> {
+  short = lacking(part, shown)
+  if not is_flagged(short, stocked(all)) { return [] }
+  Plumber.all.filter(van => by_plumber(van, short).size >= 3)
+}

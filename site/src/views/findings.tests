@@ -1,5 +1,7 @@
 import test_tabs { css, open_tab }
-import ../model
+import ../model { Done }
+import ../rules/visit { Part, Plumber }
+import ./scenes { names, percent }
 
 with test_tabs
 
@@ -57,4 +59,88 @@ test "choosing a costly part flags the van that lacks it, even if no other van d
   jobs = model.jobs()
   cost = model.excess(jobs.filter(job => job.visit.missing == :coupling), model.stocked(jobs))
   expect tab.is_visible("Missing parts cost about {cost.to_fixed(0)} callbacks")
+}
+
+test "the cards agree with the model in every scene" {
+  set_time_limit(120s)
+  scene = scenes.tour[each(0..scenes.tour.size)]
+  (tab, (shown, all)) = (scene.open(), scene.jobs())
+  expect tab.texts(css(".underrated strong, .underrated p")) == praise_card(shown, all)
+  expect tab.texts(css(".support strong, .support p")) == support_card(shown, all)
+  expect tab.texts(css(".load strong, .load p")) == parts_card(shown, all)
+}
+
+// A change to the sample could otherwise leave one of these unread.
+test "between them, the scenes show every kind of finding" {
+  var text = ""
+  for scene in scenes.tour {
+    (shown, all) = scene.jobs()
+    text.add(
+      (praise_card(shown, all) + support_card(shown, all) + parts_card(shown, all)).join(" ")
+    )
+  }
+
+  kinds = [
+    "rises from", "Clearly fewer", "Nobody stands out", "Too few jobs", "Restock", "Pair with",
+    "Offer training", "Go through", "Missing parts cost", "No clear case",
+  ]
+  for kind in kinds { expect text.contains(kind) }
+}
+
+const ordinals: List<Text> = ["1st", "2nd", "3rd", "4th", "5th", "6th", "7th", "8th", "9th", "10th"]
+
+fn praise_card(shown: [Done], all: [Done]) -> List<Text> {
+  praised = model.placings(shown, all)
+    .filter(one => model.is_praised(model.by_plumber(one.plumber, shown), all))
+  best = praised.max_by(one => one.raw - one.fair) else return nobody_card("fewer", shown)
+  if best.raw <= best.fair {
+    return [
+      names(praised.map(one => one.plumber)),
+      "Clearly fewer callbacks than jobs like theirs normally bring.",
+    ]
+  }
+
+  name = best.plumber.first_name
+  own = model.by_plumber(best.plumber, shown)
+  usual = percent(model.expected(own, all) / F64(own.size))
+  [
+    "{name} rises from {ordinals[best.raw - 1]} place to {ordinals[best.fair - 1]}",
+    "Raw figures hide who gets the hard work. {percent(best.rate)} of {name}’s jobs came back, but jobs like those normally bring {usual}.",
+  ]
+}
+
+fn support_card(shown: [Done], all: [Done]) -> List<Text> {
+  flagged = Plumber.all.filter(one => model.is_flagged(model.by_plumber(one, shown), all))
+  if flagged.is_empty() { return nobody_card("more", shown) }
+  extra = model.excess(shown.filter(job => flagged.has(job.visit.plumber)), all)
+  lines = flagged.map(one => "{one.first_name}: {scenes.advice(model.cause(one, shown, all))}")
+  ["{names(flagged)} had about {extra.round().to_fixed(0)} extra callbacks"] + lines
+}
+
+fn nobody_card(direction: Str, shown: [Done]) -> List<Text> {
+  if Plumber.all.all(one => model.by_plumber(one, shown).size < 30) {
+    return ["Too few jobs to say", "Nobody is judged on under 30 jobs."]
+  }
+
+  [
+    "Nobody stands out",
+    "Of those with enough jobs, nobody has {direction} callbacks than luck would explain.",
+  ]
+}
+
+fn parts_card(shown: [Done], all: [Done]) -> List<Text> {
+  wanted = Part.all.filter(part => not model.vans_to_load(part, shown, all).is_empty())
+  if wanted.is_empty() {
+    return [
+      "No clear case for any part",
+      "A part has to be missing on 30 of these jobs, with more callbacks than luck would explain.",
+    ]
+  }
+
+  stocked = model.stocked(all)
+  cost = model.excess(wanted.flat_map(part => model.lacking(part, shown)), stocked)
+  lines = wanted
+    .sorted_by(part => -model.excess(model.lacking(part, shown), stocked))
+    .map(part => "{part.label}: {names(model.vans_to_load(part, shown, all))}")
+  ["Missing parts cost about {cost.round().to_fixed(0)} callbacks"] + lines
 }

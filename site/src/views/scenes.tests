@@ -1,0 +1,77 @@
+// Years, periods, dates and choices at which the page tests read the page back.
+import test_tabs { BrowserTab, open_tab }
+import ../model { Cause, Done }
+import ../rules/visit { Plumber }
+
+// `choices` has the labels to click.
+pub data Scene { sample: Int = 1, period: Int = 30, today: Int = 364, choices: List<Text> = [] }
+
+pub const tour: List<Scene> = [
+  Scene {},
+  Scene { period: 90, today: 200 },  // The newcomer hasn't started.
+  Scene { sample: 2, choices: ["Blocked drains"] },  // Four are praised, but none is underrated.
+  Scene { sample: 2, period: 90, today: 89 },  // No job counts yet.
+  Scene { sample: 3, period: 14 },  // Three are flagged, each for a different cause.
+  Scene { sample: 3, today: 200, choices: ["Toilets"] },  // Raw rates tie.
+  Scene { sample: 3, period: 60, choices: ["Mixer cartridge"] },  // The part's yardstick is hidden.
+  Scene { sample: 5, period: 90, today: 130, choices: ["Toilets"] },  // Everyone has too few jobs.
+  Scene { sample: 6, period: 60 },  // The mentor is flagged too, for their van.
+  // Someone needs a mentor, and nobody qualifies.
+  Scene {
+    sample: 6,
+    period: 90,
+    today: 200,
+    choices: ["Blocked drains", "Since 2000", "Nothing missing"],
+  },
+]
+
+// It starts from the first year, so that a figure which fails to follow a control is caught.
+pub fn Scene.open(self) -> BrowserTab {
+  tab = open_tab("/")
+  for _ in 1..@sample { tab.click("Invent another year") }
+  tab.click("{@period} days")
+  tab.type("Read the records up to", "{@today}")
+  for label in @choices { tab.click(label) }
+  tab
+}
+
+// The model's jobs that fit the choices, and all of those that count.
+pub fn Scene.jobs(self) -> (List<Done>, List<Done>) {
+  all = model.jobs(sample: @sample, today: @today, period: @period)
+  (all.filter(job => @choices.all(label => is_labeled(job, label))), all)
+}
+
+fn is_labeled(job: Done, label: Str) -> Bool {
+  visit = job.visit
+  [
+    visit.kind.job_type.label,
+    visit.kind.age.label,
+    visit.missing?.label else "Nothing missing",
+  ].has(label)
+}
+
+// The wording is written out again here, so that the tests also check words.stet.
+pub fn percent(share: F64) -> Text { "{(100.0 * share).to_fixed(1)}%" }
+
+pub fn names(plumbers: [Plumber]) -> Text {
+  var text = ""
+  for at, plumber in plumbers {
+    if at > 0 {
+      text.add(if at == plumbers.size - 1 { " and " } else { ", " })
+    }
+
+    text.add(plumber.first_name)
+  }
+
+  text
+}
+
+pub fn advice(cause: Cause) -> Text {
+  match cause {
+    :van(_) => "Restock the van."
+    :skill(job_type, some(mentor)) =>
+      "Pair with {mentor.first_name} on {job_type.label.lower_ascii()}."
+    :skill(job_type, none) => "Offer training on {job_type.label.lower_ascii()}."
+    :unclear => "Go through the callbacks together."
+  }
+}
