@@ -61,6 +61,13 @@ pub fn is_praised(done: [Done], yardstick: [Done]) -> Bool {
   done.size >= 30 and expected(done, yardstick).sqrt() > F64(callbacks(done) + 1).sqrt() + 1.0
 }
 
+// The name of the verdict, as it's written in a class.
+pub fn tone(done: [Done], yardstick: [Done]) -> Text {
+  if done.size < 30 { return "too_few" }
+  if is_flagged(done, yardstick) { return "above" }
+  if is_praised(done, yardstick) { "below" } else { "as_expected" }
+}
+
 pub data Placing { plumber: Plumber, rate: F64, ratio: F64, raw: Int, fair: Int }
 
 pub fn placings(shown: [Done], all: [Done]) -> List<Placing> {

@@ -1,6 +1,7 @@
 import test_tabs { BrowserTab, css, open_tab }
 import ../model { Done }
 import ../rules/visit { Plumber }
+import ./scenes
 
 // Reads a plumber's dot off the axes, as (expected, actual).
 fn read_dot(tab: BrowserTab, plumber: Plumber) -> (F64, F64)? {
@@ -50,4 +51,14 @@ test "the band and the risers are drawn to the same scale as the dots" with test
   foot = scale.point(model.expected(rosa, jobs), model.expected(rosa, jobs))
   head = scale.point(0.0, F64(model.callbacks(rosa)))
   expect tab.count(css(".riser.tone-below[d='M{foot.x} {foot.y} V{head.y}']")) == 1
+}
+
+test "the dots and their colors agree with the model in every scene" with test_tabs {
+  set_time_limit(120s)
+  scene = scenes.tour[each(0..scenes.tour.size)]
+  (tab, (shown, all)) = (scene.open(), scene.jobs())
+  expect_plot_of(tab, shown, all: all)
+  for plumber, own in shown.group_by(job => job.visit.plumber) {
+    expect tab.count(css(".marker.tone-{model.tone(own, all)}[data-plumber={plumber.name}]")) == 1
+  }
 }

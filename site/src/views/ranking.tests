@@ -1,6 +1,7 @@
 import test_tabs { css, open_tab }
 import ../model
 import ../rules/visit { Plumber }
+import ./scenes
 
 with test_tabs
 
@@ -38,3 +39,34 @@ test "with too few jobs all round, there's no ranking" {
   tab.click("Wax ring")
   expect tab.is_visible("Nobody has enough of these jobs to be ranked.")
 }
+
+test "the ranking agrees with the model in every scene" {
+  set_time_limit(120s)
+  scene = scenes.tour[each(0..scenes.tour.size)]
+  (tab, (shown, all)) = (scene.open(), scene.jobs())
+  placings = model.placings(shown, all)
+  expect tab.count(css(".run")) == placings.size
+  for one in placings {
+    tone = model.tone(model.by_plumber(one.plumber, shown), all)
+    run = ".run.tone-{tone}[data-plumber={one.plumber.name}]"
+    (name, from, to) = (one.plumber.first_name, level(one.raw), level(one.fair))
+    expect tab.texts(css("{run} text"))
+      == [name, scenes.percent(one.rate), name, "{one.ratio.to_fixed(2)}×"]
+    expect tab.attribute(css(run), "aria-label")
+      == "{name}: place {one.raw} raw, and {one.fair} against expected"
+    expect tab.attribute(css("{run} .raw"), "transform") == "translate(0 {from})"
+    expect tab.attribute(css("{run} .fair"), "transform") == "translate(0 {to})"
+    expect tab.attribute(css("{run} .bore"), "d") == "M102 {from} C145 {from} 145 {to} 188 {to}"
+  }
+
+  unranked = Plumber.all.filter(one => model.by_plumber(one, shown).size < 30)
+  note = if unranked.is_empty() {
+    ""
+  } else {
+    "Not ranked, with under 30 jobs: {scenes.names(unranked)}."
+  }
+
+  expect tab.texts(css(".ranking .note")).join("") == note
+}
+
+test "the best place is drawn highest" { expect level(1) < level(2) }
