@@ -1,6 +1,7 @@
 import test_tabs { BrowserTab, css, open_tab, role }
 import ../model
 import ../rules/visit { BuildingAge, JobType, Kind, Part, Plumber }
+import ./scenes
 import ./words
 
 with test_tabs
@@ -83,4 +84,56 @@ test "the plumbers can be sorted by their raw rates" {
   jobs = model.jobs()
   order = Plumber.all.sorted_by(one => model.rate(model.by_plumber(one, jobs)))
   expect tab.texts(css(".details tbody button")) == order.map(one => one.full_name())
+}
+
+table wording(tone: Str) -> (Str, Str) {
+  "above"   => ("Needs support", "Carry it")
+  "below"   => ("Better than expected", "No clear cost")
+  "too_few" => ("Too few jobs", "Too few jobs")
+  else      => ("Within luck", "No clear cost")
+}
+
+test "the plumbers' table agrees with the model in every scene" {
+  set_time_limit(120s)
+  scene = scenes.tour[each(0..scenes.tour.size)]
+  (tab, (shown, all)) = (scene.open(), scene.jobs())
+  order = Plumber.all.sorted_by(one => -model.excess(model.by_plumber(one, shown), all))
+  for at, plumber in order {
+    own = model.by_plumber(plumber, shown)
+    (verdict, _) = wording(model.tone(own, all))
+    expect row_texts(tab, at) == [
+      plumber.full_name(),
+      verdict,
+      own.size.with_commas(),
+      if own.is_empty() { "–" } else { scenes.percent(model.rate(own)) },
+      "{model.callbacks(own)}",
+      model.expected(own, all).to_fixed(1),
+      words.signed(model.excess(own, all)),
+    ]
+  }
+}
+
+test "the van table agrees with the model in every scene" {
+  set_time_limit(120s)
+  scene = scenes.tour[each(0..scenes.tour.size)]
+  (tab, (shown, all)) = (scene.open(), scene.jobs())
+  tab.click(role(:tab, "Van stock"))
+  stocked = model.stocked(all)
+  parts = Part.all
+    .filter(part => not model.lacking(part, shown).is_empty())
+    .sorted_by(part => -model.excess(model.lacking(part, shown), stocked))
+  expect tab.count(css(".details tbody .verdict")) == parts.size
+  for at, part in parts {
+    short = model.lacking(part, shown)
+    (_, advice) = wording(model.tone(short, stocked))
+    extra = words.signed(model.excess(short, stocked))
+    cells = row_texts(tab, at)
+    expect cells[..5] == [part.label, advice, "{short.size}", "{model.callbacks(short)}", extra]
+    expect cells[5..] == Plumber.all.map(van => "{model.by_plumber(van, short).size}")
+
+    row = ".details tbody tr:nth-child({at + 1})"
+    marked =
+      Plumber.all.filter(van => tab.count(css("{row} > :nth-child({6 + Int(van)}) mark")) == 1)
+    expect marked == model.vans_to_load(part, shown, all)
+  }
 }
