@@ -29,14 +29,20 @@ pub fn callbacks(done: [Done]) -> Int { done.count(job => job.came_back) }
 
 pub fn rate(done: [Done]) -> F64 { F64(callbacks(done)) / F64(done.size) }
 
-// The callbacks that `done` would bring at the rates of `yardstick`.
+// The callbacks that `done` would bring at the rates of `yardstick`, each rounded down to a
+// millionth.
 pub fn expected(done: [Done], yardstick: [Done]) -> F64 {
-  var total = 0.0
+  var millionths = 0
   for kind, alike in done.group_by(job => job.visit.kind) {
-    total += F64(alike.size) * rate(yardstick.filter(job => job.visit.kind == kind))
+    known = yardstick.filter(job => job.visit.kind == kind)
+    millionths += if known.is_empty() {
+      1_000_000 * callbacks(alike)
+    } else {
+      alike.size * (1_000_000 * callbacks(known) / known.size)
+    }
   }
 
-  total
+  F64(millionths) / 1_000_000.0
 }
 
 pub fn excess(done: [Done], yardstick: [Done]) -> F64 {

@@ -1,6 +1,7 @@
-import test_tabs { css, open_tab, wait }
-import ../model
-import ../rules/visit { JobType }
+import test_tabs { BrowserTab, css, open_tab, wait }
+import ../model { Done }
+import ../rules/visit { JobType, Plumber }
+import ./scenes
 
 with test_tabs
 
@@ -55,4 +56,70 @@ test "a profile stops a replay, and copes with a plumber who has no jobs yet" {
   tab.click("Finn Doyle")
   wait(30s)
   expect tab.texts(css(".profile dd")) == ["0", "0", "0.0"]
+}
+
+test "everyone's profile agrees with the model in every scene" {
+  set_time_limit(120s)
+  scene = scenes.tour[each(0..scenes.tour.size)]
+  (tab, (shown, all)) = (scene.open(), scene.jobs())
+  for plumber in Plumber.all {
+    own = model.by_plumber(plumber, shown)
+    tab.click(plumber.full_name())
+    expect tab.texts(css(".profile dd"))
+      == [own.size.with_commas(), "{model.callbacks(own)}", model.expected(own, all).to_fixed(1)]
+    expect tab.count(css(".profile .verdict.tone-{model.tone(own, all)}")) == 1
+    expect tab.texts(css(".reading")) == [reading_of(plumber, shown, all)]
+    expect_mix_of(tab, own, all)
+    expect_callbacks_of(tab, own)
+    tab.click("Close the profile")
+  }
+}
+
+fn reading_of(plumber: Plumber, shown: [Done], all: [Done]) -> Text {
+  own = model.by_plumber(plumber, shown)
+  if own.size < 30 {
+    return "Nobody is judged on under 30 jobs, however they went."
+  }
+
+  if model.is_praised(own, all) {
+    return "That’s clearly fewer callbacks than these kinds of jobs normally bring."
+  }
+
+  if not model.is_flagged(own, all) { return "Any gap here is small enough to be luck." }
+
+  cause = model.cause(plumber, shown, all)
+  reason = match cause {
+    :van(short) => "Jobs with a part missing {brought(short, all)}"
+    :skill(job_type, _) => "Those jobs {brought(model.of_type(job_type, own), all)}"
+    :unclear => "Neither missing parts nor any one job type clearly explains the gap."
+  }
+
+  "{scenes.advice(cause)} {reason}"
+}
+
+fn brought(done: [Done], all: [Done]) -> Text {
+  "brought {model.callbacks(done)} callbacks against {model.expected(done, all).to_fixed(1)} expected."
+}
+
+fn expect_mix_of(tab: BrowserTab, own: [Done], all: [Done]) {
+  job_types = JobType.all.filter(job_type => not model.of_type(job_type, own).is_empty())
+  expect tab.count(css(".mix li")) == job_types.size
+  for at, job_type in job_types {
+    done = model.of_type(job_type, own)
+    row = ".mix li.tone-{model.tone(done, all)}:nth-child({at + 1})"
+    expect tab.texts(css("{row} > span:not(.track)")) == [
+      "{job_type.label} {done.size.with_noun("job", "jobs")}",
+      "{model.callbacks(done)} vs {model.expected(done, all).to_fixed(1)}",
+    ]
+  }
+}
+
+// The table's first page has the latest of them.
+fn expect_callbacks_of(tab: BrowserTab, own: [Done]) {
+  failed = own.filter(job => job.came_back).map(job => job.visit).sorted_by(visit => -visit.day)
+  listed = tab.texts(css(".profile tbody button"))
+  expect listed.size == min(failed.size, 25)
+  for at, address in listed {
+    expect failed.any(visit => visit.site.address == address and visit.day == failed[at].day)
+  }
 }
