@@ -54,11 +54,8 @@ fn by_day(given: [Visit]) -> List<Visit> {
   claim every day: Day { on_day(result, day) == on_day(given, day) }
 
   var sources = List<Int>.filled_by(given.size, at => at)
-  spec positions = sources
   sources.sort_by(at => given[at].day)
   sorted = sources.map(at => given[at])
-  proof permutation_map(sources, positions, at => given[at])
-  prove positions.map(at => given[at]) == given
   prove is_permutation(sorted, given)
   prove every day: Day { on_day(sorted, day) == on_day(given, day) } by {
     day_keeps_its_order(sorted, given, sources, day)

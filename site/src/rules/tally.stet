@@ -97,9 +97,6 @@ pub proof fn better_work_is_never_judged_worse(worse: Tally, better: Tally) {
 proof fn wider_gap_is_beyond_luck(high: Int, low: Int, higher: Int, lower: Int) {
   require high <= higher and 0 <= lower <= low
   claim if is_beyond_luck(high, low) { is_beyond_luck(higher, lower) }
-
-  (gap, wider) = (high - low - 1_000_000, higher - lower - 1_000_000)
-  prove if gap > 0 { gap * gap <= wider * wider }
 }
 
 // Whether √high > √low + 1, for counts in millionths. Squaring twice gets rid of the roots.

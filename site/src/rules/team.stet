@@ -101,15 +101,19 @@ pub fn standings(all: [Score]) -> List<Standing> {
     fair_place: place(one, fair),
   })
 
+  // Each raw place is the score's position in a sorted list.
   prove every one in ranked {
     1 <= one.raw_place <= raw.size and identical(raw[one.raw_place - 1], one.score)
   }
 
+  // The same goes for the fair places.
   prove every one in ranked {
     1 <= one.fair_place <= fair.size and identical(fair[one.fair_place - 1], one.score)
   }
 
+  // Giving places neither drops a score nor changes one.
   prove ranked.map(one => one.score) == judged
+
   ranked
 }
 

@@ -10,8 +10,6 @@ proof fn day_keeps_its_order(sorted: [Visit], given: [Visit], sources: [Int], da
   require is_permutation(sorted, given) and are_in_order(sorted, given, sources, day)
   claim on_day(sorted, day) == on_day(given, day)
 
-  permutation_filter(sorted, given, visit => visit.day == day)
-  permutation_size(on_day(sorted, day), on_day(given, day))
   same_or_fewer(sorted, given, sources, day)
 }
 
@@ -39,9 +37,6 @@ proof fn same_or_fewer(picked: [Visit], given: [Visit], sources: [Int], day: Int
     if last.day == day {
       from = sources[rest.size]
       same_or_fewer(rest, given[..from], sources, day)
-      filter_join(given[..from + 1], given[from + 1..], visit => visit.day == day)
-      filter_join(given[..from], [last], visit => visit.day == day)
-      filter_join(rest, [last], visit => visit.day == day)
     } else {
       same_or_fewer(rest, given, sources, day)
     }
