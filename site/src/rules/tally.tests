@@ -36,3 +36,12 @@ test "the range that's drawn agrees with the verdict" {
     }
   }
 }
+
+test "the ranking's figures are callbacks for each job, and for each one expected" {
+  tally = Tally { jobs: 40, callbacks: 10, expected_millionths: 8_000_000 }
+  expect (tally.rate(), tally.ratio()) == (0.25, 1.25)
+}
+
+test "a clean record on jobs that never come back is just what was expected" {
+  expect Tally { jobs: 40, callbacks: 0, expected_millionths: 0 }.ratio() == 1.0
+}

@@ -135,5 +135,9 @@ test "the van table agrees with the model in every scene" {
     marked =
       Plumber.all.filter(van => tab.count(css("{row} > :nth-child({6 + Int(van)}) mark")) == 1)
     expect marked == model.vans_to_load(part, shown, all)
+    for van in marked {
+      expect tab.attribute(css("{row} > :nth-child({6 + Int(van)}) mark"), "data-tip")
+        == "Load this on {van.first_name}’s van"
+    }
   }
 }
