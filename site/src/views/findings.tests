@@ -1,7 +1,7 @@
 import test_tabs { css, open_tab }
 import ../model { Done }
 import ../rules/visit { Part, Plumber }
-import ./scenes { names, percent }
+import ./scenes { Scene, names, percent }
 
 with test_tabs
 
@@ -59,6 +59,15 @@ test "choosing a costly part flags the van that lacks it, even if no other van d
   jobs = model.jobs()
   cost = model.excess(jobs.filter(job => job.visit.missing == :coupling), model.stocked(jobs))
   expect tab.is_visible("Missing parts cost about {cost.to_fixed(0)} callbacks")
+}
+
+test "a plumber isn't sent for coaching when only their jobs with a part missing came back" {
+  scene = Scene { choices: ["Faucets", "1970–1999"] }
+  (tab, (shown, _)) = (scene.open(), scene.jobs())
+  omar = model.by_plumber(:omar, shown)
+  expect (omar.size, model.callbacks(omar)) == (51, 11)
+  expect (model.stocked(omar).size, model.callbacks(model.stocked(omar))) == (26, 0)
+  expect tab.texts(css(".support p")) == ["Omar: Check the van’s stock."]
 }
 
 test "the cards agree with the model in every scene" {
