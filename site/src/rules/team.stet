@@ -149,6 +149,8 @@ pub spec fn of_type(job_type: JobType, jobs: [Job]) -> List<Job> {
   jobs.filter(job => job.kind.job_type == job_type)
 }
 
+pub spec fn stocked(jobs: [Job]) -> List<Job> { jobs.filter(job => job.missing is none) }
+
 // Splits one plumber's tally among the job types that they did.
 pub fn mix_of_work(plumber: Plumber, jobs: [Job], usual: Norms) -> List<Share> {
   spec done = done_by(plumber, jobs)
@@ -193,6 +195,14 @@ pub fn support_for(flagged: Score, jobs: [Job], usual: Norms) -> Support {
   claim if result is :coach(blamed, _) { of_type(blamed.job_type, done).size >= 30 }
   claim if result is :coach(blamed, some(mentor)) {
     mentor != flagged.plumber and done_by(mentor, of_type(blamed.job_type, jobs)).size >= 30
+  }
+
+  // Nobody is coached on work that goes as well as expected when they have the parts.
+  claim if result is :coach(blamed, _) { usual.excess(stocked(of_type(blamed.job_type, done))) > 0 }
+
+  // Nor is a plumber asked to answer for a gap that's all on jobs with a part missing.
+  claim if usual.excess(lacking) >= flagged.tally.excess_millionths() > 0 {
+    result is not :coach(_, _) | :review
   }
 
   short = score(flagged.plumber, jobs.filter(job => job.missing is not none), usual)
