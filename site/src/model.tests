@@ -101,20 +101,26 @@ fn place(at: Int, figures: [F64]) -> Int {
     + figures[..at].count(other => other == figures[at])
 }
 
-pub type Cause = van(List<Done>) | skill(JobType, mentor: Plumber?) | unclear
+pub type Cause = van(List<Done>) | maybe_van(List<Done>) | skill(JobType, mentor: Plumber?) | unclear
 
 pub fn cause(plumber: Plumber, shown: [Done], all: [Done]) -> Cause {
   own = by_plumber(plumber, shown)
   short = own.filter(job => job.visit.missing is not none)
-  if is_flagged(short, all) and excess(short, all) > excess(stocked(own), all) {
-    return :van(short)
+  if is_mostly_parts(own, all) {
+    return if is_flagged(short, all) { :van(short) } else { :maybe_van(short) }
   }
 
-  weak = JobType.all.filter(job_type => is_flagged(of_type(job_type, own), all))
+  weak = JobType.all
+    .filter(job_type => is_flagged(of_type(job_type, own), all))
+    .filter(job_type => not is_mostly_parts(of_type(job_type, own), all))
   worst = weak.max_by(job_type => excess(of_type(job_type, own), all)) else return :unclear
   records = Plumber.all.map(other => by_plumber(other, of_type(worst, shown)))
   able = records.filter(done => done.size >= 30 and excess(done, all) < 0.0)
   :skill(worst, able.min_by(done => excess(done, all)).map(done => done[0].visit.plumber))
+}
+
+fn is_mostly_parts(done: [Done], all: [Done]) -> Bool {
+  excess(done.filter(job => job.visit.missing is not none), all) > excess(stocked(done), all)
 }
 
 pub fn vans_to_load(part: Part, shown: [Done], all: [Done]) -> List<Plumber> {

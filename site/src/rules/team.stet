@@ -172,19 +172,24 @@ pub fn mix_of_work(plumber: Plumber, jobs: [Job], usual: Norms) -> List<Share> {
   shares.filter(share => share.tally.jobs > 0)
 }
 
-pub type Support = restock(short: Tally) | coach(weakest: Share, mentor: Plumber?) | review
+pub type Support =
+  | restock(short: Tally)
+  | check_van(short: Tally)
+  | coach(weakest: Share, mentor: Plumber?)
+  | review
 
 // Looks for the cause of a plumber's extra callbacks.
 pub fn support_for(flagged: Score, jobs: [Job], usual: Norms) -> Support {
   spec done = done_by(flagged.plumber, jobs)
   spec lacking = done_by(flagged.plumber, jobs.filter(job => job.missing is not none))
+  spec is_mostly_parts = 2 * usual.excess(lacking) > flagged.tally.excess_millionths()
 
-  // It's the van if their jobs with a part missing hold over half of the gap, and would earn a flag
-  // alone. Next it's the worst job type that would.
-  claim (result is :restock(_))
-    == (usual.earns_flag(lacking) and 2 * usual.excess(lacking) > flagged.tally.excess_millionths())
+  // If their jobs with a part missing hold over half of the gap, the van is restocked, or just
+  // checked if those wouldn't earn a flag alone. Otherwise it's their weakest job type.
+  claim (result is :restock(_)) == (is_mostly_parts and usual.earns_flag(lacking))
+  claim (result is :check_van(_)) == (is_mostly_parts and not usual.earns_flag(lacking))
   claim match result {
-    :restock(blamed) => usual.is_tally_of(blamed, lacking)
+    :restock(blamed) | :check_van(blamed) => usual.is_tally_of(blamed, lacking)
     :coach(blamed, mentor) => is_weakest(blamed, done, usual)
       and is_best_mentor(mentor, of_type(blamed.job_type, jobs), usual)
     :review => is_weakest(none, done, usual)
@@ -206,9 +211,8 @@ pub fn support_for(flagged: Score, jobs: [Job], usual: Norms) -> Support {
   }
 
   short = score(flagged.plumber, jobs.filter(job => job.missing is not none), usual)
-  if short.verdict == :above
-      and 2 * short.tally.excess_millionths() > flagged.tally.excess_millionths() {
-    return :restock(short.tally)
+  if 2 * short.tally.excess_millionths() > flagged.tally.excess_millionths() {
+    return if short.verdict == :above { :restock(short.tally) } else { :check_van(short.tally) }
   }
 
   weakest = weak_spot(flagged.plumber, jobs, usual) else return :review
@@ -220,23 +224,38 @@ proof fn same_jobs_either_way(plumber: Plumber, job_type: JobType, jobs: [Job]) 
   claim of_type(job_type, done_by(plumber, jobs)) == done_by(plumber, of_type(job_type, jobs))
 }
 
-// Of the job types that would earn a flag alone, it has the most extra callbacks. It's none only
-// if there's no such type.
+// These jobs would earn a flag alone, and at least half of their gap is on those that had their
+// parts.
+pub spec fn is_weak(jobs: [Job], usual: Norms) -> Bool {
+  usual.earns_flag(jobs) and 2 * usual.excess(stocked(jobs)) >= usual.excess(jobs)
+}
+
+// Of the weak job types, it has the most extra callbacks. It's none only if there's no such type.
 pub spec fn is_weakest(found: Share?, done: [Job], usual: Norms) -> Bool {
-  share = found
-    else return every job_type: JobType { not usual.earns_flag(of_type(job_type, done)) }
+  share = found else return every job_type: JobType { not is_weak(of_type(job_type, done), usual) }
   blamed = of_type(share.job_type, done)
-  usual.is_tally_of(share.tally, blamed) and usual.earns_flag(blamed) and every job_type: JobType {
+  usual.is_tally_of(share.tally, blamed) and is_weak(blamed, usual) and every job_type: JobType {
     others = of_type(job_type, done)
-    if usual.earns_flag(others) { usual.excess(others) <= usual.excess(blamed) }
+    if is_weak(others, usual) { usual.excess(others) <= usual.excess(blamed) }
   }
 }
 
 fn weak_spot(plumber: Plumber, jobs: [Job], usual: Norms) -> Share? {
   claim is_weakest(result, done_by(plumber, jobs), usual)
 
-  weak = mix_of_work(plumber, jobs, usual).filter(share => share.tally.verdict() == :above)
+  own = jobs.filter(job => job.plumber == plumber)
+  weak = mix_of_work(plumber, jobs, usual).filter(share => needs_coaching(share, own, usual))
   weak.max_by(share => share.tally.excess_millionths())
+}
+
+fn needs_coaching(share: Share, own: [Job], usual: Norms) -> Bool {
+  spec done = of_type(share.job_type, own)
+  claim if usual.is_tally_of(share.tally, done) { result == is_weak(done, usual) }
+
+  alike = own.filter(job => job.kind.job_type == share.job_type)
+  with_parts = usual.tally(alike.filter(job => job.missing is none))
+  share.tally.verdict() == :above
+    and 2 * with_parts.excess_millionths() >= share.tally.excess_millionths()
 }
 
 // Of those who did 30 of these jobs, they saved the most callbacks. It's none only if none of those

@@ -1,4 +1,5 @@
 import ./examples { batch, easy, hard }
+import ./visit { Kind }
 
 fn score_of(plumber: Plumber, jobs: [Job]) -> Score { scores(jobs, Norms(jobs))[Int(plumber)] }
 
@@ -41,6 +42,23 @@ test "a gap on jobs with a part missing is put down to the van" {
     + batch(:june, easy, 340, 15)
   expect support_of(:omar, jobs)
     == :restock(Tally { jobs: 60, callbacks: 30, expected_millionths: 6_000_000 })
+}
+
+test "on under 30 jobs with a part missing, the van is only checked" {
+  others = batch(:omar, easy, 100, 5) + batch(:june, easy, 340, 15)
+  expect support_of(:omar, others + batch(:omar, easy, 29, 20, missing: :cartridge))
+    is :check_van(_)
+  expect support_of(:omar, others + batch(:omar, easy, 30, 20, missing: :cartridge)) is :restock(_)
+}
+
+test "a job type whose gap is down to missing parts gives way to a smaller gap in skill" {
+  toilets = Kind { job_type: :toilet, age: :modern }
+  jobs = batch(:dean, easy, 40, 0)
+    + batch(:dean, easy, 20, 20, missing: :cartridge)
+    + batch(:dean, hard, 60, 18)
+    + batch(:dean, toilets, 60, 15)
+    + [easy, hard, toilets].flat_map(kind => batch(:rosa, kind, 300, 5))
+  expect support_of(:dean, jobs) is :coach(Share { job_type: :repipe, .. }, _)
 }
 
 test "the van isn't blamed when most of the gap is on jobs that had their parts" {

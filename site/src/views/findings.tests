@@ -90,8 +90,8 @@ test "between them, the scenes show every kind of finding" {
   }
 
   kinds = [
-    "rises from", "Clearly fewer", "Nobody stands out", "Too few jobs", "Restock", "Pair with",
-    "Offer training", "Go through", "Missing parts cost", "No clear case",
+    "rises from", "Clearly fewer", "Nobody stands out", "Too few jobs", "Restock", "Check the van",
+    "Pair with", "Offer training", "Go through", "Missing parts cost", "No clear case",
   ]
   for kind in kinds { expect text.contains(kind) }
 }

@@ -90,6 +90,7 @@ fn reading_of(plumber: Plumber, shown: [Done], all: [Done]) -> Text {
   cause = model.cause(plumber, shown, all)
   reason = match cause {
     :van(short) => "Jobs with a part missing {brought(short, all)}"
+    :maybe_van(short) => "Jobs with a part missing {brought(short, all)} That’s most of the gap, but too little to be sure of the cause."
     :skill(job_type, _) => "Those jobs {brought(model.of_type(job_type, own), all)}"
     :unclear => "Neither missing parts nor any one job type clearly explains the gap."
   }

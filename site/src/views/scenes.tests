@@ -9,6 +9,7 @@ pub data Scene { sample: Int = 1, period: Int = 30, today: Int = 364, choices: L
 pub const tour: List<Scene> = [
   Scene {},
   Scene { period: 90, today: 200 },  // The newcomer hasn't started.
+  Scene { choices: ["Faucets", "1970–1999"] },  // A van is suspected, on too few jobs to be sure.
   Scene { sample: 2, choices: ["Blocked drains"] },  // Four are praised, but none is underrated.
   Scene { sample: 2, period: 90, today: 89 },  // No job counts yet.
   Scene { sample: 3, period: 14 },  // Three are flagged, each for a different cause.
@@ -69,6 +70,7 @@ pub fn names(plumbers: [Plumber]) -> Text {
 pub fn advice(cause: Cause) -> Text {
   match cause {
     :van(_) => "Restock the van."
+    :maybe_van(_) => "Check the van’s stock."
     :skill(job_type, some(mentor)) =>
       "Pair with {mentor.first_name} on {job_type.label.lower_ascii()}."
     :skill(job_type, none) => "Offer training on {job_type.label.lower_ascii()}."

@@ -75,6 +75,7 @@ pub fn ordinal(place: Int) -> Text {
 pub fn advice(support: Support) -> Text {
   match support {
     :restock(_) => "Restock the van."
+    :check_van(_) => "Check the van’s stock."
     :coach(weakest, some(mentor)) =>
       "Pair with {mentor.first_name} on {weakest.job_type.label.lower_ascii()}."
     :coach(weakest, none) => "Offer training on {weakest.job_type.label.lower_ascii()}."
