@@ -58,6 +58,16 @@ test "a profile stops a replay, and copes with a plumber who has no jobs yet" {
   expect tab.texts(css(".profile dd")) == ["0", "0", "0.0"]
 }
 
+test "a profile doesn't pass off a job type's clear gap as luck" {
+  tab = open_tab("/")
+  tab.click("1940–1969")
+  tab.click("Dean Whitlock")
+  expect tab.texts(css(".profile .verdict")) == ["Within luck"]
+  expect tab.texts(css(".mix .tone-above .counts")) == ["14 vs 5.2"]
+  expect tab.texts(css(".reading"))
+    == ["The overall gap is small enough to be luck. That can’t be said of blocked drains."]
+}
+
 test "everyone's profile agrees with the model in every scene" {
   set_time_limit(120s)
   scene = scenes.tour[each(0..scenes.tour.size)]
