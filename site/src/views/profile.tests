@@ -79,6 +79,7 @@ test "everyone's profile agrees with the model in every scene" {
       == [own.size.with_commas(), "{model.callbacks(own)}", model.expected(own, all).to_fixed(1)]
     expect tab.count(css(".profile .verdict.tone-{model.tone(own, all)}")) == 1
     expect tab.texts(css(".reading")) == [reading_of(plumber, shown, all)]
+    expect_no_clear_gap_called_luck(tab)
     expect_mix_of(tab, own, all)
     expect_callbacks_of(tab, own)
     tab.click("Close the profile")
@@ -110,6 +111,15 @@ fn reading_of(plumber: Plumber, shown: [Done], all: [Done]) -> Text {
 
 fn brought(done: [Done], all: [Done]) -> Text {
   "brought {model.callbacks(done)} callbacks against {model.expected(done, all).to_fixed(1)} expected."
+}
+
+// A reading that speaks of luck has to set apart just the job types that are drawn as beyond it.
+fn expect_no_clear_gap_called_luck(tab: BrowserTab) {
+  reading = tab.texts(css(".reading"))[0]
+  if not reading.contains("luck") { return }
+  beyond = tab.texts(css(".mix .tone-above, .mix .tone-below")).join(" ")
+  expect JobType.all.filter(job_type => reading.contains(job_type.label.lower_ascii()))
+    == JobType.all.filter(job_type => beyond.contains(job_type.label))
 }
 
 fn expect_mix_of(tab: BrowserTab, own: [Done], all: [Done]) {
