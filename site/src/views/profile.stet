@@ -52,7 +52,14 @@ view Reading(score: Score) {
   <p class="reading tone-{score.verdict.name}">
     match score.verdict {
       :too_few => "Nobody is judged on under {fewest_jobs} jobs, however they went."
-      :as_expected => "Any gap here is small enough to be luck."
+      :as_expected => {
+        shares = team.mix_of_work(score.plumber, dashboard.jobs, dashboard.usual)
+        beyond = shares
+          .filter(share => share.tally.verdict() is :above | :below)
+          .map(share => share.job_type.label.lower_ascii())
+        "The overall gap is small enough to be luck."
+        if not beyond.is_empty() { " That can’t be said of {words.series(beyond)}." }
+      }
       :below => "That’s clearly fewer callbacks than these kinds of jobs normally bring."
       :above => {
         support = team.support_for(score, dashboard.jobs, dashboard.usual)

@@ -96,7 +96,14 @@ fn reading_of(plumber: Plumber, shown: [Done], all: [Done]) -> Text {
     return "That’s clearly fewer callbacks than these kinds of jobs normally bring."
   }
 
-  if not model.is_flagged(own, all) { return "Any gap here is small enough to be luck." }
+  if not model.is_flagged(own, all) {
+    beyond = JobType.all
+      .filter(job_type => model.tone(model.of_type(job_type, own), all) is "above" | "below")
+      .map(job_type => job_type.label.lower_ascii())
+    overall = "The overall gap is small enough to be luck."
+    if beyond.is_empty() { return overall }
+    return "{overall} That can’t be said of {scenes.series(beyond)}."
+  }
 
   cause = model.cause(plumber, shown, all)
   reason = match cause {

@@ -54,14 +54,16 @@ fn is_labeled(job: Done, label: Str) -> Bool {
 // The wording is written out again here, so that the tests also check words.stet.
 pub fn percent(share: F64) -> Text { "{(100.0 * share).to_fixed(1)}%" }
 
-pub fn names(plumbers: [Plumber]) -> Text {
+pub fn names(plumbers: [Plumber]) -> Text { series(plumbers.map(one => "{one.first_name}")) }
+
+pub fn series(items: [Text]) -> Text {
   var text = ""
-  for at, plumber in plumbers {
+  for at, item in items {
     if at > 0 {
-      text.add(if at == plumbers.size - 1 { " and " } else { ", " })
+      text.add(if at == items.size - 1 { " and " } else { ", " })
     }
 
-    text.add(plumber.first_name)
+    text.add(item)
   }
 
   text
