@@ -1,7 +1,7 @@
 import test_tabs { css, open_tab }
 import ../model
 import ../rules/visit { Plumber }
-import ./scenes
+import ./scenes { Scene }
 
 with test_tabs
 
@@ -38,6 +38,16 @@ test "with too few jobs all round, there's no ranking" {
   tab = open_tab("/")
   tab.click("Wax ring")
   expect tab.is_visible("Nobody has enough of these jobs to be ranked.")
+}
+
+test "two plumbers with the same record on the same work keep the roster's order in both rankings" {
+  tab = Scene { sample: 4, period: 90, choices: ["Hidden leaks", "Before 1940"] }.open()
+  for plumber in [Plumber.rosa, Plumber.ines] {
+    expect tab.texts(css(".run[data-plumber={plumber.name}] .raw .figure")) == ["40.0%"]
+  }
+
+  expect tab.name_of(css(".run[data-plumber=rosa]")) == "Rosa: place 2 raw, and 2 against expected"
+  expect tab.name_of(css(".run[data-plumber=ines]")) == "Ines: place 3 raw, and 3 against expected"
 }
 
 test "the ranking agrees with the model in every scene" {
