@@ -1,3 +1,4 @@
+import random
 import ./examples { batch, easy, hard }
 import ./visit { Kind }
 
@@ -29,6 +30,33 @@ test "thirty jobs earn a place, and a tie goes by the roster" {
   places = standings(scores(jobs, Norms(jobs)))
   expect places.map(one => (one.score.plumber, one.raw_place, one.fair_place))
     == [(:dean, 2, 2), (:june, 1, 1), (:finn, 3, 3)]
+}
+
+type Risk = Int where 1 <= it <= 500_000
+
+// With three rates and two risks among ten plumbers, some of them always tie.
+test "places follow the exact fractions, and every tie goes by the roster" (seed: u32, risk: Risk) {
+  var rng = random.new(seed)
+  all = Plumber.all.map(plumber => {
+    tens = rng.between(3, 150)
+    tally = Tally {
+      jobs: 10 * tens,
+      callbacks: tens * rng.between(1, 3),
+      expected_millionths: 10 * tens * risk * rng.between(1, 2),
+    }
+
+    Score { plumber, tally, verdict: tally.verdict() }
+  })
+
+  places = standings(all)
+  for at, earlier in places {
+    for later in places[at + 1..] {
+      (a, b) = (earlier.score.tally, later.score.tally)
+      expect (earlier.raw_place < later.raw_place) == (a.callbacks * b.jobs <= b.callbacks * a.jobs)
+      expect (earlier.fair_place < later.fair_place)
+        == (a.callbacks * b.expected_millionths <= b.callbacks * a.expected_millionths)
+    }
+  }
 }
 
 test "with no jobs, nobody is judged" {
