@@ -32,7 +32,10 @@ pub fn Tally.excess_millionths(self) -> Int {
 
 // Callbacks for each one that was expected. If none were expected, there's no gap to measure.
 pub fn Tally.ratio(self) -> F64 {
-  if @expected_millionths == 0 { 1.0 } else { F64(@callbacks) / @expected() }
+  if @expected_millionths == 0 { return 1.0 }
+
+  // It's rounded only once, so that equal fractions give equal floats, and tie.
+  F64(@callbacks) * F64(one_callback) / F64(@expected_millionths)
 }
 
 // The square root of a count of chance events has a standard deviation of about a half. So a flag
