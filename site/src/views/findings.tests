@@ -70,6 +70,16 @@ test "a plumber isn't sent for coaching when only their jobs with a part missing
   expect tab.texts(css(".support p")) == ["Omar: Check the van’s stock."]
 }
 
+test "a plumber who is exactly on the edge of luck isn't flagged" {
+  scene = Scene { sample: 6, period: 90, today: 188, choices: ["Blocked drains", "Since 2000"] }
+  (tab, (shown, _)) = (scene.open(), scene.jobs())
+  priya = model.by_plumber(:priya, shown)
+
+  // Exactly 4 are expected, and √9 is no more than √4 + 1.
+  expect priya.size * model.callbacks(shown) == 4 * shown.size and model.callbacks(priya) == 9
+  expect tab.texts(css(".support strong")) == ["Nobody stands out"]
+}
+
 test "the cards agree with the model in every scene" {
   set_time_limit(120s)
   scene = scenes.tour[each(0..scenes.tour.size)]
