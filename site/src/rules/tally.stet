@@ -49,6 +49,13 @@ pub fn Tally.verdict(self) -> Verdict {
 
   claim if result == :below { @callbacks * one_callback < @expected_millionths }
 
+  // Each job's rate was rounded down, by under a millionth. No flag rests on what that lost.
+  claim if result == :above {
+    every lost in 0..=@jobs {
+      is_beyond_luck(@callbacks * 1_000_000, @expected_millionths + lost)
+    }
+  }
+
   // A plain problem, of twelve or more callbacks and twice the number expected, is never missed.
   claim if @jobs >= 30
       and @callbacks >= 12
