@@ -60,7 +60,8 @@ pub fn lacking(part: Part, done: [Done]) -> List<Done> {
 }
 
 pub fn is_flagged(done: [Done], yardstick: [Done]) -> Bool {
-  done.size >= 30 and F64(callbacks(done)).sqrt() > expected(done, yardstick).sqrt() + 1.0
+  most = expected(done, yardstick) + F64(done.size) / 1_000_000.0
+  done.size >= 30 and F64(callbacks(done)).sqrt() > most.sqrt() + 1.0
 }
 
 pub fn is_praised(done: [Done], yardstick: [Done]) -> Bool {
@@ -101,7 +102,11 @@ fn place(at: Int, figures: [F64]) -> Int {
     + figures[..at].count(other => other == figures[at])
 }
 
-pub type Cause = van(List<Done>) | maybe_van(List<Done>) | skill(JobType, mentor: Plumber?) | unclear
+pub type Cause =
+  | van(List<Done>)
+  | maybe_van(List<Done>)
+  | skill(JobType, mentor: Plumber?)
+  | unclear
 
 pub fn cause(plumber: Plumber, shown: [Done], all: [Done]) -> Cause {
   own = by_plumber(plumber, shown)

@@ -84,7 +84,7 @@ pub spec fn actual(jobs: [Job]) -> Int { jobs.count(job => job.is_called_back) *
 pub spec fn Norms.excess(self, jobs: [Job]) -> Int { actual(jobs) - @expected(jobs) }
 
 pub spec fn Norms.earns_flag(self, jobs: [Job]) -> Bool {
-  jobs.size >= 30 and is_beyond_luck(actual(jobs), @expected(jobs))
+  jobs.size >= 30 and is_beyond_luck(actual(jobs), @expected(jobs) + jobs.size)
 }
 
 pub spec fn Norms.is_tally_of(self, given: Tally, jobs: [Job]) -> Bool {

@@ -42,6 +42,7 @@ pub fn Tally.ratio(self) -> F64 {
 // needs the roots of the actual and expected counts to be more than 1 apart. Adding a callback on
 // the low side is the usual correction for small counts.
 pub fn Tally.verdict(self) -> Verdict {
+  claim never panics
   claim (result == :too_few) == (@jobs < 30)
   claim if result == :above {
     @callbacks >= 2 and @callbacks * one_callback > @expected_millionths
@@ -57,7 +58,8 @@ pub fn Tally.verdict(self) -> Verdict {
   }
 
   // A plain problem, of twelve or more callbacks and twice the number expected, is never missed.
-  claim if @jobs >= 30
+  // Past 70,000 jobs, the allowance for rounding could hide the very smallest.
+  claim if 30 <= @jobs <= 70_000
       and @callbacks >= 12
       and @callbacks * one_callback >= 2 * @expected_millionths {
     result == :above
@@ -74,13 +76,20 @@ pub fn Tally.verdict(self) -> Verdict {
 
   // These are the exact edges of luck.
   claim (result == :above)
-    == (@jobs >= 30 and is_beyond_luck(@callbacks * 1_000_000, @expected_millionths))
+    == (@jobs >= 30 and is_beyond_luck(@callbacks * 1_000_000, @expected_millionths + @jobs))
   claim (result == :below)
     == (@jobs >= 30 and is_beyond_luck(@expected_millionths, (@callbacks + 1) * 1_000_000))
 
+  prove every lost in 0..=@jobs {
+    if is_beyond_luck(@callbacks * 1_000_000, @expected_millionths + @jobs) {
+      is_beyond_luck(@callbacks * 1_000_000, @expected_millionths + lost)
+    }
+  }
+
   if @jobs < fewest_jobs { return :too_few }
-  actual = @callbacks * one_callback
-  if is_clearly_more(actual, @expected_millionths) { return :above }
+  actual = i128(@callbacks) * one_callback
+  most_expected = @expected_millionths + @jobs
+  if is_clearly_more(actual, most_expected) { return :above }
   if is_clearly_more(@expected_millionths, actual + one_callback) { :below } else { :as_expected }
 }
 
@@ -100,7 +109,7 @@ pub proof fn better_work_is_never_judged_worse(worse: Tally, better: Tally) {
 
   (fewer, more) = (better.callbacks * 1_000_000, worse.callbacks * 1_000_000)
   (easier, harder) = (worse.expected_millionths, better.expected_millionths)
-  wider_gap_is_beyond_luck(fewer, harder, more, easier)
+  wider_gap_is_beyond_luck(fewer, harder + better.jobs, more, easier + worse.jobs)
   wider_gap_is_beyond_luck(easier, more + 1_000_000, harder, fewer + 1_000_000)
 }
 
@@ -109,10 +118,14 @@ proof fn wider_gap_is_beyond_luck(high: Int, low: Int, higher: Int, lower: Int) 
   claim if is_beyond_luck(high, low) { is_beyond_luck(higher, lower) }
 }
 
-// Whether √high > √low + 1, for counts in millionths. Squaring twice gets rid of the roots.
-fn is_clearly_more(high: Size, low: Size) -> Bool {
-  gap = i128(high) - low - one_callback
-  gap > 0 and gap * gap > 4 * i128(low) * one_callback
+// Whether √high > √low + 1, for counts in millionths. Squaring twice gets rid of the roots, and
+// leaves gap² > 4 × low. Dividing that by the gap keeps it from overflowing.
+fn is_clearly_more(high: i128, low: i128) -> Bool {
+  require low >= 0
+  claim result == is_beyond_luck(high, low)
+
+  gap = high - low - one_callback
+  gap > 0 and gap > 4 * low * one_callback / gap
 }
 
 // The fewest and the most callbacks that `verdict` puts down to luck, for drawing. The lower one is
