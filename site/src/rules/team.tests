@@ -131,3 +131,24 @@ test "there's no mentor until someone better has done 30 of those jobs" {
   expect support_of(:dean, dean + batch(:rosa, hard, 29, 0)) is :coach(_, none)
   expect support_of(:dean, dean + batch(:rosa, hard, 30, 0)) is :coach(_, some(:rosa))
 }
+
+test "of two job types or two mentors that tie, the first in its list is named" {
+  jobs = [hard, easy].flat_map(
+    kind => batch(:dean, kind, 50, 30) + batch(:ines, kind, 50, 0) + batch(:june, kind, 50, 0)
+  )
+  expect support_of(:dean, jobs) is :coach(Share { job_type: :faucet, .. }, some(:june))
+}
+
+test "of two who rise equally far, the first on the roster is the most underrated" {
+  jobs = batch(:ines, hard, 100, 10)
+    + batch(:june, hard, 100, 12)
+    + batch(:dean, hard, 100, 68)
+    + batch(:walt, easy, 100, 5)
+  places = standings(scores(jobs, Norms(jobs)))
+  expect places.map(one => (one.score.plumber, one.raw_place, one.fair_place, one.score.verdict))
+    == [
+      (:dean, 4, 4, :above), (:june, 3, 2, :below), (:walt, 1, 3, :as_expected),
+      (:ines, 2, 1, :below),
+    ]
+  expect most_underrated(places)?.score.plumber == :june
+}
