@@ -2,6 +2,7 @@ import test_tabs { css, open_tab }
 import ../model
 import ../rules/visit { Plumber }
 import ./plot { expect_plot_of }
+import ./scenes
 
 with test_tabs
 
@@ -57,4 +58,28 @@ test "a choice's bar is as long as its callback rate" {
   rate = model.rate(model.jobs().filter(job => job.visit.missing == :coupling))
   style = tab.attribute(css("[aria-label='Pipe coupling'] .bar"), "style") else ""
   expect style.contains("width: {(100.0 * rate).floor().to_fixed(0)}%")
+}
+
+test "every choice's rate, bar and tip agree with the model in every scene" {
+  set_time_limit(120s)
+  scene = scenes.tour[each(0..scenes.tour.size)]
+  (tab, (_, all)) = (scene.open(), scene.jobs())
+  for group in [job_types, ages, supplies] {
+    labels = group.map(choice => choice.label())
+    kept = scene.choices.filter(label => not labels.has(label))
+    for label in labels {
+      done = scenes.fitting(kept + [label], all)
+      (button, callbacks) = (".choice[aria-label='{label}']", model.callbacks(done))
+      (rate, width) = if done.is_empty() {
+        ("–", 0)
+      } else {
+        (scenes.percent(model.rate(done)), 100 * callbacks / done.size)
+      }
+
+      expect tab.texts(css("{button} .rate")) == [rate]
+      expect (tab.attribute(css("{button} .bar"), "style") else "").contains("width: {width}%")
+      expect tab.attribute(css(button), "data-tip")
+        == "{callbacks.with_noun("callback", "callbacks")} on {done.size.with_noun("job", "jobs")}"
+    }
+  }
 }

@@ -141,3 +141,15 @@ test "the van table agrees with the model in every scene" {
     }
   }
 }
+
+test "the normal rates agree with the model in every scene" {
+  set_time_limit(120s)
+  scene = scenes.tour[each(0..scenes.tour.size)]
+  (tab, (_, all)) = (scene.open(), scene.jobs())
+  tab.click(role(:tab, "How it works"))
+  for at, job_type in JobType.all {
+    by_age = BuildingAge.all.map(age => all.filter(job => job.visit.kind == Kind { job_type, age }))
+    expect row_texts(tab, at)[1..]
+      == by_age.map(done => if done.is_empty() { "–" } else { scenes.percent(model.rate(done)) })
+  }
+}

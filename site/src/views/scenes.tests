@@ -39,7 +39,11 @@ pub fn Scene.open(self) -> BrowserTab {
 // The model's jobs that fit the choices, and all of those that count.
 pub fn Scene.jobs(self) -> (List<Done>, List<Done>) {
   all = model.jobs(sample: @sample, today: @today, period: @period)
-  (all.filter(job => @choices.all(label => is_labeled(job, label))), all)
+  (fitting(@choices, all), all)
+}
+
+pub fn fitting(choices: [Text], all: [Done]) -> List<Done> {
+  all.filter(job => choices.all(label => is_labeled(job, label)))
 }
 
 fn is_labeled(job: Done, label: Str) -> Bool {

@@ -1,5 +1,7 @@
 import test_tabs { css, open_tab, role, wait }
 import ../model
+import ../rules/visit { Visit }
+import ./scenes { Scene }
 
 with test_tabs
 
@@ -42,4 +44,51 @@ test "an address can be searched for, and opened to show its return" {
     == tab.count(css(".history li", showing: "A new call."))
   tab.press("escape")
   expect tab.count(css(".history")) == 0
+}
+
+test "the totals and the busiest fixture's story agree with the visits in every scene" {
+  set_time_limit(120s)
+  scene = scenes.tour[each(0..scenes.tour.size)]
+  (tab, (_, jobs)) = (scene.open(), scene.jobs())
+  tab.click(role(:tab, "Visits"))
+  visits = year.invent(scene.sample).filter(visit => visit.day <= scene.today)
+  (callbacks, planned) = (model.callbacks(jobs), visits.count(visit => visit.is_planned))
+  totals = [jobs.size - callbacks, callbacks, visits.size - jobs.size - planned, planned]
+  expect tab.texts(css(".totals b")) == totals.map(total => total.with_commas())
+
+  stories = visits.group_by(visit => visit.site).values()
+  story = stories.max_by(one => one.size) else panic("there are no visits")
+  site = story[0].site
+  tab.type(
+    css(".details input[type=search]"),
+    "{site.address} {site.fixture.label} {year.date_of(story[0].day)}",
+  )
+  wait(1s)
+  tab.click(site.address)
+  entries = tab.texts(css(".history li"))
+  expect entries.size == story.size
+  for at, entry in entries {
+    expect entry.contains(story[at].plumber.full_name())
+    expect entry.contains(reason(story, at, scene))
+      and entry.contains(consequence(story, at, scene))
+  }
+}
+
+fn reason(story: [Visit], at: Int, scene: Scene) -> Text {
+  if story[at].is_planned { return "A planned second visit." }
+  last = story[..at].last_where(
+    visit => not visit.is_planned and story[at].day - visit.day <= scene.period
+  ) else return "A new call."
+  "A return, {(story[at].day - last.day).with_noun("day", "days")} after {last.plumber.first_name}’s job"
+}
+
+fn consequence(story: [Visit], at: Int, scene: Scene) -> Text {
+  if story[at].is_planned { return "It never counts." }
+  end = story[at].day + scene.period
+  if end > scene.today { return "It isn’t counted as a job until" }
+  if story[at + 1..].any(visit => not visit.is_planned and visit.day <= end) {
+    "counts as a callback for {story[at].plumber.first_name}."
+  } else {
+    "It held for the full {scene.period} days."
+  }
 }
