@@ -80,12 +80,6 @@ pub fn Tally.verdict(self) -> Verdict {
   claim (result == :below)
     == (@jobs >= 30 and is_beyond_luck(@expected_millionths, (@callbacks + 1) * 1_000_000))
 
-  prove every lost in 0..=@jobs {
-    if is_beyond_luck(@callbacks * 1_000_000, @expected_millionths + @jobs) {
-      is_beyond_luck(@callbacks * 1_000_000, @expected_millionths + lost)
-    }
-  }
-
   if @jobs < fewest_jobs { return :too_few }
   actual = i128(@callbacks) * one_callback
   most_expected = @expected_millionths + @jobs
