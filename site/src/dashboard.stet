@@ -16,7 +16,7 @@ pub live jobs = @chosen.apply(@all_jobs)
 
 // The norms ignore the choices. Otherwise the one van that lacks a part would be compared with
 // itself when that part is chosen, and would look fine.
-pub live usual = Norms(@all_jobs)
+pub live usual = Norms.of_others(@all_jobs)
 
 pub live scores = team.scores(@jobs, @usual)
 pub live standings = team.standings(@scores)

@@ -29,24 +29,43 @@ pub fn callbacks(done: [Done]) -> Int { done.count(job => job.came_back) }
 
 pub fn rate(done: [Done]) -> F64 { F64(callbacks(done)) / F64(done.size) }
 
-// The callbacks that `done` would bring at the rates of `yardstick`, each rounded down to a
-// millionth.
-pub fn expected(done: [Done], yardstick: [Done]) -> F64 {
+// What's expected of the plumbers who did these jobs. That's the rate of the others on each kind,
+// or of the whole team if the others did under 30.
+pub fn expected(done: [Done], all: [Done]) -> F64 {
   var millionths = 0
   for kind, alike in done.group_by(job => job.visit.kind) {
-    known = yardstick.filter(job => job.visit.kind == kind)
-    millionths += if known.is_empty() {
-      1_000_000 * callbacks(alike)
-    } else {
-      alike.size * (1_000_000 * callbacks(known) / known.size)
+    team = all.filter(job => job.visit.kind == kind)
+    for plumber, own in alike.group_by(job => job.visit.plumber) {
+      others = team.filter(job => job.visit.plumber != plumber)
+      millionths += at_rate_of(if others.size >= 30 { others } else { team }, own)
     }
   }
 
   F64(millionths) / 1_000_000.0
 }
 
-pub fn excess(done: [Done], yardstick: [Done]) -> F64 {
-  F64(callbacks(done)) - expected(done, yardstick)
+// What these jobs would have brought with nothing missing, at the whole team's rates.
+fn expected_with_parts(short: [Done], all: [Done]) -> F64 {
+  var millionths = 0
+  for kind, alike in short.group_by(job => job.visit.kind) {
+    millionths += at_rate_of(stocked(all.filter(job => job.visit.kind == kind)), alike)
+  }
+
+  F64(millionths) / 1_000_000.0
+}
+
+// The millionths of a callback that `done` would bring at the rate of `known`, rounded down for
+// each job.
+fn at_rate_of(known: [Done], done: [Done]) -> Int {
+  if known.is_empty() { return 1_000_000 * callbacks(done) }
+  done.size * (1_000_000 * callbacks(known) / known.size)
+}
+
+pub fn excess(done: [Done], all: [Done]) -> F64 { F64(callbacks(done)) - expected(done, all) }
+
+// The extra callbacks that came of going without a part.
+pub fn cost(short: [Done], all: [Done]) -> F64 {
+  F64(callbacks(short)) - expected_with_parts(short, all)
 }
 
 pub fn stocked(done: [Done]) -> List<Done> { done.filter(job => job.visit.missing is none) }
@@ -59,20 +78,21 @@ pub fn lacking(part: Part, done: [Done]) -> List<Done> {
   done.filter(job => job.visit.missing == part)
 }
 
-pub fn is_flagged(done: [Done], yardstick: [Done]) -> Bool {
-  most = expected(done, yardstick) + F64(done.size) / 1_000_000.0
-  done.size >= 30 and F64(callbacks(done)).sqrt() > most.sqrt() + 1.0
-}
+pub fn is_flagged(done: [Done], all: [Done]) -> Bool { tone(done, all) == "above" }
+pub fn is_praised(done: [Done], all: [Done]) -> Bool { tone(done, all) == "below" }
 
-pub fn is_praised(done: [Done], yardstick: [Done]) -> Bool {
-  done.size >= 30 and expected(done, yardstick).sqrt() > F64(callbacks(done) + 1).sqrt() + 1.0
+pub fn tone(done: [Done], all: [Done]) -> Text { tone_against(expected(done, all), done) }
+
+pub fn part_tone(short: [Done], all: [Done]) -> Text {
+  tone_against(expected_with_parts(short, all), short)
 }
 
 // The name of the verdict, as it's written in a class.
-pub fn tone(done: [Done], yardstick: [Done]) -> Text {
+fn tone_against(usual: F64, done: [Done]) -> Text {
   if done.size < 30 { return "too_few" }
-  if is_flagged(done, yardstick) { return "above" }
-  if is_praised(done, yardstick) { "below" } else { "as_expected" }
+  most = usual + F64(done.size) / 1_000_000.0
+  if F64(callbacks(done)).sqrt() > most.sqrt() + 1.0 { return "above" }
+  if usual.sqrt() > F64(callbacks(done) + 1).sqrt() + 1.0 { "below" } else { "as_expected" }
 }
 
 pub data Placing { plumber: Plumber, rate: F64, ratio: F64, raw: Int, fair: Int }
@@ -130,6 +150,6 @@ fn is_mostly_parts(done: [Done], all: [Done]) -> Bool {
 
 pub fn vans_to_load(part: Part, shown: [Done], all: [Done]) -> List<Plumber> {
   short = lacking(part, shown)
-  if not is_flagged(short, stocked(all)) { return [] }
+  if part_tone(short, all) != "above" { return [] }
   Plumber.all.filter(van => by_plumber(van, short).size >= 3)
 }

@@ -1,7 +1,10 @@
 // Works out how many callbacks a set of jobs would normally bring.
 import ./ledger { Job }
 import ./tally { Tally, is_beyond_luck, one_callback }
-import ./visit { Kind }
+import ./visit { Kind, Plumber }
+
+// Fewer jobs than this by a plumber's colleagues are no yardstick.
+pub const fewest_by_others = 30
 
 // How many jobs there were, and how many of them were called back.
 pub data Record { jobs: Size = 0, callbacks: Size = 0 }
@@ -13,24 +16,57 @@ pub fn record_of(jobs: [Job]) -> Record {
   Record { jobs: jobs.size, callbacks: jobs.count(job => job.is_called_back) }
 }
 
-// The whole team's record on each kind of job.
-pub type Norms { records: Map<Kind, Record> }
+fn Record.add(edit self, job: Job) {
+  @jobs += 1
+  if job.is_called_back { @callbacks += 1 }
+}
+
+// The whole team's record on each kind of job. `set_aside` has the part of it that a plumber isn't
+// compared with.
+pub type Norms { records: Map<Kind, Record>, set_aside: Map<(Plumber, Kind), Record> }
+  claim every (_, kind), own in @set_aside {
+    @records.get(kind) is some(team) and own.callbacks <= team.callbacks
+  }
 
 pub fn Norms.record(self, kind: Kind) -> Record { @records.get(kind) else Record {} }
 
+// Compares each job with the whole team's, whoever did it. That's how a part is judged.
 pub fn Norms.new(jobs: [Job]) -> Norms {
   claim every kind: Kind { is_record_of(result.record(kind), jobs, kind) }
+  claim every job: Job { is_record_of(result.yardstick(job), jobs, job.kind) }
 
-  var norms = Norms { records: Map() }
+  var records = Map<Kind, Record>()
   for at, job in jobs {
-    invariant every kind: Kind { is_record_of(norms.record(kind), jobs[..at], kind) }
+    invariant every kind: Kind {
+      is_record_of(records.get(kind) else Record {}, jobs[..at], kind)
+    }
 
-    edit record = norms.records.get_or_insert(job.kind, Record {})
-    record.jobs += 1
-    if job.is_called_back { record.callbacks += 1 }
+    records.get_or_insert(job.kind, Record {}).add(job)
   }
 
-  norms
+  Norms { records, set_aside: Map() }
+}
+
+// Compares each job with the other plumbers', since a plumber's own would hide both weakness and
+// skill. That's how a plumber is judged.
+pub fn Norms.of_others(jobs: [Job]) -> Norms {
+  claim every kind: Kind { is_record_of(result.record(kind), jobs, kind) }
+  claim every job: Job {
+    others = not_by(job.plumber, jobs)
+    are_enough = others.count(other => other.kind == job.kind) >= 30
+    is_record_of(result.yardstick(job), if are_enough { others } else { jobs }, job.kind)
+  }
+
+  var set_aside = Map<(Plumber, Kind), Record>()
+  for job in jobs {
+    set_aside.get_or_insert((job.plumber, job.kind), Record {}).add(job)
+  }
+
+  Norms { ..Norms(jobs), set_aside }
+}
+
+pub spec fn not_by(plumber: Plumber, jobs: [Job]) -> List<Job> {
+  jobs.filter(job => job.plumber != plumber)
 }
 
 pub spec fn is_record_of(record: Record, jobs: [Job], kind: Kind) -> Bool {
@@ -38,21 +74,43 @@ pub spec fn is_record_of(record: Record, jobs: [Job], kind: Kind) -> Bool {
     and record.callbacks == jobs.count(job => job.kind == kind and job.is_called_back)
 }
 
+// The record that this job is measured against.
+pub fn Norms.yardstick(self, job: Job) -> Record {
+  team = @record(job.kind)
+  own = @set_aside.get((job.plumber, job.kind)) else Record {}
+  if team.jobs - own.jobs < fewest_by_others { return team }
+  Record { jobs: team.jobs - own.jobs, callbacks: team.callbacks - own.callbacks }
+}
+
 // The share of a callback that a job like this normally brings, in millionths. A job with nothing
 // to compare it to is expected to go as it did, so that it counts neither for nor against anyone.
 pub fn Norms.risk(self, job: Job) -> Size {
-  spec team = @record(job.kind)
+  spec alike = @yardstick(job)
   claim result == @exact_risk(job)
-  claim if team.jobs > 0 {
-    result * team.jobs <= team.callbacks * 1_000_000 < (result + 1) * team.jobs
+  claim if alike.jobs > 0 {
+    result * alike.jobs <= alike.callbacks * 1_000_000 < (result + 1) * alike.jobs
   }
 
-  record = @record(job.kind)
+  record = @yardstick(job)
   if record.jobs == 0 {
     return if job.is_called_back { one_callback } else { 0 }
   }
 
   record.callbacks * one_callback / record.jobs
+}
+
+// Where the others did 30 jobs of a kind, nothing about a plumber's own jobs changes what's
+// expected of them on it: neither their callbacks, nor how many they did.
+pub proof fn own_work_never_moves_the_yardstick(
+  job: Job,
+  is_called_back: Bool,
+  jobs: [Job],
+  changed: [Job],
+) {
+  require not_by(job.plumber, changed) == not_by(job.plumber, jobs)
+  require not_by(job.plumber, jobs).count(other => other.kind == job.kind) >= 30
+  claim Norms.of_others(changed).risk(Job { ..job, is_called_back })
+    == Norms.of_others(jobs).risk(job)
 }
 
 pub fn Norms.tally(self, jobs: [Job]) -> Tally {
@@ -69,9 +127,9 @@ pub fn Norms.tally(self, jobs: [Job]) -> Tally {
 
 // The rest is for claims, whose arithmetic can't overflow. It's all in millionths of a callback.
 pub spec fn Norms.exact_risk(self, job: Job) -> Int {
-  team = @record(job.kind)
-  if team.jobs > 0 {
-    team.callbacks * 1_000_000 / team.jobs
+  alike = @yardstick(job)
+  if alike.jobs > 0 {
+    alike.callbacks * 1_000_000 / alike.jobs
   } else {
     Int(job.is_called_back) * 1_000_000
   }

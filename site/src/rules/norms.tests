@@ -9,6 +9,15 @@ test "hard jobs are expected to bring more callbacks than easy ones" {
   expect norms.tally(dean) == Tally { jobs: 100, callbacks: 20, expected_millionths: 14_000_000 }
 }
 
+test "a plumber is compared with the others on each kind of which they did 30" {
+  rosa = batch(:rosa, hard, 70, each(0..=70))
+  others = batch(:dean, hard, 20, 10) + batch(:june, hard, 10, 5) + batch(:dean, easy, 29, 0)
+  faucets = batch(:rosa, easy, 21, 10)
+  norms = Norms.of_others(rosa + faucets + others)
+  expect norms.tally(rosa).expected() == 35.0
+  expect norms.tally(faucets).expected() == 4.2
+}
+
 test "the same job in an older building is a different kind" {
   old_faucets = batch(:rosa, Kind { ..easy, age: :prewar }, 10, 5)
   expect Norms(old_faucets + batch(:dean, easy, 90, 0)).tally(old_faucets).expected() == 5.0

@@ -2,10 +2,12 @@ import random
 import ./examples { batch, easy, hard }
 import ./visit { Kind }
 
-fn score_of(plumber: Plumber, jobs: [Job]) -> Score { scores(jobs, Norms(jobs))[Int(plumber)] }
+fn score_of(plumber: Plumber, jobs: [Job]) -> Score {
+  scores(jobs, Norms.of_others(jobs))[Int(plumber)]
+}
 
 fn support_of(plumber: Plumber, jobs: [Job]) -> Support {
-  support_for(score_of(plumber, jobs), jobs, Norms(jobs))
+  support_for(score_of(plumber, jobs), jobs, Norms.of_others(jobs))
 }
 
 test "the best plumber has the worst jobs and the worst raw rate, and comes first" {
@@ -13,23 +15,34 @@ test "the best plumber has the worst jobs and the worst raw rate, and comes firs
     + batch(:dean, hard, 50, 35)
     + batch(:dean, easy, 150, 6)
     + batch(:june, easy, 100, 4)
-  places = standings(scores(jobs, Norms(jobs)))
+  places = standings(scores(jobs, Norms.of_others(jobs)))
   expect places.map(one => (one.score.plumber, one.raw_place, one.fair_place, one.score.verdict))
     == [(:rosa, 3, 1, :below), (:dean, 2, 3, :above), (:june, 1, 2, :as_expected)]
   expect most_underrated(places)?.score.plumber == :rosa
 }
 
+test "30 jobs by the others are a yardstick, and 29 aren't" {
+  dean = batch(:dean, easy, 40, 12) + batch(:june, easy, 20, 3)
+  enough = score_of(:dean, dean + batch(:walt, easy, 10, 0))
+  expect (enough.tally.expected().to_fixed(1), enough.verdict) == ("4.0", :above)
+  too_few = score_of(:dean, dean + batch(:walt, easy, 9, 0))
+  expect (too_few.tally.expected().to_fixed(1), too_few.verdict) == ("8.7", :as_expected)
+}
+
 test "a newcomer with a dreadful start is neither flagged nor ranked" {
   jobs = batch(:finn, easy, 29, 29) + batch(:june, easy, 500, 5)
   expect score_of(:finn, jobs).verdict == :too_few
-  expect standings(scores(jobs, Norms(jobs))).map(one => one.score.plumber) == [:june]
+  expect standings(scores(jobs, Norms.of_others(jobs))).map(one => one.score.plumber) == [:june]
 }
 
 test "thirty jobs earn a place, and a tie goes by the roster" {
-  jobs = batch(:finn, easy, 30, 3) + batch(:dean, easy, 60, 6) + batch(:june, easy, 30, 0)
-  places = standings(scores(jobs, Norms(jobs)))
+  jobs = batch(:finn, easy, 30, 3)
+    + batch(:june, easy, 30, 6)
+    + batch(:dean, hard, 60, 6)
+    + batch(:rosa, hard, 30, 6)
+  places = standings(scores(jobs, Norms.of_others(jobs)))
   expect places.map(one => (one.score.plumber, one.raw_place, one.fair_place))
-    == [(:dean, 2, 2), (:june, 1, 1), (:finn, 3, 3)]
+    == [(:rosa, 3, 3), (:dean, 1, 1), (:june, 4, 4), (:finn, 2, 2)]
 }
 
 type Risk = Int where 1 <= it <= 500_000
@@ -60,7 +73,7 @@ test "places follow the exact fractions, and every tie goes by the roster" (seed
 }
 
 test "with no jobs, nobody is judged" {
-  expect standings(scores([], Norms([]))).is_empty()
+  expect standings(scores([], Norms.of_others([]))).is_empty()
   expect most_underrated([]) is none
 }
 
@@ -69,7 +82,7 @@ test "a gap on jobs with a part missing is put down to the van" {
     + batch(:omar, easy, 60, 30, missing: :cartridge)
     + batch(:june, easy, 340, 15)
   expect support_of(:omar, jobs)
-    == :restock(Tally { jobs: 60, callbacks: 30, expected_millionths: 6_000_000 })
+    == :restock(Tally { jobs: 60, callbacks: 30, expected_millionths: 60 * (15_000_000 / 340) })
 }
 
 test "on under 30 jobs with a part missing, the van is only checked" {
@@ -103,7 +116,7 @@ test "a gap on one job type gets a mentor, who has done enough of those jobs" {
     + batch(:finn, hard, 20, 0)
   repiping = Share {
     job_type: :repipe,
-    tally: Tally { jobs: 40, callbacks: 30, expected_millionths: 16_000_000 },
+    tally: Tally { jobs: 40, callbacks: 30, expected_millionths: 40 * (10_000_000 / 60) },
   }
 
   expect support_of(:dean, jobs) == :coach(repiping, :rosa)
@@ -126,6 +139,13 @@ test "of two weak job types the costlier is blamed, and the mentor saved the mos
   expect support_of(:dean, jobs) is :coach(Share { job_type: :repipe, .. }, some(:ines))
 }
 
+// Against the whole team's rate, Ines would have saved 12 and Rosa 10. Against the others' it's
+// 13.3 and 20.
+test "a mentor's saving is measured against their own yardstick" {
+  jobs = batch(:dean, easy, 160, 70) + batch(:ines, easy, 40, 0) + batch(:rosa, easy, 200, 50)
+  expect support_of(:dean, jobs) is :coach(_, some(:rosa))
+}
+
 test "there's no mentor until someone better has done 30 of those jobs" {
   dean = batch(:dean, hard, 30, 30)
   expect support_of(:dean, dean + batch(:rosa, hard, 29, 0)) is :coach(_, none)
@@ -144,7 +164,7 @@ test "of two who rise equally far, the first on the roster is the most underrate
     + batch(:june, hard, 100, 12)
     + batch(:dean, hard, 100, 68)
     + batch(:walt, easy, 100, 5)
-  places = standings(scores(jobs, Norms(jobs)))
+  places = standings(scores(jobs, Norms.of_others(jobs)))
   expect places.map(one => (one.score.plumber, one.raw_place, one.fair_place, one.score.verdict))
     == [
       (:dean, 4, 4, :above), (:june, 3, 2, :below), (:walt, 1, 3, :as_expected),

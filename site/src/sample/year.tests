@@ -10,7 +10,7 @@ test "a sample is the same each time, and differs from the next" {
 
 test "the rules find the habits that were planted in the first sample" {
   jobs = Ledger(invent(1), last_day, 30).jobs()
-  scores = team.scores(jobs, Norms(jobs))
+  scores = team.scores(jobs, Norms.of_others(jobs))
   ace = team.most_underrated(team.standings(scores)) else panic("nobody is underrated")
   expect (ace.score.plumber, ace.raw_place, ace.fair_place) == (:rosa, 9, 1)
   expect scores.filter(one => one.verdict == :above).map(one => one.plumber) == [:dean, :omar]

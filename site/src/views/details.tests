@@ -1,7 +1,7 @@
 import test_tabs { BrowserTab, css, open_tab, role }
 import ../model
 import ../rules/visit { BuildingAge, JobType, Kind, Part, Plumber }
-import ./scenes
+import ./scenes { Scene }
 import ./words
 
 with test_tabs
@@ -36,6 +36,36 @@ test "the plumbers' table has everyone's figures, with the largest excess first"
   }
 }
 
+// A plumber's verdict, callbacks and expected callbacks.
+fn figures(tab: BrowserTab, plumber: Plumber) -> (Text, Text, Text) {
+  row = tab.texts(css(".details tbody button")).find(plumber.full_name()) else panic("no such row")
+  cells = row_texts(tab, row)
+  (cells[1], cells[4], cells[5])
+}
+
+test "each plumber is compared with the others, whatever is chosen" {
+  tab = open_tab("/")
+  expect figures(tab, :rosa) == ("Better than expected", "72", "129.6")
+  expect figures(tab, :dean) == ("Needs support", "113", "68.8")
+  expect figures(tab, :omar) == ("Needs support", "112", "78.4")
+  expect figures(tab, :ines) == ("Better than expected", "72", "97.3")
+
+  tab.click("1940–1969")
+  expect figures(tab, :omar) == ("Needs support", "33", "19.5")
+  expect figures(tab, :carl) == ("Needs support", "25", "15.1")
+
+  tab.click("Faucets")
+  tab.click("1970–1999")
+  expect figures(tab, :omar) == ("Needs support", "11", "3.2")
+}
+
+test "early in the year, most jobs still carry the whole team's rate" {
+  tab = Scene { today: 60 }.open()
+  expect tab.is_visible("Up to Mar 2")
+  expect figures(tab, :rosa) is (_, "9", "11.1")
+  expect figures(tab, :dean) is (_, "13", "6.2")
+}
+
 test "the van table has each part's cost, and each van's shortages" {
   tab = open_tab("/")
   tab.click(role(:tab, "Van stock"))
@@ -51,7 +81,7 @@ test "the van table has each part's cost, and each van's shortages" {
 
   for at, (part, verdict) in advice {
     short = jobs.filter(job => job.visit.missing == part)
-    extra = words.signed(model.excess(short, model.stocked(jobs)))
+    extra = words.signed(model.cost(short, jobs))
     cells = row_texts(tab, at)
     expect cells[..5] == [part.label, verdict, "{short.size}", "{model.callbacks(short)}", extra]
     expect cells[5..] == Plumber.all.map(van => "{model.by_plumber(van, short).size}")
@@ -68,6 +98,9 @@ test "the method gives the period and the normal rates, which a choice doesn't c
   tab.click("Nothing missing")
   tab.click(role(:tab, "How it works"))
   expect tab.has_text(css(".method"), "within 14 days is a return")
+  expect tab.texts(css(".rates .note")) == [
+    "A plumber’s expected figure differs from these rates, because it leaves out their own jobs, which would hide both weakness and skill. Where the others did under 30 jobs of a kind, it uses the rate shown here.",
+  ]
 
   jobs = model.jobs(period: 14)
   for at, job_type in JobType.all {
@@ -118,15 +151,14 @@ test "the van table agrees with the model in every scene" {
   scene = scenes.tour[each(0..scenes.tour.size)]
   (tab, (shown, all)) = (scene.open(), scene.jobs())
   tab.click(role(:tab, "Van stock"))
-  stocked = model.stocked(all)
   parts = Part.all
     .filter(part => not model.lacking(part, shown).is_empty())
-    .sorted_by(part => -model.excess(model.lacking(part, shown), stocked))
+    .sorted_by(part => -model.cost(model.lacking(part, shown), all))
   expect tab.count(css(".details tbody .verdict")) == parts.size
   for at, part in parts {
     short = model.lacking(part, shown)
-    (_, advice) = wording(model.tone(short, stocked))
-    extra = words.signed(model.excess(short, stocked))
+    (_, advice) = wording(model.part_tone(short, all))
+    extra = words.signed(model.cost(short, all))
     cells = row_texts(tab, at)
     expect cells[..5] == [part.label, advice, "{short.size}", "{model.callbacks(short)}", extra]
     expect cells[5..] == Plumber.all.map(van => "{model.by_plumber(van, short).size}")

@@ -10,23 +10,23 @@ test "the findings name the underrated plumber, those who need support and the p
   jobs = model.jobs()
   rosa = model.by_plumber(:rosa, jobs)
   expect (model.rate(rosa).round_to(3), (model.expected(rosa, jobs) / F64(rosa.size)).round_to(3))
-    == (0.178, 0.263)
+    == (0.178, 0.321)
   expect tab.is_visible("Rosa rises from 9th place to 1st")
   expect tab.has_text(
     css(".underrated"),
-    "17.8% of Rosa’s jobs came back, but jobs like those normally bring 26.3%.",
+    "17.8% of Rosa’s jobs came back, but jobs like those normally bring 32.1%.",
   )
 
   flagged = jobs.filter(job => job.visit.plumber is :dean | :omar)
-  expect model.excess(flagged, jobs).round() == 67.0
+  expect model.excess(flagged, jobs).round() == 78.0
   expect tab.texts(css(".support strong, .support p")) == [
-    "Dean and Omar had about 67 extra callbacks",
+    "Dean and Omar had about 78 extra callbacks",
     "Dean: Pair with Ines on blocked drains.",
     "Omar: Restock the van.",
   ]
 
   short = jobs.filter(job => job.visit.missing is some(:cartridge | :coupling | :thermocouple))
-  expect model.excess(short, model.stocked(jobs)).round() == 63.0
+  expect model.cost(short, jobs).round() == 63.0
   expect tab.texts(css(".load strong, .load p")) == [
     "Missing parts cost about 63 callbacks",
     "Mixer cartridge: Dean and Omar",
@@ -57,7 +57,7 @@ test "choosing a costly part flags the van that lacks it, even if no other van d
 
   // The part's cost is still measured against jobs that had their parts, though none is showing.
   jobs = model.jobs()
-  cost = model.excess(jobs.filter(job => job.visit.missing == :coupling), model.stocked(jobs))
+  cost = model.cost(jobs.filter(job => job.visit.missing == :coupling), jobs)
   expect tab.is_visible("Missing parts cost about {cost.to_fixed(0)} callbacks")
 }
 
@@ -71,12 +71,13 @@ test "a plumber isn't sent for coaching when only their jobs with a part missing
 }
 
 test "a plumber who is exactly on the edge of luck isn't flagged" {
-  scene = Scene { sample: 6, period: 90, today: 188, choices: ["Blocked drains", "Since 2000"] }
+  scene = Scene { sample: 6, today: 344, choices: ["Blocked drains", "1940–1969"] }
   (tab, (shown, _)) = (scene.open(), scene.jobs())
   priya = model.by_plumber(:priya, shown)
+  others = shown.filter(job => job.visit.plumber != :priya)
 
   // Exactly 4 are expected, and √9 is no more than √4 + 1.
-  expect priya.size * model.callbacks(shown) == 4 * shown.size and model.callbacks(priya) == 9
+  expect priya.size * model.callbacks(others) == 4 * others.size and model.callbacks(priya) == 9
   expect tab.texts(css(".support strong")) == ["Nobody stands out"]
 }
 
@@ -156,10 +157,9 @@ fn parts_card(shown: [Done], all: [Done]) -> List<Text> {
     ]
   }
 
-  stocked = model.stocked(all)
-  cost = model.excess(wanted.flat_map(part => model.lacking(part, shown)), stocked)
+  cost = model.cost(wanted.flat_map(part => model.lacking(part, shown)), all)
   lines = wanted
-    .sorted_by(part => -model.excess(model.lacking(part, shown), stocked))
+    .sorted_by(part => -model.cost(model.lacking(part, shown), all))
     .map(part => "{part.label}: {names(model.vans_to_load(part, shown, all))}")
   ["Missing parts cost about {cost.round().to_fixed(0)} callbacks"] + lines
 }

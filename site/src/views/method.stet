@@ -3,7 +3,7 @@ import fields
 import extra/data_table { Column, column }
 import ../dashboard
 import ../records
-import ../rules/norms { Record }
+import ../rules/norms { Record, fewest_by_others }
 import ../rules/tally { fewest_jobs }
 import ../rules/visit { BuildingAge, JobType, Kind }
 import ./words
@@ -23,7 +23,7 @@ pub view Method() {
       </li>
       <li>
         <b>"Add up what’s expected. "</b>
-        "Each job carries the whole team’s rate for its type and its building’s age. "
+        "Each job carries the other plumbers’ rate for its type and its building’s age. "
         "Ten jobs at 40% and ten at 5% should bring 4.5 callbacks."
       </li>
       <li>
@@ -56,7 +56,7 @@ view NormalRates() {
   <div class="rates">
     <hgroup>
       <h3>"What each kind of job normally brings"</h3>
-      <p>"From all the jobs that count, whatever is chosen above."</p>
+      <p>"The whole team’s rates, from all the jobs that count, whatever is chosen above."</p>
     </hgroup>
     <data_table.Table table={@table} label="Normal callback rates" cards={false}>
       view cell(line, field) {
@@ -67,6 +67,11 @@ view NormalRates() {
         }
       }
     </data_table.Table>
+    <p class="note">
+      "A plumber’s expected figure differs from these rates, because it leaves out their own jobs, "
+      "which would hide both weakness and skill. "
+      "Where the others did under {fewest_by_others} jobs of a kind, it uses the rate shown here."
+    </p>
   </div>
 }
 

@@ -63,7 +63,7 @@ test "a profile doesn't pass off a job type's clear gap as luck" {
   tab.click("1940–1969")
   tab.click("Dean Whitlock")
   expect tab.texts(css(".profile .verdict")) == ["Within luck"]
-  expect tab.texts(css(".mix .tone-above .counts")) == ["14 vs 5.2"]
+  expect tab.texts(css(".mix .tone-above .counts")) == ["14 vs 3.5"]
   expect tab.texts(css(".reading"))
     == ["The overall gap is small enough to be luck. That can’t be said of blocked drains."]
 }

@@ -41,13 +41,13 @@ test "with too few jobs all round, there's no ranking" {
 }
 
 test "two plumbers with the same record on the same work keep the roster's order in both rankings" {
-  tab = Scene { sample: 4, period: 90, choices: ["Hidden leaks", "Before 1940"] }.open()
-  for plumber in [Plumber.rosa, Plumber.ines] {
-    expect tab.texts(css(".run[data-plumber={plumber.name}] .raw .figure")) == ["40.0%"]
+  tab = Scene { sample: 8, period: 14, today: 272, choices: ["Faucets", "Before 1940"] }.open()
+  for plumber in [Plumber.omar, Plumber.finn] {
+    expect tab.texts(css(".run[data-plumber={plumber.name}] .raw .figure")) == ["11.1%"]
   }
 
-  expect tab.name_of(css(".run[data-plumber=rosa]")) == "Rosa: place 2 raw, and 2 against expected"
-  expect tab.name_of(css(".run[data-plumber=ines]")) == "Ines: place 3 raw, and 3 against expected"
+  expect tab.name_of(css(".run[data-plumber=omar]")) == "Omar: place 2 raw, and 2 against expected"
+  expect tab.name_of(css(".run[data-plumber=finn]")) == "Finn: place 3 raw, and 3 against expected"
 }
 
 test "the ranking agrees with the model in every scene" {

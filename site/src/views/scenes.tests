@@ -8,6 +8,7 @@ pub data Scene { sample: Int = 1, period: Int = 30, today: Int = 364, choices: L
 
 pub const tour: List<Scene> = [
   Scene {},
+  Scene { today: 60 },  // The others have done 30 jobs of only a few kinds.
   Scene { period: 90, today: 200 },  // The newcomer hasn't started.
   Scene { choices: ["Faucets", "1970–1999"] },  // A van is suspected, on too few jobs to be sure.
   Scene { sample: 2, choices: ["Blocked drains"] },  // Four are praised, but none is underrated.
