@@ -30,9 +30,12 @@ pub fn Tally.excess_millionths(self) -> Int {
   @callbacks * one_callback - @expected_millionths
 }
 
-// Callbacks for each one that was expected. If none were expected, there's no gap to measure.
+// Callbacks for each one that was expected. If the others had none, then a clean record is just as
+// expected, and any callback is worse than every other ratio.
 pub fn Tally.ratio(self) -> F64 {
-  if @expected_millionths == 0 { return 1.0 }
+  if @expected_millionths == 0 {
+    return if @callbacks == 0 { 1.0 } else { F64.infinity() }
+  }
 
   // It's rounded only once, so that equal fractions give equal floats, and tie.
   F64(@callbacks) * F64(one_callback) / F64(@expected_millionths)

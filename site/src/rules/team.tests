@@ -45,6 +45,17 @@ test "thirty jobs earn a place, and a tie goes by the roster" {
     == [(:rosa, 3, 3), (:dean, 1, 1), (:june, 4, 4), (:finn, 2, 2)]
 }
 
+test "callbacks where the others had none come last, and not level with what was expected" {
+  jobs = batch(:rosa, easy, 40, 12)
+    + batch(:dean, easy, 20, 0)
+    + batch(:june, easy, 20, 0)
+    + batch(:walt, hard, 40, 30)
+    + batch(:ines, hard, 40, 10)
+  places = standings(scores(jobs, Norms.of_others(jobs)))
+  expect places.map(one => (one.score.plumber, one.fair_place))
+    == [(:rosa, 3), (:walt, 2), (:ines, 1)]
+}
+
 type Risk = Int where 1 <= it <= 500_000
 
 // With three rates and two risks among ten plumbers, some of them always tie.

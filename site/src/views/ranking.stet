@@ -66,7 +66,7 @@ view Run(standing: Standing) {
     <g class="fair" transform="translate(0 {@to})">
       <rect x="187" y="-6" width="5" height="12" rx="1.5"/>
       <text x="200">{@plumber.first_name}</text>
-      <text class="figure" x="290">"{@tally.ratio().to_fixed(2)}×"</text>
+      <text class="figure" x="290">{words.ratio(@tally)}</text>
     </g>
   </g>
 }

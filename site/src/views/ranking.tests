@@ -50,6 +50,19 @@ test "two plumbers with the same record on the same work keep the roster's order
   expect tab.name_of(css(".run[data-plumber=finn]")) == "Finn: place 3 raw, and 3 against expected"
 }
 
+test "callbacks where none were expected aren't shown as 1.00×" {
+  tab = Scene {
+    sample: 6,
+    period: 14,
+    today: 342,
+    choices: ["Blocked drains", "Since 2000"],
+  }.open()
+
+  expect tab.name_of(css(".marker[data-plumber=priya]"))
+    == "Priya Nair: 13 callbacks against 0.0 expected, on 72 jobs"
+  expect tab.texts(css(".run[data-plumber=priya] .figure")) == ["18.1%", "∞×"]
+}
+
 test "the ranking agrees with the model in every scene" {
   set_time_limit(120s)
   scene = scenes.tour[each(0..scenes.tour.size)]

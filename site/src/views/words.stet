@@ -33,6 +33,10 @@ fn percent(callbacks: F64, jobs: Int) -> Text {
   if jobs == 0 { "–" } else { "{(100.0 * callbacks / F64(jobs)).to_fixed(1)}%" }
 }
 
+pub fn ratio(tally: Tally) -> Text {
+  if tally.ratio().is_finite() { "{tally.ratio().to_fixed(2)}×" } else { "∞×" }
+}
+
 // Says which jobs are showing.
 pub fn scope(chosen: Filter) -> Text {
   if chosen.choices.is_empty() {
