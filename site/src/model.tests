@@ -153,3 +153,15 @@ pub fn vans_to_load(part: Part, shown: [Done], all: [Done]) -> List<Plumber> {
   if part_tone(short, all) != "above" { return [] }
   Plumber.all.filter(van => by_plumber(van, short).size >= 3)
 }
+
+// The parts that these jobs went without three times or more, and how often, from the most down.
+pub fn often_missing(short: [Done]) -> List<(Part, Int)> {
+  var found = List<(Part, Int)>()
+  for times in reverse 3..=short.size {
+    for part in Part.all {
+      if lacking(part, short).size == times { found.push((part, times)) }
+    }
+  }
+
+  found
+}

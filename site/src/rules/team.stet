@@ -2,6 +2,7 @@
 import ./ledger { Job }
 import ./norms { Norms }
 import ./tally { Tally, Verdict, one_callback }
+import ./vans { Lack }
 import ./visit { JobType, Plumber }
 
 pub type Score {
@@ -173,8 +174,8 @@ pub fn mix_of_work(plumber: Plumber, jobs: [Job], usual: Norms) -> List<Share> {
 }
 
 pub type Support =
-  | restock(short: Tally)
-  | check_van(short: Tally)
+  | restock(short: Tally, lacked: List<Lack>)
+  | check_van(short: Tally, lacked: List<Lack>)
   | coach(weakest: Share, mentor: Plumber?)
   | review
 
@@ -186,17 +187,18 @@ pub fn support_for(flagged: Score, jobs: [Job], usual: Norms) -> Support {
 
   // If their jobs with a part missing hold over half of the gap, the van is restocked, or just
   // checked if those wouldn't earn a flag alone. Otherwise it's their weakest job type.
-  claim (result is :restock(_)) == (is_mostly_parts and usual.earns_flag(lacking))
-  claim (result is :check_van(_)) == (is_mostly_parts and not usual.earns_flag(lacking))
+  claim (result is :restock(_, _)) == (is_mostly_parts and usual.earns_flag(lacking))
+  claim (result is :check_van(_, _)) == (is_mostly_parts and not usual.earns_flag(lacking))
   claim match result {
-    :restock(blamed) | :check_van(blamed) => usual.is_tally_of(blamed, lacking)
+    :restock(blamed, named) | :check_van(blamed, named) =>
+      usual.is_tally_of(blamed, lacking) and vans.is_order_for(flagged.plumber, named, jobs)
     :coach(blamed, mentor) => is_weakest(blamed, done, usual)
       and is_best_mentor(mentor, of_type(blamed.job_type, jobs), usual)
     :review => is_weakest(none, done, usual)
   }
 
   // Nothing is blamed on only a few jobs, and nobody is sent to learn from a novice or themselves.
-  claim if result is :restock(_) { lacking.size >= 30 }
+  claim if result is :restock(_, _) { lacking.size >= 30 }
   claim if result is :coach(blamed, _) { of_type(blamed.job_type, done).size >= 30 }
   claim if result is :coach(blamed, some(mentor)) {
     mentor != flagged.plumber and done_by(mentor, of_type(blamed.job_type, jobs)).size >= 30
@@ -212,7 +214,9 @@ pub fn support_for(flagged: Score, jobs: [Job], usual: Norms) -> Support {
 
   short = score(flagged.plumber, jobs.filter(job => job.missing is not none), usual)
   if 2 * short.tally.excess_millionths() > flagged.tally.excess_millionths() {
-    return if short.verdict == :above { :restock(short.tally) } else { :check_van(short.tally) }
+    lacked = vans.often_lacked(flagged.plumber, jobs)
+    if short.verdict == :above { return :restock(short.tally, lacked) }
+    return :check_van(short.tally, lacked)
   }
 
   weakest = weak_spot(flagged.plumber, jobs, usual) else return :review

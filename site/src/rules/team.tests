@@ -93,14 +93,17 @@ test "a gap on jobs with a part missing is put down to the van" {
     + batch(:omar, easy, 60, 30, missing: :cartridge)
     + batch(:june, easy, 340, 15)
   expect support_of(:omar, jobs)
-    == :restock(Tally { jobs: 60, callbacks: 30, expected_millionths: 60 * (15_000_000 / 340) })
+    == :restock(Tally { jobs: 60, callbacks: 30, expected_millionths: 60 * (15_000_000 / 340) }, [
+      Lack { part: :cartridge, times: 60 },
+    ])
 }
 
 test "on under 30 jobs with a part missing, the van is only checked" {
   others = batch(:omar, easy, 100, 5) + batch(:june, easy, 340, 15)
   expect support_of(:omar, others + batch(:omar, easy, 29, 20, missing: :cartridge))
-    is :check_van(_)
-  expect support_of(:omar, others + batch(:omar, easy, 30, 20, missing: :cartridge)) is :restock(_)
+    is :check_van(_, _)
+  expect support_of(:omar, others + batch(:omar, easy, 30, 20, missing: :cartridge))
+    is :restock(_, _)
 }
 
 test "a job type whose gap is down to missing parts gives way to a smaller gap in skill" {

@@ -102,3 +102,37 @@ pub fn shortages(shown: [Job], all: [Job]) -> List<Shortage> {
 
   listed.sorted_by(one => -one.tally.excess_millionths())
 }
+
+// How often one van was without a part.
+pub data Lack { part: Part, times: Int }
+
+pub spec fn times_without(part: Part, van: Plumber, jobs: [Job]) -> Int {
+  jobs.count(job => job.plumber == van and job.missing == part)
+}
+
+// It has just the parts that the van lacked three times or more, with their counts. The most often
+// lacked comes first, and ties follow the list of parts, so none is there twice.
+pub spec fn is_order_for(van: Plumber, order: [Lack], jobs: [Job]) -> Bool {
+  (every one in order {
+    one.times == times_without(one.part, van, jobs) and one.times >= 3
+  })
+    and (every part: Part {
+      times_without(part, van, jobs) < 3 or any one in order { one.part == part }
+    })
+    and every at in 1..order.size {
+      (first, next) = (order[at - 1], order[at])
+      first.times > next.times or (first.times == next.times and Int(first.part) < Int(next.part))
+    }
+}
+
+// What to order for one van, whether or not each part is costly by itself.
+pub fn often_lacked(van: Plumber, jobs: [Job]) -> List<Lack> {
+  claim is_order_for(van, result, jobs)
+
+  all = Part.all.map(part => Lack {
+    part,
+    times: jobs.count(job => job.plumber == van and job.missing == part),
+  })
+
+  all.filter(one => one.times >= repeated_shortage).sorted_by(one => -one.times)
+}

@@ -36,3 +36,14 @@ test "a part isn't recommended if no like job had its parts" {
   found = shortages(short, short + batch(:june, easy, 100, 10))
   expect found.map(one => (one.tally.excess(), one.vans_to_load.size)) == [(0.0, 0)]
 }
+
+test "a van's order has what it lacked three times or more, most often first and then by the list" {
+  jobs = batch(:omar, easy, 3, 0, missing: :wax_ring)
+    + batch(:omar, easy, 2, 2, missing: :cartridge)
+    + batch(:walt, easy, 9, 9, missing: :cartridge)
+    + batch(:omar, hard, 3, 1, missing: :coupling)
+    + batch(:omar, easy, 4, 0, missing: :trap)
+  expect often_lacked(:omar, stocked + jobs).map(one => (one.part, one.times))
+    == [(:trap, 4), (:coupling, 3), (:wax_ring, 3)]
+  expect often_lacked(:june, stocked + jobs).is_empty()
+}

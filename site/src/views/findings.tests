@@ -22,7 +22,7 @@ test "the findings name the underrated plumber, those who need support and the p
   expect tab.texts(css(".support strong, .support p")) == [
     "Dean and Omar had about 78 extra callbacks",
     "Dean: Pair with Ines on blocked drains.",
-    "Omar: Restock the van.",
+    "Omar: Restock the van. It lacked: Mixer cartridge (106), Pipe coupling (88) and Thermocouple (45).",
   ]
 
   short = jobs.filter(job => job.visit.missing is some(:cartridge | :coupling | :thermocouple))
@@ -53,7 +53,7 @@ test "on a handful of jobs, the findings name nobody" {
 test "choosing a costly part flags the van that lacks it, even if no other van does" {
   tab = open_tab("/")
   tab.click("Pipe coupling")
-  expect tab.texts(css(".support p")) == ["Omar: Restock the van."]
+  expect tab.texts(css(".support p")) == ["Omar: Restock the van. It lacked: Pipe coupling (88)."]
 
   // The part's cost is still measured against jobs that had their parts, though none is showing.
   jobs = model.jobs()
@@ -67,7 +67,16 @@ test "a plumber isn't sent for coaching when only their jobs with a part missing
   omar = model.by_plumber(:omar, shown)
   expect (omar.size, model.callbacks(omar)) == (51, 11)
   expect (model.stocked(omar).size, model.callbacks(model.stocked(omar))) == (26, 0)
-  expect tab.texts(css(".support p")) == ["Omar: Check the van’s stock."]
+  expect tab.texts(css(".support p"))
+    == ["Omar: Check the van’s stock. It lacked: Mixer cartridge (25)."]
+}
+
+test "a van's parts are counted on the jobs that are showing" {
+  tab = Scene { choices: ["1940–1969"] }.open()
+  expect tab.texts(css(".support p")) == [
+    "Omar: Restock the van. It lacked: Mixer cartridge (25), Pipe coupling (22) and Thermocouple (13).",
+    "Carl: Go through the callbacks together.",
+  ]
 }
 
 test "a plumber who is exactly on the edge of luck isn't flagged" {

@@ -27,6 +27,14 @@ test "a dot opens that plumber's figures, split by job type" {
   ]
 }
 
+test "a profile names the parts that the van lacked" {
+  tab = open_tab("/")
+  tab.click("Omar Haddad")
+  expect tab.texts(css(".reading b")) == [
+    "Restock the van. It lacked: Mixer cartridge (106), Pipe coupling (88) and Thermocouple (45).",
+  ]
+}
+
 test "a profile lists the chosen jobs that came back, and each opens its history" {
   tab = open_tab("/")
   tab.click("Water heaters")

@@ -76,11 +76,16 @@ pub fn series(items: [Text]) -> Text {
 
 pub fn advice(cause: Cause) -> Text {
   match cause {
-    :van(_) => "Restock the van."
-    :maybe_van(_) => "Check the van’s stock."
+    :van(short) => with_parts("Restock the van.", short)
+    :maybe_van(short) => with_parts("Check the van’s stock.", short)
     :skill(job_type, some(mentor)) =>
       "Pair with {mentor.first_name} on {job_type.label.lower_ascii()}."
     :skill(job_type, none) => "Offer training on {job_type.label.lower_ascii()}."
     :unclear => "Go through the callbacks together."
   }
+}
+
+fn with_parts(sentence: Str, short: [Done]) -> Text {
+  parts = model.often_missing(short).map(((part, times)) => "{part.label} ({times})")
+  if parts.is_empty() { sentence } else { "{sentence} It lacked: {series(parts)}." }
 }

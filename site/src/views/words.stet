@@ -4,6 +4,7 @@ import ../rules/filter { Choice, Filter }
 import ../rules/norms { Record }
 import ../rules/tally { Tally, Verdict }
 import ../rules/team { Support }
+import ../rules/vans { Lack }
 import ../rules/visit { Day, Plumber }
 import ../sample/year
 
@@ -78,13 +79,18 @@ pub fn ordinal(place: Int) -> Text {
 
 pub fn advice(support: Support) -> Text {
   match support {
-    :restock(_) => "Restock the van."
-    :check_van(_) => "Check the van’s stock."
+    :restock(_, lacked) => "Restock the van.{parts(lacked)}"
+    :check_van(_, lacked) => "Check the van’s stock.{parts(lacked)}"
     :coach(weakest, some(mentor)) =>
       "Pair with {mentor.first_name} on {weakest.job_type.label.lower_ascii()}."
     :coach(weakest, none) => "Offer training on {weakest.job_type.label.lower_ascii()}."
     :review => "Go through the callbacks together."
   }
+}
+
+fn parts(lacked: [Lack]) -> Text {
+  if lacked.is_empty() { return "" }
+  " It lacked: {series(lacked.map(one => "{one.part.label} ({one.times})"))}."
 }
 
 pub fn signed(difference: F64) -> Text {
