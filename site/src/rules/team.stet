@@ -224,6 +224,22 @@ pub fn support_for(flagged: Score, jobs: [Job], usual: Norms) -> Support {
   :coach(weakest, mentor_for(weakest.job_type, jobs, usual))
 }
 
+// The flagged plumbers whose advice is to restock the van, and not just to check it.
+pub fn vans_to_restock(all: [Score], jobs: [Job], usual: Norms) -> List<Plumber> {
+  claim result == all.filter(one => is_to_restock(one, jobs, usual)).map(one => one.plumber)
+
+  all
+    .filter(one => one.verdict == :above and support_for(one, jobs, usual) is :restock(_, _))
+    .map(one => one.plumber)
+}
+
+pub spec fn is_to_restock(one: Score, jobs: [Job], usual: Norms) -> Bool {
+  lacking = done_by(one.plumber, jobs.filter(job => job.missing is not none))
+  one.verdict == :above
+    and 2 * usual.excess(lacking) > one.tally.excess_millionths()
+    and usual.earns_flag(lacking)
+}
+
 proof fn same_jobs_either_way(plumber: Plumber, job_type: JobType, jobs: [Job]) {
   claim of_type(job_type, done_by(plumber, jobs)) == done_by(plumber, of_type(job_type, jobs))
 }

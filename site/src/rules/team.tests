@@ -106,6 +106,20 @@ test "on under 30 jobs with a part missing, the van is only checked" {
     is :restock(_, _)
 }
 
+test "only a flagged plumber's van is to be restocked, and not one that's to be checked" {
+  jobs = batch(:carl, easy, 30, 20, missing: :trap)
+    + batch(:dean, easy, 30, 20, missing: :cartridge)
+    + batch(:omar, easy, 29, 20, missing: :cartridge)
+    + batch(:omar, easy, 10, 0)
+    + batch(:walt, easy, 30, 20, missing: :wax_ring)
+    + batch(:walt, easy, 200, 0)
+    + batch(:june, easy, 700, 0)
+  usual = Norms.of_others(jobs)
+  expect support_of(:omar, jobs) is :check_van(_, _) and score_of(:omar, jobs).verdict == :above
+  expect support_of(:walt, jobs) is :restock(_, _) and score_of(:walt, jobs).verdict != :above
+  expect vans_to_restock(scores(jobs, usual), jobs, usual) == [:dean, :carl]
+}
+
 test "a job type whose gap is down to missing parts gives way to a smaller gap in skill" {
   toilets = Kind { job_type: :toilet, age: :modern }
   jobs = batch(:dean, easy, 40, 0)

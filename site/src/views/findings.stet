@@ -78,6 +78,8 @@ view LoadTheVans() {
       <p>
         "A part has to be missing on {fewest_jobs} of these jobs, with more callbacks than luck would explain."
       </p>
+      bare = team.vans_to_restock(dashboard.scores, dashboard.jobs, dashboard.usual)
+      if not bare.is_empty() { <p>"Still to restock: {words.names(bare)}."</p> }
     } else {
       <strong>
         "Missing parts cost {words.roughly(@wanted.sum(one => one.tally.excess()), "callback")}"

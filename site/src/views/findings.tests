@@ -79,6 +79,17 @@ test "a van's parts are counted on the jobs that are showing" {
   ]
 }
 
+test "with no clear case for a part, a van to restock is still named, but not one to check" {
+  tab = Scene { choices: ["1940–1969"] }.open()
+  expect tab.texts(css(".load strong")) == ["No clear case for any part"]
+  expect tab.texts(css(".load p"))[1..] == ["Still to restock: Omar."]
+
+  tab.click("Faucets")
+  tab.click("1970–1999")
+  expect tab.texts(css(".load strong")) == ["No clear case for any part"]
+  expect not tab.has_text(css(".load"), "Still to restock")
+}
+
 test "a plumber who is exactly on the edge of luck isn't flagged" {
   scene = Scene { sample: 6, today: 344, choices: ["Blocked drains", "1940–1969"] }
   (tab, (shown, _)) = (scene.open(), scene.jobs())
@@ -112,6 +123,7 @@ test "between them, the scenes show every kind of finding" {
   kinds = [
     "rises from", "Clearly fewer", "Nobody stands out", "Too few jobs", "Restock", "Check the van",
     "Pair with", "Offer training", "Go through", "Missing parts cost", "No clear case",
+    "Still to restock",
   ]
   for kind in kinds { expect text.contains(kind) }
 }
@@ -160,10 +172,14 @@ fn nobody_card(direction: Str, shown: [Done]) -> List<Text> {
 fn parts_card(shown: [Done], all: [Done]) -> List<Text> {
   wanted = Part.all.filter(part => not model.vans_to_load(part, shown, all).is_empty())
   if wanted.is_empty() {
-    return [
+    no_case: List<Text> = [
       "No clear case for any part",
       "A part has to be missing on 30 of these jobs, with more callbacks than luck would explain.",
     ]
+    bare = Plumber.all
+      .filter(one => model.is_flagged(model.by_plumber(one, shown), all))
+      .filter(one => model.cause(one, shown, all) is :van(_))
+    return if bare.is_empty() { no_case } else { no_case + ["Still to restock: {names(bare)}."] }
   }
 
   cost = model.cost(wanted.flat_map(part => model.lacking(part, shown)), all)

@@ -10,6 +10,7 @@ pub const tour: List<Scene> = [
   Scene {},
   Scene { today: 60 },  // The others have done 30 jobs of only a few kinds.
   Scene { period: 90, today: 200 },  // The newcomer hasn't started.
+  Scene { choices: ["1940–1969"] },  // A van is to be restocked, with no clear case for any part.
   Scene { choices: ["Faucets", "1970–1999"] },  // A van is suspected, on too few jobs to be sure.
   Scene { sample: 2, choices: ["Blocked drains"] },  // Four are praised, but none is underrated.
   Scene { sample: 2, period: 90, today: 89 },  // No job counts yet.
