@@ -140,6 +140,27 @@ pub fn most_underrated(all: [Standing]) -> Standing? {
 
 pub spec fn rise(one: Standing) -> Int { one.raw_place - one.fair_place }
 
+// Everyone who is praised: the most underrated, if there is one, and the others in the order given.
+pub data Praise { featured: Standing?, others: List<Plumber> }
+
+pub fn praise(all: [Score]) -> Praise {
+  claim result.featured == most_underrated(standings(all))
+  claim result.others
+    == all
+      .filter(one => one.verdict == :below and result.featured?.score.plumber != one.plumber)
+      .map(one => one.plumber)
+
+  // Nobody's good work goes unmentioned, and nobody else gets the credit.
+  claim every plumber: Plumber {
+    (result.featured?.score.plumber == plumber or result.others.has(plumber))
+      == any one in all { one.plumber == plumber and one.verdict == :below }
+  }
+
+  featured = most_underrated(standings(all))
+  others = all.filter(one => one.verdict == :below and featured?.score.plumber != one.plumber)
+  Praise { featured, others: others.map(one => one.plumber) }
+}
+
 pub data Share { key job_type: JobType, tally: Tally }
 
 pub spec fn done_by(plumber: Plumber, jobs: [Job]) -> List<Job> {

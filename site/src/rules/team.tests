@@ -199,4 +199,5 @@ test "of two who rise equally far, the first on the roster is the most underrate
       (:ines, 2, 1, :below),
     ]
   expect most_underrated(places)?.score.plumber == :june
+  expect praise(scores(jobs, Norms.of_others(jobs))).others == [:ines]
 }

@@ -14,11 +14,11 @@ pub view Findings() {
 }
 
 view Underrated() {
-  live beating = dashboard.scores.filter(one => one.verdict == :below).map(one => one.plumber)
+  live praised = team.praise(dashboard.scores)
 
   <section class="panel underrated tone-below">
     <h2><Icon name={icons.award}/>"Better than expected"<Scope/></h2>
-    if team.most_underrated(dashboard.standings) is some(best) {
+    if @praised.featured is some(best) {
       name = best.score.plumber.first_name
       tally = best.score.tally
       <strong>
@@ -29,10 +29,13 @@ view Underrated() {
         "{words.rate(tally.callbacks, tally.jobs)} of {name}’s jobs came back, "
         "but jobs like those normally bring {words.expected_rate(tally)}."
       </p>
-    } else if @beating.is_empty() {
+      if not @praised.others.is_empty() {
+        <p>"Also better than expected: {words.names(@praised.others)}."</p>
+      }
+    } else if @praised.others.is_empty() {
       <Nobody direction="fewer"/>
     } else {
-      <strong>{words.names(@beating)}</strong>
+      <strong>{words.names(@praised.others)}</strong>
       <p>"Clearly fewer callbacks than jobs like theirs normally bring."</p>
     }
   </section>

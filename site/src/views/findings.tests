@@ -16,6 +16,7 @@ test "the findings name the underrated plumber, those who need support and the p
     css(".underrated"),
     "17.8% of Rosa’s jobs came back, but jobs like those normally bring 32.1%.",
   )
+  expect tab.texts(css(".underrated p"))[1..] == ["Also better than expected: Ines."]
 
   flagged = jobs.filter(job => job.visit.plumber is :dean | :omar)
   expect model.excess(flagged, jobs).round() == 78.0
@@ -90,6 +91,21 @@ test "with no clear case for a part, a van to restock is still named, but not on
   expect not tab.has_text(css(".load"), "Still to restock")
 }
 
+test "everyone who is praised is named, and a plumber with a bare van may still be a mentor" {
+  tab = Scene { sample: 6, period: 60 }.open()
+  expect tab.texts(css(".underrated strong")) == ["Walt rises from 9th place to 3rd"]
+  expect tab.texts(css(".underrated p"))[1..] == ["Also better than expected: Dean and Finn."]
+  advice = tab.texts(css(".support p"))
+  expect advice[0].starts_with("Omar: Restock the van.")
+  expect advice[1..] == ["Priya: Pair with Omar on blocked drains."]
+}
+
+test "when only the most underrated is praised, the card adds nobody" {
+  tab = Scene { choices: ["Before 1940"] }.open()
+  expect tab.texts(css(".underrated strong")) == ["Rosa rises from 9th place to 1st"]
+  expect tab.count(css(".underrated p")) == 1
+}
+
 test "a plumber who is exactly on the edge of luck isn't flagged" {
   scene = Scene { sample: 6, today: 344, choices: ["Blocked drains", "1940–1969"] }
   (tab, (shown, _)) = (scene.open(), scene.jobs())
@@ -108,6 +124,13 @@ test "the cards agree with the model in every scene" {
   expect tab.texts(css(".underrated strong, .underrated p")) == praise_card(shown, all)
   expect tab.texts(css(".support strong, .support p")) == support_card(shown, all)
   expect tab.texts(css(".load strong, .load p")) == parts_card(shown, all)
+
+  // The first card names just those whom the plot draws as praised.
+  card = tab.texts(css(".underrated")).join("")
+  for one in Plumber.all {
+    is_praised = tab.count(css(".marker.tone-below[data-plumber={one.name}]")) == 1
+    expect card.contains(one.first_name) == is_praised
+  }
 }
 
 // A change to the sample could otherwise leave one of these unread.
@@ -121,9 +144,9 @@ test "between them, the scenes show every kind of finding" {
   }
 
   kinds = [
-    "rises from", "Clearly fewer", "Nobody stands out", "Too few jobs", "Restock", "Check the van",
-    "Pair with", "Offer training", "Go through", "Missing parts cost", "No clear case",
-    "Still to restock",
+    "rises from", "Also better", "Clearly fewer", "Nobody stands out", "Too few jobs", "Restock",
+    "Check the van", "Pair with", "Offer training", "Go through", "Missing parts cost",
+    "No clear case", "Still to restock",
   ]
   for kind in kinds { expect text.contains(kind) }
 }
@@ -144,10 +167,12 @@ fn praise_card(shown: [Done], all: [Done]) -> List<Text> {
   name = best.plumber.first_name
   own = model.by_plumber(best.plumber, shown)
   usual = percent(model.expected(own, all) / F64(own.size))
-  [
+  story: List<Text> = [
     "{name} rises from {ordinals[best.raw - 1]} place to {ordinals[best.fair - 1]}",
     "Raw figures hide who gets the hard work. {percent(best.rate)} of {name}’s jobs came back, but jobs like those normally bring {usual}.",
   ]
+  rest = praised.map(one => one.plumber).filter(one => one != best.plumber)
+  if rest.is_empty() { story } else { story + ["Also better than expected: {names(rest)}."] }
 }
 
 fn support_card(shown: [Done], all: [Done]) -> List<Text> {
