@@ -1,4 +1,4 @@
-import test_tabs { css, open_tab, role, wait }
+import test_tabs { BrowserTab, css, open_tab, role, wait }
 import ../model
 import ../rules/visit { Visit }
 import ./scenes { Scene }
@@ -44,6 +44,88 @@ test "an address can be searched for, and opened to show its return" {
     == tab.count(css(".history li", showing: "A new call."))
   tab.press("escape")
   expect tab.count(css(".history")) == 0
+}
+
+test "a row shows the part that its visit lacked" {
+  tab = open_tab("/")
+  tab.click(role(:tab, "Visits"))
+  expect rows(tab).filter(row => row[0] == "77 Fairway Loop") == [
+    [
+      "77 Fairway Loop", "Bathroom sink", "Jan 2, 2026", "Repiping", "Omar", "Pipe coupling",
+      "Called back", "6",
+    ],
+  ]
+}
+
+// The second is partway through another year, with a longer period.
+const logged: List<Scene> = [Scene {}, Scene { sample: 3, period: 60, today: 200 }]
+
+test "rows of every outcome show their own visit's facts, in every column" {
+  set_time_limit(120s)
+  scene = logged[each(0..logged.size)]
+  outcome = each("Held", "Called back", "Too recent", "Planned")
+  tab = scene.open()
+  tab.click(role(:tab, "Visits"))
+  tab.type("Rows per page", "100")
+  tab.click("Filter by Outcome")
+  tab.click(css(".details label", showing: outcome))
+
+  visits = year.invent(scene.sample).filter(visit => visit.day <= scene.today)
+  wanted = List
+    .filled_by(visits.size, at => row_for(visits, at, scene))
+    .filter(row => row[6] == outcome)[..100]
+    .list()
+  expect rows(tab) == wanted
+
+  // A column that's blank in all of these rows would show nothing about a slip in it.
+  expect wanted.any(row => row[5] != "") == (outcome != "Planned")
+  expect wanted.any(row => row[7] != "") == (outcome is "Called back" | "Too recent")
+}
+
+fn rows(tab: BrowserTab) -> List<List<Text>> {
+  tab.texts(css(".details tbody tr > *")).chunks(8).map(cells => cells.list())
+}
+
+const months: List<Text> = [
+  "Jan", "Feb", "Mar", "Apr", "May", "Jun", "Jul", "Aug", "Sep", "Oct", "Nov", "Dec",
+]
+
+// The cells of a visit's row, worked out from the visits alone.
+fn row_for(visits: [Visit], at: Int, scene: Scene) -> List<Text> {
+  visit = visits[at]
+  date = year.date_of(visit.day)
+  wait = days_until_next_call(visits, at, scene.period)
+  outcome = if visit.is_planned {
+    "Planned"
+  } else if visit.day + scene.period > scene.today {
+    "Too recent"
+  } else if wait is none {
+    "Held"
+  } else {
+    "Called back"
+  }
+
+  [
+    visit.site.address,
+    visit.site.fixture.label,
+    "{months[date.month - 1]} {date.day}, {date.year}",
+    visit.kind.job_type.label,
+    visit.plumber.first_name,
+    if visit.missing is some(part) { part.label } else { "" },
+    outcome,
+    if wait is some(days) { "{days}" } else { "" },
+  ]
+}
+
+fn days_until_next_call(visits: [Visit], at: Int, period: Int) -> Int? {
+  visit = visits[at]
+  if visit.is_planned { return none }
+  for later in visits[at + 1..] {
+    if later.day > visit.day + period { break }
+    if later.site == visit.site and not later.is_planned { return later.day - visit.day }
+  }
+
+  none
 }
 
 test "the totals and the busiest fixture's story agree with the visits in every scene" {
