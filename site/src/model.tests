@@ -113,7 +113,11 @@ pub fn placings(shown: [Done], all: [Done]) -> List<Placing> {
 
 fn ratio(done: [Done], all: [Done]) -> F64 {
   millionths = (1_000_000.0 * expected(done, all)).round()
-  if millionths == 0.0 and callbacks(done) == 0 { 1.0 } else { F64(1_000_000 * callbacks(done)) / millionths }
+  if millionths == 0.0 and callbacks(done) == 0 {
+    1.0
+  } else {
+    F64(1_000_000 * callbacks(done)) / millionths
+  }
 }
 
 fn place(at: Int, figures: [F64]) -> Int {

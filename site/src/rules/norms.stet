@@ -3,6 +3,8 @@ import ./ledger { Job }
 import ./tally { Tally, is_beyond_luck, one_callback }
 import ./visit { Kind, Plumber }
 
+part proofs/norms
+
 // Fewer jobs than this by a plumber's colleagues are no yardstick.
 pub const fewest_by_others = 30
 
@@ -25,7 +27,7 @@ fn Record.add(edit self, job: Job) {
 // compared with.
 pub type Norms { records: Map<Kind, Record>, set_aside: Map<(Plumber, Kind), Record> }
   claim every (_, kind), own in @set_aside {
-    @records.get(kind) is some(team) and own.callbacks <= team.callbacks
+    own.callbacks <= (@records.get(kind) else Record {}).callbacks
   }
 
 pub fn Norms.record(self, kind: Kind) -> Record { @records.get(kind) else Record {} }
@@ -58,8 +60,20 @@ pub fn Norms.of_others(jobs: [Job]) -> Norms {
   }
 
   var set_aside = Map<(Plumber, Kind), Record>()
-  for job in jobs {
+  for at, job in jobs {
+    invariant every plumber: Plumber {
+      every kind: Kind {
+        is_own_record(set_aside.get((plumber, kind)) else Record {}, plumber, jobs[..at], kind)
+      }
+    }
+
     set_aside.get_or_insert((job.plumber, job.kind), Record {}).add(job)
+  }
+
+  prove every plumber: Plumber {
+    every kind: Kind { adds_up(plumber, jobs, kind) }
+  } by {
+    own_and_others_add_up(plumber, jobs, kind)
   }
 
   Norms { ..Norms(jobs), set_aside }
@@ -109,8 +123,9 @@ pub proof fn own_work_never_moves_the_yardstick(
 ) {
   require not_by(job.plumber, changed) == not_by(job.plumber, jobs)
   require not_by(job.plumber, jobs).count(other => other.kind == job.kind) >= 30
-  claim Norms.of_others(changed).risk(Job { ..job, is_called_back })
-    == Norms.of_others(jobs).risk(job)
+  claim if Norms.of_others(jobs) returns before and Norms.of_others(changed) returns after {
+    after.exact_risk(Job { ..job, is_called_back }) == before.exact_risk(job)
+  }
 }
 
 pub fn Norms.tally(self, jobs: [Job]) -> Tally {
