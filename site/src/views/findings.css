@@ -9,15 +9,27 @@ strong { margin: 0.25rem 0 0.35rem; font: 700 1.25rem/1.25 var(--font-heading) }
 p { margin: 0; font-size: 0.875rem; line-height: 1.45; color: var(--muted-foreground) }
 b { font-weight: 600; color: var(--foreground) }
 
+@media (max-width: 89rem) {
+  .findings .panel { min-height: 10.5rem }
+}
+
 @media (max-width: 84rem) {
   strong { font-size: 1.125rem }
 }
 
 @media (max-width: 72rem) {
-  .findings .panel { min-height: 10.6rem }
+  .findings .panel { min-height: 11.5rem }
+}
+
+@media (max-width: 64rem) {
+  .findings .panel { min-height: 14rem }
 }
 
 @media (max-width: 50rem) {
   .findings { grid-template-columns: minmax(0, 1fr); gap: 0.5rem }
   .findings .panel { min-height: 9.1rem }
+}
+
+@media (max-width: 30rem) {
+  .findings { min-height: 31.5rem }
 }
