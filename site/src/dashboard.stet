@@ -18,9 +18,9 @@ pub live jobs = @chosen.apply(@all_jobs)
 // itself when that part is chosen, and would look fine.
 pub live usual = Norms.of_others(@all_jobs)
 
-pub live scores = team.scores(@jobs, @usual)
+pub live scores = team.scores(@jobs, @usual, records.firm)
 pub live standings = team.standings(@scores)
-pub live shortages = vans.shortages(@jobs, @all_jobs)
+pub live shortages = vans.shortages(@jobs, @all_jobs, records.firm)
 pub live opened_score: Score? = @scores.first_where(one => @opened == one.plumber)
 
 pub fn toggle(choice: Choice) { @chosen = @chosen.toggling(choice) }

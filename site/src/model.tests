@@ -1,9 +1,11 @@
 // A slow, plain version of the sums, for the page tests to compare with. It shares no code with the
 // rules, and mustn't.
 import ./rules/visit { JobType, Kind, Part, Plumber, Visit }
+import ./sample/cast
 import ./sample/year
 
-pub data Done { visit: Visit, came_back: Bool }
+// The visit is frozen, so that the many filters below needn't copy its names.
+pub data Done { visit: Frozen<Visit>, came_back: Bool }
 
 pub fn jobs(sample: Int = 1, today: Int = 364, period: Int = 30) -> List<Done> {
   calls = year.invent(sample).filter(visit => not visit.is_planned)
@@ -14,7 +16,7 @@ pub fn jobs(sample: Int = 1, today: Int = 364, period: Int = 30) -> List<Done> {
       came_back = at_address[at + 1..].any(
         later => later.site.fixture == visit.site.fixture and later.day <= visit.day + period
       )
-      done.push(Done { visit, came_back })
+      done.push(Done { visit: Frozen.of(visit), came_back })
     }
   }
 
@@ -98,7 +100,7 @@ fn tone_against(usual: F64, done: [Done]) -> Text {
 pub data Placing { plumber: Plumber, rate: F64, ratio: F64, raw: Int, fair: Int }
 
 pub fn placings(shown: [Done], all: [Done]) -> List<Placing> {
-  ranked = Plumber.all.filter(plumber => by_plumber(plumber, shown).size >= 30)
+  ranked = cast.firm.plumbers.filter(plumber => by_plumber(plumber, shown).size >= 30)
   own = ranked.map(plumber => by_plumber(plumber, shown))
   rates = own.map(done => rate(done))
   ratios = own.map(done => ratio(done, all))
@@ -139,11 +141,11 @@ pub fn cause(plumber: Plumber, shown: [Done], all: [Done]) -> Cause {
     return if is_flagged(short, all) { :van(short) } else { :maybe_van(short) }
   }
 
-  weak = JobType.all
+  weak = cast.firm.job_types
     .filter(job_type => is_flagged(of_type(job_type, own), all))
     .filter(job_type => not is_mostly_parts(of_type(job_type, own), all))
   worst = weak.max_by(job_type => excess(of_type(job_type, own), all)) else return :unclear
-  records = Plumber.all.map(other => by_plumber(other, of_type(worst, shown)))
+  records = cast.firm.plumbers.map(other => by_plumber(other, of_type(worst, shown)))
   able = records.filter(done => done.size >= 30 and excess(done, all) < 0.0)
   :skill(worst, able.min_by(done => excess(done, all)).map(done => done[0].visit.plumber))
 }
@@ -155,14 +157,14 @@ fn is_mostly_parts(done: [Done], all: [Done]) -> Bool {
 pub fn vans_to_load(part: Part, shown: [Done], all: [Done]) -> List<Plumber> {
   short = lacking(part, shown)
   if part_tone(short, all) != "above" { return [] }
-  Plumber.all.filter(van => by_plumber(van, short).size >= 3)
+  cast.firm.plumbers.filter(van => by_plumber(van, short).size >= 3)
 }
 
 // The parts that these jobs went without three times or more, and how often, from the most down.
 pub fn often_missing(short: [Done]) -> List<(Part, Int)> {
   var found = List<(Part, Int)>()
   for times in reverse 3..=short.size {
-    for part in Part.all {
+    for part in cast.firm.parts {
       if lacking(part, short).size == times { found.push((part, times)) }
     }
   }

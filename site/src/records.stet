@@ -1,6 +1,7 @@
 // Which invented year is open, how far it has been read, and how long the callback period is.
 import ./rules/ledger { Ledger }
 import ./rules/visit { Day }
+import ./sample/cast
 import ./sample/year { last_day }
 
 const days_per_step = 10
@@ -11,6 +12,7 @@ pub var period: Size = 30
 pub var today: Day = last_day
 pub var is_replaying = false
 
+pub live firm = cast.firm
 live visits = year.invent(@sample)
 pub live books = Ledger(@visits, @today, @period)
 

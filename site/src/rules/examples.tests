@@ -1,15 +1,16 @@
 // Small visits and jobs for the rules' tests to build on.
 import ./ledger { Job }
-import ./visit { Day, Fixture, Kind, Part, Plumber, Site, Visit }
+import ../sample/cast
+import ./visit { Day, Kind, Part, Plumber, Site, Visit }
 
-pub const easy = Kind { job_type: :faucet, age: :modern }
-pub const hard = Kind { job_type: :repipe, age: :prewar }
+pub const easy = Kind { job_type: cast.faucet, age: :modern }
+pub const hard = Kind { job_type: cast.repipe, age: :prewar }
 
 pub fn call(
   day: Day,
   address: Str = "1 Mill Lane",
-  fixture: Fixture = :shower,
-  plumber: Plumber = :rosa,
+  fixture: Str = "Shower",
+  plumber: Plumber = cast.rosa,
 ) -> Visit {
   Visit { day, site: Site { address, fixture }, kind: easy, plumber }
 }

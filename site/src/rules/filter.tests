@@ -1,9 +1,10 @@
 import ./examples { batch, easy, hard }
+import ../sample/cast
 
-const jobs = batch(:rosa, hard, 1, 1)
-  + batch(:rosa, hard, 2, 1, missing: :coupling)
-  + batch(:dean, easy, 4, 0)
-  + batch(:dean, easy, 8, 3, missing: :cartridge)
+const jobs = batch(cast.rosa, hard, 1, 1)
+  + batch(cast.rosa, hard, 2, 1, missing: cast.coupling)
+  + batch(cast.dean, easy, 4, 0)
+  + batch(cast.dean, easy, 8, 3, missing: cast.cartridge)
 
 fn count_after(clicks: [Choice]) -> Int {
   var filter = Filter()
@@ -13,15 +14,15 @@ fn count_after(clicks: [Choice]) -> Int {
 
 test "each choice picks out its own jobs" {
   expect count_after([]) == 15
-  expect count_after([:job_type(:repipe)]) == 3
+  expect count_after([:job_type(cast.repipe)]) == 3
   expect count_after([:age(:modern)]) == 12
   expect count_after([:supply(:stocked)]) == 5
-  expect count_after([:supply(:missing(:cartridge))]) == 8
+  expect count_after([:supply(:missing(cast.cartridge))]) == 8
 }
 
 test "choices from different groups combine, and those from one group replace each other" {
   expect count_after([:age(:modern), :supply(:stocked)]) == 4
-  expect count_after([:age(:modern), :job_type(:repipe)]) == 0
+  expect count_after([:age(:modern), :job_type(cast.repipe)]) == 0
   expect count_after([:age(:modern), :age(:prewar)]) == 3
 }
 
@@ -31,6 +32,6 @@ test "a second click takes back only that choice" {
 
 test "a preview keeps the other groups' choices" {
   filter = Filter().choosing(:supply(:stocked)).choosing(:age(:modern))
-  expect filter.preview(:supply(:missing(:cartridge)), jobs) == Record { jobs: 8, callbacks: 3 }
-  expect filter.preview(:supply(:missing(:coupling)), jobs) == Record {}
+  expect filter.preview(:supply(:missing(cast.cartridge)), jobs) == Record { jobs: 8, callbacks: 3 }
+  expect filter.preview(:supply(:missing(cast.coupling)), jobs) == Record {}
 }

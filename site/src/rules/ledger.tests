@@ -1,4 +1,5 @@
 import ./examples { call, planned }
+import ../sample/cast
 
 fn outcomes(visits: [Visit], today: Day) -> List<Outcome> {
   ledger = Ledger(visits, today, 30)
@@ -34,14 +35,14 @@ test "visits are put in order, and those in the future are unknown" {
 }
 
 test "a callback goes to whoever did the job, and not to whoever went back" {
-  expect blame([call(0, plumber: :dean), call(3, plumber: :rosa)])
-    == [(:dean, true), (:rosa, false)]
+  expect blame([call(0, plumber: cast.dean), call(3, plumber: cast.rosa)])
+    == [(cast.dean, true), (cast.rosa, false)]
 }
 
 test "of two calls on one day, the one that was written down first gets the callback" {
-  (dean, rosa) = (call(5, plumber: :dean), call(5, plumber: :rosa))
-  expect blame([dean, rosa]) == [(:dean, true), (:rosa, false)]
-  expect blame([rosa, dean]) == [(:rosa, true), (:dean, false)]
+  (dean, rosa) = (call(5, plumber: cast.dean), call(5, plumber: cast.rosa))
+  expect blame([dean, rosa]) == [(cast.dean, true), (cast.rosa, false)]
+  expect blame([rosa, dean]) == [(cast.rosa, true), (cast.dean, false)]
 }
 
 // A sort that mixes up ties may only do so on a long list.

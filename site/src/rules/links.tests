@@ -1,4 +1,5 @@
 import ./examples { call, planned }
+import ../sample/cast
 
 expect find_returns([], 30).is_empty()
 
@@ -12,12 +13,12 @@ test "a second call on the same day is a return" {
 }
 
 test "both the address and the fixture have to match" {
-  visits = [call(0), call(1, fixture: :toilet), call(2, address: "2 Mill Lane"), call(3)]
+  visits = [call(0), call(1, fixture: "Toilet"), call(2, address: "2 Mill Lane"), call(3)]
   expect find_returns(visits, 30) == [some(3), none, none, none]
 }
 
 test "a third call is linked to the second, and not to the first as well" {
-  visits = [call(0), call(4, plumber: :dean), call(9)]
+  visits = [call(0), call(4, plumber: cast.dean), call(9)]
   expect find_returns(visits, 30) == [some(1), some(2), none]
 }
 

@@ -3,7 +3,7 @@ import ./ledger { Job }
 import ./norms { Norms }
 import ./tally { Tally, Verdict, one_callback }
 import ./vans { Lack }
-import ./visit { JobType, Plumber }
+import ./visit { Firm, JobType, Plumber }
 
 pub type Score {
   pub readonly key plumber: Plumber,
@@ -19,8 +19,8 @@ fn score(plumber: Plumber, jobs: [Job], usual: Norms) -> Score {
 }
 
 // Compares each plumber's share of these jobs with what jobs of those kinds usually bring.
-pub fn scores(jobs: [Job], usual: Norms) -> List<Score> {
-  claim result.map(one => one.plumber) == Plumber.all
+pub fn scores(jobs: [Job], usual: Norms, firm: Firm) -> List<Score> {
+  claim result.map(one => one.plumber) == firm.plumbers
   claim every one in result {
     one.tally.jobs == jobs.count(job => job.plumber == one.plumber)
       and one.tally.callbacks
@@ -45,7 +45,7 @@ pub fn scores(jobs: [Job], usual: Norms) -> List<Score> {
     }
   }
 
-  Plumber.all.map(plumber => score(plumber, jobs, usual))
+  firm.plumbers.map(plumber => score(plumber, jobs, usual))
 }
 
 // A plumber's place by raw callback rate, and by callbacks against expected. The best is 1.
@@ -174,23 +174,22 @@ pub spec fn of_type(job_type: JobType, jobs: [Job]) -> List<Job> {
 pub spec fn stocked(jobs: [Job]) -> List<Job> { jobs.filter(job => job.missing is none) }
 
 // Splits one plumber's tally among the job types that they did.
-pub fn mix_of_work(plumber: Plumber, jobs: [Job], usual: Norms) -> List<Share> {
+pub fn mix_of_work(plumber: Plumber, jobs: [Job], usual: Norms, firm: Firm) -> List<Share> {
   spec done = done_by(plumber, jobs)
   claim every share in result {
     share.tally.jobs > 0 and usual.is_tally_of(share.tally, of_type(share.job_type, done))
   }
 
-  claim every job_type: JobType {
+  claim every job_type in firm.job_types {
     of_type(job_type, done).is_empty() or any share in result { share.job_type == job_type }
   }
 
   own = jobs.filter(job => job.plumber == plumber)
-  shares = JobType.all.map(job_type => Share {
+  shares = firm.job_types.map(job_type => Share {
     job_type,
     tally: usual.tally(own.filter(job => job.kind.job_type == job_type)),
   })
 
-  prove every job_type: JobType { shares[Int(job_type)].job_type == job_type }
   shares.filter(share => share.tally.jobs > 0)
 }
 
@@ -201,7 +200,7 @@ pub type Support =
   | review
 
 // Looks for the cause of a plumber's extra callbacks.
-pub fn support_for(flagged: Score, jobs: [Job], usual: Norms) -> Support {
+pub fn support_for(flagged: Score, jobs: [Job], usual: Norms, firm: Firm) -> Support {
   spec done = done_by(flagged.plumber, jobs)
   spec lacking = done_by(flagged.plumber, jobs.filter(job => job.missing is not none))
   spec is_mostly_parts = 2 * usual.excess(lacking) > flagged.tally.excess_millionths()
@@ -212,10 +211,10 @@ pub fn support_for(flagged: Score, jobs: [Job], usual: Norms) -> Support {
   claim (result is :check_van(_, _)) == (is_mostly_parts and not usual.earns_flag(lacking))
   claim match result {
     :restock(blamed, named) | :check_van(blamed, named) =>
-      usual.is_tally_of(blamed, lacking) and vans.is_order_for(flagged.plumber, named, jobs)
-    :coach(blamed, mentor) => is_weakest(blamed, done, usual)
-      and is_best_mentor(mentor, of_type(blamed.job_type, jobs), usual)
-    :review => is_weakest(none, done, usual)
+      usual.is_tally_of(blamed, lacking) and vans.is_order_for(flagged.plumber, named, jobs, firm)
+    :coach(blamed, mentor) => is_weakest(blamed, done, usual, firm)
+      and is_best_mentor(mentor, of_type(blamed.job_type, jobs), usual, firm)
+    :review => is_weakest(none, done, usual, firm)
   }
 
   // Nothing is blamed on only a few jobs, and nobody is sent to learn from a novice or themselves.
@@ -235,22 +234,22 @@ pub fn support_for(flagged: Score, jobs: [Job], usual: Norms) -> Support {
 
   short = score(flagged.plumber, jobs.filter(job => job.missing is not none), usual)
   if 2 * short.tally.excess_millionths() > flagged.tally.excess_millionths() {
-    lacked = vans.often_lacked(flagged.plumber, jobs)
+    lacked = vans.often_lacked(flagged.plumber, jobs, firm)
     if short.verdict == :above { return :restock(short.tally, lacked) }
     return :check_van(short.tally, lacked)
   }
 
-  weakest = weak_spot(flagged.plumber, jobs, usual) else return :review
+  weakest = weak_spot(flagged.plumber, jobs, usual, firm) else return :review
   proof same_jobs_either_way(flagged.plumber, weakest.job_type, jobs)
-  :coach(weakest, mentor_for(weakest.job_type, jobs, usual))
+  :coach(weakest, mentor_for(weakest.job_type, jobs, usual, firm))
 }
 
 // The flagged plumbers whose advice is to restock the van, and not just to check it.
-pub fn vans_to_restock(all: [Score], jobs: [Job], usual: Norms) -> List<Plumber> {
+pub fn vans_to_restock(all: [Score], jobs: [Job], usual: Norms, firm: Firm) -> List<Plumber> {
   claim result == all.filter(one => is_to_restock(one, jobs, usual)).map(one => one.plumber)
 
   all
-    .filter(one => one.verdict == :above and support_for(one, jobs, usual) is :restock(_, _))
+    .filter(one => one.verdict == :above and support_for(one, jobs, usual, firm) is :restock(_, _))
     .map(one => one.plumber)
 }
 
@@ -272,20 +271,23 @@ pub spec fn is_weak(jobs: [Job], usual: Norms) -> Bool {
 }
 
 // Of the weak job types, it has the most extra callbacks. It's none only if there's no such type.
-pub spec fn is_weakest(found: Share?, done: [Job], usual: Norms) -> Bool {
-  share = found else return every job_type: JobType { not is_weak(of_type(job_type, done), usual) }
+pub spec fn is_weakest(found: Share?, done: [Job], usual: Norms, firm: Firm) -> Bool {
+  share = found
+    else return every job_type in firm.job_types { not is_weak(of_type(job_type, done), usual) }
   blamed = of_type(share.job_type, done)
-  usual.is_tally_of(share.tally, blamed) and is_weak(blamed, usual) and every job_type: JobType {
-    others = of_type(job_type, done)
-    if is_weak(others, usual) { usual.excess(others) <= usual.excess(blamed) }
-  }
+  usual.is_tally_of(share.tally, blamed)
+    and is_weak(blamed, usual)
+    and every job_type in firm.job_types {
+      others = of_type(job_type, done)
+      if is_weak(others, usual) { usual.excess(others) <= usual.excess(blamed) }
+    }
 }
 
-fn weak_spot(plumber: Plumber, jobs: [Job], usual: Norms) -> Share? {
-  claim is_weakest(result, done_by(plumber, jobs), usual)
+fn weak_spot(plumber: Plumber, jobs: [Job], usual: Norms, firm: Firm) -> Share? {
+  claim is_weakest(result, done_by(plumber, jobs), usual, firm)
 
   own = jobs.filter(job => job.plumber == plumber)
-  weak = mix_of_work(plumber, jobs, usual).filter(share => needs_coaching(share, own, usual))
+  weak = mix_of_work(plumber, jobs, usual, firm).filter(share => needs_coaching(share, own, usual))
   weak.max_by(share => share.tally.excess_millionths())
 }
 
@@ -301,21 +303,20 @@ fn needs_coaching(share: Share, own: [Job], usual: Norms) -> Bool {
 
 // Of those who did 30 of these jobs, they saved the most callbacks. It's none only if none of those
 // saved any.
-pub spec fn is_best_mentor(found: Plumber?, alike: [Job], usual: Norms) -> Bool {
+pub spec fn is_best_mentor(found: Plumber?, alike: [Job], usual: Norms, firm: Firm) -> Bool {
   best = if found is some(mentor) { usual.excess(done_by(mentor, alike)) } else { 0 }
   (if found is some(mentor) { done_by(mentor, alike).size >= 30 and best < 0 })
-    and every other: Plumber {
+    and every other in firm.plumbers {
       theirs = done_by(other, alike)
       theirs.size < 30 or best <= usual.excess(theirs)
     }
 }
 
-fn mentor_for(job_type: JobType, jobs: [Job], usual: Norms) -> Plumber? {
+fn mentor_for(job_type: JobType, jobs: [Job], usual: Norms, firm: Firm) -> Plumber? {
   spec alike = of_type(job_type, jobs)
-  claim is_best_mentor(result, alike, usual)
+  claim is_best_mentor(result, alike, usual, firm)
 
-  all = scores(jobs.filter(job => job.kind.job_type == job_type), usual)
-  prove every plumber: Plumber { all[Int(plumber)].plumber == plumber }
+  all = scores(jobs.filter(job => job.kind.job_type == job_type), usual, firm)
   prove every one in all { usual.is_tally_of(one.tally, done_by(one.plumber, alike)) }
   able = all.filter(one => one.verdict != :too_few and one.tally.excess_millionths() < 0)
   able.min_by(one => one.tally.excess_millionths())?.plumber

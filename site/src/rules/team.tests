@@ -1,59 +1,62 @@
 import random
+import ../sample/cast
 import ./examples { batch, easy, hard }
 import ./visit { Kind }
 
+fn scores_of(jobs: [Job]) -> List<Score> { scores(jobs, Norms.of_others(jobs), cast.firm) }
+
 fn score_of(plumber: Plumber, jobs: [Job]) -> Score {
-  scores(jobs, Norms.of_others(jobs))[Int(plumber)]
+  scores_of(jobs).first_where(one => one.plumber == plumber) else panic("everyone has a score")
 }
 
 fn support_of(plumber: Plumber, jobs: [Job]) -> Support {
-  support_for(score_of(plumber, jobs), jobs, Norms.of_others(jobs))
+  support_for(score_of(plumber, jobs), jobs, Norms.of_others(jobs), cast.firm)
 }
 
 test "the best plumber has the worst jobs and the worst raw rate, and comes first" {
-  jobs = batch(:rosa, hard, 200, 50)
-    + batch(:dean, hard, 50, 35)
-    + batch(:dean, easy, 150, 6)
-    + batch(:june, easy, 100, 4)
-  places = standings(scores(jobs, Norms.of_others(jobs)))
+  jobs = batch(cast.rosa, hard, 200, 50)
+    + batch(cast.dean, hard, 50, 35)
+    + batch(cast.dean, easy, 150, 6)
+    + batch(cast.june, easy, 100, 4)
+  places = standings(scores_of(jobs))
   expect places.map(one => (one.score.plumber, one.raw_place, one.fair_place, one.score.verdict))
-    == [(:rosa, 3, 1, :below), (:dean, 2, 3, :above), (:june, 1, 2, :as_expected)]
-  expect most_underrated(places)?.score.plumber == :rosa
+    == [(cast.rosa, 3, 1, :below), (cast.dean, 2, 3, :above), (cast.june, 1, 2, :as_expected)]
+  expect most_underrated(places)?.score.plumber == cast.rosa
 }
 
 test "30 jobs by the others are a yardstick, and 29 aren't" {
-  dean = batch(:dean, easy, 40, 12) + batch(:june, easy, 20, 3)
-  enough = score_of(:dean, dean + batch(:walt, easy, 10, 0))
+  dean = batch(cast.dean, easy, 40, 12) + batch(cast.june, easy, 20, 3)
+  enough = score_of(cast.dean, dean + batch(cast.walt, easy, 10, 0))
   expect (enough.tally.expected().to_fixed(1), enough.verdict) == ("4.0", :above)
-  too_few = score_of(:dean, dean + batch(:walt, easy, 9, 0))
+  too_few = score_of(cast.dean, dean + batch(cast.walt, easy, 9, 0))
   expect (too_few.tally.expected().to_fixed(1), too_few.verdict) == ("8.7", :as_expected)
 }
 
 test "a newcomer with a dreadful start is neither flagged nor ranked" {
-  jobs = batch(:finn, easy, 29, 29) + batch(:june, easy, 500, 5)
-  expect score_of(:finn, jobs).verdict == :too_few
-  expect standings(scores(jobs, Norms.of_others(jobs))).map(one => one.score.plumber) == [:june]
+  jobs = batch(cast.finn, easy, 29, 29) + batch(cast.june, easy, 500, 5)
+  expect score_of(cast.finn, jobs).verdict == :too_few
+  expect standings(scores_of(jobs)).map(one => one.score.plumber) == [cast.june]
 }
 
 test "thirty jobs earn a place, and a tie goes by the roster" {
-  jobs = batch(:finn, easy, 30, 3)
-    + batch(:june, easy, 30, 6)
-    + batch(:dean, hard, 60, 6)
-    + batch(:rosa, hard, 30, 6)
-  places = standings(scores(jobs, Norms.of_others(jobs)))
+  jobs = batch(cast.finn, easy, 30, 3)
+    + batch(cast.june, easy, 30, 6)
+    + batch(cast.dean, hard, 60, 6)
+    + batch(cast.rosa, hard, 30, 6)
+  places = standings(scores_of(jobs))
   expect places.map(one => (one.score.plumber, one.raw_place, one.fair_place))
-    == [(:rosa, 3, 3), (:dean, 1, 1), (:june, 4, 4), (:finn, 2, 2)]
+    == [(cast.rosa, 3, 3), (cast.dean, 1, 1), (cast.june, 4, 4), (cast.finn, 2, 2)]
 }
 
 test "callbacks where the others had none come last, and not level with what was expected" {
-  jobs = batch(:rosa, easy, 40, 12)
-    + batch(:dean, easy, 20, 0)
-    + batch(:june, easy, 20, 0)
-    + batch(:walt, hard, 40, 30)
-    + batch(:ines, hard, 40, 10)
-  places = standings(scores(jobs, Norms.of_others(jobs)))
+  jobs = batch(cast.rosa, easy, 40, 12)
+    + batch(cast.dean, easy, 20, 0)
+    + batch(cast.june, easy, 20, 0)
+    + batch(cast.walt, hard, 40, 30)
+    + batch(cast.ines, hard, 40, 10)
+  places = standings(scores_of(jobs))
   expect places.map(one => (one.score.plumber, one.fair_place))
-    == [(:rosa, 3), (:walt, 2), (:ines, 1)]
+    == [(cast.rosa, 3), (cast.walt, 2), (cast.ines, 1)]
 }
 
 type Risk = Int where 1 <= it <= 500_000
@@ -61,7 +64,7 @@ type Risk = Int where 1 <= it <= 500_000
 // With three rates and two risks among ten plumbers, some of them always tie.
 test "places follow the exact fractions, and every tie goes by the roster" (seed: u32, risk: Risk) {
   var rng = random.new(seed)
-  all = Plumber.all.map(plumber => {
+  all = cast.firm.plumbers.map(plumber => {
     tens = rng.between(3, 150)
     tally = Tally {
       jobs: 10 * tens,
@@ -84,120 +87,131 @@ test "places follow the exact fractions, and every tie goes by the roster" (seed
 }
 
 test "with no jobs, nobody is judged" {
-  expect standings(scores([], Norms.of_others([]))).is_empty()
+  expect standings(scores_of([])).is_empty()
   expect most_underrated([]) is none
 }
 
 test "a gap on jobs with a part missing is put down to the van" {
-  jobs = batch(:omar, easy, 100, 5)
-    + batch(:omar, easy, 60, 30, missing: :cartridge)
-    + batch(:june, easy, 340, 15)
-  expect support_of(:omar, jobs)
+  jobs = batch(cast.omar, easy, 100, 5)
+    + batch(cast.omar, easy, 60, 30, missing: cast.cartridge)
+    + batch(cast.june, easy, 340, 15)
+  expect support_of(cast.omar, jobs)
     == :restock(Tally { jobs: 60, callbacks: 30, expected_millionths: 60 * (15_000_000 / 340) }, [
-      Lack { part: :cartridge, times: 60 },
+      Lack { part: cast.cartridge, times: 60 },
     ])
 }
 
 test "on under 30 jobs with a part missing, the van is only checked" {
-  others = batch(:omar, easy, 100, 5) + batch(:june, easy, 340, 15)
-  expect support_of(:omar, others + batch(:omar, easy, 29, 20, missing: :cartridge))
+  others = batch(cast.omar, easy, 100, 5) + batch(cast.june, easy, 340, 15)
+  expect support_of(cast.omar, others + batch(cast.omar, easy, 29, 20, missing: cast.cartridge))
     is :check_van(_, _)
-  expect support_of(:omar, others + batch(:omar, easy, 30, 20, missing: :cartridge))
+  expect support_of(cast.omar, others + batch(cast.omar, easy, 30, 20, missing: cast.cartridge))
     is :restock(_, _)
 }
 
 test "only a flagged plumber's van is to be restocked, and not one that's to be checked" {
-  jobs = batch(:carl, easy, 30, 20, missing: :trap)
-    + batch(:dean, easy, 30, 20, missing: :cartridge)
-    + batch(:omar, easy, 29, 20, missing: :cartridge)
-    + batch(:omar, easy, 10, 0)
-    + batch(:walt, easy, 30, 20, missing: :wax_ring)
-    + batch(:walt, easy, 200, 0)
-    + batch(:june, easy, 700, 0)
+  jobs = batch(cast.carl, easy, 30, 20, missing: cast.trap)
+    + batch(cast.dean, easy, 30, 20, missing: cast.cartridge)
+    + batch(cast.omar, easy, 29, 20, missing: cast.cartridge)
+    + batch(cast.omar, easy, 10, 0)
+    + batch(cast.walt, easy, 30, 20, missing: cast.wax_ring)
+    + batch(cast.walt, easy, 200, 0)
+    + batch(cast.june, easy, 700, 0)
   usual = Norms.of_others(jobs)
-  expect support_of(:omar, jobs) is :check_van(_, _) and score_of(:omar, jobs).verdict == :above
-  expect support_of(:walt, jobs) is :restock(_, _) and score_of(:walt, jobs).verdict != :above
-  expect vans_to_restock(scores(jobs, usual), jobs, usual) == [:dean, :carl]
+  expect support_of(cast.omar, jobs) is :check_van(_, _)
+    and score_of(cast.omar, jobs).verdict == :above
+  expect support_of(cast.walt, jobs) is :restock(_, _)
+    and score_of(cast.walt, jobs).verdict != :above
+  expect vans_to_restock(scores_of(jobs), jobs, usual, cast.firm) == [cast.dean, cast.carl]
 }
 
 test "a job type whose gap is down to missing parts gives way to a smaller gap in skill" {
-  toilets = Kind { job_type: :toilet, age: :modern }
-  jobs = batch(:dean, easy, 40, 0)
-    + batch(:dean, easy, 20, 20, missing: :cartridge)
-    + batch(:dean, hard, 60, 18)
-    + batch(:dean, toilets, 60, 15)
-    + [easy, hard, toilets].flat_map(kind => batch(:rosa, kind, 300, 5))
-  expect support_of(:dean, jobs) is :coach(Share { job_type: :repipe, .. }, _)
+  toilets = Kind { job_type: cast.toilet, age: :modern }
+  jobs = batch(cast.dean, easy, 40, 0)
+    + batch(cast.dean, easy, 20, 20, missing: cast.cartridge)
+    + batch(cast.dean, hard, 60, 18)
+    + batch(cast.dean, toilets, 60, 15)
+    + [easy, hard, toilets].flat_map(kind => batch(cast.rosa, kind, 300, 5))
+  expect support_of(cast.dean, jobs) is :coach(weakest, _) and weakest.job_type == cast.repipe
 }
 
 test "the van isn't blamed when most of the gap is on jobs that had their parts" {
-  jobs = batch(:dean, easy, 100, 50)
-    + batch(:dean, easy, 30, 15, missing: :cartridge)
-    + batch(:june, easy, 520, 0)
-  expect support_of(:dean, jobs) is :coach(_, some(:june))
+  jobs = batch(cast.dean, easy, 100, 50)
+    + batch(cast.dean, easy, 30, 15, missing: cast.cartridge)
+    + batch(cast.june, easy, 520, 0)
+  expect support_of(cast.dean, jobs) is :coach(_, mentor) and mentor == cast.june
 }
 
 test "a gap on one job type gets a mentor, who has done enough of those jobs" {
-  jobs = batch(:dean, hard, 40, 30)
-    + batch(:dean, easy, 50, 1)
-    + batch(:rosa, hard, 40, 10)
-    + batch(:finn, hard, 20, 0)
+  jobs = batch(cast.dean, hard, 40, 30)
+    + batch(cast.dean, easy, 50, 1)
+    + batch(cast.rosa, hard, 40, 10)
+    + batch(cast.finn, hard, 20, 0)
   repiping = Share {
-    job_type: :repipe,
+    job_type: cast.repipe,
     tally: Tally { jobs: 40, callbacks: 30, expected_millionths: 40 * (10_000_000 / 60) },
   }
 
-  expect support_of(:dean, jobs) == :coach(repiping, :rosa)
+  expect support_of(cast.dean, jobs) == :coach(repiping, cast.rosa)
 }
 
 test "no job type is blamed on only a few jobs" {
-  jobs = batch(:dean, hard, 20, 15)
-    + batch(:dean, easy, 20, 15)
-    + batch(:rosa, hard, 200, 10)
-    + batch(:rosa, easy, 200, 10)
-  expect support_of(:dean, jobs) == :review
+  jobs = batch(cast.dean, hard, 20, 15)
+    + batch(cast.dean, easy, 20, 15)
+    + batch(cast.rosa, hard, 200, 10)
+    + batch(cast.rosa, easy, 200, 10)
+  expect support_of(cast.dean, jobs) == :review
 }
 
 test "of two weak job types the costlier is blamed, and the mentor saved the most on it" {
-  jobs = batch(:dean, easy, 100, 30)
-    + batch(:dean, hard, 100, 80)
-    + batch(:rosa, easy, 300, 10)
-    + batch(:rosa, hard, 30, 0)
-    + batch(:ines, hard, 170, 40)
-  expect support_of(:dean, jobs) is :coach(Share { job_type: :repipe, .. }, some(:ines))
+  jobs = batch(cast.dean, easy, 100, 30)
+    + batch(cast.dean, hard, 100, 80)
+    + batch(cast.rosa, easy, 300, 10)
+    + batch(cast.rosa, hard, 30, 0)
+    + batch(cast.ines, hard, 170, 40)
+  expect support_of(cast.dean, jobs) is :coach(weakest, mentor)
+    and (weakest.job_type, mentor) == (cast.repipe, some(cast.ines))
 }
 
 // Against the whole team's rate, Ines would have saved 12 and Rosa 10. Against the others' it's
 // 13.3 and 20.
 test "a mentor's saving is measured against their own yardstick" {
-  jobs = batch(:dean, easy, 160, 70) + batch(:ines, easy, 40, 0) + batch(:rosa, easy, 200, 50)
-  expect support_of(:dean, jobs) is :coach(_, some(:rosa))
+  jobs = batch(cast.dean, easy, 160, 70)
+    + batch(cast.ines, easy, 40, 0)
+    + batch(cast.rosa, easy, 200, 50)
+  expect support_of(cast.dean, jobs) is :coach(_, mentor) and mentor == cast.rosa
 }
 
 test "there's no mentor until someone better has done 30 of those jobs" {
-  dean = batch(:dean, hard, 30, 30)
-  expect support_of(:dean, dean + batch(:rosa, hard, 29, 0)) is :coach(_, none)
-  expect support_of(:dean, dean + batch(:rosa, hard, 30, 0)) is :coach(_, some(:rosa))
+  dean = batch(cast.dean, hard, 30, 30)
+  expect support_of(cast.dean, dean + batch(cast.rosa, hard, 29, 0)) is :coach(_, none)
+  expect support_of(cast.dean, dean + batch(cast.rosa, hard, 30, 0)) is :coach(_, mentor)
+    and mentor == cast.rosa
 }
 
 test "of two job types or two mentors that tie, the first in its list is named" {
   jobs = [hard, easy].flat_map(
-    kind => batch(:dean, kind, 50, 30) + batch(:ines, kind, 50, 0) + batch(:june, kind, 50, 0)
+    kind => batch(cast.dean, kind, 50, 30)
+      + batch(cast.ines, kind, 50, 0)
+      + batch(cast.june, kind, 50, 0)
   )
-  expect support_of(:dean, jobs) is :coach(Share { job_type: :faucet, .. }, some(:june))
+  expect support_of(cast.dean, jobs) is :coach(weakest, mentor)
+    and (weakest.job_type, mentor) == (cast.faucet, some(cast.june))
 }
 
 test "of two who rise equally far, the first on the roster is the most underrated" {
-  jobs = batch(:ines, hard, 100, 10)
-    + batch(:june, hard, 100, 12)
-    + batch(:dean, hard, 100, 68)
-    + batch(:walt, easy, 100, 5)
-  places = standings(scores(jobs, Norms.of_others(jobs)))
+  jobs = batch(cast.ines, hard, 100, 10)
+    + batch(cast.june, hard, 100, 12)
+    + batch(cast.dean, hard, 100, 68)
+    + batch(cast.walt, easy, 100, 5)
+  places = standings(scores_of(jobs))
   expect places.map(one => (one.score.plumber, one.raw_place, one.fair_place, one.score.verdict))
     == [
-      (:dean, 4, 4, :above), (:june, 3, 2, :below), (:walt, 1, 3, :as_expected),
-      (:ines, 2, 1, :below),
+      (cast.dean, 4, 4, :above),
+      (cast.june, 3, 2, :below),
+      (cast.walt, 1, 3, :as_expected),
+      (cast.ines, 2, 1, :below),
     ]
-  expect most_underrated(places)?.score.plumber == :june
-  expect praise(scores(jobs, Norms.of_others(jobs))).others == [:ines]
+  expect most_underrated(places)?.score.plumber == cast.june
+  expect praise(scores_of(jobs)).others == [cast.ines]
 }

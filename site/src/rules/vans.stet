@@ -2,7 +2,7 @@
 import ./ledger { Job }
 import ./norms { Norms }
 import ./tally { Tally }
-import ./visit { Part, Plumber }
+import ./visit { Firm, Part, Plumber }
 
 part proofs/vans
 
@@ -23,19 +23,19 @@ pub spec fn lacking(part: Part, jobs: [Job]) -> List<Job> {
 }
 
 // A van gets the part exactly when the jobs without it earn a flag, and that van did three of them.
-pub spec fn Shortage.is_right_for(self, jobs: [Job], with_parts: Norms) -> Bool {
+pub spec fn Shortage.is_right_for(self, jobs: [Job], with_parts: Norms, firm: Firm) -> Bool {
   without = lacking(@part, jobs)
   with_parts.is_tally_of(@tally, without)
-    and @times_short.size == Plumber.all.size
-    and every van: Plumber {
+    and @times_short.size == firm.plumbers.size
+    and every at, van in firm.plumbers {
       times = without.count(job => job.plumber == van)
-      @times_short[Int(van)] == times
+      @times_short[at] == times
         and @vans_to_load.has(van) == (with_parts.earns_flag(without) and times >= 3)
     }
 }
 
-fn shortage_of(part: Part, jobs: [Job], with_parts: Norms) -> Shortage {
-  claim result.part == part and result.is_right_for(jobs, with_parts)
+fn shortage_of(part: Part, jobs: [Job], with_parts: Norms, firm: Firm) -> Shortage {
+  claim result.part == part and result.is_right_for(jobs, with_parts, firm)
 
   // No part is recommended on only a few jobs, or for a van that has seldom been without it.
   claim result.vans_to_load.is_empty() or jobs.count(job => job.missing == part) >= 30
@@ -45,14 +45,15 @@ fn shortage_of(part: Part, jobs: [Job], with_parts: Norms) -> Shortage {
 
   without = jobs.filter(job => job.missing == part)
   tally = with_parts.tally(without)
-  times_short = Plumber.all.map(van => without.count(job => job.plumber == van))
-  prove every van: Plumber {
-    times_short[Int(van)] == jobs.count(job => job.missing == part and job.plumber == van)
+  times_short = firm.plumbers.map(van => without.count(job => job.plumber == van))
+  prove every at, van in firm.plumbers {
+    times_short[at] == jobs.count(job => job.missing == part and job.plumber == van)
   } by {
     count_of_lacking(part, van, jobs)
   }
 
-  often_short = Plumber.all.filter(van => times_short[Int(van)] >= repeated_shortage)
+  often_short =
+    firm.plumbers.filter(van => without.count(job => job.plumber == van) >= repeated_shortage)
   Shortage {
     part,
     tally,
@@ -63,10 +64,10 @@ fn shortage_of(part: Part, jobs: [Job], with_parts: Norms) -> Shortage {
 
 // The parts that were missing on the `shown` jobs, the costliest first. The yardstick comes from
 // `all` the jobs, since a filter may hide every one that had its parts.
-pub fn shortages(shown: [Job], all: [Job]) -> List<Shortage> {
+pub fn shortages(shown: [Job], all: [Job], firm: Firm) -> List<Shortage> {
   spec yardstick = Norms(all.filter(job => job.missing is none))
-  claim every one in result { one.is_right_for(shown, yardstick) }
-  claim every part: Part {
+  claim every one in result { one.is_right_for(shown, yardstick, firm) }
+  claim every part in firm.parts {
     result.count(one => one.part == part) == if lacking(part, shown).is_empty() { 0 } else { 1 }
   }
 
@@ -86,18 +87,18 @@ pub fn shortages(shown: [Job], all: [Job]) -> List<Shortage> {
   }
 
   with_parts = Norms(all.filter(job => job.missing is none))
-  found = Part.all.map(part => shortage_of(part, shown, with_parts))
+  found = firm.parts.map(part => shortage_of(part, shown, with_parts, firm))
   listed = found.filter(one => one.tally.jobs > 0)
-  prove every part: Part {
+  prove every part in firm.parts {
     listed.count(one => one.part == part) == if lacking(part, shown).is_empty() { 0 } else { 1 }
   } by {
-    listed_once(found, part)
+    listed_once(found, part, firm)
   }
 
   prove every one in listed {
     one.vans_to_load.is_empty() != with_parts.earns_flag(lacking(one.part, shown))
   } by {
-    flagged_part_has_a_van(one, shown, with_parts)
+    flagged_part_has_a_van(one, shown, with_parts, firm)
   }
 
   listed.sorted_by(one => -one.tally.excess_millionths())
@@ -112,24 +113,31 @@ pub spec fn times_without(part: Part, van: Plumber, jobs: [Job]) -> Int {
 
 // It has just the parts that the van lacked three times or more, with their counts. The most often
 // lacked comes first, and ties follow the list of parts, so none is there twice.
-pub spec fn is_order_for(van: Plumber, order: [Lack], jobs: [Job]) -> Bool {
+pub spec fn is_order_for(van: Plumber, order: [Lack], jobs: [Job], firm: Firm) -> Bool {
   (every one in order {
     one.times == times_without(one.part, van, jobs) and one.times >= 3
   })
-    and (every part: Part {
+    and (every part in firm.parts {
       times_without(part, van, jobs) < 3 or any one in order { one.part == part }
     })
     and every at in 1..order.size {
       (first, next) = (order[at - 1], order[at])
-      first.times > next.times or (first.times == next.times and Int(first.part) < Int(next.part))
+      first.times > next.times
+        or (first.times == next.times and is_listed_before(first.part, next.part, firm))
     }
 }
 
-// What to order for one van, whether or not each part is costly by itself.
-pub fn often_lacked(van: Plumber, jobs: [Job]) -> List<Lack> {
-  claim is_order_for(van, result, jobs)
+pub spec fn is_listed_before(first: Part, next: Part, firm: Firm) -> Bool {
+  firm.parts.find(first) is some(earlier)
+    and firm.parts.find(next) is some(later)
+    and earlier < later
+}
 
-  all = Part.all.map(part => Lack {
+// What to order for one van, whether or not each part is costly by itself.
+pub fn often_lacked(van: Plumber, jobs: [Job], firm: Firm) -> List<Lack> {
+  claim is_order_for(van, result, jobs, firm)
+
+  all = firm.parts.map(part => Lack {
     part,
     times: jobs.count(job => job.plumber == van and job.missing == part),
   })

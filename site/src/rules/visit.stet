@@ -1,28 +1,10 @@
 // What the office writes down about a visit.
 
-pub table Plumber | first_name: Str | last_name: Str {
-  rosa            | "Rosa"          | "Marin"
-  dean            | "Dean"          | "Whitlock"
-  omar            | "Omar"          | "Haddad"
-  june            | "June"          | "Park"
-  tomas           | "Tomas"         | "Novak"
-  priya           | "Priya"         | "Nair"
-  walt            | "Walt"          | "Becker"
-  ines            | "Ines"          | "Duarte"
-  carl            | "Carl"          | "Osei"
-  finn            | "Finn"          | "Doyle"
-}
+// `short_name` is what the page calls them where there's little room.
+pub data Plumber { full_name: Text, short_name: Text }
 
-pub fn Plumber.full_name(self) -> Text { "{@first_name} {@last_name}" }
-
-pub table JobType | label: Str {
-  drain           | "Blocked drains"
-  faucet          | "Faucets"
-  toilet          | "Toilets"
-  leak            | "Hidden leaks"
-  heater          | "Water heaters"
-  repipe          | "Repiping"
-}
+pub data JobType { label: Text }
+pub data Part { label: Text }
 
 pub table BuildingAge | label: Str {
   prewar              | "Before 1940"
@@ -31,26 +13,11 @@ pub table BuildingAge | label: Str {
   modern              | "Since 2000"
 }
 
-pub table Part | label: Str {
-  cartridge    | "Mixer cartridge"
-  coupling     | "Pipe coupling"
-  fill_valve   | "Fill valve"
-  thermocouple | "Thermocouple"
-  trap         | "P-trap kit"
-  wax_ring     | "Wax ring"
-}
-
-pub table Fixture | label: Str {
-  kitchen_sink    | "Kitchen sink"
-  bathroom_sink   | "Bathroom sink"
-  shower          | "Shower"
-  toilet          | "Toilet"
-  water_heater    | "Water heater"
-  main_line       | "Main line"
-}
+// The names that a firm uses. Each list is in the order in which it's shown, and ties are settled.
+pub data Firm { plumbers: List<Plumber>, job_types: List<JobType>, parts: List<Part> }
 
 // One fixture at one address. Visits are only ever linked within a site.
-pub data Site { address: Text, fixture: Fixture }
+pub data Site { address: Text, fixture: Text }
 
 // Jobs of one kind are taken to be equally hard, whoever does them.
 pub data Kind { job_type: JobType, age: BuildingAge }

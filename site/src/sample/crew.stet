@@ -2,6 +2,7 @@
 // visits alone.
 import random { Rng }
 import ../rules/visit { JobType, Kind, Part, Plumber }
+import ./cast
 import ./town
 
 // `workload` is a relative share of the calls. `grit` is above zero for someone who's sent to the
@@ -27,15 +28,15 @@ pub data Member { plumber: Plumber, role: Role, weakness: JobType?, unstocked: L
 pub fn hire(edit rng: Rng, is_shuffled: Bool) -> List<Member> {
   var roles = Role.all.list()
   if is_shuffled { rng.shuffle(edit roles) }
-  Plumber.all.map(plumber => member(edit rng, plumber, roles[Int(plumber)]))
+  List.filled_by(roles.size, at => member(edit rng, cast.firm.plumbers[at], roles[at]))
 }
 
 fn member(edit rng: Rng, plumber: Plumber, role: Role) -> Member {
-  weakness = if role == :weak_spot { rng.choice([JobType.toilet, JobType.drain]) } else { none }
+  weakness = if role == :weak_spot { rng.choice([cast.toilet, cast.drain]) } else { none }
   unstocked: List<Part> = match role {
     :ace | :weak_spot => []
-    :bare_van => [:cartridge, :coupling, :thermocouple]
-    else => rng.sample([Part.trap, Part.trap, Part.fill_valve, Part.wax_ring, Part.cartridge], 1)
+    :bare_van => [cast.cartridge, cast.coupling, cast.thermocouple]
+    else => rng.sample([cast.trap, cast.trap, cast.fill_valve, cast.wax_ring, cast.cartridge], 1)
   }
 
   Member { plumber, role, weakness, unstocked }
@@ -53,6 +54,6 @@ pub fn Member.chance_of_lacking(self, part: Part) -> F64 {
 
 pub fn Member.chance_of_callback(self, kind: Kind, missing: Part?) -> F64 {
   untrained = if @weakness == kind.job_type { 0.22 } else { 0.0 }
-  makeshift = missing.map(town.makeshift_risk) else 0.0
+  makeshift = missing.map(part => town.makeshift_risks[part]) else 0.0
   town.difficulty(kind) * @role.slips + untrained + makeshift
 }

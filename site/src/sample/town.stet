@@ -1,5 +1,6 @@
 // The invented town: its streets, and what tends to go wrong in them.
-import ../rules/visit { BuildingAge, Fixture, JobType, Kind, Part }
+import ../rules/visit { BuildingAge, JobType, Kind, Part }
+import ./cast
 
 pub const houses_per_street = 400
 
@@ -12,49 +13,66 @@ pub fn streets(age: BuildingAge) -> List<Text> {
   }
 }
 
-pub fn fixtures(job_type: JobType) -> List<Fixture> {
-  match job_type {
-    :drain => [:kitchen_sink, :bathroom_sink, :shower]
-    :faucet => [:kitchen_sink, :bathroom_sink, :shower]
-    :toilet => [:toilet]
-    :leak => [:shower, :kitchen_sink, :main_line]
-    :heater => [:water_heater]
-    :repipe => [:main_line, :kitchen_sink, :bathroom_sink]
-  }
+// `demand` is how common a job type is, in percent. A job needs one of its `parts`.
+pub data Trade {
+  job_type: JobType,
+  demand: F64,
+  base_risk: F64,
+  fixtures: List<Text>,
+  parts: List<Part>,
 }
 
-// A job needs one of these.
-pub fn parts(job_type: JobType) -> List<Part> {
-  match job_type {
-    :drain => [:trap]
-    :faucet => [:cartridge]
-    :toilet => [:fill_valve, :wax_ring]
-    :leak | :repipe => [:coupling]
-    :heater => [:thermocouple]
-  }
-}
+pub const trades: List<Trade> = [
+  Trade {
+    job_type: cast.drain,
+    demand: 20.0,
+    base_risk: 0.06,
+    fixtures: ["Kitchen sink", "Bathroom sink", "Shower"],
+    parts: [cast.trap],
+  },
+  Trade {
+    job_type: cast.faucet,
+    demand: 22.0,
+    base_risk: 0.05,
+    fixtures: ["Kitchen sink", "Bathroom sink", "Shower"],
+    parts: [cast.cartridge],
+  },
+  Trade {
+    job_type: cast.toilet,
+    demand: 20.0,
+    base_risk: 0.05,
+    fixtures: ["Toilet"],
+    parts: [cast.fill_valve, cast.wax_ring],
+  },
+  Trade {
+    job_type: cast.leak,
+    demand: 14.0,
+    base_risk: 0.19,
+    fixtures: ["Shower", "Kitchen sink", "Main line"],
+    parts: [cast.coupling],
+  },
+  Trade {
+    job_type: cast.heater,
+    demand: 13.0,
+    base_risk: 0.1,
+    fixtures: ["Water heater"],
+    parts: [cast.thermocouple],
+  },
+  Trade {
+    job_type: cast.repipe,
+    demand: 11.0,
+    base_risk: 0.25,
+    fixtures: ["Main line", "Kitchen sink", "Bathroom sink"],
+    parts: [cast.coupling],
+  },
+]
 
-// How common each job type is, in percent.
-pub table demand(job_type: JobType) -> F64 {
-  :drain  => 20.0
-  :faucet => 22.0
-  :toilet => 20.0
-  :leak   => 14.0
-  :heater => 13.0
-  :repipe => 11.0
+pub fn trade(job_type: JobType) -> read Trade {
+  trades.first_where(one => one.job_type == job_type) else panic("every job type has a trade")
 }
 
 // The chance of a callback, for an ordinary plumber who has the part.
-pub fn difficulty(kind: Kind) -> F64 { base_risk(kind.job_type) * wear(kind.age) }
-
-table base_risk(job_type: JobType) -> F64 {
-  :drain  => 0.06
-  :faucet => 0.05
-  :toilet => 0.05
-  :leak   => 0.19
-  :heater => 0.1
-  :repipe => 0.25
-}
+pub fn difficulty(kind: Kind) -> F64 { trade(kind.job_type).base_risk * wear(kind.age) }
 
 table wear(age: BuildingAge) -> F64 {
   :prewar       => 1.9
@@ -64,10 +82,11 @@ table wear(age: BuildingAge) -> F64 {
 }
 
 // What making do without a part adds to the chance of a callback. Some parts hardly matter.
-pub table makeshift_risk(part: Part) -> F64 {
-  :cartridge           => 0.3
-  :coupling            => 0.28
-  :thermocouple        => 0.25
-  :wax_ring            => 0.05
-  :fill_valve or :trap => 0.0
-}
+pub const makeshift_risks = Map.of_pairs([
+  (cast.cartridge, 0.3),
+  (cast.coupling, 0.28),
+  (cast.thermocouple, 0.25),
+  (cast.wax_ring, 0.05),
+  (cast.fill_valve, 0.0),
+  (cast.trap, 0.0),
+])

@@ -1,7 +1,8 @@
 // Invents a year of visits. Nothing in them says which are returns.
 import random { Rng }
 import time
-import ../rules/visit { BuildingAge, Day, JobType, Kind, Site, Visit }
+import ../rules/visit { BuildingAge, Day, Kind, Site, Visit }
+import ./cast
 import ./crew { Member }
 import ./town
 
@@ -29,11 +30,11 @@ pub fn invent(sample: Int) -> List<Visit> {
 type Office { rng: Rng, members: List<Member>, visits: List<Visit> }
 
 fn Office.take_call(edit self, day: Day) {
-  job_type = JobType.all[@draw(JobType.all.map(town.demand))]
-  kind = Kind { job_type, age: @pick(BuildingAge.all) }
+  trade = town.trades[@draw(town.trades.map(one => one.demand))]
+  kind = Kind { job_type: trade.job_type, age: @pick(BuildingAge.all) }
   house = @rng.between(1, town.houses_per_street)
   street = @pick(town.streets(kind.age))
-  site = Site { address: "{house} {street}", fixture: @pick(town.fixtures(job_type)) }
+  site = Site { address: "{house} {street}", fixture: @pick(trade.fixtures) }
 
   var next_call: Day? = day
   while next_call is some(due) and due <= last_day { next_call = @send_plumber(due, site, kind) }
@@ -43,7 +44,7 @@ fn Office.take_call(edit self, day: Day) {
 fn Office.send_plumber(edit self, day: Day, site: Site, kind: Kind) -> Day? {
   chosen = @draw(@members.map(one => one.pull(kind, day)))
   member = @members[chosen]
-  part = @pick(town.parts(kind.job_type))
+  part = @pick(town.trade(kind.job_type).parts)
   missing = if @rng.chance(member.chance_of_lacking(part)) { some(part) } else { none }
   visit = Visit { day, site, kind, plumber: member.plumber, missing }
   @visits.push(visit)
@@ -62,7 +63,7 @@ fn Office.send_plumber(edit self, day: Day, site: Site, kind: Kind) -> Day? {
 }
 
 fn chance_of_second_visit(visit: Visit) -> F64 {
-  if visit.kind.job_type == :repipe or visit.missing is not none { 0.3 } else { 0.03 }
+  if visit.kind.job_type == cast.repipe or visit.missing is not none { 0.3 } else { 0.03 }
 }
 
 fn Office.pick<T: Copy>(edit self, options: [T]) -> T {

@@ -10,12 +10,13 @@ test "a sample is the same each time, and differs from the next" {
 
 test "the rules find the habits that were planted in the first sample" {
   jobs = Ledger(invent(1), last_day, 30).jobs()
-  scores = team.scores(jobs, Norms.of_others(jobs))
+  scores = team.scores(jobs, Norms.of_others(jobs), cast.firm)
   ace = team.most_underrated(team.standings(scores)) else panic("nobody is underrated")
-  expect (ace.score.plumber, ace.raw_place, ace.fair_place) == (:rosa, 9, 1)
-  expect scores.filter(one => one.verdict == :above).map(one => one.plumber) == [:dean, :omar]
-  expect scores.filter(one => one.verdict == :too_few).map(one => one.plumber) == [:finn]
+  expect (ace.score.plumber, ace.raw_place, ace.fair_place) == (cast.rosa, 9, 1)
+  expect scores.filter(one => one.verdict == :above).map(one => one.plumber)
+    == [cast.dean, cast.omar]
+  expect scores.filter(one => one.verdict == :too_few).map(one => one.plumber) == [cast.finn]
 
-  costly = vans.shortages(jobs, jobs).filter(one => not one.vans_to_load.is_empty())
-  expect costly.map(one => one.part) == [:cartridge, :coupling, :thermocouple]
+  costly = vans.shortages(jobs, jobs, cast.firm).filter(one => not one.vans_to_load.is_empty())
+  expect costly.map(one => one.part) == [cast.cartridge, cast.coupling, cast.thermocouple]
 }

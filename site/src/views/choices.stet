@@ -1,19 +1,22 @@
 // The job types, building ages and missing parts to click. Each is also a bar of its callback rate.
 import ../dashboard
+import ../records
 import ../rules/filter { Choice }
 import ../rules/tally { fewest_jobs }
-import ../rules/visit { BuildingAge, JobType, Part }
+import ../rules/visit { BuildingAge }
 import ./words
 
-const job_types = JobType.all.map(job_type => Choice.job_type(job_type))
-const ages = BuildingAge.all.map(age => Choice.age(age))
-const supplies = Part.all.map(part => Choice.supply(:missing(part))) + [Choice.supply(:stocked)]
+live job_types = records.firm.job_types.map(job_type => Choice.job_type(job_type))
+live ages = BuildingAge.all.map(age => Choice.age(age))
+
+live supplies =
+  records.firm.parts.map(part => Choice.supply(:missing(part))) + [Choice.supply(:stocked)]
 
 pub view Choices() {
   <section class="panel choices" aria-label="Choose which jobs to show">
-    <Group title="Job type" choices={job_types}/>
-    <Group title="Building age" choices={ages}/>
-    <Group title="Missing part" choices={supplies}/>
+    <Group title="Job type" choices={@job_types}/>
+    <Group title="Building age" choices={@ages}/>
+    <Group title="Missing part" choices={@supplies}/>
   </section>
 }
 

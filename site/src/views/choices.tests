@@ -1,4 +1,5 @@
 import test_tabs { css, open_tab }
+import ../sample/cast
 import ../model
 import ../rules/visit { Plumber }
 import ./plot { expect_plot_of }
@@ -8,7 +9,7 @@ with test_tabs
 
 test "a job type, a building age and a missing part each reshape the plot" {
   tab = open_tab("/")
-  faucets = model.jobs().filter(job => job.visit.kind.job_type == :faucet)
+  faucets = model.jobs().filter(job => job.visit.kind.job_type == cast.faucet)
   tab.click("Faucets")
   expect_plot_of(tab, faucets)
 
@@ -16,12 +17,12 @@ test "a job type, a building age and a missing part each reshape the plot" {
   tab.click("Before 1940")
   expect_plot_of(tab, prewar)
 
-  short = prewar.filter(job => job.visit.missing == :cartridge)
+  short = prewar.filter(job => job.visit.missing == cast.cartridge)
   tab.click("Mixer cartridge")
   expect_plot_of(tab, short, all: model.jobs())
   expect tab.is_visible("Faucets · Built before 1940 · Mixer cartridge missing · {short.size} jobs")
 
-  unjudged = Plumber.all.count(plumber => 0 < model.by_plumber(plumber, short).size < 30)
+  unjudged = cast.firm.plumbers.count(plumber => 0 < model.by_plumber(plumber, short).size < 30)
   expect unjudged > 0 and tab.count(css(".marker.tone-too_few")) == unjudged
 }
 
@@ -39,7 +40,7 @@ test "a choice is replaced by its rival, taken back by a second click, or cleare
 test "each choice shows the callback rate of the jobs that it leads to" {
   tab = open_tab("/")
   tab.click("Water heaters")
-  heaters = model.jobs().filter(job => job.visit.kind.job_type == :heater)
+  heaters = model.jobs().filter(job => job.visit.kind.job_type == cast.heater)
   rates = BuildingAge.all.map(age => model.rate(heaters.filter(job => job.visit.kind.age == age)))
   expect tab.texts(css("[aria-label='Building age'] .rate"))
     == rates.map(rate => "{(100.0 * rate).to_fixed(1)}%")
@@ -55,7 +56,7 @@ test "choices that no job fits get a sentence" {
 
 test "a choice's bar is as long as its callback rate" {
   tab = open_tab("/")
-  rate = model.rate(model.jobs().filter(job => job.visit.missing == :coupling))
+  rate = model.rate(model.jobs().filter(job => job.visit.missing == cast.coupling))
   style = tab.attribute(css("[aria-label='Pipe coupling'] .bar"), "style") else ""
   expect style.contains("width: {(100.0 * rate).floor().to_fixed(0)}%")
 }
@@ -64,8 +65,12 @@ test "every choice's rate, bar and tip agree with the model in every scene" {
   set_time_limit(120s)
   scene = scenes.tour[each(0..scenes.tour.size)]
   (tab, (_, all)) = (scene.open(), scene.jobs())
-  for group in [job_types, ages, supplies] {
-    labels = group.map(choice => choice.label())
+  groups: List<List<Text>> = [
+    cast.firm.job_types.map(job_type => job_type.label),
+    BuildingAge.all.map(age => "{age.label}"),
+    cast.firm.parts.map(part => part.label) + ["Nothing missing"],
+  ]
+  for labels in groups {
     kept = scene.choices.filter(label => not labels.has(label))
     for label in labels {
       done = scenes.fitting(kept + [label], all)

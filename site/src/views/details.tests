@@ -1,4 +1,5 @@
 import test_tabs { BrowserTab, css, open_tab, role }
+import ../sample/cast
 import ../model
 import ../rules/visit { BuildingAge, JobType, Kind, Part, Plumber }
 import ./scenes { Scene }
@@ -13,19 +14,19 @@ fn row_texts(tab: BrowserTab, at: Int) -> List<Text> {
 test "the plumbers' table has everyone's figures, with the largest excess first" {
   tab = open_tab("/")
   jobs = model.jobs()
-  for at, plumber in Plumber.all.sorted_by(
+  for at, plumber in cast.firm.plumbers.sorted_by(
     one => -model.excess(model.by_plumber(one, jobs), jobs)
   ) {
     own = model.by_plumber(plumber, jobs)
-    verdict = match plumber {
-      :dean | :omar => "Needs support"
-      :rosa | :ines => "Better than expected"
-      :finn => "Too few jobs"
+    verdict = match plumber.short_name {
+      "Dean" | "Omar" => "Needs support"
+      "Rosa" | "Ines" => "Better than expected"
+      "Finn" => "Too few jobs"
       else => "Within luck"
     }
 
     expect row_texts(tab, at) == [
-      plumber.full_name(),
+      plumber.full_name,
       verdict,
       own.size.with_commas(),
       "{(100.0 * model.rate(own)).to_fixed(1)}%",
@@ -38,32 +39,32 @@ test "the plumbers' table has everyone's figures, with the largest excess first"
 
 // A plumber's verdict, callbacks and expected callbacks.
 fn figures(tab: BrowserTab, plumber: Plumber) -> (Text, Text, Text) {
-  row = tab.texts(css(".details tbody button")).find(plumber.full_name()) else panic("no such row")
+  row = tab.texts(css(".details tbody button")).find(plumber.full_name) else panic("no such row")
   cells = row_texts(tab, row)
   (cells[1], cells[4], cells[5])
 }
 
 test "each plumber is compared with the others, whatever is chosen" {
   tab = open_tab("/")
-  expect figures(tab, :rosa) == ("Better than expected", "72", "129.6")
-  expect figures(tab, :dean) == ("Needs support", "113", "68.8")
-  expect figures(tab, :omar) == ("Needs support", "112", "78.4")
-  expect figures(tab, :ines) == ("Better than expected", "72", "97.3")
+  expect figures(tab, cast.rosa) == ("Better than expected", "72", "129.6")
+  expect figures(tab, cast.dean) == ("Needs support", "113", "68.8")
+  expect figures(tab, cast.omar) == ("Needs support", "112", "78.4")
+  expect figures(tab, cast.ines) == ("Better than expected", "72", "97.3")
 
   tab.click("1940–1969")
-  expect figures(tab, :omar) == ("Needs support", "33", "19.5")
-  expect figures(tab, :carl) == ("Needs support", "25", "15.1")
+  expect figures(tab, cast.omar) == ("Needs support", "33", "19.5")
+  expect figures(tab, cast.carl) == ("Needs support", "25", "15.1")
 
   tab.click("Faucets")
   tab.click("1970–1999")
-  expect figures(tab, :omar) == ("Needs support", "11", "3.2")
+  expect figures(tab, cast.omar) == ("Needs support", "11", "3.2")
 }
 
 test "early in the year, most jobs still carry the whole team's rate" {
   tab = Scene { today: 60 }.open()
   expect tab.is_visible("Up to Mar 2")
-  expect figures(tab, :rosa) is (_, "9", "11.1")
-  expect figures(tab, :dean) is (_, "13", "6.2")
+  expect figures(tab, cast.rosa) is (_, "9", "11.1")
+  expect figures(tab, cast.dean) is (_, "13", "6.2")
 }
 
 test "the van table has each part's cost, and each van's shortages" {
@@ -71,12 +72,12 @@ test "the van table has each part's cost, and each van's shortages" {
   tab.click(role(:tab, "Van stock"))
   jobs = model.jobs()
   advice = [
-    (Part.cartridge, "Carry it"),
-    (Part.coupling, "Carry it"),
-    (Part.thermocouple, "Carry it"),
-    (Part.fill_valve, "No clear cost"),
-    (Part.wax_ring, "Too few jobs"),
-    (Part.trap, "No clear cost"),
+    (cast.cartridge, "Carry it"),
+    (cast.coupling, "Carry it"),
+    (cast.thermocouple, "Carry it"),
+    (cast.fill_valve, "No clear cost"),
+    (cast.wax_ring, "Too few jobs"),
+    (cast.trap, "No clear cost"),
   ]
 
   for at, (part, verdict) in advice {
@@ -84,7 +85,7 @@ test "the van table has each part's cost, and each van's shortages" {
     extra = words.signed(model.cost(short, jobs))
     cells = row_texts(tab, at)
     expect cells[..5] == [part.label, verdict, "{short.size}", "{model.callbacks(short)}", extra]
-    expect cells[5..] == Plumber.all.map(van => "{model.by_plumber(van, short).size}")
+    expect cells[5..] == cast.firm.plumbers.map(van => "{model.by_plumber(van, short).size}")
   }
 
   expect tab.count(css("mark")) == 5
@@ -103,7 +104,7 @@ test "the method gives the period and the normal rates, which a choice doesn't c
   ]
 
   jobs = model.jobs(period: 14)
-  for at, job_type in JobType.all {
+  for at, job_type in cast.firm.job_types {
     kinds = BuildingAge.all.map(age => Kind { job_type, age })
     rates = kinds.map(kind => model.rate(jobs.filter(job => job.visit.kind == kind)))
     expect row_texts(tab, at)[0] == job_type.label
@@ -115,8 +116,8 @@ test "the plumbers can be sorted by their raw rates" {
   tab = open_tab("/")
   tab.click("Raw rate")
   jobs = model.jobs()
-  order = Plumber.all.sorted_by(one => model.rate(model.by_plumber(one, jobs)))
-  expect tab.texts(css(".details tbody button")) == order.map(one => one.full_name())
+  order = cast.firm.plumbers.sorted_by(one => model.rate(model.by_plumber(one, jobs)))
+  expect tab.texts(css(".details tbody button")) == order.map(one => one.full_name)
 }
 
 table wording(tone: Str) -> (Str, Str) {
@@ -130,12 +131,12 @@ test "the plumbers' table agrees with the model in every scene" {
   set_time_limit(120s)
   scene = scenes.tour[each(0..scenes.tour.size)]
   (tab, (shown, all)) = (scene.open(), scene.jobs())
-  order = Plumber.all.sorted_by(one => -model.excess(model.by_plumber(one, shown), all))
+  order = cast.firm.plumbers.sorted_by(one => -model.excess(model.by_plumber(one, shown), all))
   for at, plumber in order {
     own = model.by_plumber(plumber, shown)
     (verdict, _) = wording(model.tone(own, all))
     expect row_texts(tab, at) == [
-      plumber.full_name(),
+      plumber.full_name,
       verdict,
       own.size.with_commas(),
       if own.is_empty() { "–" } else { scenes.percent(model.rate(own)) },
@@ -146,12 +147,14 @@ test "the plumbers' table agrees with the model in every scene" {
   }
 }
 
+fn column_of(van: Plumber) -> Int { 6 + (cast.firm.plumbers.find(van) else panic("no such van")) }
+
 test "the van table agrees with the model in every scene" {
   set_time_limit(120s)
   scene = scenes.tour[each(0..scenes.tour.size)]
   (tab, (shown, all)) = (scene.open(), scene.jobs())
   tab.click(role(:tab, "Van stock"))
-  parts = Part.all
+  parts = cast.firm.parts
     .filter(part => not model.lacking(part, shown).is_empty())
     .sorted_by(part => -model.cost(model.lacking(part, shown), all))
   expect tab.count(css(".details tbody .verdict")) == parts.size
@@ -161,15 +164,16 @@ test "the van table agrees with the model in every scene" {
     extra = words.signed(model.cost(short, all))
     cells = row_texts(tab, at)
     expect cells[..5] == [part.label, advice, "{short.size}", "{model.callbacks(short)}", extra]
-    expect cells[5..] == Plumber.all.map(van => "{model.by_plumber(van, short).size}")
+    expect cells[5..] == cast.firm.plumbers.map(van => "{model.by_plumber(van, short).size}")
 
     row = ".details tbody tr:nth-child({at + 1})"
-    marked =
-      Plumber.all.filter(van => tab.count(css("{row} > :nth-child({6 + Int(van)}) mark")) == 1)
+    marked = cast.firm.plumbers.filter(
+      van => tab.count(css("{row} > :nth-child({column_of(van)}) mark")) == 1
+    )
     expect marked == model.vans_to_load(part, shown, all)
     for van in marked {
-      expect tab.attribute(css("{row} > :nth-child({6 + Int(van)}) mark"), "data-tip")
-        == "Load this on {van.first_name}’s van"
+      expect tab.attribute(css("{row} > :nth-child({column_of(van)}) mark"), "data-tip")
+        == "Load this on {van.short_name}’s van"
     }
   }
 }
@@ -179,7 +183,7 @@ test "the normal rates agree with the model in every scene" {
   scene = scenes.tour[each(0..scenes.tour.size)]
   (tab, (_, all)) = (scene.open(), scene.jobs())
   tab.click(role(:tab, "How it works"))
-  for at, job_type in JobType.all {
+  for at, job_type in cast.firm.job_types {
     by_age = BuildingAge.all.map(age => all.filter(job => job.visit.kind == Kind { job_type, age }))
     expect row_texts(tab, at)[1..]
       == by_age.map(done => if done.is_empty() { "–" } else { scenes.percent(model.rate(done)) })

@@ -1,6 +1,7 @@
 // The three things that a dispatcher came to find out, for the jobs that are showing.
 import icons { Icon }
 import ../dashboard
+import ../records
 import ../rules/tally { fewest_jobs }
 import ../rules/team
 import ./words
@@ -19,7 +20,7 @@ view Underrated() {
   <section class="panel underrated tone-below">
     <h2><Icon name={icons.award}/>"Better than expected"<Scope/></h2>
     if @praised.featured is some(best) {
-      name = best.score.plumber.first_name
+      name = best.score.plumber.short_name
       tally = best.score.tally
       <strong>
         "{name} rises from {words.ordinal(best.raw_place)} place to {words.ordinal(best.fair_place)}"
@@ -53,8 +54,8 @@ view NeedsSupport() {
       <strong>"{words.names(@flagged.map(one => one.plumber))} had {extra}"</strong>
       for one in @flagged {
         <p>
-          <b>"{one.plumber.first_name}: "</b>
-          {words.advice(team.support_for(one, dashboard.jobs, dashboard.usual))}
+          <b>"{one.plumber.short_name}: "</b>
+          {words.advice(team.support_for(one, dashboard.jobs, dashboard.usual, records.firm))}
         </p>
       }
     }
@@ -81,7 +82,7 @@ view LoadTheVans() {
       <p>
         "A part has to be missing on {fewest_jobs} of these jobs, with more callbacks than luck would explain."
       </p>
-      bare = team.vans_to_restock(dashboard.scores, dashboard.jobs, dashboard.usual)
+      bare = team.vans_to_restock(dashboard.scores, dashboard.jobs, dashboard.usual, records.firm)
       if not bare.is_empty() { <p>"Still to restock: {words.names(bare)}."</p> }
     } else {
       <strong>

@@ -1,6 +1,6 @@
 import test_tabs { css, open_tab }
+import ../sample/cast
 import ../model { Done }
-import ../rules/visit { Part, Plumber }
 import ./scenes { Scene, names, percent }
 
 with test_tabs
@@ -8,7 +8,7 @@ with test_tabs
 test "the findings name the underrated plumber, those who need support and the parts to load" {
   tab = open_tab("/")
   jobs = model.jobs()
-  rosa = model.by_plumber(:rosa, jobs)
+  rosa = model.by_plumber(cast.rosa, jobs)
   expect (model.rate(rosa).round_to(3), (model.expected(rosa, jobs) / F64(rosa.size)).round_to(3))
     == (0.178, 0.321)
   expect tab.is_visible("Rosa rises from 9th place to 1st")
@@ -18,7 +18,7 @@ test "the findings name the underrated plumber, those who need support and the p
   )
   expect tab.texts(css(".underrated p"))[1..] == ["Also better than expected: Ines."]
 
-  flagged = jobs.filter(job => job.visit.plumber is :dean | :omar)
+  flagged = jobs.filter(job => [cast.dean, cast.omar].has(job.visit.plumber))
   expect model.excess(flagged, jobs).round() == 78.0
   expect tab.texts(css(".support strong, .support p")) == [
     "Dean and Omar had about 78 extra callbacks",
@@ -26,7 +26,9 @@ test "the findings name the underrated plumber, those who need support and the p
     "Omar: Restock the van. It lacked: Mixer cartridge (106), Pipe coupling (88) and Thermocouple (45).",
   ]
 
-  short = jobs.filter(job => job.visit.missing is some(:cartridge | :coupling | :thermocouple))
+  short = jobs.filter(
+    job => [cast.cartridge, cast.coupling, cast.thermocouple].any(part => job.visit.missing == part)
+  )
   expect model.cost(short, jobs).round() == 63.0
   expect tab.texts(css(".load strong, .load p")) == [
     "Missing parts cost about 63 callbacks",
@@ -58,14 +60,14 @@ test "choosing a costly part flags the van that lacks it, even if no other van d
 
   // The part's cost is still measured against jobs that had their parts, though none is showing.
   jobs = model.jobs()
-  cost = model.cost(jobs.filter(job => job.visit.missing == :coupling), jobs)
+  cost = model.cost(jobs.filter(job => job.visit.missing == cast.coupling), jobs)
   expect tab.is_visible("Missing parts cost about {cost.to_fixed(0)} callbacks")
 }
 
 test "a plumber isn't sent for coaching when only their jobs with a part missing came back" {
   scene = Scene { choices: ["Faucets", "1970–1999"] }
   (tab, (shown, _)) = (scene.open(), scene.jobs())
-  omar = model.by_plumber(:omar, shown)
+  omar = model.by_plumber(cast.omar, shown)
   expect (omar.size, model.callbacks(omar)) == (51, 11)
   expect (model.stocked(omar).size, model.callbacks(model.stocked(omar))) == (26, 0)
   expect tab.texts(css(".support p"))
@@ -109,8 +111,8 @@ test "when only the most underrated is praised, the card adds nobody" {
 test "a plumber who is exactly on the edge of luck isn't flagged" {
   scene = Scene { sample: 6, today: 344, choices: ["Blocked drains", "1940–1969"] }
   (tab, (shown, _)) = (scene.open(), scene.jobs())
-  priya = model.by_plumber(:priya, shown)
-  others = shown.filter(job => job.visit.plumber != :priya)
+  priya = model.by_plumber(cast.priya, shown)
+  others = shown.filter(job => job.visit.plumber != cast.priya)
 
   // Exactly 4 are expected, and √9 is no more than √4 + 1.
   expect priya.size * model.callbacks(others) == 4 * others.size and model.callbacks(priya) == 9
@@ -127,9 +129,10 @@ test "the cards agree with the model in every scene" {
 
   // The first card names just those whom the plot draws as praised.
   card = tab.texts(css(".underrated")).join("")
-  for one in Plumber.all {
-    is_praised = tab.count(css(".marker.tone-below[data-plumber={one.name}]")) == 1
-    expect card.contains(one.first_name) == is_praised
+  for one in cast.firm.plumbers {
+    is_praised =
+      tab.count(css(".marker.tone-below[data-plumber={one.short_name.lower_ascii()}]")) == 1
+    expect card.contains(one.short_name) == is_praised
   }
 }
 
@@ -164,7 +167,7 @@ fn praise_card(shown: [Done], all: [Done]) -> List<Text> {
     ]
   }
 
-  name = best.plumber.first_name
+  name = best.plumber.short_name
   own = model.by_plumber(best.plumber, shown)
   usual = percent(model.expected(own, all) / F64(own.size))
   story: List<Text> = [
@@ -176,15 +179,15 @@ fn praise_card(shown: [Done], all: [Done]) -> List<Text> {
 }
 
 fn support_card(shown: [Done], all: [Done]) -> List<Text> {
-  flagged = Plumber.all.filter(one => model.is_flagged(model.by_plumber(one, shown), all))
+  flagged = cast.firm.plumbers.filter(one => model.is_flagged(model.by_plumber(one, shown), all))
   if flagged.is_empty() { return nobody_card("more", shown) }
   extra = model.excess(shown.filter(job => flagged.has(job.visit.plumber)), all)
-  lines = flagged.map(one => "{one.first_name}: {scenes.advice(model.cause(one, shown, all))}")
+  lines = flagged.map(one => "{one.short_name}: {scenes.advice(model.cause(one, shown, all))}")
   ["{names(flagged)} had about {extra.round().to_fixed(0)} extra callbacks"] + lines
 }
 
 fn nobody_card(direction: Str, shown: [Done]) -> List<Text> {
-  if Plumber.all.all(one => model.by_plumber(one, shown).size < 30) {
+  if cast.firm.plumbers.all(one => model.by_plumber(one, shown).size < 30) {
     return ["Too few jobs to say", "Nobody is judged on under 30 jobs."]
   }
 
@@ -195,13 +198,13 @@ fn nobody_card(direction: Str, shown: [Done]) -> List<Text> {
 }
 
 fn parts_card(shown: [Done], all: [Done]) -> List<Text> {
-  wanted = Part.all.filter(part => not model.vans_to_load(part, shown, all).is_empty())
+  wanted = cast.firm.parts.filter(part => not model.vans_to_load(part, shown, all).is_empty())
   if wanted.is_empty() {
     no_case: List<Text> = [
       "No clear case for any part",
       "A part has to be missing on 30 of these jobs, with more callbacks than luck would explain.",
     ]
-    bare = Plumber.all
+    bare = cast.firm.plumbers
       .filter(one => model.is_flagged(model.by_plumber(one, shown), all))
       .filter(one => model.cause(one, shown, all) is :van(_))
     return if bare.is_empty() { no_case } else { no_case + ["Still to restock: {names(bare)}."] }

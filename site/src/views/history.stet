@@ -21,7 +21,7 @@ pub view History() {
   if @opened is some(site) {
     <dialog.Dialog class="history" aria-label="Visits to {site.address}" on.close={@opened = none}>
       <header class="dialog-top">
-        <hgroup><h2>{site.address}</h2><p>{site.fixture.label}</p></hgroup>
+        <hgroup><h2>{site.address}</h2><p>{site.fixture}</p></hgroup>
         <button class="ghost icon" aria-label="Close the history" on.click={@opened = none}>
           <Icon name={icons.x}/>
         </button>
@@ -39,7 +39,7 @@ view Entry(at: Size) {
   follows_on = visit.is_planned or records.books.returns.has(some(at))
 
   <li class="outcome-{records.books.outcome(at).name}" class.follows-on={follows_on}>
-    <b>"{words.date(visit.day)} · {visit.plumber.full_name()} · {visit.kind.job_type.label}"</b>
+    <b>"{words.date(visit.day)} · {visit.plumber.full_name} · {visit.kind.job_type.label}"</b>
     <p>
       {reason_for(records.books, at)}
       if visit.missing is some(part) { " Missing from the van: {part.label}." }
@@ -53,14 +53,14 @@ fn reason_for(books: Ledger, at: Size) -> Text {
   if visit.is_planned { return "A planned second visit." }
   earlier = books.returns.find(some(at)) else return "A new call."
   origin = books.visits[earlier]
-  "A return, {words.count(visit.day - origin.day, "day")} after {origin.plumber.first_name}’s job of {words.date(origin.day)}."
+  "A return, {words.count(visit.day - origin.day, "day")} after {origin.plumber.short_name}’s job of {words.date(origin.day)}."
 }
 
 fn consequence_of(books: Ledger, at: Size) -> Text {
   visit = books.visits[at]
   match books.outcome(at) {
     :held => "It held for the full {books.period} days."
-    :called_back => "It came back, which counts as a callback for {visit.plumber.first_name}."
+    :called_back => "It came back, which counts as a callback for {visit.plumber.short_name}."
     :too_recent => "It isn’t counted as a job until {words.date(visit.day + books.period)}."
     :planned => "It never counts."
   }

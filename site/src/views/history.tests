@@ -1,10 +1,11 @@
 import messages
+import ../sample/cast
 import ../rules/examples { call, planned }
 
 with Intl = messages.English {}
 
 test "a history says why each visit was made, and what came of it" {
-  books = Ledger([call(0, plumber: :dean), planned(2), call(9), call(80), call(81)], 100, 30)
+  books = Ledger([call(0, plumber: cast.dean), planned(2), call(9), call(80), call(81)], 100, 30)
   expect List.filled_by(5, at => "{reason_for(books, at)} {consequence_of(books, at)}") == [
     "A new call. It came back, which counts as a callback for Dean.",
     "A planned second visit. It never counts.",

@@ -46,12 +46,12 @@ pub Line is fields.Fields
 
 fn columns() -> List<Column> {
   ages = BuildingAge.all.map(age => column(age.name, age.label, numeric: true, has_data: false))
-  [column("job_type", "Job type", sortable: false)] + ages
+  [column("job_type.label", "Job type", sortable: false)] + ages
 }
 
 view NormalRates() {
-  live lines = JobType.all.map(job_type => Line { job_type })
-  live table = data_table.table(@lines, line => line.job_type.name, columns())
+  live lines = records.firm.job_types.map(job_type => Line { job_type })
+  live table = data_table.table(@lines, line => line.job_type.label, columns())
 
   <div class="rates">
     <hgroup>

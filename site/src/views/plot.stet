@@ -108,7 +108,7 @@ view Riser(dot: Dot) {
 
 view Marker(dot: Dot) {
   live plumber = dot.score.plumber
-  live summary = "{@plumber.full_name()}: {words.comparison(dot.score.tally)}, on {words.count(dot.score.tally.jobs, "job")}"
+  live summary = "{@plumber.full_name}: {words.comparison(dot.score.tally)}, on {words.count(dot.score.tally.jobs, "job")}"
 
   <g
     class="marker tone-{dot.score.verdict.name}"
@@ -118,7 +118,7 @@ view Marker(dot: Dot) {
     tabindex="0"
     aria-label={@summary}
     data-tip={@summary}
-    data-plumber={@plumber.name}
+    data-plumber={words.tag(@plumber)}
     on.click={dashboard.open_profile(@plumber)}
     on.keydown.enter.prevent={dashboard.open_profile(@plumber)}
     on.keydown.space.prevent={dashboard.open_profile(@plumber)}
@@ -126,9 +126,9 @@ view Marker(dot: Dot) {
     on.pointerleave={dashboard.point_at(none)}
   >
     <circle r={dot_radius}/>
-    <text class="initial">{@plumber.first_name.first_bytes(1)}</text>
+    <text class="initial">{@plumber.short_name.first_bytes(1)}</text>
     if dot.name_offset is some(offset) {
-      <text class="name" x={offset.x} y={offset.y}>{@plumber.first_name}</text>
+      <text class="name" x={offset.x} y={offset.y}>{@plumber.short_name}</text>
     }
   </g>
 }

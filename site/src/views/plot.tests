@@ -1,11 +1,13 @@
 import test_tabs { BrowserTab, css, open_tab }
+import ../sample/cast
 import ../model { Done }
 import ../rules/visit { Plumber }
 import ./scenes
 
 // Reads a plumber's dot off the axes, as (expected, actual).
 fn read_dot(tab: BrowserTab, plumber: Plumber) -> (F64, F64)? {
-  transform = try tab.attribute(css(".marker[data-plumber={plumber.name}]"), "transform")
+  transform =
+    try tab.attribute(css(".marker[data-plumber={plumber.short_name.lower_ascii()}]"), "transform")
   (x, y) = (try (try transform.strip_prefix("translate(")).strip_suffix(")")).cut(' ')
   across = (try x.to_float() - left) / (right - left)
   up = (bottom - try (try y).to_float()) / (bottom - top)
@@ -17,11 +19,12 @@ fn last_tick(tab: BrowserTab, axis: Str) -> F64? { tab.texts(css(axis)).last()?.
 // Checks that the plot shows these jobs, and no others. If they're a selection, `all` has what
 // they were selected from.
 pub fn expect_plot_of(tab: BrowserTab, jobs: [Done], all: [Done]? = none) {
-  busy = Plumber.all.filter(plumber => not model.by_plumber(plumber, jobs).is_empty())
+  busy = cast.firm.plumbers.filter(plumber => not model.by_plumber(plumber, jobs).is_empty())
   expect tab.count(css(".marker")) == busy.size
   for plumber in busy {
     own = model.by_plumber(plumber, jobs)
-    (expected, actual) = read_dot(tab, plumber) else panic("{plumber.name}'s dot can't be read")
+    (expected, actual) =
+      read_dot(tab, plumber) else panic("{plumber.full_name}'s dot can't be read")
     expect (expected - model.expected(own, all else jobs)).abs() < 0.05
     expect (actual - F64(model.callbacks(own))).abs() < 0.05
   }
@@ -47,7 +50,7 @@ test "the band and the risers are drawn to the same scale as the dots" with test
   }
 
   jobs = model.jobs()
-  rosa = model.by_plumber(:rosa, jobs)
+  rosa = model.by_plumber(cast.rosa, jobs)
   foot = scale.point(model.expected(rosa, jobs), model.expected(rosa, jobs))
   head = scale.point(0.0, F64(model.callbacks(rosa)))
   expect tab.count(css(".riser.tone-below[d='M{foot.x} {foot.y} V{head.y}']")) == 1
@@ -59,6 +62,8 @@ test "the dots and their colors agree with the model in every scene" with test_t
   (tab, (shown, all)) = (scene.open(), scene.jobs())
   expect_plot_of(tab, shown, all: all)
   for plumber, own in shown.group_by(job => job.visit.plumber) {
-    expect tab.count(css(".marker.tone-{model.tone(own, all)}[data-plumber={plumber.name}]")) == 1
+    expect tab.count(
+      css(".marker.tone-{model.tone(own, all)}[data-plumber={plumber.short_name.lower_ascii()}]")
+    ) == 1
   }
 }

@@ -19,12 +19,12 @@ pub view Profile() {
   <dialog.Sheet
     side={:right}
     class="profile"
-    aria-label={score.plumber.full_name()}
+    aria-label={score.plumber.full_name}
     on.close={dashboard.close_profile()}
   >
     <header class="dialog-top">
       <hgroup>
-        <h2>{score.plumber.full_name()}</h2>
+        <h2>{score.plumber.full_name}</h2>
         <p><VerdictBadge verdict={score.verdict}/>" {words.scope(dashboard.chosen)}"</p>
       </hgroup>
       <button
@@ -53,7 +53,7 @@ view Reading(score: Score) {
     match score.verdict {
       :too_few => "Nobody is judged on under {fewest_jobs} jobs, however they went."
       :as_expected => {
-        shares = team.mix_of_work(score.plumber, dashboard.jobs, dashboard.usual)
+        shares = team.mix_of_work(score.plumber, dashboard.jobs, dashboard.usual, records.firm)
         beyond = shares
           .filter(share => share.tally.verdict() is :above | :below)
           .map(share => share.job_type.label.lower_ascii())
@@ -62,7 +62,7 @@ view Reading(score: Score) {
       }
       :below => "That’s clearly fewer callbacks than these kinds of jobs normally bring."
       :above => {
-        support = team.support_for(score, dashboard.jobs, dashboard.usual)
+        support = team.support_for(score, dashboard.jobs, dashboard.usual, records.firm)
         <b>{words.advice(support)}</b>" {evidence(support)}"
       }
     }
@@ -79,7 +79,7 @@ fn evidence(support: Support) -> Text {
 }
 
 view MixOfWork(plumber: Plumber) {
-  live shares = team.mix_of_work(plumber, dashboard.jobs, dashboard.usual)
+  live shares = team.mix_of_work(plumber, dashboard.jobs, dashboard.usual, records.firm)
   live longest = @shares.map(one => max(one.tally.larger_count(), 1.0)).max() else 1.0
 
   <div>

@@ -1,4 +1,5 @@
 import test_tabs { BrowserTab, css, open_tab, wait }
+import ../sample/cast
 import ../model { Done }
 import ../rules/visit { JobType, Plumber }
 import ./scenes
@@ -9,11 +10,12 @@ test "a dot opens that plumber's figures, split by job type" {
   tab = open_tab("/")
   tab.click(css(".marker[data-plumber=dean]"))
   jobs = model.jobs()
-  own = model.by_plumber(:dean, jobs)
+  own = model.by_plumber(cast.dean, jobs)
   expect tab.texts(css(".profile dd"))
     == ["{own.size}", "{model.callbacks(own)}", model.expected(own, jobs).to_fixed(1)]
 
-  by_type = JobType.all.map(job_type => own.filter(job => job.visit.kind.job_type == job_type))
+  by_type =
+    cast.firm.job_types.map(job_type => own.filter(job => job.visit.kind.job_type == job_type))
   expect tab.texts(css(".mix .counts"))
     == by_type.map(done => "{model.callbacks(done)} vs {model.expected(done, jobs).to_fixed(1)}")
 
@@ -39,8 +41,8 @@ test "a profile lists the chosen jobs that came back, and each opens its history
   tab = open_tab("/")
   tab.click("Water heaters")
   tab.click("Omar Haddad")
-  failed = model.by_plumber(:omar, model.jobs())
-    .filter(job => job.came_back and job.visit.kind.job_type == :heater)
+  failed = model.by_plumber(cast.omar, model.jobs())
+    .filter(job => job.came_back and job.visit.kind.job_type == cast.heater)
   expect tab.texts(css(".profile tbody button")).sorted()
     == failed.map(job => job.visit.site.address).sorted()
 
@@ -80,9 +82,9 @@ test "everyone's profile agrees with the model in every scene" {
   set_time_limit(120s)
   scene = scenes.tour[each(0..scenes.tour.size)]
   (tab, (shown, all)) = (scene.open(), scene.jobs())
-  for plumber in Plumber.all {
+  for plumber in cast.firm.plumbers {
     own = model.by_plumber(plumber, shown)
-    tab.click(plumber.full_name())
+    tab.click(plumber.full_name)
     expect tab.texts(css(".profile dd"))
       == [own.size.with_commas(), "{model.callbacks(own)}", model.expected(own, all).to_fixed(1)]
     expect tab.count(css(".profile .verdict.tone-{model.tone(own, all)}")) == 1
@@ -105,7 +107,7 @@ fn reading_of(plumber: Plumber, shown: [Done], all: [Done]) -> Text {
   }
 
   if not model.is_flagged(own, all) {
-    beyond = JobType.all
+    beyond = cast.firm.job_types
       .filter(job_type => model.tone(model.of_type(job_type, own), all) is "above" | "below")
       .map(job_type => job_type.label.lower_ascii())
     overall = "The overall gap is small enough to be luck."
@@ -133,12 +135,12 @@ fn expect_no_clear_gap_called_luck(tab: BrowserTab) {
   reading = tab.texts(css(".reading"))[0]
   if not reading.contains("luck") { return }
   beyond = tab.texts(css(".mix .tone-above, .mix .tone-below")).join(" ")
-  expect JobType.all.filter(job_type => reading.contains(job_type.label.lower_ascii()))
-    == JobType.all.filter(job_type => beyond.contains(job_type.label))
+  expect cast.firm.job_types.filter(job_type => reading.contains(job_type.label.lower_ascii()))
+    == cast.firm.job_types.filter(job_type => beyond.contains(job_type.label))
 }
 
 fn expect_mix_of(tab: BrowserTab, own: [Done], all: [Done]) {
-  job_types = JobType.all.filter(job_type => not model.of_type(job_type, own).is_empty())
+  job_types = cast.firm.job_types.filter(job_type => not model.of_type(job_type, own).is_empty())
   expect tab.count(css(".mix li")) == job_types.size
   for at, job_type in job_types {
     done = model.of_type(job_type, own)

@@ -48,8 +48,8 @@ view Run(standing: Standing) {
     class.dimmed={dashboard.is_dimmed(@plumber)}
     role="button"
     tabindex="0"
-    aria-label="{@plumber.first_name}: place {standing.raw_place} raw, and {standing.fair_place} against expected"
-    data-plumber={@plumber.name}
+    aria-label="{@plumber.short_name}: place {standing.raw_place} raw, and {standing.fair_place} against expected"
+    data-plumber={words.tag(@plumber)}
     on.click={dashboard.open_profile(@plumber)}
     on.keydown.enter.prevent={dashboard.open_profile(@plumber)}
     on.keydown.space.prevent={dashboard.open_profile(@plumber)}
@@ -59,13 +59,13 @@ view Run(standing: Standing) {
     <path class="casing" d="M102 {@from} C145 {@from} 145 {@to} 188 {@to}"/>
     <path class="bore" d="M102 {@from} C145 {@from} 145 {@to} 188 {@to}"/>
     <g class="raw" transform="translate(0 {@from})">
-      <text>{@plumber.first_name}</text>
+      <text>{@plumber.short_name}</text>
       <text class="figure" x="90">{words.rate(@tally.callbacks, @tally.jobs)}</text>
       <rect x="98" y="-6" width="5" height="12" rx="1.5"/>
     </g>
     <g class="fair" transform="translate(0 {@to})">
       <rect x="187" y="-6" width="5" height="12" rx="1.5"/>
-      <text x="200">{@plumber.first_name}</text>
+      <text x="200">{@plumber.short_name}</text>
       <text class="figure" x="290">{words.ratio(@tally)}</text>
     </g>
   </g>

@@ -1,6 +1,6 @@
 import test_tabs { css, open_tab }
+import ../sample/cast
 import ../model
-import ../rules/visit { Plumber }
 import ./scenes { Scene }
 
 with test_tabs
@@ -8,12 +8,12 @@ with test_tabs
 test "each pipe runs from a plumber's raw place and rate to their fair ones" {
   tab = open_tab("/")
   jobs = model.jobs()
-  ranked = Plumber.all.filter(plumber => plumber != :finn)
+  ranked = cast.firm.plumbers.filter(plumber => plumber != cast.finn)
   own = ranked.map(plumber => model.by_plumber(plumber, jobs))
   rates = own.map(done => model.rate(done))
   ratios = own.map(done => F64(model.callbacks(done)) / model.expected(done, jobs))
   for at, plumber in ranked {
-    run = ".run[data-plumber={plumber.name}]"
+    run = ".run[data-plumber={plumber.short_name.lower_ascii()}]"
     from = level(1 + rates.count(rate => rate < rates[at]))
     to = level(1 + ratios.count(ratio => ratio < ratios[at]))
     expect tab.texts(css("{run} .figure"))
@@ -42,8 +42,9 @@ test "with too few jobs all round, there's no ranking" {
 
 test "two plumbers with the same record on the same work keep the roster's order in both rankings" {
   tab = Scene { sample: 8, period: 14, today: 272, choices: ["Faucets", "Before 1940"] }.open()
-  for plumber in [Plumber.omar, Plumber.finn] {
-    expect tab.texts(css(".run[data-plumber={plumber.name}] .raw .figure")) == ["11.1%"]
+  for plumber in [cast.omar, cast.finn] {
+    expect tab.texts(css(".run[data-plumber={plumber.short_name.lower_ascii()}] .raw .figure"))
+      == ["11.1%"]
   }
 
   expect tab.name_of(css(".run[data-plumber=omar]")) == "Omar: place 2 raw, and 2 against expected"
@@ -71,8 +72,8 @@ test "the ranking agrees with the model in every scene" {
   expect tab.count(css(".run")) == placings.size
   for one in placings {
     tone = model.tone(model.by_plumber(one.plumber, shown), all)
-    run = ".run.tone-{tone}[data-plumber={one.plumber.name}]"
-    (name, from, to) = (one.plumber.first_name, level(one.raw), level(one.fair))
+    run = ".run.tone-{tone}[data-plumber={one.plumber.short_name.lower_ascii()}]"
+    (name, from, to) = (one.plumber.short_name, level(one.raw), level(one.fair))
     expect tab.texts(css("{run} text"))
       == [name, scenes.percent(one.rate), name, "{one.ratio.to_fixed(2)}×"]
     expect tab.attribute(css(run), "aria-label")
@@ -82,7 +83,7 @@ test "the ranking agrees with the model in every scene" {
     expect tab.attribute(css("{run} .bore"), "d") == "M102 {from} C145 {from} 145 {to} 188 {to}"
   }
 
-  unranked = Plumber.all.filter(one => model.by_plumber(one, shown).size < 30)
+  unranked = cast.firm.plumbers.filter(one => model.by_plumber(one, shown).size < 30)
   note = if unranked.is_empty() {
     ""
   } else {

@@ -60,7 +60,7 @@ fn is_labeled(job: Done, label: Str) -> Bool {
 // The wording is written out again here, so that the tests also check words.stet.
 pub fn percent(share: F64) -> Text { "{(100.0 * share).to_fixed(1)}%" }
 
-pub fn names(plumbers: [Plumber]) -> Text { series(plumbers.map(one => "{one.first_name}")) }
+pub fn names(plumbers: [Plumber]) -> Text { series(plumbers.map(one => "{one.short_name}")) }
 
 pub fn series(items: [Text]) -> Text {
   var text = ""
@@ -80,7 +80,7 @@ pub fn advice(cause: Cause) -> Text {
     :van(short) => with_parts("Restock the van.", short)
     :maybe_van(short) => with_parts("Check the van’s stock.", short)
     :skill(job_type, some(mentor)) =>
-      "Pair with {mentor.first_name} on {job_type.label.lower_ascii()}."
+      "Pair with {mentor.short_name} on {job_type.label.lower_ascii()}."
     :skill(job_type, none) => "Offer training on {job_type.label.lower_ascii()}."
     :unclear => "Go through the callbacks together."
   }

@@ -23,7 +23,7 @@ fn line_for(score: Score) -> Line {
   Score { plumber, tally, verdict } = score
   Line {
     plumber,
-    name: plumber.full_name(),
+    name: plumber.full_name,
     tally,
     rate: tally.rate(),
     excess: tally.excess(),

@@ -2,6 +2,7 @@
 import fields
 import extra/data_table { Column, column }
 import ../dashboard
+import ../records
 import ../rules/tally { Tally, Verdict }
 import ../rules/vans { Shortage, repeated_shortage }
 import ../rules/visit { Plumber }
@@ -19,7 +20,7 @@ fn line_for(shortage: Shortage) -> Line {
   }
 }
 
-fn columns() -> List<Column> {
+fn columns(crew: [Plumber]) -> List<Column> {
   figures: List<Column> = [
     column("name", "Part"),
     column("verdict", "Advice"),
@@ -28,14 +29,18 @@ fn columns() -> List<Column> {
     column("excess", "Extra"),
   ]
 
-  figures + Plumber.all.map(van => column(van.name, van.first_name, numeric: true, has_data: false))
+  // A van's column is named by its place in the roster.
+  figures + List.filled_by(
+    crew.size,
+    at => column("{at}", crew[at].short_name, numeric: true, has_data: false),
+  )
 }
 
 pub view VanTable() {
   live table = data_table.table(
     dashboard.shortages.map(line_for),
     line => line.name,
-    columns(),
+    columns(records.firm.plumbers),
     default_sort: "-excess",
   )
 
@@ -51,8 +56,8 @@ pub view VanTable() {
     class="pin-first"
   >
     view cell(line, field) {
-      if Plumber.from_name(field) is some(van) {
-        <TimesShort shortage={line.shortage} van={van}/>
+      if field.to_int() is some(at) {
+        <TimesShort shortage={line.shortage} at={at}/>
       } else {
         match field {
           "verdict" => <Advice verdict={line.verdict}/>
@@ -72,11 +77,12 @@ view Advice(verdict: Verdict) {
   }
 }
 
-view TimesShort(shortage: Shortage, van: Plumber) {
-  times = shortage.times_short[Int(van)]
+view TimesShort(shortage: Shortage, at: Int) {
+  van = records.firm.plumbers.get(at) else return
+  times = shortage.times_short.get(at) else return
 
   if shortage.vans_to_load.has(van) {
-    <mark class="times" data-tip="Load this on {van.first_name}’s van">"{times}"</mark>
+    <mark class="times" data-tip="Load this on {van.short_name}’s van">"{times}"</mark>
   } else {
     <span class="times" class.never={times == 0}>"{times}"</span>
   }

@@ -30,9 +30,9 @@ pub fn line_for(books: Ledger, at: Size) -> Line {
     at,
     date: year.date_of(visit.day),
     site: visit.site,
-    fixture: visit.site.fixture.label,
+    fixture: visit.site.fixture,
     job_type: visit.kind.job_type.label,
-    plumber: visit.plumber.first_name,
+    plumber: visit.plumber.short_name,
     missing: visit.missing?.label else "",
     outcome: books.outcome(at),
     days_to_return: books.returns[at].map(later => books.visits[later].day - visit.day),

@@ -28,10 +28,10 @@ test "an address can be searched for, and opened to show its return" {
   tab.type(css(".details input[type=search]"), "{job.site.address} {year.date_of(job.day)}")
   wait(1s)
   cells = tab.texts(css(".details tbody tr > *"))
-  expect cells[..2] == [job.site.address, job.site.fixture.label]
+  expect cells[..2] == [job.site.address, job.site.fixture]
   expect cells[3..] == [
     job.kind.job_type.label,
-    job.plumber.first_name,
+    job.plumber.short_name,
     job.missing?.label else "",
     "Called back",
     "{gap}",
@@ -39,7 +39,7 @@ test "an address can be searched for, and opened to show its return" {
 
   tab.click(job.site.address)
   expect tab.count(css(".history li")) == story.size
-  expect tab.has_text(css(".history"), "after {job.plumber.first_name}’s job")
+  expect tab.has_text(css(".history"), "after {job.plumber.short_name}’s job")
   expect tab.count(css(".history li:not(.follows-on)"))
     == tab.count(css(".history li", showing: "A new call."))
   tab.press("escape")
@@ -107,10 +107,10 @@ fn row_for(visits: [Visit], at: Int, scene: Scene) -> List<Text> {
 
   [
     visit.site.address,
-    visit.site.fixture.label,
+    visit.site.fixture,
     "{months[date.month - 1]} {date.day}, {date.year}",
     visit.kind.job_type.label,
-    visit.plumber.first_name,
+    visit.plumber.short_name,
     if visit.missing is some(part) { part.label } else { "" },
     outcome,
     if wait is some(days) { "{days}" } else { "" },
@@ -143,14 +143,14 @@ test "the totals and the busiest fixture's story agree with the visits in every 
   site = story[0].site
   tab.type(
     css(".details input[type=search]"),
-    "{site.address} {site.fixture.label} {year.date_of(story[0].day)}",
+    "{site.address} {site.fixture} {year.date_of(story[0].day)}",
   )
   wait(1s)
   tab.click(site.address)
   entries = tab.texts(css(".history li"))
   expect entries.size == story.size
   for at, entry in entries {
-    expect entry.contains(story[at].plumber.full_name())
+    expect entry.contains(story[at].plumber.full_name)
     expect entry.contains(reason(story, at, scene))
       and entry.contains(consequence(story, at, scene))
   }
@@ -161,7 +161,7 @@ fn reason(story: [Visit], at: Int, scene: Scene) -> Text {
   last = story[..at].last_where(
     visit => not visit.is_planned and story[at].day - visit.day <= scene.period
   ) else return "A new call."
-  "A return, {(story[at].day - last.day).with_noun("day", "days")} after {last.plumber.first_name}’s job"
+  "A return, {(story[at].day - last.day).with_noun("day", "days")} after {last.plumber.short_name}’s job"
 }
 
 fn consequence(story: [Visit], at: Int, scene: Scene) -> Text {
@@ -169,7 +169,7 @@ fn consequence(story: [Visit], at: Int, scene: Scene) -> Text {
   end = story[at].day + scene.period
   if end > scene.today { return "It isn’t counted as a job until" }
   if story[at + 1..].any(visit => not visit.is_planned and visit.day <= end) {
-    "counts as a callback for {story[at].plumber.first_name}."
+    "counts as a callback for {story[at].plumber.short_name}."
   } else {
     "It held for the full {scene.period} days."
   }

@@ -1,5 +1,6 @@
 // How figures and verdicts are put into words.
 import locale
+import unicode
 import ../rules/filter { Choice, Filter }
 import ../rules/norms { Record }
 import ../rules/tally { Tally, Verdict }
@@ -61,7 +62,10 @@ pub fn series(items: [Text]) -> Text {
   if items.size == 1 { last } else { "{items[..items.size - 1].join(", ")} and {last}" }
 }
 
-pub fn names(plumbers: [Plumber]) -> Text { series(plumbers.map(one => "{one.first_name}")) }
+pub fn names(plumbers: [Plumber]) -> Text { series(plumbers.map(one => "{one.short_name}")) }
+
+// Tells a plumber's marks apart in the markup.
+pub fn tag(plumber: Plumber) -> Text { unicode.lower(plumber.short_name) }
 
 pub fn roughly(amount: F64, noun: Str) -> Text {
   "about {count(amount.round().to_int_clamped(), noun)}"
@@ -82,7 +86,7 @@ pub fn advice(support: Support) -> Text {
     :restock(_, lacked) => "Restock the van.{parts(lacked)}"
     :check_van(_, lacked) => "Check the van’s stock.{parts(lacked)}"
     :coach(weakest, some(mentor)) =>
-      "Pair with {mentor.first_name} on {weakest.job_type.label.lower_ascii()}."
+      "Pair with {mentor.short_name} on {weakest.job_type.label.lower_ascii()}."
     :coach(weakest, none) => "Offer training on {weakest.job_type.label.lower_ascii()}."
     :review => "Go through the callbacks together."
   }
