@@ -157,7 +157,9 @@ fn is_mostly_parts(done: [Done], all: [Done]) -> Bool {
 pub fn vans_to_load(part: Part, shown: [Done], all: [Done]) -> List<Plumber> {
   short = lacking(part, shown)
   if part_tone(short, all) != "above" { return [] }
-  cast.firm.plumbers.filter(van => by_plumber(van, short).size >= 3)
+  often = cast.firm.plumbers.filter(van => by_plumber(van, short).size >= 3)
+  if not often.is_empty() { return often }
+  cast.firm.plumbers.filter(van => not by_plumber(van, short).is_empty())
 }
 
 // The parts that these jobs went without three times or more, and how often, from the most down.

@@ -22,25 +22,35 @@ pub spec fn lacking(part: Part, jobs: [Job]) -> List<Job> {
   jobs.filter(job => job.missing == part)
 }
 
+// Whether no van did three of these jobs, as can happen in a large crew.
+pub spec fn is_spread_thin(without: [Job], firm: Firm) -> Bool {
+  every van in firm.plumbers { without.count(job => job.plumber == van) < 3 }
+}
+
 // A van gets the part exactly when the jobs without it earn a flag, and that van did three of them.
+// If no van did, then one is enough.
 pub spec fn Shortage.is_right_for(self, jobs: [Job], with_parts: Norms, firm: Firm) -> Bool {
   without = lacking(@part, jobs)
+  enough = if is_spread_thin(without, firm) { 1 } else { 3 }
   with_parts.is_tally_of(@tally, without)
+    and (every van in @vans_to_load { firm.plumbers.has(van) })
     and @times_short.size == firm.plumbers.size
     and every at, van in firm.plumbers {
       times = without.count(job => job.plumber == van)
       @times_short[at] == times
-        and @vans_to_load.has(van) == (with_parts.earns_flag(without) and times >= 3)
+        and @vans_to_load.has(van) == (with_parts.earns_flag(without) and times >= enough)
     }
 }
 
 fn shortage_of(part: Part, jobs: [Job], with_parts: Norms, firm: Firm) -> Shortage {
   claim result.part == part and result.is_right_for(jobs, with_parts, firm)
 
-  // No part is recommended on only a few jobs, or for a van that has seldom been without it.
+  // No part is recommended on only a few jobs, or for a van that has never been without it. Nor is
+  // it for one that has seldom been, unless that's so of them all.
   claim result.vans_to_load.is_empty() or jobs.count(job => job.missing == part) >= 30
   claim every van in result.vans_to_load {
-    jobs.count(job => job.missing == part and job.plumber == van) >= 3
+    times = jobs.count(job => job.missing == part and job.plumber == van)
+    times >= 3 or (times >= 1 and is_spread_thin(lacking(part, jobs), firm))
   }
 
   without = jobs.filter(job => job.missing == part)
@@ -52,13 +62,13 @@ fn shortage_of(part: Part, jobs: [Job], with_parts: Norms, firm: Firm) -> Shorta
     count_of_lacking(part, van, jobs)
   }
 
-  often_short =
-    firm.plumbers.filter(van => without.count(job => job.plumber == van) >= repeated_shortage)
+  enough = if times_short.any(times => times >= repeated_shortage) { repeated_shortage } else { 1 }
+  short = firm.plumbers.filter(van => without.count(job => job.plumber == van) >= enough)
   Shortage {
     part,
     tally,
     times_short,
-    vans_to_load: if tally.verdict() == :above { often_short } else { [] },
+    vans_to_load: if tally.verdict() == :above { short } else { [] },
   }
 }
 

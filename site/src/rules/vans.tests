@@ -34,6 +34,22 @@ test "thirty jobs are enough, even if they're spread over every van" {
   expect advice(short[1..].list())[0].2.is_empty()
 }
 
+test "a costly part that no van lacked three times goes on every van that lacked it" {
+  crew = List.filled_by(17, at => Plumber { full_name: "Van {at}", short_name: "Van {at}" })
+  firm = Firm { ..cast.firm, plumbers: crew }
+  twice = crew[..15].flat_map(van => batch(van, easy, 2, 2, missing: cast.trap))
+  once = batch(crew[15], easy, 1, 0, missing: cast.trap)
+  expect vans_for(twice + once, firm) == crew[..16]
+  expect vans_for(twice[1..].list(), firm).is_empty()
+
+  // As soon as one van has lacked it three times, it's the only one.
+  expect vans_for(twice + once + batch(crew[4], easy, 1, 0, missing: cast.trap), firm) == [crew[4]]
+}
+
+fn vans_for(short: List<Job>, firm: Firm) -> List<Plumber> {
+  shortages(short, stocked + short, firm)[0].vans_to_load
+}
+
 test "a part isn't recommended if no like job had its parts" {
   short = batch(cast.omar, hard, 40, 40, missing: cast.coupling)
   found = shortages(short, short + batch(cast.june, easy, 100, 10), cast.firm)
