@@ -1,20 +1,20 @@
 // Which invented year is open, how far it has been read, and how long the callback period is.
 import ./rules/ledger { Ledger }
 import ./rules/visit { Day }
-import ./sample/cast
-import ./sample/year { last_day }
+import ./sample/year
 
 const days_per_step = 10
 const step_time = 500ms
 
 pub var sample = 1
 pub var period: Size = 30
-pub var today: Day = last_day
+pub var today: Day = year.last_day
 pub var is_replaying = false
 
-pub live firm = cast.firm
-live visits = year.invent(@sample)
-pub live books = Ledger(@visits, @today, @period)
+live logbook = year.logbook_of(@sample)
+pub live firm = @logbook.firm
+pub live span = @logbook.span
+pub live books = Ledger(@logbook.visits, @today, @period)
 
 pub fn open_sample(number: Int) { @sample = number }
 pub fn set_period(days: Size) { @period = days }
@@ -27,18 +27,23 @@ pub fn go_to(day: Day) {
 
 pub fn pause() { @is_replaying = false }
 
-// From the year's end, a replay goes back to just after the first jobs began to count.
+// From the end, a replay goes back to just after the first jobs began to count, or to the first day
+// if the records stop before that.
 pub fn play() {
-  if @today >= last_day { @today = @period + days_per_step }
+  start = @period + days_per_step
+  if @today >= @span.last_day {
+    @today = if start < @span.last_day { start } else { 0 }
+  }
+
   @is_replaying = true
 }
 
 task replay {
   run while @is_replaying
 
-  while @today < last_day {
+  while @today < @span.last_day {
     await sleep(step_time)
-    @today = min(@today + days_per_step, last_day)
+    @today = min(@today + days_per_step, @span.last_day)
   }
 
   @is_replaying = false

@@ -11,10 +11,18 @@ pub table BuildingAge | label: Str {
   midcentury          | "1940–1969"
   late_century        | "1970–1999"
   modern              | "Since 2000"
+  unknown             | "Unknown"
 }
 
+pub const known_ages: List<BuildingAge> = [:prewar, :midcentury, :late_century, :modern]
+
 // The names that a firm uses. Each list is in the order in which it's shown, and ties are settled.
-pub data Firm { plumbers: List<Plumber>, job_types: List<JobType>, parts: List<Part> }
+pub data Firm {
+  plumbers: List<Plumber>,
+  job_types: List<JobType>,
+  ages: List<BuildingAge>,
+  parts: List<Part>,
+}
 
 // One fixture at one address. Visits are only ever linked within a site.
 pub data Site { address: Text, fixture: Text }

@@ -1,5 +1,5 @@
 // The names in the invented years.
-import ../rules/visit { Firm, JobType, Part, Plumber }
+import ../rules/visit { Firm, JobType, Part, Plumber, known_ages }
 
 pub const rosa = Plumber { full_name: "Rosa Marin", short_name: "Rosa" }
 pub const dean = Plumber { full_name: "Dean Whitlock", short_name: "Dean" }
@@ -29,5 +29,6 @@ pub const wax_ring = Part { label: "Wax ring" }
 pub const firm = Firm {
   plumbers: [rosa, dean, omar, june, tomas, priya, walt, ines, carl, finn],
   job_types: [drain, faucet, toilet, leak, heater, repipe],
+  ages: known_ages,
   parts: [cartridge, coupling, fill_valve, thermocouple, trap, wax_ring],
 }

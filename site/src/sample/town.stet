@@ -10,6 +10,7 @@ pub fn streets(age: BuildingAge) -> List<Text> {
     :midcentury => ["Victory Avenue", "Elm Crescent", "Depot Road", "Coronet Way", "Park Terrace"]
     :late_century => ["Heron Drive", "Cedar Court", "Fairway Loop", "Larch Close", "Sunset Ridge"]
     :modern => ["Harbor Walk", "Meadow View", "Orchard Rise", "Skylark Way", "Granary Square"]
+    :unknown => []
   }
 }
 
@@ -79,6 +80,7 @@ table wear(age: BuildingAge) -> F64 {
   :midcentury   => 1.2
   :late_century => 0.8
   :modern       => 0.55
+  :unknown      => 1.0
 }
 
 // What making do without a part adds to the chance of a callback. Some parts hardly matter.

@@ -1,16 +1,17 @@
 // Invents a year of visits. Nothing in them says which are returns.
 import random { Rng }
 import time
-import ../rules/visit { BuildingAge, Day, Kind, Site, Visit }
+import ../rules/logbook { Logbook, Span }
+import ../rules/visit { Day, Kind, Site, Visit }
 import ./cast
 import ./crew { Member }
 import ./town
 
-const first_date = time.Date { year: 2026, month: 1, day: 1 }
 pub const last_day: Day = 364
+pub const span = Span { first_date: time.Date { year: 2026, month: 1, day: 1 }, last_day }
 
-pub fn date_of(day: Day) -> time.Date {
-  first_date.plus_days(day) else panic("the sample's days are all near 2026")
+pub fn logbook_of(sample: Int) -> Logbook {
+  Logbook { firm: cast.firm, span, visits: invent(sample) }
 }
 
 // The same sample number always gives the same visits.
@@ -19,7 +20,7 @@ pub fn invent(sample: Int) -> List<Visit> {
   members = crew.hire(edit rng, is_shuffled: sample != 1)
   var office = Office { rng, members, visits: [] }
   for day in 0..=last_day {
-    is_weekend = date_of(day).weekday() >= 6
+    is_weekend = span.date_of(day).weekday() >= 6
     calls = if is_weekend { office.rng.between(3, 7) } else { office.rng.between(15, 23) }
     for _ in 0..calls { office.take_call(day) }
   }
@@ -31,7 +32,7 @@ type Office { rng: Rng, members: List<Member>, visits: List<Visit> }
 
 fn Office.take_call(edit self, day: Day) {
   trade = town.trades[@draw(town.trades.map(one => one.demand))]
-  kind = Kind { job_type: trade.job_type, age: @pick(BuildingAge.all) }
+  kind = Kind { job_type: trade.job_type, age: @pick(cast.firm.ages) }
   house = @rng.between(1, town.houses_per_street)
   street = @pick(town.streets(kind.age))
   site = Site { address: "{house} {street}", fixture: @pick(trade.fixtures) }

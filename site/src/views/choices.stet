@@ -3,11 +3,10 @@ import ../dashboard
 import ../records
 import ../rules/filter { Choice }
 import ../rules/tally { fewest_jobs }
-import ../rules/visit { BuildingAge }
 import ./words
 
 live job_types = records.firm.job_types.map(job_type => Choice.job_type(job_type))
-live ages = BuildingAge.all.map(age => Choice.age(age))
+live ages = records.firm.ages.map(age => Choice.age(age))
 
 live supplies =
   records.firm.parts.map(part => Choice.supply(:missing(part))) + [Choice.supply(:stocked)]

@@ -1,7 +1,6 @@
 import test_tabs { css, open_tab }
 import ../sample/cast
 import ../model
-import ../rules/visit { Plumber }
 import ./plot { expect_plot_of }
 import ./scenes
 
@@ -41,7 +40,7 @@ test "each choice shows the callback rate of the jobs that it leads to" {
   tab = open_tab("/")
   tab.click("Water heaters")
   heaters = model.jobs().filter(job => job.visit.kind.job_type == cast.heater)
-  rates = BuildingAge.all.map(age => model.rate(heaters.filter(job => job.visit.kind.age == age)))
+  rates = cast.firm.ages.map(age => model.rate(heaters.filter(job => job.visit.kind.age == age)))
   expect tab.texts(css("[aria-label='Building age'] .rate"))
     == rates.map(rate => "{(100.0 * rate).to_fixed(1)}%")
 }
@@ -67,7 +66,7 @@ test "every choice's rate, bar and tip agree with the model in every scene" {
   (tab, (_, all)) = (scene.open(), scene.jobs())
   groups: List<List<Text>> = [
     cast.firm.job_types.map(job_type => job_type.label),
-    BuildingAge.all.map(age => "{age.label}"),
+    cast.firm.ages.map(age => "{age.label}"),
     cast.firm.parts.map(part => part.label) + ["Nothing missing"],
   ]
   for labels in groups {

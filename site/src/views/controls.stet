@@ -1,7 +1,6 @@
 // The controls for the callback period, the sample and the date.
 import icons { Icon }
 import ../records
-import ../sample/year { last_day }
 import ./words
 
 const periods: List<Size> = [14, 30, 60, 90]
@@ -41,18 +40,18 @@ pub view Timeline() {
         <Icon name={icons.pause}/>"Pause"
       } else {
         <Icon name={icons.play}/>
-        if records.today == last_day { "Replay the year" } else { "Play on" }
+        if records.today == records.span.last_day { "Replay the year" } else { "Play on" }
       }
     </button>
     <input
       type="range"
       aria-label="Read the records up to"
-      aria-valuetext={words.date(records.today)}
+      aria-valuetext={words.date(records.today, records.span)}
       min="0"
-      max={last_day}
+      max={records.span.last_day}
       value={records.today}
       on.input={records.go_to(value)}
     />
-    <span class="today">"Up to {words.date(records.today)}"</span>
+    <span class="today">"Up to {words.date(records.today, records.span)}"</span>
   </div>
 }

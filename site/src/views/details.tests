@@ -105,7 +105,7 @@ test "the method gives the period and the normal rates, which a choice doesn't c
 
   jobs = model.jobs(period: 14)
   for at, job_type in cast.firm.job_types {
-    kinds = BuildingAge.all.map(age => Kind { job_type, age })
+    kinds = cast.firm.ages.map(age => Kind { job_type, age })
     rates = kinds.map(kind => model.rate(jobs.filter(job => job.visit.kind == kind)))
     expect row_texts(tab, at)[0] == job_type.label
     expect row_texts(tab, at)[1..] == rates.map(rate => "{(100.0 * rate).to_fixed(1)}%")
@@ -184,7 +184,7 @@ test "the normal rates agree with the model in every scene" {
   (tab, (_, all)) = (scene.open(), scene.jobs())
   tab.click(role(:tab, "How it works"))
   for at, job_type in cast.firm.job_types {
-    by_age = BuildingAge.all.map(age => all.filter(job => job.visit.kind == Kind { job_type, age }))
+    by_age = cast.firm.ages.map(age => all.filter(job => job.visit.kind == Kind { job_type, age }))
     expect row_texts(tab, at)[1..]
       == by_age.map(done => if done.is_empty() { "–" } else { scenes.percent(model.rate(done)) })
   }

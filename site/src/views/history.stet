@@ -3,6 +3,7 @@ import icons { Icon }
 import widgets/dialog
 import ../records
 import ../rules/ledger { Ledger }
+import ../rules/logbook { Span }
 import ../rules/visit { Site }
 import ./words
 
@@ -39,29 +40,31 @@ view Entry(at: Size) {
   follows_on = visit.is_planned or records.books.returns.has(some(at))
 
   <li class="outcome-{records.books.outcome(at).name}" class.follows-on={follows_on}>
-    <b>"{words.date(visit.day)} · {visit.plumber.full_name} · {visit.kind.job_type.label}"</b>
+    <b>
+      "{words.date(visit.day, records.span)} · {visit.plumber.full_name} · {visit.kind.job_type.label}"
+    </b>
     <p>
-      {reason_for(records.books, at)}
+      {reason_for(records.books, records.span, at)}
       if visit.missing is some(part) { " Missing from the van: {part.label}." }
     </p>
-    <p class="muted">{consequence_of(records.books, at)}</p>
+    <p class="muted">{consequence_of(records.books, records.span, at)}</p>
   </li>
 }
 
-fn reason_for(books: Ledger, at: Size) -> Text {
+fn reason_for(books: Ledger, span: Span, at: Size) -> Text {
   visit = books.visits[at]
   if visit.is_planned { return "A planned second visit." }
   earlier = books.returns.find(some(at)) else return "A new call."
   origin = books.visits[earlier]
-  "A return, {words.count(visit.day - origin.day, "day")} after {origin.plumber.short_name}’s job of {words.date(origin.day)}."
+  "A return, {words.count(visit.day - origin.day, "day")} after {origin.plumber.short_name}’s job of {words.date(origin.day, span)}."
 }
 
-fn consequence_of(books: Ledger, at: Size) -> Text {
+fn consequence_of(books: Ledger, span: Span, at: Size) -> Text {
   visit = books.visits[at]
   match books.outcome(at) {
     :held => "It held for the full {books.period} days."
     :called_back => "It came back, which counts as a callback for {visit.plumber.short_name}."
-    :too_recent => "It isn’t counted as a job until {words.date(visit.day + books.period)}."
+    :too_recent => "It isn’t counted as a job until {words.date(visit.day + books.period, span)}."
     :planned => "It never counts."
   }
 }

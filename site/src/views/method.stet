@@ -45,7 +45,7 @@ pub data Line { job_type: JobType }
 pub Line is fields.Fields
 
 fn columns() -> List<Column> {
-  ages = BuildingAge.all.map(age => column(age.name, age.label, numeric: true, has_data: false))
+  ages = records.firm.ages.map(age => column(age.name, age.label, numeric: true, has_data: false))
   [column("job_type.label", "Job type", sortable: false)] + ages
 }
 

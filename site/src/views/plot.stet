@@ -126,7 +126,7 @@ view Marker(dot: Dot) {
     on.pointerleave={dashboard.point_at(none)}
   >
     <circle r={dot_radius}/>
-    <text class="initial">{@plumber.short_name.first_bytes(1)}</text>
+    <text class="initial">{words.initial(@plumber)}</text>
     if dot.name_offset is some(offset) {
       <text class="name" x={offset.x} y={offset.y}>{@plumber.short_name}</text>
     }

@@ -56,7 +56,7 @@ view Reading(score: Score) {
         shares = team.mix_of_work(score.plumber, dashboard.jobs, dashboard.usual, records.firm)
         beyond = shares
           .filter(share => share.tally.verdict() is :above | :below)
-          .map(share => share.job_type.label.lower_ascii())
+          .map(share => words.in_sentence(share.job_type))
         "The overall gap is small enough to be luck."
         if not beyond.is_empty() { " That can’t be said of {words.series(beyond)}." }
       }
@@ -107,7 +107,7 @@ fn percent_of(part: F64, whole: F64) -> Int {
 
 view Callbacks(plumber: Plumber) {
   live failed = dashboard.jobs.filter(job => job.plumber == plumber and job.is_called_back)
-  live lines = @failed.map(job => visit_log.line_for(records.books, job.at))
+  live lines = @failed.map(job => visit_log.line_for(records.books, records.span, job.at))
   live columns = [
     column("site.address", "Address"),
     column("job_type", "Job type"),

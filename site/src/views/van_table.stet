@@ -47,7 +47,9 @@ pub view VanTable() {
   <p class="note">
     "{words.scope(dashboard.chosen)}. Extra callbacks are those beyond what the same kinds of jobs bring with nothing missing. "
     "Under each name is how often that van lacked the part. A costly part should go on any van that lacked it {repeated_shortage} times or more."
-    if dashboard.shortages.any(is_loaded_widely) { " If none did, it goes on every van that lacked it." }
+    if dashboard.shortages.any(is_loaded_widely) {
+      " If none did, it goes on every van that lacked it."
+    }
   </p>
   <data_table.Table
     table={@table}
@@ -71,7 +73,8 @@ pub view VanTable() {
 }
 
 fn is_loaded_widely(shortage: Shortage) -> Bool {
-  not shortage.vans_to_load.is_empty() and shortage.times_short.all(times => times < repeated_shortage)
+  not shortage.vans_to_load.is_empty()
+    and shortage.times_short.all(times => times < repeated_shortage)
 }
 
 view Advice(verdict: Verdict) {

@@ -5,8 +5,8 @@ import time
 import extra/data_table { DataTable, FilterOption, column }
 import ../records
 import ../rules/ledger { Ledger, Outcome }
+import ../rules/logbook { Span }
 import ../rules/visit { Site }
-import ../sample/year
 import ./history { AddressButton }
 import ./words
 
@@ -24,11 +24,11 @@ pub data Line {
 
 pub Line is fields.Fields
 
-pub fn line_for(books: Ledger, at: Size) -> Line {
+pub fn line_for(books: Ledger, span: Span, at: Size) -> Line {
   visit = books.visits[at]
   Line {
     at,
-    date: year.date_of(visit.day),
+    date: span.date_of(visit.day),
     site: visit.site,
     fixture: visit.site.fixture,
     job_type: visit.kind.job_type.label,
@@ -42,7 +42,8 @@ pub fn line_for(books: Ledger, at: Size) -> Line {
 const outcome_options = Outcome.all.map(one => FilterOption { value: one.name, label: one.label })
 
 pub view VisitLog() {
-  live lines = List.filled_by(records.books.visits.size, at => line_for(records.books, at))
+  live lines =
+    List.filled_by(records.books.visits.size, at => line_for(records.books, records.span, at))
   live columns = [
     column("site.address", "Address"),
     column("fixture", "Fixture"),
@@ -56,7 +57,7 @@ pub view VisitLog() {
   live table = data_table.table(@lines, line => "{line.at}", @columns, default_sort: "date")
 
   <p class="note">
-    "All {words.count(@lines.size, "visit")} up to {words.date(records.today)}, whatever is chosen above. "
+    "All {words.count(@lines.size, "visit")} up to {words.date(records.today, records.span)}, whatever is chosen above. "
     "Open an address to see how its visits are linked."
   </p>
   <Outcomes lines={@lines}/>

@@ -1,6 +1,7 @@
 import test_tabs { BrowserTab, css, open_tab, role, wait }
 import ../model
 import ../rules/visit { Visit }
+import ../sample/year
 import ./scenes { Scene }
 
 with test_tabs
@@ -25,7 +26,7 @@ test "an address can be searched for, and opened to show its return" {
 
   tab = open_tab("/")
   tab.click(role(:tab, "Visits"))
-  tab.type(css(".details input[type=search]"), "{job.site.address} {year.date_of(job.day)}")
+  tab.type(css(".details input[type=search]"), "{job.site.address} {year.span.date_of(job.day)}")
   wait(1s)
   cells = tab.texts(css(".details tbody tr > *"))
   expect cells[..2] == [job.site.address, job.site.fixture]
@@ -93,7 +94,7 @@ const months: List<Text> = [
 // The cells of a visit's row, worked out from the visits alone.
 fn row_for(visits: [Visit], at: Int, scene: Scene) -> List<Text> {
   visit = visits[at]
-  date = year.date_of(visit.day)
+  date = year.span.date_of(visit.day)
   wait = days_until_next_call(visits, at, scene.period)
   outcome = if visit.is_planned {
     "Planned"
@@ -143,7 +144,7 @@ test "the totals and the busiest fixture's story agree with the visits in every 
   site = story[0].site
   tab.type(
     css(".details input[type=search]"),
-    "{site.address} {site.fixture} {year.date_of(story[0].day)}",
+    "{site.address} {site.fixture} {year.span.date_of(story[0].day)}",
   )
   wait(1s)
   tab.click(site.address)

@@ -2,12 +2,12 @@
 import locale
 import unicode
 import ../rules/filter { Choice, Filter }
+import ../rules/logbook { Span }
 import ../rules/norms { Record }
 import ../rules/tally { Tally, Verdict }
 import ../rules/team { Support }
 import ../rules/vans { Lack }
-import ../rules/visit { Day, Plumber }
-import ../sample/year
+import ../rules/visit { Day, JobType, Plumber }
 
 pub table verdict(of: Verdict) -> Str {
   :above       => "Needs support"
@@ -50,6 +50,7 @@ pub fn scope(chosen: Filter) -> Text {
 
 fn choice_in_full(choice: Choice) -> Text {
   match choice {
+    :age(:unknown) => "Building age unknown"
     :age(age) => "Built {age.label.lower_ascii()}"
     :supply(:missing(part)) => "{part.label} missing"
     :job_type(_) | :supply(:stocked) => choice.label()
@@ -64,6 +65,10 @@ pub fn series(items: [Text]) -> Text {
 
 pub fn names(plumbers: [Plumber]) -> Text { series(plumbers.map(one => "{one.short_name}")) }
 
+pub fn in_sentence(job_type: JobType) -> Text { unicode.lower(job_type.label) }
+
+pub fn initial(plumber: Plumber) -> Text { unicode.first_graphemes(plumber.short_name, 1) }
+
 // Tells a plumber's marks apart in the markup.
 pub fn tag(plumber: Plumber) -> Text { unicode.lower(plumber.short_name) }
 
@@ -71,12 +76,12 @@ pub fn roughly(amount: F64, noun: Str) -> Text {
   "about {count(amount.round().to_int_clamped(), noun)}"
 }
 
-// The roster is far too short for a 21st place.
 pub fn ordinal(place: Int) -> Text {
-  match place {
-    1 => "1st"
-    2 => "2nd"
-    3 => "3rd"
+  if place % 100 is 11..=13 { return "{place}th" }
+  match place % 10 {
+    1 => "{place}st"
+    2 => "{place}nd"
+    3 => "{place}rd"
     else => "{place}th"
   }
 }
@@ -86,8 +91,8 @@ pub fn advice(support: Support) -> Text {
     :restock(_, lacked) => "Restock the van.{parts(lacked)}"
     :check_van(_, lacked) => "Check the van’s stock.{parts(lacked)}"
     :coach(weakest, some(mentor)) =>
-      "Pair with {mentor.short_name} on {weakest.job_type.label.lower_ascii()}."
-    :coach(weakest, none) => "Offer training on {weakest.job_type.label.lower_ascii()}."
+      "Pair with {mentor.short_name} on {in_sentence(weakest.job_type)}."
+    :coach(weakest, none) => "Offer training on {in_sentence(weakest.job_type)}."
     :review => "Go through the callbacks together."
   }
 }
@@ -105,4 +110,7 @@ pub fn signed(difference: F64) -> Text {
 expect [signed(2.26), signed(-0.04), signed(-3.0)] == ["+2.3", "0.0", "−3.0"]
 expect series(["a", "b", "c"]) == "a, b and c"
 
-pub fn date(day: Day) -> Text { locale.date(year.date_of(day), style: :month_and_day) }
+pub fn date(day: Day, span: Span) -> Text {
+  found = span.try_date_of(day) else return "the year 10000"
+  locale.date(found, style: if span.crosses_years() { :medium } else { :month_and_day })
+}

@@ -1,4 +1,34 @@
+import messages
+import time
+
+with Intl = messages.English {}
+
 test "advice for a van that never lacked one part three times names none" {
   short = Tally { jobs: 4, callbacks: 4, expected_millionths: 0 }
   expect advice(:check_van(short, [])) == "Check the van’s stock."
+}
+
+test "places are spelled right for a crew of thirty" {
+  expect [1, 2, 3, 4, 11, 12, 13, 20, 21, 22, 23, 30].map(ordinal).join(" ")
+    == "1st 2nd 3rd 4th 11th 12th 13th 20th 21st 22nd 23rd 30th"
+}
+
+test "names needn't be in ASCII" {
+  expect initial(Plumber { full_name: "Émile Roux", short_name: "Émile" }) == "É"
+  expect in_sentence(JobType { label: "Égouts" }) == "égouts"
+}
+
+test "an unknown age isn't worded as a date" {
+  expect scope(Filter().choosing(:age(:unknown))) == "Building age unknown"
+}
+
+test "dates show their year just if the records span calendar years" {
+  first_date = time.Date { year: 2025, month: 12, day: 20 }
+  expect date(1, Span { first_date, last_day: 11 }) == "Dec 21"
+  expect date(1, Span { first_date, last_day: 12 }) == "Dec 21, 2025"
+}
+
+test "a callback period may end past the last date that can be written" {
+  first_date = time.Date { year: 9999, month: 12, day: 31 }
+  expect date(30, Span { first_date, last_day: 0 }) == "the year 10000"
 }
