@@ -1,0 +1,83 @@
+// Finds the eight columns in a CSV file, and gives each row's cells.
+import csv
+import ./refusal { Limit, Refusal }
+import ./spelling { key_of, tidy }
+
+pub table Column | heading: Str {
+  date           | "Date"
+  address        | "Address"
+  fixture        | "Fixture"
+  job_type       | "Job type"
+  plumber        | "Plumber"
+  age            | "Building age"
+  missing        | "Missing part"
+  planned        | "Planned"
+}
+
+// `cells` are tidy, and in the order of `Column`. A row `spills` if it has text past the last
+// heading.
+pub data Row { number: Size, cells: List<Text>, spills: Bool } where cells.size == 8
+
+pub fn Row.cell(self, column: Column) -> Str { @cells[Int(column)] }
+
+// The rows under the headings, without the blank ones.
+pub fn rows_of(text: Str) -> List<Row> {
+  claim if succeeds { result.size <= 50_000 }
+
+  body = text.strip_prefix("\u{feff}") else text
+  separator = separator_of(body)
+  strict = csv.repair(body, separator, csv.Leniency { trim_around_quotes: true })
+  var reader = csv.reader_with_blank_lines(strict, separator)
+  var layout: Layout? = none, rows = List<Row>(), number: Size = 1
+  while (reader.next() catch e { fail Refusal.not_csv(number, e.kind) }) {
+    if layout is some(found) {
+      row = found.row(number, reader.row)
+      if row.spills or not are_blank(row.cells) {
+        if rows.size == Limit.rows.most { fail Refusal.too_many(:rows) }
+        rows.push(row)
+      }
+    } else if not are_blank(reader.row) {
+      layout = layout_of(reader.row)
+    }
+
+    number += 1
+  }
+
+  if layout is none { fail Refusal.no_headings }
+  rows
+}
+
+// Where a decimal has a comma, a spreadsheet saves CSV with semicolons. Only the first line
+// decides, so that the order of the rows can't.
+fn separator_of(text: Str) -> csv.Separator {
+  (first_line, _) = text.trim().cut('\n')
+  if csv.guess_separator(first_line) == ';' { ';' } else { ',' }
+}
+
+fn are_blank(cells: [Text]) -> Bool { cells.all(cell => tidy(cell).is_empty()) }
+
+// `positions` has where each `Column` is, among `width` headings.
+type Layout { positions: List<Int>, width: Size }
+
+fn layout_of(headings: [Text]) -> Layout {
+  keys = headings.map(heading => key_of(tidy(heading)))
+  positions = Column.all.filter_map(column => keys.find(key_of(column.heading)))
+  if positions.is_empty() { fail Refusal.no_headings }
+
+  lacking = Column.all.filter(column => not keys.has(key_of(column.heading)))
+  doubled = Column.all.filter(column => keys.count(key => key == key_of(column.heading)) > 1)
+  if lacking.size + doubled.size > 0 { fail Refusal.wrong_headings(lacking, doubled) }
+  Layout { positions, width: headings.size }
+}
+
+// A spreadsheet may leave the empty cells off the end of a row.
+fn Layout.row(self, number: Size, cells: [Text]) -> Row {
+  Row {
+    number,
+    cells: @positions.map(at => if cells.get(at) is some(cell) { plain(cell) } else { "" }),
+    spills: cells.size > @width and not are_blank(cells[@width..]),
+  }
+}
+
+// Takes off the ' that a download puts before what a spreadsheet would run or change.
+fn plain(cell: Str) -> Text { tidy(csv.unescape_formula(tidy(cell))) }

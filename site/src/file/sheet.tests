@@ -1,0 +1,56 @@
+import ./examples { calls, file_of, headings }
+
+const line = "2026-01-31,4 Elm St,Toilet,Toilets,Ana Diaz,1950,Wax ring,no"
+const cells = line.split(',').list().map(cell => "{cell}")
+
+test "the columns are found in any order, and others are ignored" {
+  expect rows_of(calls)[1] == Row {
+    number: 3,
+    cells: [
+      "2026-01-19", "flat 2, 9 OAK st", "sump pump", "pumps", "Sam Ortiz", "1939", "None", "no",
+    ],
+    spills: false,
+  }
+}
+
+test "a file reads the same however a spreadsheet saved it" {
+  text = "{each("", "\u{feff}")}{headings}\n{line}{each("", "\n")}"
+  saved = text.replace("\n", each("\n", "\r\n", "\r")).replace(",", each(",", ";"))
+  expect rows_of(saved) == [Row { number: 2, cells, spills: false }]
+}
+
+test "capitals and extra spaces don't matter in a heading, nor spaces around quotes" {
+  text = "{headings.upper_ascii().replace(" ", " \u{a0}").replace(",", " , ")}\n{line}"
+  expect rows_of(text.replace("4 Elm St", " \"4\tElm  St\" "))[0].cells == cells
+}
+
+test "rows are numbered as in a spreadsheet, where blank rows count and a cell's lines don't" {
+  text = "\n{headings},Notes\n{line},\"two\nlines\"\n\n, ,,,,,,,\n,,,,,,,,Total\n{line}\n"
+  expect rows_of(text).map(row => row.number) == [3, 7]
+}
+
+test "a short row has empty cells, and a long one spills only if there's text in the rest" {
+  rows = rows_of(file_of(["2026-01-31,4 Elm St", "{line},, ", "{line},,x"]))
+  expect rows[0].cells == ["2026-01-31", "4 Elm St", "", "", "", "", "", ""]
+  expect rows.map(row => row.spills) == [false, false, true]
+}
+
+test "every column that's lacking or doubled is named, but other columns may be doubled" {
+  expect rows_of(
+    headings.replace("Fixture", "date").replace("Planned", "Notes,Notes")
+  ) fails Refusal.wrong_headings([:fixture, :planned], [:date])
+  expect rows_of("{headings},PLUMBER") fails Refusal.wrong_headings([], [:plumber])
+  expect rows_of("{headings},Notes,Notes,,").is_empty()
+}
+
+test "what isn't CSV is refused" {
+  expect rows_of(each("", "\n,,\n", "Dear Ana,\nhello", line)) fails Refusal.no_headings
+  expect rows_of(`{"date": "2026-01-31"}`) fails Refusal.not_csv(1, :bare_quote)
+  expect rows_of(file_of(["\"a\nb\"", "", "\"4 Elm St"])) fails Refusal.not_csv(4, :unclosed_quote)
+}
+
+test "the limit is 50,000 rows, and blank ones don't count" {
+  full = file_of(List.filled(50_000, "x\n"))
+  expect rows_of(full).size == 50_000
+  expect rows_of("{full}x") fails Refusal.too_many(:rows)
+}
