@@ -6,3 +6,21 @@ pub fn tidy(text: Str) -> Text { unicode.words(text).map(word => "{word}").join(
 
 // Two tidy texts mean the same just if their keys are equal.
 pub fn key_of(text: Str) -> Text { unicode.name_key(text) }
+
+// Gives each name as it's first written.
+pub fn first_spellings(names: [Text]) -> List<Text> {
+  claim result.size == names.size
+  claim every at, name in names { is_first_spelling(result[at], name, names) }
+
+  var known = Map<Text, Text>(), spelled = List<Text>()
+  for name in names { spelled.push(known.get_or_insert(key_of(name), name)) }
+  spelled
+}
+
+pub spec fn is_first_spelling(shown: Str, name: Str, names: [Text]) -> Bool {
+  any first in 0..names.size {
+    shown == names[first]
+      and key_of(shown) == key_of(name)
+      and every earlier in 0..first { key_of(names[earlier]) != key_of(name) }
+  }
+}
