@@ -1,4 +1,6 @@
 // Files for the tests to open.
+import random
+import time
 
 pub const headings = "Date,Address,Fixture,Job type,Plumber,Building age,Missing part,Planned"
 
@@ -16,3 +18,37 @@ pub const calls = """
   Ana Diaz,2026-02-10,7 Ash Rd,Toilet,Toilets,2000,,,107
   Sam Lee,2026-06-01,7 Ash Rd,Toilet,Toilets,2000,,Yes,108
   """
+
+// A file at every limit, unless one is raised. One job in seven comes back, and more of those that
+// a third of the crew did, or that lacked a part.
+pub fn largest(
+  rows: Size = 50_000,
+  plumbers: Size = 30,
+  job_types: Size = 20,
+  parts: Size = 60,
+  days: Size = 1_830,
+) -> Text {
+  var rng = random.new(7), lines = List<Text>()
+  start = time.Date { year: 2021, month: 1, day: 1 }
+  while lines.size < rows {
+    day = if lines.is_empty() { days - 1 } else { lines.size % (days - 9) }
+    (plumber, job_type) = (rng.below(plumbers), rng.below(job_types))
+    part = if rng.chance(0.2) { "Spare part no. {rng.below(parts) + 1}" } else { "" }
+    age = ["1900", "1950", "1980", "2010", ""][rng.below(5)]
+    name = "{first_names[plumber % 20]} {if plumber < 20 { "Lee" } else { "Featherstone" }}"
+    job = "{lines.size} Long Road,Tap,Kind of work {job_type + 1},{name},{age}"
+    lines.push("{start.plus_days(day) else start},{job},{part},")
+    risk = (if plumber % 3 == 0 { 0.24 } else { 0.14 }) + (if part == "" { 0.0 } else { 0.3 })
+    if 1 < lines.size < rows and rng.chance(risk) {
+      lines.push("{start.plus_days(day + 9) else start},{job},,")
+    }
+  }
+
+  lines[1] = "{start},1 First Street,Tap,Kind of work 1,Ana Lee,,,"
+  file_of(lines)
+}
+
+const first_names: List<Text> = [
+  "Ana", "Bo", "Christopher", "Dev", "Émile", "Fay", "Gus", "Hal", "Ida", "Jo", "Kit", "Lou",
+  "Maximilian", "Nia", "Oz", "Pat", "Quinn", "Ray", "Sam", "Tess",
+]
