@@ -7,11 +7,13 @@ import ./views/history { History }
 import ./views/plot { Plot }
 import ./views/profile { Profile }
 import ./views/ranking { Ranking }
+import ./views/refusal_notice { RefusalNotice }
 
 view Page() {
   <div class="page">
     <Masthead/>
     <main>
+      <RefusalNotice/>
       <Findings/>
       <div class="explorer">
         <Choices/>

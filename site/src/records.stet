@@ -1,4 +1,5 @@
-// Which invented year is open, how far it has been read, and how long the callback period is.
+// Which invented year or file is open, how far it has been read, and how long the callback period is.
+import ./file/intake { Intake }
 import ./rules/ledger { Ledger }
 import ./rules/visit { Day }
 import ./sample/year
@@ -6,15 +7,29 @@ import ./sample/year
 const days_per_step = 10
 const step_time = 500ms
 
+pub data OpenFile { name: Text, intake: Intake }
+
+pub var file: OpenFile? = none
 pub var sample = 1
 pub var period: Size = 30
 pub var today: Day = year.last_day
 pub var is_replaying = false
 
-live logbook = year.logbook_of(@sample)
+// Goes up whenever another firm's visits are shown, so that a view with state can start over.
+pub var openings = 0
+
+live logbook = if @file is some(file) { file.intake.logbook } else { year.logbook_of(@sample) }
 pub live firm = @logbook.firm
 pub live span = @logbook.span
 pub live books = Ledger(@logbook.visits, @today, @period)
+
+// Shows a file, or else the first invented year, up to its last day.
+pub fn show(take file: OpenFile?) {
+  @file = file
+  @sample = 1
+  @openings += 1
+  go_to(@span.last_day)
+}
 
 pub fn open_sample(number: Int) { @sample = number }
 pub fn set_period(days: Size) { @period = days }

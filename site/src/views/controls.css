@@ -12,10 +12,13 @@
 h1 { display: flex; align-items: center; gap: 0.5rem; margin: 0; font-size: 1.5rem }
 h1 :global(svg) { color: var(--copper-shine) }
 .sample { display: flex; flex: 1; flex-wrap: wrap; align-items: baseline; gap: 0 0.75rem; margin: 0; white-space: nowrap; color: #b9cfd3 }
+.sample.own { flex-basis: 14rem; white-space: normal; overflow-wrap: anywhere }
+.sample b { color: #f7f2ea }
+.actions { display: flex; flex-wrap: wrap; gap: 0.5rem }
 
 .period { display: flex; flex-wrap: wrap; align-items: center; gap: 0.25rem 0.6rem }
-.segmented, .masthead > button { background: #ffffff1a }
-.masthead > button:hover { background: #ffffff30 }
+.segmented, .actions :global(button) { background: #ffffff1a }
+.actions :global(button):hover { background: #ffffff30 }
 .segmented button { color: inherit }
 .segmented [aria-pressed="true"] { color: #10343c; background: var(--copper-shine) }
 

@@ -1,5 +1,7 @@
 // The controls for the callback period, the sample and the date.
 import icons { Icon }
+import uploads
+import ../opening
 import ../records
 import ./words
 
@@ -8,12 +10,7 @@ const periods: List<Size> = [14, 30, 60, 90]
 pub view Masthead() {
   <header class="masthead dark">
     <h1><Icon name={icons.wrench}/>"Plumbing Return Visits"</h1>
-    <p class="sample">
-      "Invented year no. {records.sample}"
-      if records.sample != 1 {
-        <button class="link" on.click={records.open_sample(1)}>"Back to the first"</button>
-      }
-    </p>
+    <Source/>
     <div class="period">
       <span id="period-label">"Callback period"</span>
       <div class="segmented" role="group" aria-labelledby="period-label">
@@ -24,10 +21,40 @@ pub view Masthead() {
         }
       </div>
     </div>
-    <button on.click={records.open_sample(records.sample + 1)}>
-      <Icon name={icons.dices}/>"Invent another year"
-    </button>
+    <div class="actions">
+      if records.file is none {
+        <button on.click={records.open_sample(records.sample + 1)}>
+          <Icon name={icons.dices}/>"Invent another year"
+        </button>
+      } else {
+        <button on.click={opening.go_back()}>
+          <Icon name={icons.undo_2}/>"Back to invented visits"
+        </button>
+      }
+      <uploads.FileButton
+        accept=".csv,text/csv"
+        multiple={false}
+        aria-busy={opening.open.running}
+        on.files={for file in value { opening.open(file) }}
+      >
+        <Icon name={icons.folder_open}/>"Open visits"
+      </uploads.FileButton>
+    </div>
   </header>
+}
+
+view Source() {
+  <p class="sample" class.own={records.file is not none} aria-live="polite">
+    if records.file is some(file) {
+      <b>{file.name}</b>
+      <span>{words.notice(file.intake)}</span>
+    } else {
+      "Invented year no. {records.sample}"
+      if records.sample != 1 {
+        <button class="link" on.click={records.open_sample(1)}>"Back to the first"</button>
+      }
+    }
+  </p>
 }
 
 pub view Timeline() {
@@ -40,7 +67,13 @@ pub view Timeline() {
         <Icon name={icons.pause}/>"Pause"
       } else {
         <Icon name={icons.play}/>
-        if records.today == records.span.last_day { "Replay the year" } else { "Play on" }
+        if records.today < records.span.last_day {
+          "Play on"
+        } else if records.file is none {
+          "Replay the year"
+        } else {
+          "Replay the records"
+        }
       }
     </button>
     <input

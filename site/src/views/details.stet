@@ -1,5 +1,6 @@
 // The tabs under the plot, which hold the figures behind it.
 import widgets/tabs
+import ../records
 import ./method { Method }
 import ./team_table { TeamTable }
 import ./van_table { VanTable }
@@ -29,7 +30,7 @@ pub view Details() {
       match @topic {
         :plumbers => <TeamTable/>
         :vans => <VanTable/>
-        :visits => <VisitLog/>
+        :visits => <VisitLog key={records.openings}/>
         :method => <Method/>
       }
     </tabs.Panel>

@@ -14,16 +14,18 @@ fn open(site: Site) {
   @opened = site
 }
 
+pub fn close() { @opened = none }
+
 pub view AddressButton(site: Site) {
   <button class="link" on.click={open(site)}>{site.address}</button>
 }
 
 pub view History() {
   if @opened is some(site) {
-    <dialog.Dialog class="history" aria-label="Visits to {site.address}" on.close={@opened = none}>
+    <dialog.Dialog class="history" aria-label="Visits to {site.address}" on.close={close()}>
       <header class="dialog-top">
         <hgroup><h2>{site.address}</h2><p>{site.fixture}</p></hgroup>
-        <button class="ghost icon" aria-label="Close the history" on.click={@opened = none}>
+        <button class="ghost icon" aria-label="Close the history" on.click={close()}>
           <Icon name={icons.x}/>
         </button>
       </header>

@@ -1,6 +1,9 @@
 // How figures and verdicts are put into words.
 import locale
 import unicode
+import ../file/intake { Intake }
+import ../file/refusal { Limit }
+import ../file/sheet { Column }
 import ../rules/filter { Choice, Filter }
 import ../rules/logbook { Span }
 import ../rules/norms { Record }
@@ -113,4 +116,23 @@ expect series(["a", "b", "c"]) == "a, b and c"
 pub fn date(day: Day, span: Span) -> Text {
   found = span.try_date_of(day) else return "the year 10000"
   locale.date(found, style: if span.crosses_years() { :medium } else { :month_and_day })
+}
+
+pub fn notice(of: Intake) -> Text {
+  visits = count(of.logbook.visits.size, "visit")
+  "Read {count(of.rows, "row")}: {visits}, {of.repeated.with_commas()} repeated, {of.booked_ahead.with_commas()} booked ahead."
+}
+
+pub fn limit(of: Limit) -> Text { "{of.most.with_commas()} {of.noun}" }
+
+// What belongs in each column of a file.
+pub table wanted(column: Column) -> Str {
+  :date     => "a real date, in the form 2026-01-31"
+  :address  => "the address"
+  :fixture  => "the fixture, such as Kitchen sink"
+  :job_type => "the type of job, such as Faucets"
+  :plumber  => "the plumber’s name"
+  :age      => "a four-digit year, “Before 1940”, “1940–1969”, “1970–1999” or “Since 2000”, or leave it empty"
+  :missing  => "the name of one part that the van lacked, or “none”, or leave it empty"
+  :planned  => "“yes” or “no”, or leave it empty for no"
 }

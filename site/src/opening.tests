@@ -1,0 +1,228 @@
+import test_tabs { BrowserTab, css, open_tab, role, wait }
+import ./file/examples { calls, file_of, headings }
+
+with test_tabs
+
+const slider = "Read the records up to"
+
+pub fn choose_file(tab: BrowserTab, text: [u8], name: Str = "calls.csv") {
+  tab.add_file(name, "text/csv", text)
+  tab.type(css("input[type=file]"), name)
+}
+
+pub fn tab_showing(text: Str) -> BrowserTab {
+  tab = open_tab("/")
+  choose_file(tab, text)
+  tab
+}
+
+pub fn table_rows(tab: BrowserTab, width: Int) -> List<List<Text>> {
+  tab.texts(css(".details tbody tr > *")).chunks(width).map(cells => cells.list())
+}
+
+fn choices(tab: BrowserTab, group: Str) -> List<Text> {
+  tab.texts(css("[aria-label='{group}'] .choice > :nth-child(2)"))
+}
+
+fn refusal_of(tab: BrowserTab) -> List<Text> { tab.texts(css(".refusal p, .refusal li")) }
+
+test "a file is shown in place of the invented year" {
+  tab = tab_showing(calls)
+  expect tab.texts(css(".sample > *"))
+    == ["calls.csv", "Read 8 rows: 6 visits, 1 repeated, 1 booked ahead."]
+  expect tab.is_visible("Up to Feb 10, 2026")
+  expect choices(tab, "Job type") == ["Pumps", "Toilets"]
+  expect choices(tab, "Building age")
+    == ["Before 1940", "1940–1969", "1970–1999", "Since 2000", "Unknown"]
+  expect choices(tab, "Missing part") == ["Float switch", "Nothing missing"]
+  expect table_rows(tab, 7) == [
+    ["Ana Diaz", "Too few jobs", "2", "0.0%", "0", "0.0", "0.0"],
+    ["Sam Lee", "Too few jobs", "1", "100.0%", "1", "1.0", "0.0"],
+    ["Sam Ortiz", "Too few jobs", "0", "–", "0", "0.0", "0.0"],
+  ]
+
+  tab.click(role(:tab, "Visits"))
+  expect tab.texts(css(".totals b")) == ["2", "1", "2", "1"]
+  expect table_rows(tab, 8).map(cells => cells.join("|")) == [
+    "Flat 2, 9 Oak St|Sump pump|Dec 20, 2025|Pumps|Sam Lee|Float switch|Called back|30",
+    "Flat 2, 9 Oak St|Sump pump|Dec 22, 2025|Pumps|Sam Lee||Planned|",
+    "4 Elm St|Toilet|Jan 5, 2026|Toilets|Ana||Held|",
+    "4 Elm Street|Toilet|Jan 6, 2026|Toilets|Ana||Held|",
+    "Flat 2, 9 Oak St|Sump pump|Jan 19, 2026|Pumps|Sam Ortiz||Too recent|",
+    "7 Ash Rd|Toilet|Feb 10, 2026|Toilets|Ana||Too recent|",
+  ]
+
+  tab.click(css(".details tbody tr:first-child button"))
+  expect tab.has_text(css(".history"), "A return, 30 days after Sam Lee’s job of Dec 20, 2025.")
+  tab.press("escape")
+  tab.type(slider, "0")
+  expect tab.is_visible("Up to Dec 20, 2025") and tab.attribute(slider, "max") == "52"
+}
+
+test "opening clears the choices, stops a replay, goes to the last date and keeps the period" {
+  tab = open_tab("/")
+  for label in ["14 days", "Toilets", role(:tab, "Visits"), "Replay the year"] { tab.click(label) }
+  tab.type(css(".details input[type=search]"), "Rosa")
+  wait(1s)
+  choose_file(tab, calls)
+  expect tab.count(css(".choice[aria-pressed=true]")) == 0
+  expect tab.is_visible("Up to Feb 10, 2026") and tab.is_visible("Replay the records")
+  expect tab.texts(css(".totals b")) == ["4", "0", "1", "1"]
+  expect table_rows(tab, 8).size == 6
+}
+
+test "going back shows all of the first year, with the choices cleared" {
+  tab = open_tab("/")
+  first = tab.screen()
+  tab.click("Invent another year")
+  choose_file(tab, calls)
+  for label in ["Pumps", "Replay the records", "Back to invented visits"] { tab.click(label) }
+  wait(5s)
+  expect tab.screen() == first
+}
+
+test "the slider's thumb follows the records, when they get longer or shorter" {
+  tab = tab_showing(file_of(["2021-01-01,a,b,c,d", "2026-01-04,a,b,c,d"]))
+
+  // Measuring moves the test to Chromium, which holds a slider's value within its range.
+  expect tab.bounding_box(slider).width > 0.0 and tab.value(slider) == "1829"
+  choose_file(tab, calls)
+  expect tab.value(slider) == "52"
+  tab.click("Back to invented visits")
+  expect tab.value(slider) == "364"
+}
+
+test "a replay stays within the records, however short they are" {
+  tab = tab_showing(calls)
+  tab.click("Replay the records")
+  expect tab.is_visible("Up to Jan 29, 2026")
+  wait(5s)
+  tab.click("90 days")
+  tab.click("Replay the records")
+  expect tab.is_visible("Up to Dec 20, 2025")
+  wait(5s)
+  expect tab.is_visible("Up to Feb 10, 2026") and tab.is_visible("Replay the records")
+
+  choose_file(tab, file_of(["2026-03-02,a,b,c,d,1999"]))
+  tab.click("Replay the records")
+  wait(1s)
+  expect tab.is_visible("Up to Mar 2") and tab.is_visible("Replay the records")
+  expect tab.is_visible("Read 1 row: 1 visit, 0 repeated, 0 booked ahead.")
+  expect not choices(tab, "Building age").has("Unknown")
+}
+
+// Everything but the notice of a refusal.
+fn figures(tab: BrowserTab) -> List<Text> {
+  tab.texts(css(".masthead, .findings, .explorer, .details, .choice[aria-pressed=true]"))
+}
+
+test "a bad file is refused whole, and the page keeps what it was showing" {
+  tab = tab_showing(calls)
+  tab.click("Pumps")
+  tab.type(slider, "45")
+  before = figures(tab)
+  bad = calls
+    .replace("2026-01-19", "2026-02-30")
+    .replace(
+      "Ana Diaz,2026-01-05,4 Elm St,Toilet,Toilets,,,,",
+      ",2026-01-05,4 Elm St,Toilet,Toilets,,,,",
+    )
+    .replace("Yes", "maybe")
+  choose_file(tab, bad, name: "copy.csv")
+  expect tab.is_visible("copy.csv wasn’t opened")
+  expect refusal_of(tab) == [
+    "It has 3 problems.",
+    "Row 3, Date: write a real date, in the form 2026-01-31.",
+    "Row 5, Plumber: write the plumber’s name.",
+    "Row 9, Planned: write “yes” or “no”, or leave it empty for no.",
+  ]
+  expect figures(tab) == before
+  expect tab.is_visible("calls.csv") and tab.is_visible("Pumps · 1 job")
+
+  tab.click("Dismiss")
+  expect refusal_of(tab).is_empty()
+  choose_file(tab, bad, name: "copy.csv")
+  expect refusal_of(tab).size == 4
+  choose_file(tab, calls, name: "copy.csv")
+  expect refusal_of(tab).is_empty() and tab.is_visible("copy.csv")
+}
+
+test "of many problems, the first ten are listed" {
+  tab = tab_showing(file_of(["2026-01-05,a,b,c,d,,,,x"] + List.filled(600, "x,,b,c,d")))
+  listed = refusal_of(tab)
+  expect listed.size == 11 and listed[0] == "It has 1,201 problems. These are the first 10."
+  expect listed[1].starts_with("Row 2, past the last column:")
+  expect listed[10].starts_with("Row 7, Date:")
+}
+
+fn numbered(count: Int, line: Str) -> Text {
+  file_of(List.filled_by(count, at => line.replace("#", "{at}")))
+}
+
+test "every other refusal says why, and changes nothing either" {
+  set_time_limit(120s)
+  tab = open_tab("/")
+  tab.click("Toilets")
+  tab.type(slider, "200")
+  before = figures(tab)
+  cases: List<(Text, Text)> = [
+    (calls.replace("Fixture", "Thing"), "Its first row has no Fixture column."),
+    (calls.replace("Invoice", "date"), "Its first row has more than one Date column."),
+    (headings, "It has no visits."),
+    (numbered(1, "2026-01-05,a,b,c,d,,,yes"), "It has no unplanned visit"),
+    ("Dear Ana", "It isn’t a CSV file of visits."),
+    (numbered(1, "\"a"), "It isn’t CSV: in row 2, a quote isn't closed."),
+    (numbered(50_001, "#"), "It passes the limit of 50,000 rows."),
+    (numbered(31, "2026-01-05,a,b,c,#"), "It passes the limit of 30 plumbers."),
+    (numbered(21, "2026-01-05,a,b,#,d"), "It passes the limit of 20 job types."),
+    (numbered(61, "2026-01-05,a,b,c,d,,#"), "It passes the limit of 60 parts."),
+    (
+      file_of(["2021-01-01,a,b,c,d", "2026-01-05,a,b,c,d"]),
+      "It passes the limit of 1,830 days. From 2021-01-01 to 2026-01-05 is 1,831 days.",
+    ),
+  ]
+  for (text, reason) in cases {
+    choose_file(tab, text)
+    expect refusal_of(tab)[0].starts_with(reason) and figures(tab) == before
+  }
+
+  choose_file(tab, [0x50, 0x4b, 0xe9, 0xff])
+  expect refusal_of(tab)[0].contains("UTF-8") and figures(tab) == before
+}
+
+// A job on Jan 5 at each of these addresses, of which the first `returns` come back on Feb 4.
+fn jobs(plumber: Str, street: Str, count: Int, returns: Int, missing: Str = "") -> List<Text> {
+  job = "{street},Sump pump,Pumps,{plumber},1950"
+  List.filled_by(count, at => "2026-01-05,{at} {job},{missing},")
+    + List.filled_by(returns, at => "2026-02-04,{at} {job},,")
+}
+
+test "plumbers who share a first name are judged, and named in full" {
+  tab = tab_showing(file_of(jobs("Sam Lee", "Elm St", 40, 12) + jobs("Sam Ortiz", "Oak St", 30, 3)))
+  expect table_rows(tab, 7) == [
+    ["Sam Lee", "Needs support", "40", "30.0%", "12", "4.0", "+8.0"],
+    ["Sam Ortiz", "Within luck", "30", "10.0%", "3", "9.0", "−6.0"],
+  ]
+  expect tab.texts(css(".support p")) == ["Sam Lee: Pair with Sam Ortiz on pumps."]
+}
+
+test "a part that fifteen vans lacked twice each goes on all of them" {
+  crew = "Al Bo Cy Di Ed Flo Gus Hal Ida Jo Kit Lou Max Nia Oz".words().list()
+  tab = tab_showing(
+    file_of(
+      crew.reversed().flat_map(
+        name => jobs(name, "{name} St", 2, 2, missing: "Float switch")
+          + jobs(name, "{name} Rd", 2, 0)
+      )
+    )
+  )
+  expect tab.texts(css(".load strong, .load p")) == [
+    "Missing parts cost about 30 callbacks",
+    "Float switch: {crew[..14].map(name => "{name}").join(", ")} and Oz",
+  ]
+  expect tab.count(css(".marker")) == 15 and tab.count(css(".marker.tone-above")) == 0
+
+  tab.click(role(:tab, "Van stock"))
+  expect tab.texts(css("mark")) == List.filled(15, "2")
+  expect tab.has_text(css(".details .note"), "If none did, it goes on every van that lacked it.")
+}
