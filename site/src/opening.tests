@@ -226,3 +226,42 @@ test "a part that fifteen vans lacked twice each goes on all of them" {
   expect tab.texts(css("mark")) == List.filled(15, "2")
   expect tab.has_text(css(".details .note"), "If none did, it goes on every van that lacked it.")
 }
+
+test "an invented year can be downloaded, whatever is chosen, and opened again" {
+  set_time_limit(120s)
+  tab = open_tab("/")
+  rows = table_rows(tab, 7)
+  tab.click("Blocked drains")
+  tab.click("Download visits")
+  saved = tab.downloads()[0]
+  expect saved.name == "visits-to-2026-12-31.csv" and saved.text().lines().size == 1 + 6_709
+
+  choose_file(tab, saved.body)
+  expect tab.is_visible("Read 6,709 rows: 6,709 visits, 0 repeated, 0 booked ahead.")
+  expect tab.is_visible("All work · 5,675 jobs") and tab.is_visible("Up to Dec 31")
+  expect table_rows(tab, 7) == rows
+  expect (rows[9][0], rows[9][4], rows[9][5]) == ("Rosa Marin", "72", "129.6")
+  expect (rows[0][0], rows[0][4], rows[0][5]) == ("Dean Whitlock", "113", "68.8")
+  expect tab.texts(css(".load p"))[2] == "Thermocouple: June and Omar"
+
+  tab.click("Back to invented visits")
+  expect tab.texts(css(".load p"))[2] == "Thermocouple: Omar and June"
+}
+
+test "a download stops at the slider's date, with the outcomes as they stood" {
+  tab = tab_showing(calls)
+  for label in ["14 days", "Toilets"] { tab.click(label) }
+  tab.type(slider, "16")
+  tab.click("Download visits")
+  expect tab.downloads()[0].text().lines().map(line => "{line.cut_last(',').1 else ""}")
+    == ["Outcome", "Held", "Planned", "Too recent"]
+}
+
+test "the method explains the columns and the limits" {
+  tab = open_tab("/")
+  tab.click(role(:tab, "How it works"))
+  expect tab.texts(css(".own-file dt")).join(",") == headings
+  expect tab.is_visible(
+    "A file may have up to 50,000 rows, 30 plumbers, 20 job types, 60 parts and 1,830 days."
+  )
+}

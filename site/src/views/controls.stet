@@ -1,6 +1,7 @@
 // The controls for the callback period, the sample and the date.
 import icons { Icon }
 import uploads
+import ../file/download
 import ../opening
 import ../records
 import ./words
@@ -39,8 +40,14 @@ pub view Masthead() {
       >
         <Icon name={icons.folder_open}/>"Open visits"
       </uploads.FileButton>
+      <button on.click={download_visits()}><Icon name={icons.download}/>"Download visits"</button>
     </div>
   </header>
+}
+
+fn download_visits() {
+  name = "visits-to-{records.span.date_of(records.today)}.csv"
+  Files.download(Files.from_bytes(name, "text/csv", download.text_of(records.books, records.span)))
 }
 
 view Source() {

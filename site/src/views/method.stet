@@ -2,6 +2,8 @@
 import fields
 import extra/data_table { Column, column }
 import ../dashboard
+import ../file/refusal { Limit }
+import ../file/sheet
 import ../records
 import ../rules/norms { Record, fewest_by_others }
 import ../rules/tally { fewest_jobs }
@@ -38,6 +40,28 @@ pub view Method() {
       </li>
     </ol>
     <NormalRates/>
+    <YourOwnFile/>
+  </div>
+}
+
+view YourOwnFile() {
+  <div class="own-file">
+    <h3>"Opening your own visits"</h3>
+    <p>
+      "“Open visits” reads a CSV file in UTF-8, and nothing is sent or saved. "
+      "Its first row names these eight columns, in any order. Others are ignored. "
+      "“Download visits” gives a file to start from."
+    </p>
+    <dl>
+      for one in sheet.Column.all { <dt>{one.heading}</dt><dd>"Write {words.wanted(one)}."</dd> }
+    </dl>
+    <p>
+      "Capitals and extra spaces never matter, but nothing else is guessed: “Elm St” isn’t “Elm Street”. "
+      "An empty building age shows as “Unknown”. A row that repeats an earlier one is left out, "
+      "and so is a planned visit after the last unplanned one. "
+      "If your spreadsheet rewrites the dates, give their column the format yyyy-mm-dd."
+    </p>
+    <p>"A file may have up to {words.series(Limit.all.map(words.limit))}."</p>
   </div>
 }
 
