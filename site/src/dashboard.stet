@@ -13,6 +13,7 @@ var opened: Plumber? = none
 // `all_jobs` has every job that counts, and `jobs` has those that fit the choices.
 pub live all_jobs = records.books.jobs()
 pub live jobs = @chosen.apply(@all_jobs)
+pub live previews = @chosen.previews(@all_jobs)
 
 // The norms ignore the choices. Otherwise the one van that lacks a part would be compared with
 // itself when that part is chosen, and would look fine.

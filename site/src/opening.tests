@@ -1,4 +1,5 @@
 import test_tabs { BrowserTab, css, open_tab, role, wait }
+import time
 import ./file/examples { calls, file_of, headings }
 
 with test_tabs
@@ -264,4 +265,18 @@ test "the method explains the columns and the limits" {
   expect tab.is_visible(
     "A file may have up to 50,000 rows, 30 plumbers, 20 job types, 60 parts and 1,830 days."
   )
+}
+
+test "the history of a fixture with hundreds of visits is drawn as it's scrolled" {
+  start = time.Date { year: 2021, month: 1, day: 1 }
+  tab = tab_showing(
+    file_of(List.filled_by(900, at => "{start.plus_days(at) else start},a,b,c,Ana"))
+  )
+  tab.click(role(:tab, "Visits"))
+  tab.click(css(".details tbody tr:first-child button"))
+  expect tab.bounding_box(css(".history")).height > 0.0 and tab.count(css(".history li b")) < 100
+  expect tab.has_text(css(".history"), "A return, 1 day after Ana’s job of Jan 1, 2021.")
+  tab.scroll_by(css(".history"), 0.0, 200_000.0)
+  wait(1s)
+  expect tab.has_text(css(".history"), "Jun 19, 2023 · Ana")
 }

@@ -1,4 +1,5 @@
-// Which invented year or file is open, how far it has been read, and how long the callback period is.
+// Which invented year or file is open, how far it has been read, and how long the callback period
+// is.
 import ./file/intake { Intake }
 import ./rules/ledger { Ledger }
 import ./rules/visit { Day }

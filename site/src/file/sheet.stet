@@ -80,4 +80,7 @@ fn Layout.row(self, number: Size, cells: [Text]) -> Row {
 }
 
 // Takes off the ' that a download puts before what a spreadsheet would run or change.
-fn plain(cell: Str) -> Text { tidy(csv.unescape_formula(tidy(cell))) }
+fn plain(cell: Str) -> Text {
+  tidied = tidy(cell)
+  if tidied.contains("'") { tidy(csv.unescape_formula(tidied)) } else { tidied }
+}

@@ -94,10 +94,24 @@ pub fn Filter.apply(self, jobs: [Job]) -> List<Job> {
   jobs.filter(job => @choices.all(choice => choice.fits(job)))
 }
 
-// The record of the jobs that would show if this choice were made.
-pub fn Filter.preview(self, choice: Choice, jobs: [Job]) -> Record {
-  spec shown = @choosing(choice).apply(jobs)
-  claim result.jobs == shown.size and result.callbacks == shown.count(job => job.is_called_back)
+// For each choice, the record of the jobs that would show if it were made. There may be 86 choices,
+// so they're all counted in one pass. One that would show no jobs is left out.
+pub fn Filter.previews(self, jobs: [Job]) -> Map<Choice, Record> {
+  claim every choice: Choice {
+    shown = @choosing(choice).apply(jobs)
+    record = result.get(choice) else Record {}
+    record.jobs == shown.size and record.callbacks == shown.count(job => job.is_called_back)
+  }
 
-  norms.record_of(@choosing(choice).apply(jobs))
+  var records = Map<Choice, Record>()
+  for job in jobs {
+    supply = if job.missing is some(part) { Supply.missing(part) } else { Supply.stocked }
+    for choice in [Choice.job_type(job.kind.job_type), :age(job.kind.age), :supply(supply)] {
+      if @choices.all(other => other.is_rival_of(choice) or other.fits(job)) {
+        records.get_or_insert(choice, Record {}).add(job)
+      }
+    }
+  }
+
+  records
 }

@@ -32,6 +32,7 @@ test "a second click takes back only that choice" {
 
 test "a preview keeps the other groups' choices" {
   filter = Filter().choosing(:supply(:stocked)).choosing(:age(:modern))
-  expect filter.preview(:supply(:missing(cast.cartridge)), jobs) == Record { jobs: 8, callbacks: 3 }
-  expect filter.preview(:supply(:missing(cast.coupling)), jobs) == Record {}
+  previews = filter.previews(jobs)
+  expect previews.get(:supply(:missing(cast.cartridge))) == Record { jobs: 8, callbacks: 3 }
+  expect previews.get(:supply(:missing(cast.coupling))) is none
 }

@@ -14,11 +14,11 @@ pub data Record { jobs: Size = 0, callbacks: Size = 0 }
 // The callback rate in whole percent, for the length of a bar or the depth of a tint.
 pub fn Record.percent(self) -> Int { 100 * @callbacks / max(@jobs, 1) }
 
-pub fn record_of(jobs: [Job]) -> Record {
+fn record_of(jobs: [Job]) -> Record {
   Record { jobs: jobs.size, callbacks: jobs.count(job => job.is_called_back) }
 }
 
-fn Record.add(edit self, job: Job) {
+pub fn Record.add(edit self, job: Job) {
   @jobs += 1
   if job.is_called_back { @callbacks += 1 }
 }

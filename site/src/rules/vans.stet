@@ -147,10 +147,7 @@ pub spec fn is_listed_before(first: Part, next: Part, firm: Firm) -> Bool {
 pub fn often_lacked(van: Plumber, jobs: [Job], firm: Firm) -> List<Lack> {
   claim is_order_for(van, result, jobs, firm)
 
-  all = firm.parts.map(part => Lack {
-    part,
-    times: jobs.count(job => job.plumber == van and job.missing == part),
-  })
-
+  own = jobs.filter(job => job.plumber == van)
+  all = firm.parts.map(part => Lack { part, times: own.count(job => job.missing == part) })
   all.filter(one => one.times >= repeated_shortage).sorted_by(one => -one.times)
 }

@@ -2,6 +2,7 @@
 import ../dashboard
 import ../records
 import ../rules/filter { Choice }
+import ../rules/norms { Record }
 import ../rules/tally { fewest_jobs }
 import ./words
 
@@ -29,7 +30,7 @@ view Group(title: Str, choices: [Choice]) {
 }
 
 view Option(choice: Choice) {
-  live record = dashboard.chosen.preview(choice, dashboard.all_jobs)
+  live record = dashboard.previews.get(choice) else Record {}
 
   <button
     class="plain choice"

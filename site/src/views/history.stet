@@ -7,6 +7,8 @@ import ../rules/logbook { Span }
 import ../rules/visit { Site }
 import ./words
 
+const longest_drawn_whole = 200
+
 var opened: Site? = none
 
 fn open(site: Site) {
@@ -30,7 +32,12 @@ pub view History() {
         </button>
       </header>
       <ol>
-        for at in records.books.visits_to(site) { <Entry at={at}/> }
+        story = records.books.visits_to(site)
+        if story.size <= longest_drawn_whole {
+          for at in story { <Entry at={at}/> }
+        } else {
+          for at in story row_height 84 { <Entry at={at}/> }
+        }
       </ol>
     </dialog.Dialog>
   }
@@ -39,7 +46,7 @@ pub view History() {
 view Entry(at: Size) {
   visit = records.books.visits.get(at) else return
 
-  follows_on = visit.is_planned or records.books.returns.has(some(at))
+  follows_on = visit.is_planned or origin_of(records.books, at) is not none
 
   <li class="outcome-{records.books.outcome(at).name}" class.follows-on={follows_on}>
     <b>
@@ -53,10 +60,13 @@ view Entry(at: Size) {
   </li>
 }
 
+// It looks back from the return, since its job is never far before it.
+fn origin_of(books: Ledger, at: Size) -> Int? { books.returns[..at].find_last(some(at)) }
+
 fn reason_for(books: Ledger, span: Span, at: Size) -> Text {
   visit = books.visits[at]
   if visit.is_planned { return "A planned second visit." }
-  earlier = books.returns.find(some(at)) else return "A new call."
+  earlier = origin_of(books, at) else return "A new call."
   origin = books.visits[earlier]
   "A return, {words.count(visit.day - origin.day, "day")} after {origin.plumber.short_name}’s job of {words.date(origin.day, span)}."
 }

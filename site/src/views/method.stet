@@ -53,7 +53,9 @@ view YourOwnFile() {
       "“Download visits” gives a file to start from."
     </p>
     <dl>
-      for one in sheet.Column.all { <dt>{one.heading}</dt><dd>"Write {words.wanted(one)}."</dd> }
+      for one in sheet.Column.all {
+        <dt>{one.heading}</dt><dd>"Write {words.wanted(one)}."</dd>
+      }
     </dl>
     <p>
       "Capitals and extra spaces never matter, but nothing else is guessed: “Elm St” isn’t “Elm Street”. "

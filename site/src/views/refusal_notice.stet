@@ -42,9 +42,11 @@ view Entry(problem: Problem) {
 
 fn reason(refusal: Refusal) -> Text {
   match refusal {
-    :not_text => "It couldn’t be read as a CSV file in UTF-8. In a spreadsheet, save it as “CSV UTF-8”."
+    :not_text =>
+      "It couldn’t be read as a CSV file in UTF-8. In a spreadsheet, save it as “CSV UTF-8”."
     :not_csv(row, kind) => "It isn’t CSV: in row {row}, {kind.message()}."
-    :no_headings => "It isn’t a CSV file of visits. Its first row has to name the columns {headings(Column.all)}."
+    :no_headings =>
+      "It isn’t a CSV file of visits. Its first row has to name the columns {headings(Column.all)}."
     :wrong_headings(lacking, doubled) => {
       faults = lacking.map(column => "no {column.heading} column")
         + doubled.map(column => "more than one {column.heading} column")
