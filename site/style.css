@@ -12,6 +12,11 @@
   --better: light-dark(#0c7a5b, #52d1a6);
   --ordinary: light-dark(#566a75, #a3b5be);
   --ease: 0.55s cubic-bezier(0.2, 0.7, 0.2, 1);
+  /* A background for a box that scrolls, whose shadow goes when it's at its end. */
+  --more-below:
+    linear-gradient(to top, var(--card) 50%, transparent) bottom / 100% 3rem no-repeat local,
+    linear-gradient(to top, #8887, transparent) bottom / 100% 1.1rem no-repeat scroll,
+    var(--card);
   --gutter: max(1rem, 2vw, (100vw - 86rem) / 2);
 }
 
@@ -42,7 +47,8 @@ html, body { background: var(--paper) }
 .outcome-planned { --outcome: #a39d94 }
 .outcome-word::before { content: ""; display: inline-block; width: 0.6rem; height: 0.6rem; margin-inline-end: 0.4rem; border-radius: 50%; background: var(--outcome) }
 
-.dialog-top { display: flex; align-items: start; justify-content: space-between; gap: 1rem }
+.dialog-top { display: flex; flex-wrap: nowrap; align-items: start; justify-content: space-between; gap: 1rem }
+.dialog-top > button { flex: none }
 
 main { display: grid; grid-template-columns: minmax(0, 1fr); gap: 1rem; padding: 1rem var(--gutter) 3rem }
 
@@ -63,7 +69,11 @@ h2 { margin: 0; font: 700 1.35rem/1.25 var(--font-heading) }
 
 .explorer { display: grid; grid-template-columns: clamp(13rem, 16vw, 15rem) minmax(0, 1fr) clamp(17.5rem, 23vw, 21rem); gap: 1rem }
 .details { min-height: 28rem }
-table .link { white-space: nowrap }
+
+/* A file's names may be of any length. */
+hgroup, .note, .profile, .history { overflow-wrap: anywhere }
+table .link, table .any-name { display: inline-block; width: max-content; max-width: min(22rem, 75vw); text-align: start; white-space: normal; overflow-wrap: anywhere }
+.pin-first .link, table .any-name { max-width: min(22rem, 40vw) }
 .dimmed { opacity: 0.25 }
 
 @media (max-width: 72rem) {

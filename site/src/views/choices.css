@@ -2,7 +2,10 @@
 
 .group-title { display: flex; justify-content: space-between; margin: 0 0 0.3rem; font-size: 0.8125rem }
 .group-title span { font-size: 0.75rem; color: var(--muted-foreground) }
-.options { display: grid; gap: 2px }
+
+/* A long list scrolls, so that the plot stays beside it. Half a row shows that there's more. */
+.options { display: grid; grid-template-columns: minmax(0, 1fr); grid-auto-rows: max-content; gap: 2px; max-height: 13.6rem; overflow-y: auto; scrollbar-width: thin }
+.label { min-width: 0; text-align: start; white-space: normal; overflow-wrap: anywhere }
 
 .choice {
   position: relative;
@@ -30,5 +33,5 @@
 /* On a narrow screen each group is a row that scrolls, so that the plot stays in sight below. */
 @media (max-width: 50rem) {
   .options { display: flex; gap: 0.35rem; overflow-x: auto }
-  .choice { flex: none; padding: 0.5rem 0.7rem }
+  .choice { flex: none; max-width: 80%; padding: 0.5rem 0.7rem }
 }

@@ -41,7 +41,7 @@ view Option(choice: Choice) {
     on.click={dashboard.toggle(choice)}
   >
     <span class="bar" style.width="{@record.percent()}%"></span>
-    <span>{choice.label()}</span>
+    <span class="label">{choice.label()}</span>
     <span class="rate">{words.rate(@record.callbacks, @record.jobs)}</span>
   </button>
 }

@@ -65,7 +65,7 @@ view Source() {
 }
 
 pub view Timeline() {
-  <div class="timeline">
+  <div class="timeline" class.own={records.file is not none}>
     <button
       class="small"
       on.click={if records.is_replaying { records.pause() } else { records.play() }}

@@ -6,8 +6,14 @@ import ../rules/tally { fewest_jobs }
 import ../rules/team
 import ./words
 
+// With more plumbers and parts than this, the cards may have more to say than fits in them.
+const roomy = 20
+
 pub view Findings() {
-  <div class="findings">
+  <div
+    class="findings"
+    class.crowded={records.firm.plumbers.size + records.firm.parts.size > roomy}
+  >
     <Underrated/>
     <NeedsSupport/>
     <LoadTheVans/>

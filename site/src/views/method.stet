@@ -89,7 +89,7 @@ view NormalRates() {
         if BuildingAge.from_name(field) is some(age) {
           <Rate record={dashboard.usual.record(Kind { job_type: line.job_type, age })}/>
         } else {
-          "{line.job_type.label}"
+          <span class="any-name">{line.job_type.label}</span>
         }
       }
     </data_table.Table>

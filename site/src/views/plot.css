@@ -9,6 +9,7 @@ text { dominant-baseline: central }
 .axes path { stroke: var(--foreground); stroke-opacity: 0.07 }
 .axes text { fill: var(--muted-foreground) }
 .y-tick { text-anchor: end }
+.thousands .y-tick { font-size: 0.75em }
 .x-tick, .title { text-anchor: middle }
 .title { font-weight: 600 }
 .hint { font: italic 1.25em var(--font-heading) }
@@ -25,6 +26,8 @@ text { dominant-baseline: central }
 .name { fill: var(--verdict); stroke: var(--card); stroke-width: 3; stroke-linejoin: round; paint-order: stroke; font-size: 13px; font-weight: 600 }
 .marker.tone-too_few circle { fill: var(--card); stroke: var(--verdict); stroke-width: 1.5; stroke-dasharray: 3 2 }
 .marker.tone-too_few .initial { fill: var(--verdict) }
+.crowded .marker circle { r: 0.7em; stroke-width: 1 }
+.crowded .initial { font-size: 0.85em }
 
 .legend { display: flex; flex-wrap: wrap; justify-content: center; gap: 0.25rem 1rem; margin: 0; padding: 0; font-size: 0.75rem; color: var(--muted-foreground) }
 .legend li { display: flex; align-items: center; gap: 0.4rem; margin: 0 }

@@ -6,6 +6,9 @@ import ./controls { Timeline }
 import ./plot_layout { Point, Scale, bottom, dot_radius, height, left, right, top, width }
 import ./words
 
+// With more dots than this, they're drawn smaller.
+const roomy = 15
+
 pub view Plot() {
   live shown = dashboard.scores.filter(one => one.tally.jobs > 0)
   live scale = Scale(@shown.map(one => one.tally.larger_count()).max() else 0.0)
@@ -29,6 +32,7 @@ pub view Plot() {
     </header>
     <svg
       viewBox="0 0 {width} {height}"
+      class.crowded={@dots.size > roomy}
       role="group"
       aria-label="Plumbers, by actual and expected callbacks"
     >
@@ -54,7 +58,7 @@ data Dot { score: Score, center: Point, foot: Point, name_offset: Point? }
 fn lay_out(scores: [Score], scale: Scale) -> List<Dot> {
   centers = scores.map(one => scale.point(one.tally.expected(), F64(one.tally.callbacks)))
   feet = scores.map(one => scale.point(one.tally.expected(), one.tally.expected()))
-  offsets = plot_layout.place_names(centers)
+  offsets = plot_layout.place_names(centers, scores.map(one => one.plumber.short_name))
   List.filled_by(scores.size, at => Dot {
     score: scores[at],
     center: centers[at],
@@ -73,7 +77,7 @@ view LuckBand(scale: Scale) {
 }
 
 view Axes(scale: Scale) {
-  <g class="axes" aria-hidden="true">
+  <g class="axes" class.thousands={scale.step * scale.steps >= 1000} aria-hidden="true">
     for tick in scale.ticks() {
       at = scale.point(F64(tick), F64(tick))
       <path d="M{left} {at.y} H{right} M{at.x} {top} V{bottom}"/>

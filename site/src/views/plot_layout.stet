@@ -1,4 +1,5 @@
 // Where things go on the plot, in the units of its viewBox.
+import unicode
 import ../rules/tally
 
 pub const width = 680.0
@@ -55,38 +56,47 @@ pub fn Scale.luck_outline(self) -> List<Point> {
 }
 
 pub const dot_radius = 12.0
-const name_half_width = 20.0
 const name_half_height = 8.0
 
+// The room that a name takes.
+data Label { center: Point, half_width: F64 }
+
 // The places where a name's middle may go, from its dot's, in order of preference.
-const name_offsets = [
-  Point { x: 35.0, y: 0.0 },
-  Point { x: -35.0, y: 0.0 },
-  Point { x: 0.0, y: -22.0 },
-  Point { x: 0.0, y: 22.0 },
-]
+fn name_offsets(half_width: F64) -> List<Point> {
+  beside = half_width + dot_radius + 3.0
+  [
+    Point { x: beside, y: 0.0 },
+    Point { x: -beside, y: 0.0 },
+    Point { x: 0.0, y: -22.0 },
+    Point { x: 0.0, y: 22.0 },
+  ]
+}
 
 // Finds an offset for each dot's name that's clear of the dots and of the names before it. A dot in
 // a crowd gets none, and shows just its initial.
-pub fn place_names(dots: [Point]) -> List<Point?> {
-  var offsets = List<Point?>(), names = List<Point>()
-  for dot in dots {
-    offset: Point? = name_offsets.first_where(one => is_clear(dot.plus(one), dots, names))
-    if offset is some(found) { names.push(dot.plus(found)) }
+pub fn place_names(dots: [Point], names: [Text]) -> List<Point?> {
+  var offsets = List<Point?>(), placed = List<Label>()
+  for at, dot in dots {
+    half_width = max(20.0, 3.8 * F64(unicode.display_width(names[at])))
+    offset: Point? = name_offsets(half_width)
+      .first_where(one => is_clear(Label { center: dot.plus(one), half_width }, dots, placed))
+    if offset is some(found) { placed.push(Label { center: dot.plus(found), half_width }) }
     offsets.push(offset)
   }
 
   offsets
 }
 
-fn is_clear(name: Point, dots: [Point], names: [Point]) -> Bool {
-  is_inside =
-    left + name_half_width <= name.x <= width - name_half_width and top <= name.y <= bottom
+fn is_clear(name: Label, dots: [Point], placed: [Label]) -> Bool {
+  Label { center, half_width } = name
+  is_inside = left + half_width <= center.x <= width - half_width and top <= center.y <= bottom
   is_inside
     and not dots.any(
-      dot => name.is_within(dot, name_half_width + dot_radius, name_half_height + dot_radius)
+      dot => center.is_within(dot, half_width + dot_radius, name_half_height + dot_radius)
     )
-    and not names.any(other => name.is_within(other, 2.0 * name_half_width, 2.0 * name_half_height))
+    and not placed.any(
+      other => center.is_within(other.center, half_width + other.half_width, 2.0 * name_half_height)
+    )
 }
 
 fn Point.plus(self, other: Point) -> Point { Point { x: @x + other.x, y: @y + other.y } }

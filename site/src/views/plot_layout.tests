@@ -17,7 +17,13 @@ test "with 25 expected, the band runs from 15 to 36" {
 
 test "a name moves aside for a neighbor, and is dropped in a crowd" {
   dot = Point { x: 300.0, y: 200.0 }
-  expect place_names([dot, Point { x: 330.0, y: 200.0 }]).map(one => one?.x)
+  expect place_names([dot, Point { x: 330.0, y: 200.0 }], ["Rosa", "Dean"]).map(one => one?.x)
     == [some(-35.0), some(35.0)]
-  expect place_names([dot; 5]).count(one => one is none) == 1
+  expect place_names([dot; 5], List.filled(5, "Rosa")).count(one => one is none) == 1
+}
+
+test "a long name keeps further off, and needs more room" {
+  dots = [Point { x: 300.0, y: 200.0 }, Point { x: 390.0, y: 200.0 }]
+  expect place_names(dots, ["Sam", "Ana"])[0]?.x == 35.0
+  expect place_names(dots, ["Sam Ortega", "Ana"])[0]?.x == -53.0
 }

@@ -1,6 +1,6 @@
 // Every plumber's figures, in a table that can be sorted.
 import fields
-import extra/data_table { column }
+import extra/data_table { Query, column }
 import ../dashboard
 import ../rules/tally { Tally, Verdict }
 import ../rules/team { Score }
@@ -32,6 +32,8 @@ fn line_for(score: Score) -> Line {
 }
 
 pub view TeamTable() {
+  // One page holds the largest crew.
+  var query = Query { page_size: 100 }
   live columns = [
     column("name", "Plumber"),
     column("verdict", "Verdict"),
@@ -45,7 +47,9 @@ pub view TeamTable() {
     dashboard.scores.map(line_for),
     line => line.name,
     @columns,
+    @query,
     default_sort: "-excess",
+    on.query: @query = value,
   )
 
   <p class="note">

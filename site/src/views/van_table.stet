@@ -1,6 +1,6 @@
 // What each missing part cost, and how often each van was without it.
 import fields
-import extra/data_table { Column, column }
+import extra/data_table { Column, Query, column }
 import ../dashboard
 import ../records
 import ../rules/tally { Tally, Verdict }
@@ -37,11 +37,15 @@ fn columns(crew: [Plumber]) -> List<Column> {
 }
 
 pub view VanTable() {
+  // One page holds the longest list of parts.
+  var query = Query { page_size: 100 }
   live table = data_table.table(
     dashboard.shortages.map(line_for),
     line => line.name,
     columns(records.firm.plumbers),
+    @query,
     default_sort: "-excess",
+    on.query: @query = value,
   )
 
   <p class="note">
@@ -57,12 +61,14 @@ pub view VanTable() {
     empty="No part was missing on these jobs."
     cards={false}
     class="pin-first"
+    style.max-height="38rem"
   >
     view cell(line, field) {
       if field.to_int() is some(at) {
         <TimesShort shortage={line.shortage} at={at}/>
       } else {
         match field {
+          "name" => <span class="any-name">{line.name}</span>
           "verdict" => <Advice verdict={line.verdict}/>
           "excess" => <b>{words.signed(line.excess)}</b>
           else => "{@table.cell_text(line, field)}"
