@@ -1,14 +1,18 @@
 // A slow, plain version of the sums, for the page tests to compare with. It shares no code with the
 // rules, and mustn't.
-import ./rules/visit { JobType, Kind, Part, Plumber, Visit }
-import ./sample/cast
+import ./rules/visit { Firm, JobType, Kind, Part, Plumber, Visit }
 import ./sample/year
 
 // The visit is frozen, so that the many filters below needn't copy its names.
 pub data Done { visit: Frozen<Visit>, came_back: Bool }
 
 pub fn jobs(sample: Int = 1, today: Int = 364, period: Int = 30) -> List<Done> {
-  calls = year.invent(sample).filter(visit => not visit.is_planned)
+  jobs_among(year.invent(sample), today, period)
+}
+
+// The visits are in the order that they were made.
+pub fn jobs_among(visits: [Visit], today: Int, period: Int) -> List<Done> {
+  calls = visits.filter(visit => not visit.is_planned)
   var done = List<Done>()
   for _, at_address in calls.group_by(visit => visit.site.address) {
     for at, visit in at_address {
@@ -99,8 +103,8 @@ fn tone_against(usual: F64, done: [Done]) -> Text {
 
 pub data Placing { plumber: Plumber, rate: F64, ratio: F64, raw: Int, fair: Int }
 
-pub fn placings(shown: [Done], all: [Done]) -> List<Placing> {
-  ranked = cast.firm.plumbers.filter(plumber => by_plumber(plumber, shown).size >= 30)
+pub fn placings(shown: [Done], all: [Done], firm: Firm) -> List<Placing> {
+  ranked = firm.plumbers.filter(plumber => by_plumber(plumber, shown).size >= 30)
   own = ranked.map(plumber => by_plumber(plumber, shown))
   rates = own.map(done => rate(done))
   ratios = own.map(done => ratio(done, all))
@@ -134,18 +138,18 @@ pub type Cause =
   | skill(JobType, mentor: Plumber?)
   | unclear
 
-pub fn cause(plumber: Plumber, shown: [Done], all: [Done]) -> Cause {
+pub fn cause(plumber: Plumber, shown: [Done], all: [Done], firm: Firm) -> Cause {
   own = by_plumber(plumber, shown)
   short = own.filter(job => job.visit.missing is not none)
   if is_mostly_parts(own, all) {
     return if is_flagged(short, all) { :van(short) } else { :maybe_van(short) }
   }
 
-  weak = cast.firm.job_types
+  weak = firm.job_types
     .filter(job_type => is_flagged(of_type(job_type, own), all))
     .filter(job_type => not is_mostly_parts(of_type(job_type, own), all))
   worst = weak.max_by(job_type => excess(of_type(job_type, own), all)) else return :unclear
-  records = cast.firm.plumbers.map(other => by_plumber(other, of_type(worst, shown)))
+  records = firm.plumbers.map(other => by_plumber(other, of_type(worst, shown)))
   able = records.filter(done => done.size >= 30 and excess(done, all) < 0.0)
   :skill(worst, able.min_by(done => excess(done, all)).map(done => done[0].visit.plumber))
 }
@@ -154,19 +158,19 @@ fn is_mostly_parts(done: [Done], all: [Done]) -> Bool {
   excess(done.filter(job => job.visit.missing is not none), all) > excess(stocked(done), all)
 }
 
-pub fn vans_to_load(part: Part, shown: [Done], all: [Done]) -> List<Plumber> {
+pub fn vans_to_load(part: Part, shown: [Done], all: [Done], firm: Firm) -> List<Plumber> {
   short = lacking(part, shown)
   if part_tone(short, all) != "above" { return [] }
-  often = cast.firm.plumbers.filter(van => by_plumber(van, short).size >= 3)
+  often = firm.plumbers.filter(van => by_plumber(van, short).size >= 3)
   if not often.is_empty() { return often }
-  cast.firm.plumbers.filter(van => not by_plumber(van, short).is_empty())
+  firm.plumbers.filter(van => not by_plumber(van, short).is_empty())
 }
 
 // The parts that these jobs went without three times or more, and how often, from the most down.
-pub fn often_missing(short: [Done]) -> List<(Part, Int)> {
+pub fn often_missing(short: [Done], firm: Firm) -> List<(Part, Int)> {
   var found = List<(Part, Int)>()
   for times in reverse 3..=short.size {
-    for part in cast.firm.parts {
+    for part in firm.parts {
       if lacking(part, short).size == times { found.push((part, times)) }
     }
   }

@@ -280,3 +280,16 @@ test "the history of a fixture with hundreds of visits is drawn as it's scrolled
   wait(1s)
   expect tab.has_text(css(".history"), "Jun 19, 2023 · Ana")
 }
+
+test "a table that's showing takes on the file's columns" {
+  tab = open_tab("/")
+  tab.click(role(:tab, "Van stock"))
+  choose_file(tab, calls)
+  expect tab.texts(css(".details th"))[5..] == ["Ana", "Sam Lee", "Sam Ortiz"]
+  expect table_rows(tab, 8) == [["Float switch", "Too few jobs", "1", "1", "0.0", "0", "1", "0"]]
+
+  tab.click(role(:tab, "How it works"))
+  expect tab.texts(css(".details th")).last() == "Unknown"
+  tab.click("Back to invented visits")
+  expect tab.texts(css(".details th")).last() == "Since 2000"
+}

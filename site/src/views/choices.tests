@@ -64,10 +64,11 @@ test "every choice's rate, bar and tip agree with the model in every scene" {
   set_time_limit(120s)
   scene = scenes.tour[each(0..scenes.tour.size)]
   (tab, (_, all)) = (scene.open(), scene.jobs())
+  firm = scene.firm()
   groups: List<List<Text>> = [
-    cast.firm.job_types.map(job_type => job_type.label),
-    cast.firm.ages.map(age => "{age.label}"),
-    cast.firm.parts.map(part => part.label) + ["Nothing missing"],
+    firm.job_types.map(job_type => job_type.label),
+    firm.ages.map(age => "{age.label}"),
+    firm.parts.map(part => part.label) + ["Nothing missing"],
   ]
   for labels in groups {
     kept = scene.choices.filter(label => not labels.has(label))

@@ -1,7 +1,7 @@
 import test_tabs { BrowserTab, css, open_tab, role }
 import ../sample/cast
 import ../model
-import ../rules/visit { BuildingAge, JobType, Kind, Part, Plumber }
+import ../rules/visit { Firm, BuildingAge, JobType, Kind, Part, Plumber }
 import ./scenes { Scene }
 import ./words
 
@@ -131,7 +131,8 @@ test "the plumbers' table agrees with the model in every scene" {
   set_time_limit(120s)
   scene = scenes.tour[each(0..scenes.tour.size)]
   (tab, (shown, all)) = (scene.open(), scene.jobs())
-  order = cast.firm.plumbers.sorted_by(one => -model.excess(model.by_plumber(one, shown), all))
+  firm = scene.firm()
+  order = firm.plumbers.sorted_by(one => -model.excess(model.by_plumber(one, shown), all))
   for at, plumber in order {
     own = model.by_plumber(plumber, shown)
     (verdict, _) = wording(model.tone(own, all))
@@ -147,14 +148,17 @@ test "the plumbers' table agrees with the model in every scene" {
   }
 }
 
-fn column_of(van: Plumber) -> Int { 6 + (cast.firm.plumbers.find(van) else panic("no such van")) }
+fn column_of(van: Plumber, firm: Firm) -> Int {
+  6 + (firm.plumbers.find(van) else panic("no such van"))
+}
 
 test "the van table agrees with the model in every scene" {
   set_time_limit(120s)
   scene = scenes.tour[each(0..scenes.tour.size)]
   (tab, (shown, all)) = (scene.open(), scene.jobs())
+  firm = scene.firm()
   tab.click(role(:tab, "Van stock"))
-  parts = cast.firm.parts
+  parts = firm.parts
     .filter(part => not model.lacking(part, shown).is_empty())
     .sorted_by(part => -model.cost(model.lacking(part, shown), all))
   expect tab.count(css(".details tbody .verdict")) == parts.size
@@ -164,15 +168,15 @@ test "the van table agrees with the model in every scene" {
     extra = words.signed(model.cost(short, all))
     cells = row_texts(tab, at)
     expect cells[..5] == [part.label, advice, "{short.size}", "{model.callbacks(short)}", extra]
-    expect cells[5..] == cast.firm.plumbers.map(van => "{model.by_plumber(van, short).size}")
+    expect cells[5..] == firm.plumbers.map(van => "{model.by_plumber(van, short).size}")
 
     row = ".details tbody tr:nth-child({at + 1})"
-    marked = cast.firm.plumbers.filter(
-      van => tab.count(css("{row} > :nth-child({column_of(van)}) mark")) == 1
+    marked = firm.plumbers.filter(
+      van => tab.count(css("{row} > :nth-child({column_of(van, firm)}) mark")) == 1
     )
-    expect marked == model.vans_to_load(part, shown, all)
+    expect marked == model.vans_to_load(part, shown, all, firm)
     for van in marked {
-      expect tab.attribute(css("{row} > :nth-child({column_of(van)}) mark"), "data-tip")
+      expect tab.attribute(css("{row} > :nth-child({column_of(van, firm)}) mark"), "data-tip")
         == "Load this on {van.short_name}’s van"
     }
   }
@@ -182,9 +186,10 @@ test "the normal rates agree with the model in every scene" {
   set_time_limit(120s)
   scene = scenes.tour[each(0..scenes.tour.size)]
   (tab, (_, all)) = (scene.open(), scene.jobs())
+  firm = scene.firm()
   tab.click(role(:tab, "How it works"))
-  for at, job_type in cast.firm.job_types {
-    by_age = cast.firm.ages.map(age => all.filter(job => job.visit.kind == Kind { job_type, age }))
+  for at, job_type in firm.job_types {
+    by_age = firm.ages.map(age => all.filter(job => job.visit.kind == Kind { job_type, age }))
     expect row_texts(tab, at)[1..]
       == by_age.map(done => if done.is_empty() { "–" } else { scenes.percent(model.rate(done)) })
   }

@@ -1,6 +1,7 @@
 import test_tabs { css, open_tab }
 import ../sample/cast
 import ../model { Done }
+import ../rules/visit { Firm }
 import ./scenes { Scene, names, percent }
 
 with test_tabs
@@ -123,15 +124,16 @@ test "the cards agree with the model in every scene" {
   set_time_limit(120s)
   scene = scenes.tour[each(0..scenes.tour.size)]
   (tab, (shown, all)) = (scene.open(), scene.jobs())
-  expect tab.texts(css(".underrated strong, .underrated p")) == praise_card(shown, all)
-  expect tab.texts(css(".support strong, .support p")) == support_card(shown, all)
-  expect tab.texts(css(".load strong, .load p")) == parts_card(shown, all)
+  firm = scene.firm()
+  expect tab.texts(css(".underrated strong, .underrated p")) == praise_card(shown, all, firm)
+  expect tab.texts(css(".support strong, .support p")) == support_card(shown, all, firm)
+  expect tab.texts(css(".load strong, .load p")) == parts_card(shown, all, firm)
 
   // The first card names just those whom the plot draws as praised.
   card = tab.texts(css(".underrated")).join("")
-  for one in cast.firm.plumbers {
+  for one in firm.plumbers {
     is_praised =
-      tab.count(css(".marker.tone-below[data-plumber={one.short_name.lower_ascii()}]")) == 1
+      tab.count(css(".marker.tone-below[data-plumber='{one.short_name.lower_ascii()}']")) == 1
     expect card.contains(one.short_name) == is_praised
   }
 }
@@ -140,9 +142,13 @@ test "the cards agree with the model in every scene" {
 test "between them, the scenes show every kind of finding" {
   var text = ""
   for scene in scenes.tour {
-    (shown, all) = scene.jobs()
+    ((shown, all), firm) = (scene.jobs(), scene.firm())
     text.add(
-      (praise_card(shown, all) + support_card(shown, all) + parts_card(shown, all)).join(" ")
+      (
+        praise_card(shown, all, firm)
+          + support_card(shown, all, firm)
+          + parts_card(shown, all, firm)
+      ).join(" ")
     )
   }
 
@@ -154,12 +160,16 @@ test "between them, the scenes show every kind of finding" {
   for kind in kinds { expect text.contains(kind) }
 }
 
-const ordinals: List<Text> = ["1st", "2nd", "3rd", "4th", "5th", "6th", "7th", "8th", "9th", "10th"]
+const ordinals: List<Text> = [
+  "1st", "2nd", "3rd", "4th", "5th", "6th", "7th", "8th", "9th", "10th", "11th", "12th", "13th",
+  "14th", "15th", "16th", "17th", "18th", "19th", "20th", "21st", "22nd", "23rd", "24th", "25th",
+  "26th",
+]
 
-fn praise_card(shown: [Done], all: [Done]) -> List<Text> {
-  praised = model.placings(shown, all)
+fn praise_card(shown: [Done], all: [Done], firm: Firm) -> List<Text> {
+  praised = model.placings(shown, all, firm)
     .filter(one => model.is_praised(model.by_plumber(one.plumber, shown), all))
-  best = praised.max_by(one => one.raw - one.fair) else return nobody_card("fewer", shown)
+  best = praised.max_by(one => one.raw - one.fair) else return nobody_card("fewer", shown, firm)
   if best.raw <= best.fair {
     return [
       names(praised.map(one => one.plumber)),
@@ -178,16 +188,18 @@ fn praise_card(shown: [Done], all: [Done]) -> List<Text> {
   if rest.is_empty() { story } else { story + ["Also better than expected: {names(rest)}."] }
 }
 
-fn support_card(shown: [Done], all: [Done]) -> List<Text> {
-  flagged = cast.firm.plumbers.filter(one => model.is_flagged(model.by_plumber(one, shown), all))
-  if flagged.is_empty() { return nobody_card("more", shown) }
+fn support_card(shown: [Done], all: [Done], firm: Firm) -> List<Text> {
+  flagged = firm.plumbers.filter(one => model.is_flagged(model.by_plumber(one, shown), all))
+  if flagged.is_empty() { return nobody_card("more", shown, firm) }
   extra = model.excess(shown.filter(job => flagged.has(job.visit.plumber)), all)
-  lines = flagged.map(one => "{one.short_name}: {scenes.advice(model.cause(one, shown, all))}")
+  lines = flagged.map(
+    one => "{one.short_name}: {scenes.advice(model.cause(one, shown, all, firm), firm)}"
+  )
   ["{names(flagged)} had about {extra.round().to_fixed(0)} extra callbacks"] + lines
 }
 
-fn nobody_card(direction: Str, shown: [Done]) -> List<Text> {
-  if cast.firm.plumbers.all(one => model.by_plumber(one, shown).size < 30) {
+fn nobody_card(direction: Str, shown: [Done], firm: Firm) -> List<Text> {
+  if firm.plumbers.all(one => model.by_plumber(one, shown).size < 30) {
     return ["Too few jobs to say", "Nobody is judged on under 30 jobs."]
   }
 
@@ -197,22 +209,22 @@ fn nobody_card(direction: Str, shown: [Done]) -> List<Text> {
   ]
 }
 
-fn parts_card(shown: [Done], all: [Done]) -> List<Text> {
-  wanted = cast.firm.parts.filter(part => not model.vans_to_load(part, shown, all).is_empty())
+fn parts_card(shown: [Done], all: [Done], firm: Firm) -> List<Text> {
+  wanted = firm.parts.filter(part => not model.vans_to_load(part, shown, all, firm).is_empty())
   if wanted.is_empty() {
     no_case: List<Text> = [
       "No clear case for any part",
       "A part has to be missing on 30 of these jobs, with more callbacks than luck would explain.",
     ]
-    bare = cast.firm.plumbers
+    bare = firm.plumbers
       .filter(one => model.is_flagged(model.by_plumber(one, shown), all))
-      .filter(one => model.cause(one, shown, all) is :van(_))
+      .filter(one => model.cause(one, shown, all, firm) is :van(_))
     return if bare.is_empty() { no_case } else { no_case + ["Still to restock: {names(bare)}."] }
   }
 
   cost = model.cost(wanted.flat_map(part => model.lacking(part, shown)), all)
   lines = wanted
     .sorted_by(part => -model.cost(model.lacking(part, shown), all))
-    .map(part => "{part.label}: {names(model.vans_to_load(part, shown, all))}")
+    .map(part => "{part.label}: {names(model.vans_to_load(part, shown, all, firm))}")
   ["Missing parts cost about {cost.round().to_fixed(0)} callbacks"] + lines
 }

@@ -1,13 +1,15 @@
 import test_tabs { BrowserTab, css, open_tab }
 import ../sample/cast
 import ../model { Done }
-import ../rules/visit { Plumber }
+import ../rules/visit { Firm, Plumber }
 import ./scenes
 
 // Reads a plumber's dot off the axes, as (expected, actual).
 fn read_dot(tab: BrowserTab, plumber: Plumber) -> (F64, F64)? {
-  transform =
-    try tab.attribute(css(".marker[data-plumber={plumber.short_name.lower_ascii()}]"), "transform")
+  transform = try tab.attribute(
+    css(".marker[data-plumber='{plumber.short_name.lower_ascii()}']"),
+    "transform",
+  )
   (x, y) = (try (try transform.strip_prefix("translate(")).strip_suffix(")")).cut(' ')
   across = (try x.to_float() - left) / (right - left)
   up = (bottom - try (try y).to_float()) / (bottom - top)
@@ -18,8 +20,8 @@ fn last_tick(tab: BrowserTab, axis: Str) -> F64? { tab.texts(css(axis)).last()?.
 
 // Checks that the plot shows these jobs, and no others. If they're a selection, `all` has what
 // they were selected from.
-pub fn expect_plot_of(tab: BrowserTab, jobs: [Done], all: [Done]? = none) {
-  busy = cast.firm.plumbers.filter(plumber => not model.by_plumber(plumber, jobs).is_empty())
+pub fn expect_plot_of(tab: BrowserTab, jobs: [Done], all: [Done]? = none, firm: Firm = cast.firm) {
+  busy = firm.plumbers.filter(plumber => not model.by_plumber(plumber, jobs).is_empty())
   expect tab.count(css(".marker")) == busy.size
   for plumber in busy {
     own = model.by_plumber(plumber, jobs)
@@ -60,10 +62,10 @@ test "the dots and their colors agree with the model in every scene" with test_t
   set_time_limit(120s)
   scene = scenes.tour[each(0..scenes.tour.size)]
   (tab, (shown, all)) = (scene.open(), scene.jobs())
-  expect_plot_of(tab, shown, all: all)
+  expect_plot_of(tab, shown, all: all, firm: scene.firm())
   for plumber, own in shown.group_by(job => job.visit.plumber) {
     expect tab.count(
-      css(".marker.tone-{model.tone(own, all)}[data-plumber={plumber.short_name.lower_ascii()}]")
+      css(".marker.tone-{model.tone(own, all)}[data-plumber='{plumber.short_name.lower_ascii()}']")
     ) == 1
   }
 }

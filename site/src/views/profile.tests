@@ -1,7 +1,7 @@
 import test_tabs { BrowserTab, css, open_tab, wait }
 import ../sample/cast
 import ../model { Done }
-import ../rules/visit { JobType, Plumber }
+import ../rules/visit { Firm, JobType, Plumber }
 import ./scenes
 
 with test_tabs
@@ -82,21 +82,22 @@ test "everyone's profile agrees with the model in every scene" {
   set_time_limit(120s)
   scene = scenes.tour[each(0..scenes.tour.size)]
   (tab, (shown, all)) = (scene.open(), scene.jobs())
-  for plumber in cast.firm.plumbers {
+  firm = scene.firm()
+  for plumber in firm.plumbers {
     own = model.by_plumber(plumber, shown)
     tab.click(plumber.full_name)
     expect tab.texts(css(".profile dd"))
       == [own.size.with_commas(), "{model.callbacks(own)}", model.expected(own, all).to_fixed(1)]
     expect tab.count(css(".profile .verdict.tone-{model.tone(own, all)}")) == 1
-    expect tab.texts(css(".reading")) == [reading_of(plumber, shown, all)]
-    expect_no_clear_gap_called_luck(tab)
-    expect_mix_of(tab, own, all)
+    expect tab.texts(css(".reading")) == [reading_of(plumber, shown, all, firm)]
+    expect_no_clear_gap_called_luck(tab, firm)
+    expect_mix_of(tab, own, all, firm)
     expect_callbacks_of(tab, own)
     tab.click("Close the profile")
   }
 }
 
-fn reading_of(plumber: Plumber, shown: [Done], all: [Done]) -> Text {
+fn reading_of(plumber: Plumber, shown: [Done], all: [Done], firm: Firm) -> Text {
   own = model.by_plumber(plumber, shown)
   if own.size < 30 {
     return "Nobody is judged on under 30 jobs, however they went."
@@ -107,7 +108,7 @@ fn reading_of(plumber: Plumber, shown: [Done], all: [Done]) -> Text {
   }
 
   if not model.is_flagged(own, all) {
-    beyond = cast.firm.job_types
+    beyond = firm.job_types
       .filter(job_type => model.tone(model.of_type(job_type, own), all) is "above" | "below")
       .map(job_type => job_type.label.lower_ascii())
     overall = "The overall gap is small enough to be luck."
@@ -115,7 +116,7 @@ fn reading_of(plumber: Plumber, shown: [Done], all: [Done]) -> Text {
     return "{overall} That can’t be said of {scenes.series(beyond)}."
   }
 
-  cause = model.cause(plumber, shown, all)
+  cause = model.cause(plumber, shown, all, firm)
   reason = match cause {
     :van(short) => "Jobs with a part missing {brought(short, all)}"
     :maybe_van(short) => "Jobs with a part missing {brought(short, all)} That’s most of the gap, but too little to be sure of the cause."
@@ -123,7 +124,7 @@ fn reading_of(plumber: Plumber, shown: [Done], all: [Done]) -> Text {
     :unclear => "Neither missing parts nor any one job type clearly explains the gap."
   }
 
-  "{scenes.advice(cause)} {reason}"
+  "{scenes.advice(cause, firm)} {reason}"
 }
 
 fn brought(done: [Done], all: [Done]) -> Text {
@@ -131,16 +132,16 @@ fn brought(done: [Done], all: [Done]) -> Text {
 }
 
 // A reading that speaks of luck has to set apart just the job types that are drawn as beyond it.
-fn expect_no_clear_gap_called_luck(tab: BrowserTab) {
+fn expect_no_clear_gap_called_luck(tab: BrowserTab, firm: Firm) {
   reading = tab.texts(css(".reading"))[0]
   if not reading.contains("luck") { return }
   beyond = tab.texts(css(".mix .tone-above, .mix .tone-below")).join(" ")
-  expect cast.firm.job_types.filter(job_type => reading.contains(job_type.label.lower_ascii()))
-    == cast.firm.job_types.filter(job_type => beyond.contains(job_type.label))
+  expect firm.job_types.filter(job_type => reading.contains(job_type.label.lower_ascii()))
+    == firm.job_types.filter(job_type => beyond.contains(job_type.label))
 }
 
-fn expect_mix_of(tab: BrowserTab, own: [Done], all: [Done]) {
-  job_types = cast.firm.job_types.filter(job_type => not model.of_type(job_type, own).is_empty())
+fn expect_mix_of(tab: BrowserTab, own: [Done], all: [Done], firm: Firm) {
+  job_types = firm.job_types.filter(job_type => not model.of_type(job_type, own).is_empty())
   expect tab.count(css(".mix li")) == job_types.size
   for at, job_type in job_types {
     done = model.of_type(job_type, own)

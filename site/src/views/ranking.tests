@@ -13,7 +13,7 @@ test "each pipe runs from a plumber's raw place and rate to their fair ones" {
   rates = own.map(done => model.rate(done))
   ratios = own.map(done => F64(model.callbacks(done)) / model.expected(done, jobs))
   for at, plumber in ranked {
-    run = ".run[data-plumber={plumber.short_name.lower_ascii()}]"
+    run = ".run[data-plumber='{plumber.short_name.lower_ascii()}']"
     from = level(1 + rates.count(rate => rate < rates[at]))
     to = level(1 + ratios.count(ratio => ratio < ratios[at]))
     expect tab.texts(css("{run} .figure"))
@@ -43,7 +43,7 @@ test "with too few jobs all round, there's no ranking" {
 test "two plumbers with the same record on the same work keep the roster's order in both rankings" {
   tab = Scene { sample: 8, period: 14, today: 272, choices: ["Faucets", "Before 1940"] }.open()
   for plumber in [cast.omar, cast.finn] {
-    expect tab.texts(css(".run[data-plumber={plumber.short_name.lower_ascii()}] .raw .figure"))
+    expect tab.texts(css(".run[data-plumber='{plumber.short_name.lower_ascii()}'] .raw .figure"))
       == ["11.1%"]
   }
 
@@ -68,11 +68,13 @@ test "the ranking agrees with the model in every scene" {
   set_time_limit(120s)
   scene = scenes.tour[each(0..scenes.tour.size)]
   (tab, (shown, all)) = (scene.open(), scene.jobs())
-  placings = model.placings(shown, all)
+  firm = scene.firm()
+  placings = model.placings(shown, all, firm)
   expect tab.count(css(".run")) == placings.size
+  (start, end) = if scene.is_file { (122, 168) } else { (102, 188) }
   for one in placings {
     tone = model.tone(model.by_plumber(one.plumber, shown), all)
-    run = ".run.tone-{tone}[data-plumber={one.plumber.short_name.lower_ascii()}]"
+    run = ".run.tone-{tone}[data-plumber='{one.plumber.short_name.lower_ascii()}']"
     (name, from, to) = (one.plumber.short_name, level(one.raw), level(one.fair))
     expect tab.texts(css("{run} text"))
       == [name, scenes.percent(one.rate), name, "{one.ratio.to_fixed(2)}×"]
@@ -80,10 +82,11 @@ test "the ranking agrees with the model in every scene" {
       == "{name}: place {one.raw} raw, and {one.fair} against expected"
     expect tab.attribute(css("{run} .raw"), "transform") == "translate(0 {from})"
     expect tab.attribute(css("{run} .fair"), "transform") == "translate(0 {to})"
-    expect tab.attribute(css("{run} .bore"), "d") == "M102 {from} C145 {from} 145 {to} 188 {to}"
+    expect tab.attribute(css("{run} .bore"), "d")
+      == "M{start} {from} C145 {from} 145 {to} {end} {to}"
   }
 
-  unranked = cast.firm.plumbers.filter(one => model.by_plumber(one, shown).size < 30)
+  unranked = firm.plumbers.filter(one => model.by_plumber(one, shown).size < 30)
   note = if unranked.is_empty() {
     ""
   } else {

@@ -1,10 +1,21 @@
 // Years, periods, dates and choices at which the page tests read the page back.
 import test_tabs { BrowserTab, open_tab }
 import ../model { Cause, Done }
-import ../rules/visit { Plumber }
+import ../opening { choose_file }
+import ../rules/logbook { Logbook }
+import ../rules/visit { Firm, Plumber }
+import ../sample/cast
+import ../sample/year
+import ./big_firm
 
-// `choices` has the labels to click.
-pub data Scene { sample: Int = 1, period: Int = 30, today: Int = 364, choices: List<Text> = [] }
+// `choices` has the labels to click. With `is_file`, the big firm's file is open.
+pub data Scene {
+  sample: Int = 1,
+  is_file: Bool = false,
+  period: Int = 30,
+  today: Int = 364,
+  choices: List<Text> = [],
+}
 
 pub const tour: List<Scene> = [
   Scene {},
@@ -26,6 +37,8 @@ pub const tour: List<Scene> = [
     today: 200,
     choices: ["Blocked drains", "Since 2000", "Nothing missing"],
   },
+  Scene { is_file: true },  // There are more plumbers and parts than a table's usual page holds.
+  Scene { is_file: true, period: 60, today: 300, choices: ["Unknown"] },
 ]
 
 // It starts from the first year, so that a figure which fails to follow a control is caught.
@@ -33,14 +46,23 @@ pub fn Scene.open(self) -> BrowserTab {
   tab = open_tab("/")
   for _ in 1..@sample { tab.click("Invent another year") }
   tab.click("{@period} days")
+  if @is_file { choose_file(tab, big_firm.file()) }
   tab.type("Read the records up to", "{@today}")
   for label in @choices { tab.click(label) }
   tab
 }
 
+pub fn Scene.logbook(self) -> Logbook {
+  if @is_file { big_firm.book() } else { year.logbook_of(@sample) }
+}
+
+pub fn Scene.firm(self) -> Firm {
+  if @is_file { big_firm.firm() } else { cast.firm }
+}
+
 // The model's jobs that fit the choices, and all of those that count.
 pub fn Scene.jobs(self) -> (List<Done>, List<Done>) {
-  all = model.jobs(sample: @sample, today: @today, period: @period)
+  all = model.jobs_among(@logbook().visits, @today, @period)
   (fitting(@choices, all), all)
 }
 
@@ -75,10 +97,10 @@ pub fn series(items: [Text]) -> Text {
   text
 }
 
-pub fn advice(cause: Cause) -> Text {
+pub fn advice(cause: Cause, firm: Firm) -> Text {
   match cause {
-    :van(short) => with_parts("Restock the van.", short)
-    :maybe_van(short) => with_parts("Check the van’s stock.", short)
+    :van(short) => with_parts("Restock the van.", short, firm)
+    :maybe_van(short) => with_parts("Check the van’s stock.", short, firm)
     :skill(job_type, some(mentor)) =>
       "Pair with {mentor.short_name} on {job_type.label.lower_ascii()}."
     :skill(job_type, none) => "Offer training on {job_type.label.lower_ascii()}."
@@ -86,7 +108,7 @@ pub fn advice(cause: Cause) -> Text {
   }
 }
 
-fn with_parts(sentence: Str, short: [Done]) -> Text {
-  parts = model.often_missing(short).map(((part, times)) => "{part.label} ({times})")
+fn with_parts(sentence: Str, short: [Done], firm: Firm) -> Text {
+  parts = model.often_missing(short, firm).map(((part, times)) => "{part.label} ({times})")
   if parts.is_empty() { sentence } else { "{sentence} It lacked: {series(parts)}." }
 }

@@ -71,7 +71,7 @@ test "rows of every outcome show their own visit's facts, in every column" {
   tab.click("Filter by Outcome")
   tab.click(css(".details label", showing: outcome))
 
-  visits = year.invent(scene.sample).filter(visit => visit.day <= scene.today)
+  visits = scene.logbook().visits.filter(visit => visit.day <= scene.today)
   wanted = List
     .filled_by(visits.size, at => row_for(visits, at, scene))
     .filter(row => row[6] == outcome)[..100]
@@ -134,7 +134,7 @@ test "the totals and the busiest fixture's story agree with the visits in every 
   scene = scenes.tour[each(0..scenes.tour.size)]
   (tab, (_, jobs)) = (scene.open(), scene.jobs())
   tab.click(role(:tab, "Visits"))
-  visits = year.invent(scene.sample).filter(visit => visit.day <= scene.today)
+  visits = scene.logbook().visits.filter(visit => visit.day <= scene.today)
   (callbacks, planned) = (model.callbacks(jobs), visits.count(visit => visit.is_planned))
   totals = [jobs.size - callbacks, callbacks, visits.size - jobs.size - planned, planned]
   expect tab.texts(css(".totals b")) == totals.map(total => total.with_commas())
@@ -144,7 +144,7 @@ test "the totals and the busiest fixture's story agree with the visits in every 
   site = story[0].site
   tab.type(
     css(".details input[type=search]"),
-    "{site.address} {site.fixture} {year.span.date_of(story[0].day)}",
+    "{site.address} {site.fixture} {scene.logbook().span.date_of(story[0].day)}",
   )
   wait(1s)
   tab.click(site.address)
