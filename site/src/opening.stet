@@ -20,6 +20,8 @@ pub action open(file: File) {
 }
 
 fn accept(name: Str, text: Text?) {
+  claim if fails { start_over never called }
+
   found = intake.read(text else fail Refusal.not_text)
   start_over(OpenFile { name, intake: found })
 }

@@ -84,7 +84,12 @@ pub fn entries_of(rows: [Row]) -> List<Entry> {
   }
 
   var entries = List<Entry>(), problems = List<Problem>()
-  for row in rows {
+  for at, row in rows {
+    invariant problems.is_empty() == every done in 0..at { is_sound(rows[done]) }
+    invariant if problems.is_empty() {
+      entries.size == at and every done in 0..at { entry_of(rows[done]) == entries[done] }
+    }
+
     if not row.spills and entry_of(row) is some(entry) {
       entries.push(entry)
     } else {

@@ -51,12 +51,12 @@ test "the records may begin with a planned visit, but end with the last unplanne
   expect ("{span.first_date}", span.last_day) == ("2026-01-02", 7)
 
   // What's only booked ahead leaves no trace in the lists.
-  expect firm == Firm {
-    plumbers: [Plumber { full_name: "Sam Lee", short_name: "Sam" }],
-    job_types: [JobType { label: "Taps" }],
-    ages: known_ages,
-    parts: [],
-  }
+  expect firm == Firm(
+    [Plumber { full_name: "Sam Lee", short_name: "Sam" }],
+    [JobType { label: "Taps" }],
+    known_ages,
+    [],
+  )
 }
 
 test "a file needs an unplanned visit" {
@@ -162,7 +162,8 @@ test "however rows are written, each is one visit, a repeat or booked ahead" (se
 fn essence(text: Str) -> Text {
   Logbook { firm, span, visits } = read(text).logbook
   books = Ledger(visits, span.last_day, 1)
-  unicode.lower("{counts(text)} {firm} {span} {books.visits} {books.returns} {books.jobs()}")
+  lists = "{firm.plumbers} {firm.job_types} {firm.ages} {firm.parts}"
+  unicode.lower("{counts(text)} {lists} {span} {books.visits} {books.returns} {books.jobs()}")
 }
 
 test "capitals, extra spaces and the order of the days change nothing" (seed: u32) {

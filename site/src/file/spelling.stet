@@ -13,7 +13,15 @@ pub fn first_spellings(names: [Text]) -> List<Text> {
   claim every at, name in names { is_first_spelling(result[at], name, names) }
 
   var known = Map<Text, Text>(), spelled = List<Text>()
-  for name in names { spelled.push(known.get_or_insert(key_of(name), name)) }
+  for at, name in names {
+    invariant every done in 0..at { known.get(key_of(names[done])) == spelled[done] }
+    invariant every key, shown in known {
+      key_of(shown) == key and is_first_spelling(shown, shown, names)
+    }
+
+    spelled.push(known.get_or_insert(key_of(name), name))
+  }
+
   spelled
 }
 

@@ -3,6 +3,8 @@ import ./ledger { Job }
 import ./norms { Record }
 import ./visit { BuildingAge, JobType, Part }
 
+part proofs/filter
+
 // Whether the van had what the job needed.
 pub type Supply = stocked | missing(Part)
 
@@ -104,14 +106,29 @@ pub fn Filter.previews(self, jobs: [Job]) -> Map<Choice, Record> {
   }
 
   var records = Map<Choice, Record>()
-  for job in jobs {
-    supply = if job.missing is some(part) { Supply.missing(part) } else { Supply.stocked }
-    for choice in [Choice.job_type(job.kind.job_type), :age(job.kind.age), :supply(supply)] {
-      if @choices.all(other => other.is_rival_of(choice) or other.fits(job)) {
-        records.get_or_insert(choice, Record {}).add(job)
-      }
+  for at, job in jobs {
+    invariant every choice: Choice {
+      record = records.get(choice) else Record {}
+      record.jobs == jobs[..at].count(done => @would_show(choice, done))
+        and record.callbacks
+          == jobs[..at].count(done => @would_show(choice, done) and done.is_called_back)
     }
+
+    supply = if job.missing is some(part) { Supply.missing(part) } else { Supply.stocked }
+    @credit(edit records, :job_type(job.kind.job_type), job)
+    @credit(edit records, :age(job.kind.age), job)
+    @credit(edit records, :supply(supply), job)
+  }
+
+  prove every choice: Choice { @counts_as_shown(choice, jobs) } by {
+    shown_by_choosing(self, choice, jobs)
   }
 
   records
+}
+
+fn Filter.credit(self, edit records: Map<Choice, Record>, choice: Choice, job: Job) {
+  if @choices.all(other => other.is_rival_of(choice) or other.fits(job)) {
+    records.get_or_insert(choice, Record {}).add(job)
+  }
 }

@@ -72,11 +72,18 @@ fn shortage_of(part: Part, jobs: [Job], with_parts: Norms, firm: Firm) -> Shorta
   }
 }
 
+pub spec fn are_by_crew(jobs: [Job], firm: Firm) -> Bool {
+  every job in jobs { firm.plumbers.has(job.plumber) }
+}
+
 // The parts that were missing on the `shown` jobs, the costliest first. The yardstick comes from
 // `all` the jobs, since a filter may hide every one that had its parts.
 pub fn shortages(shown: [Job], all: [Job], firm: Firm) -> List<Shortage> {
   spec yardstick = Norms(all.filter(job => job.missing is none))
-  claim every one in result { one.is_right_for(shown, yardstick, firm) }
+  claim every one in result {
+    firm.parts.has(one.part) and one.is_right_for(shown, yardstick, firm)
+  }
+
   claim every part in firm.parts {
     result.count(one => one.part == part) == if lacking(part, shown).is_empty() { 0 } else { 1 }
   }
@@ -93,7 +100,9 @@ pub fn shortages(shown: [Job], all: [Job], firm: Firm) -> List<Shortage> {
 
   // The table says "Carry it" of a part that earns a flag, so there has to be a van to put it on.
   claim every one in result {
-    if yardstick.earns_flag(lacking(one.part, shown)) { not one.vans_to_load.is_empty() }
+    if yardstick.earns_flag(lacking(one.part, shown)) and are_by_crew(shown, firm) {
+      not one.vans_to_load.is_empty()
+    }
   }
 
   with_parts = Norms(all.filter(job => job.missing is none))
@@ -106,7 +115,9 @@ pub fn shortages(shown: [Job], all: [Job], firm: Firm) -> List<Shortage> {
   }
 
   prove every one in listed {
-    one.vans_to_load.is_empty() != with_parts.earns_flag(lacking(one.part, shown))
+    if are_by_crew(shown, firm) {
+      one.vans_to_load.is_empty() != with_parts.earns_flag(lacking(one.part, shown))
+    }
   } by {
     flagged_part_has_a_van(one, shown, with_parts, firm)
   }

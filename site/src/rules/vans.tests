@@ -36,7 +36,7 @@ test "thirty jobs are enough, even if they're spread over every van" {
 
 test "a costly part that no van lacked three times goes on every van that lacked it" {
   crew = List.filled_by(17, at => Plumber { full_name: "Van {at}", short_name: "Van {at}" })
-  firm = Firm { ..cast.firm, plumbers: crew }
+  firm = Firm(crew, cast.firm.job_types, cast.firm.ages, cast.firm.parts)
   twice = crew[..15].flat_map(van => batch(van, easy, 2, 2, missing: cast.trap))
   once = batch(crew[15], easy, 1, 0, missing: cast.trap)
   expect vans_for(twice + once, firm) == crew[..16]

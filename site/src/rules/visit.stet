@@ -17,11 +17,37 @@ pub table BuildingAge | label: Str {
 pub const known_ages: List<BuildingAge> = [:prewar, :midcentury, :late_century, :modern]
 
 // The names that a firm uses. Each list is in the order in which it's shown, and ties are settled.
-pub data Firm {
-  plumbers: List<Plumber>,
-  job_types: List<JobType>,
-  ages: List<BuildingAge>,
-  parts: List<Part>,
+pub type Firm {
+  pub readonly plumbers: List<Plumber>,
+  pub readonly job_types: List<JobType>,
+  pub readonly ages: List<BuildingAge>,
+  pub readonly parts: List<Part>,
+}
+  claim are_distinct(@plumbers) and are_distinct(@job_types) and are_distinct(@parts)
+
+pub fn Firm.new(
+  take plumbers: List<Plumber>,
+  take job_types: List<JobType>,
+  take ages: List<BuildingAge>,
+  take parts: List<Part>,
+) -> Firm {
+  proved require are_distinct(plumbers) and are_distinct(job_types) and are_distinct(parts)
+
+  Firm { plumbers, job_types, ages, parts }
+}
+
+pub spec fn are_distinct<T: Equal>(items: [T]) -> Bool {
+  every later in 0..items.size {
+    every earlier in 0..later { items[earlier] != items[later] }
+  }
+}
+
+// Whatever isn't listed would be missing from the choices, the scores or the shortages.
+pub spec fn Firm.lists(self, visit: Visit) -> Bool {
+  @plumbers.has(visit.plumber)
+    and @job_types.has(visit.kind.job_type)
+    and @ages.has(visit.kind.age)
+    and (if visit.missing is some(part) { @parts.has(part) })
 }
 
 // One fixture at one address. Visits are only ever linked within a site.

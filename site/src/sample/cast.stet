@@ -26,9 +26,9 @@ pub const thermocouple = Part { label: "Thermocouple" }
 pub const trap = Part { label: "P-trap kit" }
 pub const wax_ring = Part { label: "Wax ring" }
 
-pub const firm = Firm {
-  plumbers: [rosa, dean, omar, june, tomas, priya, walt, ines, carl, finn],
-  job_types: [drain, faucet, toilet, leak, heater, repipe],
-  ages: known_ages,
-  parts: [cartridge, coupling, fill_valve, thermocouple, trap, wax_ring],
-}
+pub const firm = Firm(
+  [rosa, dean, omar, june, tomas, priya, walt, ines, carl, finn],
+  [drain, faucet, toilet, leak, heater, repipe],
+  known_ages,
+  [cartridge, coupling, fill_valve, thermocouple, trap, wax_ring],
+)

@@ -8,6 +8,14 @@ test "a sample is the same each time, and differs from the next" {
   expect invent(2) != invent(3)
 }
 
+test "the firm lists every name and age in a sample" {
+  for visit in invent(each(1..=3)) {
+    expect cast.firm.plumbers.has(visit.plumber) and cast.firm.job_types.has(visit.kind.job_type)
+    expect cast.firm.ages.has(visit.kind.age)
+    if visit.missing is some(part) { expect cast.firm.parts.has(part) }
+  }
+}
+
 test "the rules find the habits that were planted in the first sample" {
   jobs = Ledger(invent(1), last_day, 30).jobs()
   scores = team.scores(jobs, Norms.of_others(jobs), cast.firm)

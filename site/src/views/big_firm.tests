@@ -27,14 +27,14 @@ fn sizes(part: Part) -> List<Part> {
 
 // A size that was never missing isn't in the file.
 pub fn firm() -> Firm {
-  Firm {
-    plumbers: cast.firm.plumbers.flat_map(stand_ins).sorted_by(one => one.full_name),
-    job_types: cast.firm.job_types.sorted_by(one => one.label),
-    ages: BuildingAge.all.list(),
-    parts: Set.of(visits().filter_map(visit => visit.missing))
+  Firm(
+    cast.firm.plumbers.flat_map(stand_ins).sorted_by(one => one.full_name),
+    cast.firm.job_types.sorted_by(one => one.label),
+    BuildingAge.all.list(),
+    Set.of(visits().filter_map(visit => visit.missing))
       .keys()
       .sorted_by(one => one.label.lower_ascii()),
-  }
+  )
 }
 
 pub fn book() -> Logbook { Logbook { firm: firm(), span, visits: visits() } }

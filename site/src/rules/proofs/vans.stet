@@ -14,23 +14,23 @@ proof fn listed_once(found: [Shortage], part: Part, firm: Firm) {
   if found.size > 0 { listed_once(found[..found.size - 1], part, firm) }
 }
 
-// Thirty jobs can't be shared among ten vans with under three each. With fifteen vans they could.
+// Somebody did the first job without the part, so if no van lacked it often, theirs gets it.
 proof fn flagged_part_has_a_van(shortage: Shortage, jobs: [Job], with_parts: Norms, firm: Firm) {
   require shortage.is_right_for(jobs, with_parts, firm)
 
   spec without = lacking(shortage.part, jobs)
-  claim shortage.vans_to_load.is_empty() != with_parts.earns_flag(without)
+  claim if are_by_crew(jobs, firm) {
+    shortage.vans_to_load.is_empty() != with_parts.earns_flag(without)
+  }
 
   if shortage.vans_to_load.first() is some(van) {
     prove shortage.vans_to_load.has(van)
-  } else if with_parts.earns_flag(without) {
-    every_job_has_one_van(without, firm)
-    sum_bounds(firm.plumbers, van => without.count(job => job.plumber == van), 0, 2)
+  } else if are_by_crew(jobs, firm) and without.first() is some(first) {
+    prove jobs.has(first) and firm.plumbers.has(first.plumber)
+    prove without.count(job => job.plumber == first.plumber) >= 1
+    if with_parts.earns_flag(without) {
+      prove every van in firm.plumbers { not shortage.vans_to_load.has(van) }
+      prove is_spread_thin(without, firm)
+    }
   }
-}
-
-proof fn every_job_has_one_van(jobs: [Job], firm: Firm) {
-  claim firm.plumbers.sum(van => jobs.count(job => job.plumber == van)) == jobs.size
-
-  if jobs.size > 0 { every_job_has_one_van(jobs[..jobs.size - 1], firm) }
 }
