@@ -99,7 +99,6 @@ fn without_repeats(all: [Entry]) -> List<Entry> {
 
   var seen = Set<Entry>(), found = List<Entry>()
   for at, entry in all {
-    invariant found == firsts(all[..at]) and are_distinct(found)
     invariant every one: Entry {
       seen.has(one) == all[..at].has(one) and found.has(one) == seen.has(one)
     }

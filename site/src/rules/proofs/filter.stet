@@ -14,6 +14,5 @@ proof fn shown_by_choosing(filter: Filter, choice: Choice, jobs: [Job]) {
   claim filter.counts_as_shown(choice, jobs)
 
   chosen = filter.choosing(choice)
-  prove chosen.choices.has(choice)
   filter_same(jobs, job => chosen.shows(job), job => filter.would_show(choice, job))
 }

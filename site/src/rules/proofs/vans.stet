@@ -23,14 +23,13 @@ proof fn flagged_part_has_a_van(shortage: Shortage, jobs: [Job], with_parts: Nor
     shortage.vans_to_load.is_empty() != with_parts.earns_flag(without)
   }
 
-  if shortage.vans_to_load.first() is some(van) {
-    prove shortage.vans_to_load.has(van)
-  } else if are_by_crew(jobs, firm) and without.first() is some(first) {
+  if shortage.vans_to_load.is_empty()
+      and are_by_crew(jobs, firm)
+      and without.first() is some(first) {
     prove jobs.has(first) and firm.plumbers.has(first.plumber)
     prove without.count(job => job.plumber == first.plumber) >= 1
     if with_parts.earns_flag(without) {
       prove every van in firm.plumbers { not shortage.vans_to_load.has(van) }
-      prove is_spread_thin(without, firm)
     }
   }
 }
