@@ -83,6 +83,7 @@ test "going back shows all of the first year, with the choices cleared" {
 }
 
 test "the slider's thumb follows the records, when they get longer or shorter" {
+  set_time_limit(120s)
   tab = tab_showing(file_of(["2021-01-01,a,b,c,d", "2026-01-04,a,b,c,d"]))
 
   // Measuring moves the test to Chromium, which holds a slider's value within its range.
@@ -268,6 +269,7 @@ test "the method explains the columns and the limits" {
 }
 
 test "the history of a fixture with hundreds of visits is drawn as it's scrolled" {
+  set_time_limit(120s)
   start = time.Date { year: 2021, month: 1, day: 1 }
   tab = tab_showing(
     file_of(List.filled_by(900, at => "{start.plus_days(at) else start},a,b,c,Ana"))

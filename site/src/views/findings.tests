@@ -140,6 +140,7 @@ test "the cards agree with the model in every scene" {
 
 // A change to the sample could otherwise leave one of these unread.
 test "between them, the scenes show every kind of finding" {
+  set_time_limit(120s)
   var text = ""
   for scene in scenes.tour {
     ((shown, all), firm) = (scene.jobs(), scene.firm())

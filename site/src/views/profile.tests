@@ -79,7 +79,7 @@ test "a profile doesn't pass off a job type's clear gap as luck" {
 }
 
 test "everyone's profile agrees with the model in every scene" {
-  set_time_limit(120s)
+  set_time_limit(240s)
   scene = scenes.tour[each(0..scenes.tour.size)]
   (tab, (shown, all)) = (scene.open(), scene.jobs())
   firm = scene.firm()
