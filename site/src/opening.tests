@@ -149,6 +149,20 @@ test "a bad file is refused whole, and the page keeps what it was showing" {
   expect refusal_of(tab).is_empty() and tab.is_visible("copy.csv")
 }
 
+test "an age may be written as unknown, or with a hyphen, but has to be one of the page's" {
+  rows = ["1940-1969", "1970-1999", "unknown"].map(age => "2026-01-05,{age} St,b,c,d,{age}")
+  tab = tab_showing(file_of(rows + ["2026-06-30,a,b,c,d,2000"]))
+  for age in ["1940–1969", "1970–1999", "Unknown"] {
+    expect tab.attribute(css(".choice[aria-label='{age}']"), "data-tip") == "0 callbacks on 1 job"
+  }
+
+  choose_file(tab, file_of(rows + ["2026-06-30,a,b,c,d,1940-1970"]))
+  expect refusal_of(tab) == [
+    "It has 1 problem.",
+    "Row 5, Building age: write a four-digit year, “Before 1940”, “1940–1969”, “1970–1999”, “Since 2000” or “Unknown”, or leave it empty.",
+  ]
+}
+
 test "of many problems, the first ten are listed" {
   tab = tab_showing(file_of(["2026-01-05,a,b,c,d,,,,x"] + List.filled(600, "x,,b,c,d")))
   listed = refusal_of(tab)

@@ -1,6 +1,6 @@
 // Works out what each row of a file means, or what's wrong with it.
 import time
-import ../rules/visit { BuildingAge, known_ages }
+import ../rules/visit { BuildingAge }
 import ./refusal { Problem, Refusal }
 import ./sheet { Column, Row }
 import ./spelling { first_spellings, key_of }
@@ -27,7 +27,8 @@ pub table age_in(year: Int) -> BuildingAge {
 fn read_age(cell: Str) -> BuildingAge? {
   if cell.is_empty() { return BuildingAge.unknown }
   if cell.size == 4 { return age_in(try cell.parse_digits(10)) }
-  known_ages.first_where(age => key_of(age.label) == key_of(cell))
+  label = key_of(cell.replace("-", "–"))
+  BuildingAge.all.first_where(age => key_of(age.label) == label)
 }
 
 fn read_planned(cell: Str) -> Bool? {

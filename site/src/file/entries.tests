@@ -13,12 +13,17 @@ test read_age {
   "BEFORE 1940" => BuildingAge.prewar
   "1940–1969"   => BuildingAge.midcentury
   "1970–1999"   => BuildingAge.late_century
+  "1940-1969"   => BuildingAge.midcentury
+  "1970-1999"   => BuildingAge.late_century
+  "Unknown"     => BuildingAge.unknown
+  "unknown"     => BuildingAge.unknown
   "since 2000"  => BuildingAge.modern
   ""            => BuildingAge.unknown
 }
 
 test "an age isn't guessed" {
-  expect read_age(each("85", "195", "19500", "+195", "-195", "1e03", "1950s", "Unknown")) is none
+  expect read_age(each("85", "195", "19500", "+195", "-195", "1e03", "1950s")) is none
+  expect read_age(each("1940-1970", "1940 - 1969", "1940—1969", "-", "Not known")) is none
 }
 
 test "a date has to exist, and be written in the one way" {

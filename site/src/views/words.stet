@@ -132,7 +132,7 @@ pub table wanted(column: Column) -> Str {
   :fixture  => "the fixture, such as Kitchen sink"
   :job_type => "the type of job, such as Faucets"
   :plumber  => "the plumber’s name"
-  :age      => "a four-digit year, “Before 1940”, “1940–1969”, “1970–1999” or “Since 2000”, or leave it empty"
+  :age      => "a four-digit year, “Before 1940”, “1940–1969”, “1970–1999”, “Since 2000” or “Unknown”, or leave it empty"
   :missing  => "the name of one part that the van lacked, or “none”, or leave it empty"
   :planned  => "“yes” or “no”, or leave it empty for no"
 }
