@@ -1,6 +1,6 @@
 import test_tabs { BrowserTab, css, open_tab, role, wait }
 import time
-import ./file/examples { calls, file_of, headings }
+import ./file/examples { calls, coached, file_of, headings }
 
 with test_tabs
 
@@ -220,6 +220,16 @@ test "plumbers who share a first name are judged, and named in full" {
     ["Sam Ortiz", "Within luck", "30", "10.0%", "3", "9.0", "−6.0"],
   ]
   expect tab.texts(css(".support p")) == ["Sam Lee: Pair with Sam Ortiz on pumps."]
+}
+
+test "a plumber who is written surname first is called by it, unless it's shared" {
+  text = coached().replace("Sam Lee", `"Lee, Sam"`)
+  tab = tab_showing(text)
+  expect tab.texts(css(".support p")) == ["Lee: Pair with Ana on pumps."]
+
+  choose_file(tab, text.replace("Kit Young", `"Lee, Kit"`))
+  expect tab.texts(css(".support p")) == ["Lee, Sam: Pair with Ana on pumps."]
+  expect tab.is_visible("Not ranked, with under 30 jobs: Lee, Kit.")
 }
 
 test "a part that fifteen vans lacked twice each goes on all of them" {

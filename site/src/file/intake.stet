@@ -195,10 +195,12 @@ fn listed(names: [Text], limit: Limit) -> List<Text> {
 fn short_name(full_name: Str, crew: [Text]) -> Text {
   first = first_name(full_name)
   is_shared = crew.count(other => key_of(first_name(other)) == key_of(first)) > 1
-  if is_shared { full_name } else { first }
+  if is_shared or first.is_empty() { full_name } else { first }
 }
 
-fn first_name(full_name: Str) -> Str { full_name.cut(' ').0 }
+const comma = ascii_set(",")
+
+fn first_name(full_name: Str) -> Str { full_name.cut(' ').0.trim_end_chars(comma) }
 
 fn visit_of(entry: Entry, firm: Firm, span: Span) -> Visit {
   Visit {

@@ -72,6 +72,19 @@ test "names are in alphabetical order, whatever their capitals, accents or rows"
     == ["bo", "Emile", "Émile", "SAM", "sam lee", "Van 2", "van 10", "Zoe"]
 }
 
+fn short_names(crew: [Text]) -> List<Text> {
+  firm = read(file_of(crew.map(name => "2026-01-05,a,b,c,\"{name}\""))).logbook.firm
+  firm.plumbers.map(one => one.short_name)
+}
+
+test "a first name drops the comma at its end, also when deciding who shares one" {
+  expect short_names(["Diaz,, Ana", "Lee, Sam", "Young,Kit"]) == ["Diaz", "Lee", "Young,Kit"]
+  namesakes: List<Text> = ["Lee, Sam", each("Lee, Kit", "LEE Young", "Lee", "Lee,")]
+  expect short_names(namesakes).sorted() == namesakes.sorted()
+}
+
+test "nobody is left without a name" { expect short_names([", Sam"]) == [", Sam"] }
+
 test "a file at every limit is read" {
   set_time_limit(120s)
   Logbook { firm, span, visits } = read(largest()).logbook
