@@ -9,6 +9,9 @@ import ./words
 // With more plumbers and parts than this, the cards may have more to say than fits in them.
 const roomy = 20
 
+// Any more of one van's parts would push the next plumber's advice out of sight.
+const most_parts = 6
+
 pub view Findings() {
   <div
     class="findings"
@@ -59,10 +62,8 @@ view NeedsSupport() {
       extra = words.roughly(@flagged.sum(one => one.tally.excess()), "extra callback")
       <strong>"{words.names(@flagged.map(one => one.plumber))} had {extra}"</strong>
       for one in @flagged {
-        <p>
-          <b>"{one.plumber.short_name}: "</b>
-          {words.advice(team.support_for(one, dashboard.jobs, dashboard.usual, records.firm))}
-        </p>
+        support = team.support_for(one, dashboard.jobs, dashboard.usual, records.firm)
+        <p><b>"{one.plumber.short_name}: "</b>{words.advice(support, most_parts: most_parts)}</p>
       }
     }
   </section>

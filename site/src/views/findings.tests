@@ -1,6 +1,8 @@
 import test_tabs { css, open_tab }
 import ../sample/cast
+import ../file/examples { coached }
 import ../model { Done }
+import ../opening { tab_showing }
 import ../rules/visit { Firm }
 import ./scenes { Scene, names, percent }
 
@@ -81,6 +83,14 @@ test "a van's parts are counted on the jobs that are showing" {
     "Omar: Restock the van. It lacked: Mixer cartridge (25), Pipe coupling (22) and Thermocouple (13).",
     "Carl: Go through the callbacks together.",
   ]
+}
+
+test "the second card names six of a van's parts, and the profile names them all" {
+  tab = tab_showing(coached(parts: ["A", "B", "C", "D", "E", "F", "G", "H"]))
+  six = "Restock the van. It lacked: A (5), B (5), C (5), D (5), E (5), F (5)"
+  expect tab.texts(css(".support p")) == ["Sam: {six} and 2 more."]
+  tab.click("Sam Lee")
+  expect tab.texts(css(".reading b")) == ["{six}, G (5) and H (5)."]
 }
 
 test "with no clear case for a part, a van to restock is still named, but not one to check" {
@@ -194,7 +204,7 @@ fn support_card(shown: [Done], all: [Done], firm: Firm) -> List<Text> {
   if flagged.is_empty() { return nobody_card("more", shown, firm) }
   extra = model.excess(shown.filter(job => flagged.has(job.visit.plumber)), all)
   lines = flagged.map(
-    one => "{one.short_name}: {scenes.advice(model.cause(one, shown, all, firm), firm)}"
+    one => "{one.short_name}: {scenes.advice(model.cause(one, shown, all, firm), firm, is_on_card: true)}"
   )
   ["{names(flagged)} had about {extra.round().to_fixed(0)} extra callbacks"] + lines
 }

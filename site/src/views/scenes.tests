@@ -97,10 +97,10 @@ pub fn series(items: [Text]) -> Text {
   text
 }
 
-pub fn advice(cause: Cause, firm: Firm) -> Text {
+pub fn advice(cause: Cause, firm: Firm, is_on_card: Bool = false) -> Text {
   match cause {
-    :van(short) => with_parts("Restock the van.", short, firm)
-    :maybe_van(short) => with_parts("Check the van’s stock.", short, firm)
+    :van(short) => with_parts("Restock the van.", short, firm, is_on_card)
+    :maybe_van(short) => with_parts("Check the van’s stock.", short, firm, is_on_card)
     :skill(job_type, some(mentor)) =>
       "Pair with {mentor.short_name} on {job_type.label.lower_ascii()}."
     :skill(job_type, none) => "Offer training on {job_type.label.lower_ascii()}."
@@ -108,7 +108,11 @@ pub fn advice(cause: Cause, firm: Firm) -> Text {
   }
 }
 
-fn with_parts(sentence: Str, short: [Done], firm: Firm) -> Text {
+fn with_parts(sentence: Str, short: [Done], firm: Firm, is_on_card: Bool) -> Text {
   parts = model.often_missing(short, firm).map(((part, times)) => "{part.label} ({times})")
+  if is_on_card and parts.size > 6 {
+    return "{sentence} It lacked: {parts[..6].join(", ")} and {parts.size - 6} more."
+  }
+
   if parts.is_empty() { sentence } else { "{sentence} It lacked: {series(parts)}." }
 }

@@ -89,10 +89,11 @@ pub fn ordinal(place: Int) -> Text {
   }
 }
 
-pub fn advice(support: Support) -> Text {
+// With `most_parts`, it names just that many of a van's parts, and counts the rest.
+pub fn advice(support: Support, most_parts: Size? = none) -> Text {
   match support {
-    :restock(_, lacked) => "Restock the van.{parts(lacked)}"
-    :check_van(_, lacked) => "Check the van’s stock.{parts(lacked)}"
+    :restock(_, lacked) => "Restock the van.{parts(lacked, most_parts)}"
+    :check_van(_, lacked) => "Check the van’s stock.{parts(lacked, most_parts)}"
     :coach(weakest, some(mentor)) =>
       "Pair with {mentor.short_name} on {in_sentence(weakest.job_type)}."
     :coach(weakest, none) => "Offer training on {in_sentence(weakest.job_type)}."
@@ -100,9 +101,11 @@ pub fn advice(support: Support) -> Text {
   }
 }
 
-fn parts(lacked: [Lack]) -> Text {
+fn parts(lacked: [Lack], most: Size?) -> Text {
   if lacked.is_empty() { return "" }
-  " It lacked: {series(lacked.map(one => "{one.part.label} ({one.times})"))}."
+  var items = lacked.first_items(most else lacked.size).map(one => "{one.part.label} ({one.times})")
+  if items.size < lacked.size { items.push("{lacked.size - items.size} more") }
+  " It lacked: {series(items)}."
 }
 
 pub fn signed(difference: F64) -> Text {
