@@ -24,6 +24,14 @@ pub fn batch(
   jobs: Size,
   callbacks: Size,
   missing: Part? = none,
+  day: Day = 0,
 ) -> List<Job> {
-  List.filled_by(jobs, at => Job { at, plumber, kind, missing, is_called_back: at < callbacks })
+  List.filled_by(jobs, at => Job {
+    at,
+    day,
+    plumber,
+    kind,
+    missing,
+    is_called_back: at < callbacks,
+  })
 }

@@ -1,4 +1,5 @@
-// Narrows the jobs down to one job type, building age or missing part, or to one of each.
+// Narrows the jobs down to one job type, building age or missing part, or to one of each, and to
+// those from a day on.
 import ./ledger { Job }
 import ./norms { Record }
 import ./visit { BuildingAge, JobType, Part }
@@ -53,21 +54,34 @@ pub spec fn Choice.group(self) -> Int {
   }
 }
 
-// A job has to fit all of the choices.
-pub type Filter { pub readonly choices: List<Choice> }
+// A job has to fit all of the choices, and be done on or after any `first_day`. That may be outside
+// the records, and is negative if it's before them.
+pub type Filter { pub readonly choices: List<Choice>, pub readonly first_day: Int? }
   // Two choices from one group would hide every job.
   claim every later in 0..@choices.size {
     every earlier in 0..later { @choices[earlier].group() != @choices[later].group() }
   }
 
-pub spec fn Filter.shows(self, job: Job) -> Bool {
+pub spec fn Filter.describes(self, job: Job) -> Bool {
   every choice in @choices { choice.describes(job) }
 }
 
-pub fn Filter.new() -> Filter {
-  claim result.choices.is_empty()
+pub spec fn Filter.shows(self, job: Job) -> Bool {
+  @describes(job) and (if @first_day is some(first) { job.day >= first })
+}
 
-  Filter { choices: [] }
+pub fn Filter.new() -> Filter {
+  claim result.choices.is_empty() and result.first_day is none
+
+  Filter { choices: [], first_day: none }
+}
+
+pub fn Filter.is_empty(self) -> Bool { @choices.is_empty() and @first_day is none }
+
+pub fn Filter.counting_from(self, first_day: Int?) -> Filter {
+  claim result.first_day == first_day and result.choices == @choices
+
+  Filter { ..self, first_day }
 }
 
 // Adds a choice, in place of any other from its group.
@@ -77,7 +91,9 @@ pub fn Filter.choosing(self, choice: Choice) -> Filter {
       == if other.group() == choice.group() { other == choice } else { @choices.has(other) }
   }
 
-  Filter { choices: @choices.filter(other => not other.is_rival_of(choice)) + [choice] }
+  claim result.first_day == @first_day
+
+  Filter { ..self, choices: @choices.filter(other => not other.is_rival_of(choice)) + [choice] }
 }
 
 // What a click does. It makes a choice, or takes it back if it's already made.
@@ -85,16 +101,29 @@ pub fn Filter.toggling(self, choice: Choice) -> Filter {
   claim result.choices.has(choice) == not @choices.has(choice)
   claim every other in result.choices { other == choice or @choices.has(other) }
   claim every other in @choices { other.group() == choice.group() or result.choices.has(other) }
+  claim result.first_day == @first_day
 
   if not @choices.has(choice) { return @choosing(choice) }
-  Filter { choices: @choices.filter(other => other != choice) }
+  Filter { ..self, choices: @choices.filter(other => other != choice) }
 }
 
 pub fn Filter.apply(self, jobs: [Job]) -> List<Job> {
   claim result == jobs.filter(job => @shows(job))
 
-  jobs.filter(job => @choices.all(choice => choice.fits(job)))
+  jobs.filter(job => not @is_too_early(job) and @fits(job))
 }
+
+// The jobs that fit the choices, but were done before the first day.
+pub fn Filter.earlier(self, jobs: [Job]) -> List<Job> {
+  claim result
+    == jobs.filter(job => @describes(job) and @first_day is some(first) and job.day < first)
+
+  jobs.filter(job => @is_too_early(job) and @fits(job))
+}
+
+fn Filter.fits(self, job: Job) -> Bool { @choices.all(choice => choice.fits(job)) }
+
+fn Filter.is_too_early(self, job: Job) -> Bool { @first_day is some(first) and job.day < first }
 
 // For each choice, the record of the jobs that would show if it were made. There may be 86 choices,
 // so they're all counted in one pass. One that would show no jobs is left out.
@@ -114,6 +143,7 @@ pub fn Filter.previews(self, jobs: [Job]) -> Map<Choice, Record> {
           == jobs[..at].count(done => @would_show(choice, done) and done.is_called_back)
     }
 
+    if @is_too_early(job) { continue }
     supply = if job.missing is some(part) { Supply.missing(part) } else { Supply.stocked }
     @credit(edit records, :job_type(job.kind.job_type), job)
     @credit(edit records, :age(job.kind.age), job)

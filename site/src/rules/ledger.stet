@@ -12,7 +12,14 @@ pub table Outcome | label: Str    | is_counted: Bool {
 }
 
 // A visit that counts. `at` is its position in the ledger.
-pub data Job { at: Size, plumber: Plumber, kind: Kind, missing: Part?, is_called_back: Bool }
+pub data Job {
+  at: Size,
+  day: Day,
+  plumber: Plumber,
+  kind: Kind,
+  missing: Part?,
+  is_called_back: Bool,
+}
 
 // All that's known at the end of `today`. For each visit, `returns` has the position of the return
 // that it brought within `period` days.
@@ -108,8 +115,8 @@ fn Ledger.job(self, at: Size) -> Job? {
 
   outcome = @outcome(at)
   if not outcome.is_counted { return none }
-  Visit { plumber, kind, missing, .. } = @visits[at]
-  Job { at, plumber, kind, missing, is_called_back: outcome == :called_back }
+  Visit { day, plumber, kind, missing, .. } = @visits[at]
+  Job { at, day, plumber, kind, missing, is_called_back: outcome == :called_back }
 }
 
 // Neither a planned visit nor one that's still inside its callback period may count.
@@ -121,7 +128,8 @@ pub spec fn Ledger.may_count(self, at: Int) -> Bool {
 pub spec fn Ledger.agrees_with(self, job: Job) -> Bool {
   visit = @visits.get(job.at) else return false
   has_return = any later in 0..@visits.size { links.is_return(@visits, job.at, later, @period) }
-  job.plumber == visit.plumber
+  job.day == visit.day
+    and job.plumber == visit.plumber
     and job.kind == visit.kind
     and job.missing == visit.missing
     and job.is_called_back == has_return

@@ -39,6 +39,11 @@ test "a callback goes to whoever did the job, and not to whoever went back" {
     == [(cast.dean, true), (cast.rosa, false)]
 }
 
+test "a callback is dated by its job, and not by the return" {
+  expect Ledger([call(4), call(20)], 100, 30).jobs().map(job => (job.day, job.is_called_back))
+    == [(4, true), (20, false)]
+}
+
 test "of two calls on one day, the one that was written down first gets the callback" {
   (dean, rosa) = (call(5, plumber: cast.dean), call(5, plumber: cast.rosa))
   expect blame([dean, rosa]) == [(cast.dean, true), (cast.rosa, false)]

@@ -3,6 +3,7 @@ part of filter
 
 spec fn Filter.would_show(self, choice: Choice, job: Job) -> Bool {
   choice.describes(job)
+    and not @is_too_early(job)
     and every other in @choices { other.group() == choice.group() or other.describes(job) }
 }
 
