@@ -5,18 +5,21 @@ import ./rules/norms { Norms }
 import ./rules/team { Score }
 import ./rules/vans
 import ./rules/visit { Plumber }
+import ./views/date_box
 
-pub var chosen = Filter()
+var clicked = Filter()
 var pointed_at: Plumber? = none
 var opened: Plumber? = none
 
-// `all_jobs` has every job that counts, and `jobs` has those that fit the choices.
+pub live chosen = @clicked.counting_from(date_box.date.map(date => records.span.day_of(date)))
+
+// `all_jobs` has every job that counts, and `jobs` has those that fit the choices and the date.
 pub live all_jobs = records.books.jobs()
 pub live jobs = @chosen.apply(@all_jobs)
 pub live previews = @chosen.previews(@all_jobs)
 
-// The norms ignore the choices. Otherwise the one van that lacks a part would be compared with
-// itself when that part is chosen, and would look fine.
+// The norms ignore the choices and the date. Otherwise the one van that lacks a part would be
+// compared with itself when that part is chosen, and would look fine.
 pub live usual = Norms.of_others(@all_jobs)
 
 pub live scores = team.scores(@jobs, @usual, records.firm)
@@ -24,8 +27,12 @@ pub live standings = team.standings(@scores)
 pub live shortages = vans.shortages(@jobs, @all_jobs, records.firm)
 pub live opened_score: Score? = @scores.first_where(one => @opened == one.plumber)
 
-pub fn toggle(choice: Choice) { @chosen = @chosen.toggling(choice) }
-pub fn show_all_jobs() { @chosen = Filter() }
+pub fn toggle(choice: Choice) { @clicked = @clicked.toggling(choice) }
+
+pub fn show_all_jobs() {
+  @clicked = Filter()
+  date_box.clear()
+}
 
 // A replay stops, so that the figures hold still while they're read.
 pub fn open_profile(plumber: Plumber) {

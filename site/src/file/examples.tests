@@ -36,8 +36,7 @@ fn pumps(name: Str, month: Str, day: Int, jobs: Int, returns: Int, parts: [Text]
   List.filled_by(
     jobs,
     at => "{month}-{day.zero_pad(2)},{at} {site},Pumps,{name},1950,{parts[at % parts.size]},",
-  )
-    + List.filled_by(returns, at => "{month}-{day + 10},{at} {site},Recalls,Kit Young,1950,,")
+  ) + List.filled_by(returns, at => "{month}-{day + 10},{at} {site},Recalls,Kit Young,1950,,")
 }
 
 // A file at every limit, unless one is raised. One job in seven comes back, and more of those that

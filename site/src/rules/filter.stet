@@ -123,7 +123,7 @@ pub fn Filter.earlier(self, jobs: [Job]) -> List<Job> {
 
 fn Filter.fits(self, job: Job) -> Bool { @choices.all(choice => choice.fits(job)) }
 
-fn Filter.is_too_early(self, job: Job) -> Bool { @first_day is some(first) and job.day < first }
+pub fn Filter.is_too_early(self, job: Job) -> Bool { @first_day is some(first) and job.day < first }
 
 // For each choice, the record of the jobs that would show if it were made. There may be 86 choices,
 // so they're all counted in one pass. One that would show no jobs is left out.

@@ -5,8 +5,12 @@ import ./visit { Day, Firm, Visit }
 // The days that the records cover, from day 0 to `last_day`.
 pub data Span { first_date: time.Date, last_day: Day }
 
-// A day may be past the last, as when a job's callback period ends. It's none past the year 9999.
-pub fn Span.try_date_of(self, day: Day) -> time.Date? { @first_date.plus_days(day) }
+// A day may be outside the records, as when a job's callback period ends. It's none outside the
+// years 0 to 9999.
+pub fn Span.try_date_of(self, day: Int) -> time.Date? { @first_date.plus_days(day) }
+
+// It's negative for a date before the records.
+pub fn Span.day_of(self, date: time.Date) -> Int { time.days_between(@first_date, date) }
 
 pub fn Span.date_of(self, day: Day) -> time.Date {
   @try_date_of(day) else panic("every day of the records has a date")

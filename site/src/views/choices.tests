@@ -64,7 +64,7 @@ test "every choice's rate, bar and tip agree with the model in every scene" {
   set_time_limit(120s)
   scene = scenes.tour[each(0..scenes.tour.size)]
   (tab, (_, all)) = (scene.open(), scene.jobs())
-  firm = scene.firm()
+  (firm, recent) = (scene.firm(), scene.recent(all))
   groups: List<List<Text>> = [
     firm.job_types.map(job_type => job_type.label),
     firm.ages.map(age => "{age.label}"),
@@ -73,7 +73,7 @@ test "every choice's rate, bar and tip agree with the model in every scene" {
   for labels in groups {
     kept = scene.choices.filter(label => not labels.has(label))
     for label in labels {
-      done = scenes.fitting(kept + [label], all)
+      done = scenes.fitting(kept + [label], recent)
       (button, callbacks) = (".choice[aria-label='{label}']", model.callbacks(done))
       (rate, width) = if done.is_empty() {
         ("–", 0)

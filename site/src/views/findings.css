@@ -14,6 +14,10 @@ strong { margin: 0.25rem 0 0.35rem; font: 700 1.25rem/1.25 var(--font-heading) }
 p { margin: 0; font-size: 0.875rem; line-height: 1.45; color: var(--muted-foreground) }
 b { font-weight: 600; color: var(--foreground) }
 
+/* The date comes last, so a line that was cut would lose it. */
+.dated h2 { flex-wrap: wrap; row-gap: 0 }
+.dated small { flex-basis: auto; white-space: normal }
+
 @media (max-width: 89rem) {
   .findings .panel { min-height: 10.5rem }
 }

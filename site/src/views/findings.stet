@@ -16,6 +16,7 @@ pub view Findings() {
   <div
     class="findings"
     class.crowded={records.firm.plumbers.size + records.firm.parts.size > roomy}
+    class.dated={dashboard.chosen.first_day is not none}
   >
     <Underrated/>
     <NeedsSupport/>
@@ -104,5 +105,7 @@ view LoadTheVans() {
 
 // A finding about some of the jobs mustn't be taken for one about all of them.
 view Scope() {
-  if not dashboard.chosen.choices.is_empty() { <small>{words.scope(dashboard.chosen)}</small> }
+  if not dashboard.chosen.is_empty() {
+    <small>{words.scope(dashboard.chosen, records.span)}</small>
+  }
 }

@@ -1,8 +1,10 @@
 // The plot of each plumber's actual callbacks against the expected ones.
 import ../dashboard
+import ../records
 import ../rules/tally { Verdict }
 import ../rules/team { Score }
 import ./controls { Timeline }
+import ./date_box { DateBox }
 import ./plot_layout { Point, Scale, bottom, dot_radius, height, left, right, top, width }
 import ./words
 
@@ -19,12 +21,12 @@ pub view Plot() {
       <hgroup>
         <h2>"Actual against expected returns"</h2>
         <p role="status">
-          "{words.scope(dashboard.chosen)} · {words.count(dashboard.jobs.size, "job")}"
+          "{words.scope(dashboard.chosen, records.span)} · {words.count(dashboard.jobs.size, "job")}"
         </p>
       </hgroup>
       <button
         class="small"
-        disabled={dashboard.chosen.choices.is_empty()}
+        disabled={dashboard.chosen.is_empty()}
         on.click={dashboard.show_all_jobs()}
       >
         "Show all work"
@@ -44,11 +46,15 @@ pub view Plot() {
     </svg>
     if dashboard.all_jobs.is_empty() {
       <p class="nothing">"No job has had its full callback period yet."</p>
+    } else if dashboard.all_jobs.all(job => dashboard.chosen.is_too_early(job)) {
+      <p class="nothing">"No counted job was done on or after that date."</p>
     } else if @shown.is_empty() {
       <p class="nothing">"No counted job fits these choices."</p>
     }
     <Legend/>
     <Timeline/>
+    // A box that's being typed in would otherwise keep its text when a file opens.
+    <DateBox key={records.openings}/>
   </section>
 }
 

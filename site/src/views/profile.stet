@@ -25,7 +25,9 @@ pub view Profile() {
     <header class="dialog-top">
       <hgroup>
         <h2>{score.plumber.full_name}</h2>
-        <p><VerdictBadge verdict={score.verdict}/>" {words.scope(dashboard.chosen)}"</p>
+        <p>
+          <VerdictBadge verdict={score.verdict}/>" {words.scope(dashboard.chosen, records.span)}"
+        </p>
       </hgroup>
       <button
         class="ghost icon"

@@ -3,18 +3,20 @@ import test_tabs { BrowserTab, open_tab }
 import ../model { Cause, Done }
 import ../opening { choose_file }
 import ../rules/logbook { Logbook }
-import ../rules/visit { Firm, Plumber }
+import ../rules/visit { Day, Firm, Plumber }
 import ../sample/cast
 import ../sample/year
 import ./big_firm
 
-// `choices` has the labels to click. With `is_file`, the big firm's file is open.
+// `choices` has the labels to click. With `is_file`, the big firm's file is open. `from` is
+// the day to count jobs from.
 pub data Scene {
   sample: Int = 1,
   is_file: Bool = false,
   period: Int = 30,
   today: Int = 364,
   choices: List<Text> = [],
+  from: Day? = none,
 }
 
 pub const tour: List<Scene> = [
@@ -39,6 +41,8 @@ pub const tour: List<Scene> = [
   },
   Scene { is_file: true },  // There are more plumbers and parts than a table's usual page holds.
   Scene { is_file: true, period: 60, today: 300, choices: ["Unknown"] },
+  Scene { from: 181 },  // The costly parts go on fewer vans.
+  Scene { is_file: true, period: 14, today: 330, choices: ["Faucets"], from: 100 },
 ]
 
 // It starts from the first year, so that a figure which fails to follow a control is caught.
@@ -47,6 +51,7 @@ pub fn Scene.open(self) -> BrowserTab {
   for _ in 1..@sample { tab.click("Invent another year") }
   tab.click("{@period} days")
   if @is_file { choose_file(tab, big_firm.file()) }
+  if @from is some(day) { tab.type("Count jobs from", "{@logbook().span.date_of(day)}") }
   tab.type("Read the records up to", "{@today}")
   for label in @choices { tab.click(label) }
   tab
@@ -60,10 +65,14 @@ pub fn Scene.firm(self) -> Firm {
   if @is_file { big_firm.firm() } else { cast.firm }
 }
 
-// The model's jobs that fit the choices, and all of those that count.
+// The model's jobs that fit the choices and the date, and all of those that count.
 pub fn Scene.jobs(self) -> (List<Done>, List<Done>) {
   all = model.jobs_among(@logbook().visits, @today, @period)
-  (fitting(@choices, all), all)
+  (fitting(@choices, @recent(all)), all)
+}
+
+pub fn Scene.recent(self, all: [Done]) -> List<Done> {
+  all.filter(job => job.visit.day >= (@from else 0))
 }
 
 pub fn fitting(choices: [Text], all: [Done]) -> List<Done> {

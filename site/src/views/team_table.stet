@@ -2,6 +2,7 @@
 import fields
 import extra/data_table { Query, column }
 import ../dashboard
+import ../records
 import ../rules/tally { Tally, Verdict }
 import ../rules/team { Score }
 import ../rules/visit { Plumber }
@@ -53,7 +54,7 @@ pub view TeamTable() {
   )
 
   <p class="note">
-    "{words.scope(dashboard.chosen)}. A callback goes to whoever did the job, and not to whoever went back."
+    "{words.scope(dashboard.chosen, records.span)}. A callback goes to whoever did the job, and not to whoever went back."
   </p>
   <data_table.Table table={@table} label="Plumbers" cards={false} class="pin-first">
     view cell(line, field) {

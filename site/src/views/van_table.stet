@@ -49,7 +49,7 @@ pub view VanTable() {
   )
 
   <p class="note">
-    "{words.scope(dashboard.chosen)}. Extra callbacks are those beyond what the same kinds of jobs bring with nothing missing. "
+    "{words.scope(dashboard.chosen, records.span)}. Extra callbacks are those beyond what the same kinds of jobs bring with nothing missing. "
     "Under each name is how often that van lacked the part. A costly part should go on any van that lacked it {repeated_shortage} times or more."
     if dashboard.shortages.any(is_loaded_widely) {
       " If none did, it goes on every van that lacked it."

@@ -43,12 +43,20 @@ pub fn ratio(tally: Tally) -> Text {
 }
 
 // Says which jobs are showing.
-pub fn scope(chosen: Filter) -> Text {
-  if chosen.choices.is_empty() {
+pub fn scope(chosen: Filter, span: Span) -> Text {
+  work = if chosen.choices.is_empty() {
     "All work"
   } else {
     chosen.choices.map(choice_in_full).join(" · ")
   }
+
+  if chosen.first_day is some(day) { "{work} · from {any_date(day, span)}" } else { work }
+}
+
+// A date outside the records always shows its year.
+fn any_date(day: Int, span: Span) -> Text {
+  if 0 <= day <= span.last_day { return date(day, span) }
+  locale.date(span.try_date_of(day) else panic("the day was worked out from a date"))
 }
 
 fn choice_in_full(choice: Choice) -> Text {

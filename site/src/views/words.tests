@@ -1,6 +1,7 @@
 import messages
 import time
 import ../rules/visit { Part }
+import ../sample/year
 
 with Intl = messages.English {}
 
@@ -30,7 +31,21 @@ test "names needn't be in ASCII" {
 }
 
 test "an unknown age isn't worded as a date" {
-  expect scope(Filter().choosing(:age(:unknown))) == "Building age unknown"
+  expect scope(Filter().choosing(:age(:unknown)), year.span) == "Building age unknown"
+}
+
+test "the date that's counted from shows its year outside the records, or if they span years" {
+  span = Span { first_date: time.Date { year: 2026, month: 1, day: 5 }, last_day: 10 }
+  expect [-1, 0, 10, 11].map(day => scope(Filter().counting_from(day), span)) == [
+    "All work · from Jan 4, 2026",
+    "All work · from Jan 5",
+    "All work · from Jan 15",
+    "All work · from Jan 16, 2026",
+  ]
+  expect scope(Filter().counting_from(0).choosing(:supply(:stocked)), Span {
+    ..span,
+    last_day: 400,
+  }) == "Nothing missing · from Jan 5, 2026"
 }
 
 test "dates show their year just if the records span calendar years" {
