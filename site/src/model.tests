@@ -101,6 +101,13 @@ fn tone_against(usual: F64, done: [Done]) -> Text {
   if usual.sqrt() > F64(callbacks(done) + 1).sqrt() + 1.0 { "below" } else { "as_expected" }
 }
 
+// Ties are kept by allowing for what rounding took off.
+pub fn is_back_on_track(before: [Done], since: [Done], all: [Done]) -> Bool {
+  is_flagged(before, all)
+    and since.size >= 30
+    and (1_000_000.0 * excess(since, all)).round() < F64(since.size)
+}
+
 pub data Placing { plumber: Plumber, rate: F64, ratio: F64, raw: Int, fair: Int }
 
 pub fn placings(shown: [Done], all: [Done], firm: Firm) -> List<Placing> {

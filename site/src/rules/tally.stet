@@ -90,6 +90,18 @@ pub fn Tally.verdict(self) -> Verdict {
   if is_clearly_more(@expected_millionths, actual + one_callback) { :below } else { :as_expected }
 }
 
+// Whether there were no more callbacks than expected, on enough jobs to say so. Each job's rate was
+// rounded down, by under a millionth, and that mustn't turn a tie into a miss.
+pub fn Tally.is_on_track(self) -> Bool {
+  claim result
+    == (@jobs >= 30 and any lost in 0..@jobs { @callbacks * 1_000_000 <= @expected_millionths + lost })
+
+  // Nobody gets good news on only a few jobs, or beside a flag.
+  claim if result { @verdict() is :as_expected | :below }
+
+  @jobs >= fewest_jobs and @excess_millionths() < @jobs
+}
+
 // √high − √low > 1, for counts in millionths. It's squared another way than in `is_clearly_more`,
 // so that a slip in the algebra can't be in both.
 pub spec fn is_beyond_luck(high: Int, low: Int) -> Bool {

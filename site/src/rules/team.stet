@@ -161,6 +161,25 @@ pub fn praise(all: [Score]) -> Praise {
   Praise { featured, others: others.map(one => one.plumber) }
 }
 
+// Those who needed support on their `earlier` jobs, and are on track in their scores `since`.
+pub fn back_on_track(earlier: [Job], since: [Score], usual: Norms) -> List<Plumber> {
+  claim result
+    == since
+      .filter(one => one.tally.is_on_track() and usual.earns_flag(done_by(one.plumber, earlier)))
+      .map(one => one.plumber)
+
+  // Nobody is said to have had a problem on a few jobs, or for doing as well as expected. So with
+  // no earlier jobs, nobody is named.
+  claim every plumber in result {
+    before = done_by(plumber, earlier)
+    before.size >= 30 and usual.excess(before) > 0
+  }
+
+  since
+    .filter(one => one.tally.is_on_track() and score(one.plumber, earlier, usual).verdict == :above)
+    .map(one => one.plumber)
+}
+
 pub data Share { key job_type: JobType, tally: Tally }
 
 pub spec fn done_by(plumber: Plumber, jobs: [Job]) -> List<Job> {

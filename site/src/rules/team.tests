@@ -32,6 +32,34 @@ test "30 jobs by the others are a yardstick, and 29 aren't" {
   expect (too_few.tally.expected().to_fixed(1), too_few.verdict) == ("8.7", :as_expected)
 }
 
+fn mended(earlier: [Job], since: [Job], others: [Job]) -> List<Plumber> {
+  usual = Norms.of_others(earlier + since + others)
+  back_on_track(earlier, scores(since, usual, cast.firm), usual)
+}
+
+test "being back on track takes a flag before, and 30 jobs with no extra callback since" {
+  (bad, others) = (batch(cast.dean, easy, 40, 12), batch(cast.june, easy, 100, 10))
+  expect mended(bad, batch(cast.dean, easy, 30, 3), others) == [cast.dean]
+  expect mended(bad, batch(cast.dean, easy, 30, 4), others).is_empty()
+  expect mended(bad, batch(cast.dean, easy, each(0, 29), 0), others).is_empty()
+
+  // Neither of these was ever flagged.
+  unflagged = each(batch(cast.dean, easy, 40, 9), batch(cast.dean, easy, 29, 29))
+  expect mended(unflagged, batch(cast.dean, easy, 30, 0), others).is_empty()
+}
+
+test "exactly the expected callbacks are on track, though a third is rounded down" {
+  (bad, others) = (batch(cast.dean, easy, 40, 40), batch(cast.june, easy, 30, 10))
+  expect mended(bad, batch(cast.dean, easy, 30, 10), others) == [cast.dean]
+  expect mended(bad, batch(cast.dean, easy, 31, 11), others).is_empty()
+}
+
+test "those who are back on track are in the roster's order" {
+  earlier = batch(cast.omar, easy, 40, 30) + batch(cast.dean, easy, 40, 20)
+  since = batch(cast.omar, easy, 40, 0) + batch(cast.dean, easy, 40, 2)
+  expect mended(earlier, since, batch(cast.june, easy, 500, 25)) == [cast.dean, cast.omar]
+}
+
 test "a newcomer with a dreadful start is neither flagged nor ranked" {
   jobs = batch(cast.finn, easy, 29, 29) + batch(cast.june, easy, 500, 5)
   expect score_of(cast.finn, jobs).verdict == :too_few

@@ -74,6 +74,40 @@ test "a callback stays with its job, though the return came after the date" {
   expect figures(tab, "Sam Lee") == "Within luck, 40 jobs, 4 against 4.0"
 }
 
+const nobody: List<Text> = [
+  "Nobody stands out",
+  "Of those with enough jobs, nobody has more callbacks than luck would explain.",
+]
+
+fn second_card(tab: BrowserTab) -> List<Text> { tab.texts(css(".support strong, .support p")) }
+
+test "a plumber who needed support before the date, and has done as expected since, is named" {
+  tab = tab_showing(coached())
+  tab.type(box, each("2026-03-02", "2026-01-10"))
+  expect second_card(tab) == nobody + ["Back on track: Sam."]
+}
+
+test "one callback more than expected isn't back on track" {
+  tab = tab_showing(coached(march_returns: 5))
+  tab.type(box, "2026-03-02")
+  expect figures(tab, "Sam Lee") == "Within luck, 40 jobs, 5 against 4.0"
+  expect second_card(tab) == nobody
+}
+
+test "nor is doing no work since the date" {
+  tab = tab_showing(coached())
+  tab.type(box, "2026-03-03")
+  expect second_card(tab) == ["Too few jobs to say", "Nobody is judged on under 30 jobs."]
+}
+
+test "the choices apply to the jobs before the date too" {
+  tab = tab_showing(coached(parts: ["Float switch"]))
+  tab.type(box, "2026-03-02")
+  expect second_card(tab) == nobody + ["Back on track: Sam."]
+  tab.click("Nothing missing")
+  expect second_card(tab) == nobody
+}
+
 test "from the first day or before it, the figures are those of the empty box" {
   tab = tab_showing(coached())
   shown = css(".findings strong, .findings p, .choices, .ranking, .details tbody")

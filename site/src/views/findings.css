@@ -12,6 +12,7 @@ h2 { display: flex; flex: none; white-space: nowrap; align-items: center; gap: 0
 small { flex: 1; overflow: hidden; font-size: 0.75rem; font-weight: 400; text-align: end; text-overflow: ellipsis; white-space: nowrap; color: var(--muted-foreground) }
 strong { margin: 0.25rem 0 0.35rem; font: 700 1.25rem/1.25 var(--font-heading) }
 p { margin: 0; font-size: 0.875rem; line-height: 1.45; color: var(--muted-foreground) }
+p.toned { font-weight: 600; color: var(--verdict) }
 b { font-weight: 600; color: var(--foreground) }
 
 /* The date comes last, so a line that was cut would lose it. */

@@ -67,6 +67,9 @@ view NeedsSupport() {
         <p><b>"{one.plumber.short_name}: "</b>{words.advice(support, most_parts: most_parts)}</p>
       }
     }
+    if not dashboard.back_on_track.is_empty() {
+      <p class="toned tone-below">"Back on track: {words.names(dashboard.back_on_track)}."</p>
+    }
   </section>
 }
 

@@ -136,7 +136,8 @@ test "the cards agree with the model in every scene" {
   (tab, (shown, all)) = (scene.open(), scene.jobs())
   firm = scene.firm()
   expect tab.texts(css(".underrated strong, .underrated p")) == praise_card(shown, all, firm)
-  expect tab.texts(css(".support strong, .support p")) == support_card(shown, all, firm)
+  expect tab.texts(css(".support strong, .support p"))
+    == support_card(shown, all, firm) + scene.good_news(all)
   expect tab.texts(css(".load strong, .load p")) == parts_card(shown, all, firm)
 
   // The first card names just those whom the plot draws as praised.
@@ -158,6 +159,7 @@ test "between them, the scenes show every kind of finding" {
       (
         praise_card(shown, all, firm)
           + support_card(shown, all, firm)
+          + scene.good_news(all)
           + parts_card(shown, all, firm)
       ).join(" ")
     )
@@ -166,7 +168,7 @@ test "between them, the scenes show every kind of finding" {
   kinds = [
     "rises from", "Also better", "Clearly fewer", "Nobody stands out", "Too few jobs", "Restock",
     "Check the van", "Pair with", "Offer training", "Go through", "Missing parts cost",
-    "No clear case", "Still to restock",
+    "No clear case", "Still to restock", "Back on track",
   ]
   for kind in kinds { expect text.contains(kind) }
 }

@@ -41,7 +41,8 @@ pub const tour: List<Scene> = [
   },
   Scene { is_file: true },  // There are more plumbers and parts than a table's usual page holds.
   Scene { is_file: true, period: 60, today: 300, choices: ["Unknown"] },
-  Scene { from: 181 },  // The costly parts go on fewer vans.
+  Scene { choices: ["1940–1969"], from: 270 },  // Dean is back on track.
+  Scene { sample: 5, from: 270 },  // Ines is back on track, while Finn needs support.
   Scene { is_file: true, period: 14, today: 330, choices: ["Faucets"], from: 100 },
 ]
 
@@ -73,6 +74,17 @@ pub fn Scene.jobs(self) -> (List<Done>, List<Done>) {
 
 pub fn Scene.recent(self, all: [Done]) -> List<Done> {
   all.filter(job => job.visit.day >= (@from else 0))
+}
+
+// The second card's last line, if it has one.
+pub fn Scene.good_news(self, all: [Done]) -> List<Text> {
+  from = @from else return []
+  mended = @firm().plumbers.filter(plumber => {
+    own = model.by_plumber(plumber, fitting(@choices, all))
+    model.is_back_on_track(own.filter(job => job.visit.day < from), @recent(own), all)
+  })
+
+  if mended.is_empty() { [] } else { ["Back on track: {names(mended)}."] }
 }
 
 pub fn fitting(choices: [Text], all: [Done]) -> List<Done> {
