@@ -1,8 +1,8 @@
 // Narrows the jobs down to one job type, building age or missing part, or to one of each, and to
 // those from a day on.
 import ./ledger { Job }
-import ./norms { Record }
-import ./visit { BuildingAge, JobType, Part }
+import ./norms { Norms, Record }
+import ./visit { BuildingAge, JobType, Part, Plumber }
 
 part proofs/filter
 
@@ -119,6 +119,19 @@ pub fn Filter.earlier(self, jobs: [Job]) -> List<Job> {
     == jobs.filter(job => @describes(job) and @first_day is some(first) and job.day < first)
 
   jobs.filter(job => @is_too_early(job) and @fits(job))
+}
+
+// Whatever is chosen, a plumber's jobs, callbacks and expected callbacks before a day and from it
+// on add up to those with no day set.
+pub proof fn a_day_splits_the_totals(filter: Filter, plumber: Plumber, jobs: [Job], usual: Norms) {
+  spec before = filter.earlier(jobs).filter(job => job.plumber == plumber)
+  spec since = filter.apply(jobs).filter(job => job.plumber == plumber)
+  spec whole = filter.counting_from(none).apply(jobs).filter(job => job.plumber == plumber)
+  claim before.size + since.size == whole.size
+  claim norms.actual(before) + norms.actual(since) == norms.actual(whole)
+  claim usual.expected(before) + usual.expected(since) == usual.expected(whole)
+
+  if jobs.size > 0 { a_day_splits_the_totals(filter, plumber, jobs[..jobs.size - 1], usual) }
 }
 
 fn Filter.fits(self, job: Job) -> Bool { @choices.all(choice => choice.fits(job)) }

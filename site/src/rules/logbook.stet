@@ -10,7 +10,11 @@ pub data Span { first_date: time.Date, last_day: Day }
 pub fn Span.try_date_of(self, day: Int) -> time.Date? { @first_date.plus_days(day) }
 
 // It's negative for a date before the records.
-pub fn Span.day_of(self, date: time.Date) -> Int { time.days_between(@first_date, date) }
+pub fn Span.day_of(self, date: time.Date) -> Int {
+  claim @try_date_of(result) == date
+
+  time.days_between(@first_date, date)
+}
 
 pub fn Span.date_of(self, day: Day) -> time.Date {
   @try_date_of(day) else panic("every day of the records has a date")

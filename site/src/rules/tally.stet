@@ -94,7 +94,8 @@ pub fn Tally.verdict(self) -> Verdict {
 // rounded down, by under a millionth, and that mustn't turn a tie into a miss.
 pub fn Tally.is_on_track(self) -> Bool {
   claim result
-    == (@jobs >= 30 and any lost in 0..@jobs { @callbacks * 1_000_000 <= @expected_millionths + lost })
+    == (@jobs >= 30
+      and any lost in 0..@jobs { @callbacks * 1_000_000 <= @expected_millionths + lost })
 
   // Nobody gets good news on only a few jobs, or beside a flag.
   claim if result { @verdict() is :as_expected | :below }

@@ -42,7 +42,7 @@ pub const tour: List<Scene> = [
   Scene { is_file: true },  // There are more plumbers and parts than a table's usual page holds.
   Scene { is_file: true, period: 60, today: 300, choices: ["Unknown"] },
   Scene { choices: ["1940–1969"], from: 270 },  // Dean is back on track.
-  Scene { sample: 5, from: 270 },  // Ines is back on track, while Finn needs support.
+  Scene { sample: 5, from: 270 },               // Ines is back on track, while Finn needs support.
   Scene { is_file: true, period: 14, today: 330, choices: ["Faucets"], from: 100 },
 ]
 
@@ -52,7 +52,10 @@ pub fn Scene.open(self) -> BrowserTab {
   for _ in 1..@sample { tab.click("Invent another year") }
   tab.click("{@period} days")
   if @is_file { choose_file(tab, big_firm.file()) }
-  if @from is some(day) { tab.type("Count jobs from", "{@logbook().span.date_of(day)}") }
+  if @from is some(day) {
+    tab.type("Count jobs from", "{@logbook().span.date_of(day)}")
+  }
+
   tab.type("Read the records up to", "{@today}")
   for label in @choices { tab.click(label) }
   tab
