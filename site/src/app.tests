@@ -57,6 +57,8 @@ test "a file at every limit is all there, and fits a phone even with long names"
     expect name.x + name.width < pipe.x or name.x > pipe.x + pipe.width
   }
 
+  tab.type("Count jobs from", "2023-07-01")
+  expect tab.is_visible("All work · from Jul 1, 2023 · 24,012 jobs")
   tab.click("Ana {long}")
   expect not tab.overflows_horizontally(css(".profile"))
 }

@@ -131,7 +131,9 @@ pub proof fn a_day_splits_the_totals(filter: Filter, plumber: Plumber, jobs: [Jo
   claim norms.actual(before) + norms.actual(since) == norms.actual(whole)
   claim usual.expected(before) + usual.expected(since) == usual.expected(whole)
 
-  if jobs.size > 0 { a_day_splits_the_totals(filter, plumber, jobs[..jobs.size - 1], usual) }
+  if jobs.size > 0 {
+    a_day_splits_the_totals(filter, plumber, jobs[..jobs.size - 1], usual)
+  }
 }
 
 fn Filter.fits(self, job: Job) -> Bool { @choices.all(choice => choice.fits(job)) }
