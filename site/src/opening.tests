@@ -1,6 +1,6 @@
 import test_tabs { BrowserTab, css, open_tab, role, wait }
 import time
-import ./file/examples { calls, coached, file_of, headings }
+import ./file/examples { calls, coached, file_of, headings, january, work }
 
 with test_tabs
 
@@ -161,6 +161,22 @@ test "an age may be written as unknown, or with a hyphen, but has to be one of t
     "It has 1 problem.",
     "Row 5, Building age: write a four-digit year, “Before 1940”, “1940–1969”, “1970–1999”, “Since 2000” or “Unknown”, or leave it empty.",
   ]
+}
+
+test "the ways of writing that nothing was missing aren't parts" {
+  tab = tab_showing(january())
+  before = figures(tab)
+  ways: List<Text> = ["N/A", "n/a", "no", "-", "NOTHING MISSING"]
+  choose_file(tab, january(parts: ways))
+  expect tab.texts(css(".support p")) == ["Sam: Pair with Ana on pumps."]
+  expect choices(tab, "Missing part") == ["Nothing missing"] and figures(tab) == before
+
+  again = work("Sam Lee", "Pumps", "2026-01", 5, 1, 0, parts: ["none"])
+  choose_file(tab, january(parts: ways, more: again))
+  expect tab.is_visible("Read 109 rows: 108 visits, 1 repeated, 0 booked ahead.")
+
+  choose_file(tab, january(parts: ways + ["No. 4 washer"]))
+  expect choices(tab, "Missing part") == ["No. 4 washer", "Nothing missing"]
 }
 
 test "of many problems, the first ten are listed" {

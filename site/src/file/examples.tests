@@ -19,23 +19,43 @@ pub const calls = """
   Sam Lee,2026-06-01,7 Ash Rd,Toilet,Toilets,2000,,Yes,108
   """
 
-// Sam has a bad January and, by default, a good March. His January jobs lack `parts` in turn.
-pub fn coached(march_returns: Int = 4, parts: [Text] = [""]) -> Text {
+// Sam has a bad January and Ana a good one, and their jobs lack `parts` in turn. `more` rows follow.
+pub fn january(parts: [Text] = [""], more: [Text] = []) -> Text {
   file_of(
-    pumps("Sam Lee", "2026-01", 5, 40, 12, parts)
-      + pumps("Ana Diaz", "2026-01", 5, 50, 5, [""])
-      + pumps("Sam Lee", "2026-03", 2, 40, march_returns, [""])
-      + pumps("Ana Diaz", "2026-03", 2, 50, 5, [""])
-      + ["2026-06-30,1 Last Lane,Sump pump,Recalls,Kit Young,1950,,"]
+    work("Sam Lee", "Pumps", "2026-01", 5, 40, 12, parts: parts)
+      + work("Ana Diaz", "Pumps", "2026-01", 5, 50, 5, parts: parts)
+      + more
+      + [last_job]
   )
 }
 
+// Sam has a bad January and, by default, a good March. His January jobs lack `parts` in turn.
+pub fn coached(march_returns: Int = 4, parts: [Text] = [""]) -> Text {
+  file_of(
+    work("Sam Lee", "Pumps", "2026-01", 5, 40, 12, parts: parts)
+      + work("Ana Diaz", "Pumps", "2026-01", 5, 50, 5)
+      + work("Sam Lee", "Pumps", "2026-03", 2, 40, march_returns)
+      + work("Ana Diaz", "Pumps", "2026-03", 2, 50, 5)
+      + [last_job]
+  )
+}
+
+const last_job = "2026-06-30,1 Last Lane,Sump pump,Recalls,Kit Young,1950,,"
+
 // Kit goes back to the first `returns` of these jobs, ten days later.
-fn pumps(name: Str, month: Str, day: Int, jobs: Int, returns: Int, parts: [Text]) -> List<Text> {
-  site = "{name.cut(' ').0} St {month},Sump pump"
+pub fn work(
+  name: Str,
+  job_type: Str,
+  month: Str,
+  day: Int,
+  jobs: Int,
+  returns: Int,
+  parts: [Text] = [""],
+) -> List<Text> {
+  site = "{name.cut(' ').0} {job_type} St {month},Sump pump"
   List.filled_by(
     jobs,
-    at => "{month}-{day.zero_pad(2)},{at} {site},Pumps,{name},1950,{parts[at % parts.size]},",
+    at => "{month}-{day.zero_pad(2)},{at} {site},{job_type},{name},1950,{parts[at % parts.size]},",
   ) + List.filled_by(returns, at => "{month}-{day + 10},{at} {site},Recalls,Kit Young,1950,,")
 }
 
