@@ -1,5 +1,6 @@
 import random { Rng }
 import unicode
+import ../rules/filter { Supply }
 import ../rules/ledger { Ledger }
 import ../rules/visit { known_ages }
 import ./examples { calls, file_of, headings, largest }
@@ -105,6 +106,14 @@ test "one more of anything is refused" {
 // With so few of each, rows often repeat or share a day.
 data Facts { day: Int, names: List<Text>, age: Int, part: Text, is_planned: Bool }
 
+// Most of these only look like a way of saying that no part was missing.
+const parts: List<Text> = ["wax ring", "no. 4 washer", "nozzle", "na", "--", "nothing", "none left"]
+
+// Whatever the page calls it is among them, since a dispatcher will copy that.
+const ways_to_say_no_part: List<Text> = ["", "none", "N/A", "no", "-", Supply.stocked.label()]
+
+fn one_of(options: [Text], edit rng: Rng) -> Text { options[rng.below(options.size)] }
+
 fn draw_facts(edit rng: Rng) -> Facts {
   options: List<List<Text>> = [
     ["4 elm st", "4 elm street"],
@@ -114,9 +123,9 @@ fn draw_facts(edit rng: Rng) -> Facts {
   ]
   Facts {
     day: rng.below(4),
-    names: options.map(names => names[rng.below(names.size)]),
+    names: options.map(names => one_of(names, edit rng)),
     age: rng.below(2),
-    part: if rng.chance(0.2) { "wax ring" } else { "" },
+    part: if rng.chance(0.2) { one_of(parts, edit rng) } else { "" },
     is_planned: rng.chance(0.3),
   }
 }
@@ -126,7 +135,7 @@ fn scrawl(facts: Facts, edit rng: Rng) -> Text {
   way = rng.below(2)
   cells = ["2026-03-0{facts.day + 1}"] + facts.names + [
     if facts.age == 0 { "" } else if way == 0 { "{1900 + rng.below(40)}" } else { "before 1940" },
-    if facts.part == "" and way == 0 { "none" } else { facts.part },
+    if facts.part == "" { one_of(ways_to_say_no_part, edit rng) } else { facts.part },
     if facts.is_planned { "yes" } else if way == 0 { "no" } else { "" },
   ]
   cells
@@ -179,7 +188,7 @@ fn essence(text: Str) -> Text {
   unicode.lower("{counts(text)} {lists} {span} {books.visits} {books.returns} {books.jobs()}")
 }
 
-test "capitals, extra spaces and the order of the days change nothing" (seed: u32) {
+test "neither how rows are written nor the order of the days changes anything" (seed: u32) {
   var rng = random.new(seed)
   all = [Facts { ..draw_facts(edit rng), is_planned: false }]
     + List.filled_by(rng.below(40), _ => draw_facts(edit rng))
