@@ -39,6 +39,10 @@ fn read_planned(cell: Str) -> Bool? {
   }
 }
 
+fn read_missing(cell: Str) -> Text {
+  if key_of(cell) is "none" | "nothing missing" | "n/a" | "no" | "-" { "" } else { "{cell}" }
+}
+
 fn read_name(cell: Str) -> Text? {
   if cell.is_empty() { none } else { "{cell}" }
 }
@@ -52,7 +56,7 @@ pub fn entry_of(row: Row) -> Entry? {
     job_type: try read_name(row.cell(:job_type)),
     plumber: try read_name(row.cell(:plumber)),
     age: try read_age(row.cell(:age)),
-    missing: if key_of(row.cell(:missing)) == "none" { "" } else { row.cell(:missing) },
+    missing: read_missing(row.cell(:missing)),
     is_planned: try read_planned(row.cell(:planned)),
   }
 }

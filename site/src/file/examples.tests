@@ -19,7 +19,8 @@ pub const calls = """
   Sam Lee,2026-06-01,7 Ash Rd,Toilet,Toilets,2000,,Yes,108
   """
 
-// Sam has a bad January and Ana a good one, and their jobs lack `parts` in turn. `more` rows follow.
+// Sam has a bad January and Ana a good one, and their jobs lack `parts` in turn. `more` rows
+// follow.
 pub fn january(parts: [Text] = [""], more: [Text] = []) -> Text {
   file_of(
     work("Sam Lee", "Pumps", "2026-01", 5, 40, 12, parts: parts)

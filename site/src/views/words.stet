@@ -144,6 +144,6 @@ pub table wanted(column: Column) -> Str {
   :job_type => "the type of job, such as Faucets"
   :plumber  => "the plumber’s name"
   :age      => "a four-digit year, “Before 1940”, “1940–1969”, “1970–1999”, “Since 2000” or “Unknown”, or leave it empty"
-  :missing  => "the name of one part that the van lacked, or “none”, or leave it empty"
+  :missing  => "the name of one part that the van lacked, or else “none”, “Nothing missing”, “N/A”, “no” or “-”, or leave it empty"
   :planned  => "“yes” or “no”, or leave it empty for no"
 }
