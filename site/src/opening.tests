@@ -179,6 +179,32 @@ test "the ways of writing that nothing was missing aren't parts" {
   expect choices(tab, "Missing part") == ["No. 4 washer", "Nothing missing"]
 }
 
+const shifted = """
+  Date,Address,Fixture,Job type,Plumber,Building age,Missing part,Planned,
+  2026-01-05,4 Elm St,Toilet,Toilets,Sam Lee,1950,,no,
+  2026-01-08,4 Elm St,Toilet,Toilets,Sam Lee,1950,,,yes
+  2026-06-30,9 Oak St,Toilet,Toilets,Ana Diaz,1950,,no,
+  """
+
+test "commas at the end of the heading row don't let a shifted row in" {
+  tab = tab_showing(calls)
+  before = figures(tab)
+  choose_file(tab, shifted.replace("Planned,", each("Planned,", "Planned,,,")))
+  expect refusal_of(tab) == [
+    "It has 1 problem.",
+    "Row 3, past the last column: leave it empty. A cell that has a comma in it needs quotes.",
+  ]
+  expect figures(tab) == before
+}
+
+test "with that row mended the file opens, and a column with no heading is ignored between others" {
+  mended = shifted.replace("1950,,,yes", "1950,,yes,")
+  with_gap = mended.replace("Date,", "Date,,").replace(",4 Elm", ",yes,4 Elm").replace(",9", ",x,9")
+  tab = tab_showing(each(mended, with_gap))
+  expect tab.is_visible("Read 3 rows: 3 visits, 0 repeated, 0 booked ahead.")
+  expect table_rows(tab, 7)[1] == ["Sam Lee", "Too few jobs", "1", "0.0%", "0", "0.0", "0.0"]
+}
+
 test "of many problems, the first ten are listed" {
   tab = tab_showing(file_of(["2026-01-05,a,b,c,d,,,,x"] + List.filled(600, "x,,b,c,d")))
   listed = refusal_of(tab)
