@@ -4,6 +4,8 @@ import ../rules/filter { Supply }
 import ../rules/ledger { Ledger }
 import ../rules/visit { known_ages }
 import ./examples { calls, file_of, headings, largest }
+import ./refusal { Problem }
+import ./sheet { Column }
 
 fn counts(text: Str) -> (Int, Int, Int, Int) {
   Intake { logbook, rows, repeated, booked_ahead } = read(text)
@@ -63,6 +65,35 @@ test "the records may begin with a planned visit, but end with the last unplanne
 test "a file needs an unplanned visit" {
   expect read(headings) fails Refusal.no_visits
   expect read(file_of(["2026-01-05,a,b,c,d,,,yes"])) fails Refusal.only_planned
+}
+
+test "a file opens just if no row has text past the last heading that has a name" (seed: u32) {
+  var rng = random.new(seed)
+  more_headings = List.filled_by(rng.below(5), _ => one_of(["", " ", `""`, "Notes"], edit rng))
+  var lines = List<Text>(), problems = List<Problem>()
+  for row in 2..=4 {
+    rest = List.filled_by(rng.below(6), _ => one_of(["", "", "", " ", `""`, "x"], edit rng))
+    is_blank = row > 2 and rng.chance(0.3)
+    visit = if is_blank { ",,,,,,," } else { "2026-01-05,a,b,c,d,,," }
+    lines.push(([visit] + rest).join(","))
+    if rest.find_last_where(cell => cell == "x") is some(last)
+        and not more_headings[min(last, more_headings.size)..].has("Notes") {
+      // Stray text makes a row of blank cells count, so each that it needs is a problem too.
+      if is_blank {
+        problems.append(Column.all[..5].map(column => Problem { row, column }))
+      }
+
+      problems.push(Problem { row, column: none })
+    }
+  }
+
+  text = "{headings},{more_headings.join(",")}\n{lines.join("\n")}"
+  _ = read(text) catch refusal {
+    expect refusal == :problems(problems)
+    return
+  }
+
+  expect problems.is_empty()
 }
 
 test "names are in alphabetical order, whatever their capitals, accents or rows" {

@@ -79,6 +79,15 @@ fn Layout.row(self, number: Size, cells: [Text]) -> Row {
   }
 }
 
+// A row spills just if it has text with no named heading above it or anywhere to its right.
+pub proof fn stray_text_always_spills(headings: [Text], number: Size, cells: [Text]) {
+  claim if layout_of(headings) returns layout and layout.row(number, cells) returns row {
+    row.spills == any at, cell in cells {
+      tidy(cell) != "" and every later in at..headings.size { tidy(headings[later]) == "" }
+    }
+  }
+}
+
 // Takes off the ' that a download puts before what a spreadsheet would run or change.
 fn plain(cell: Str) -> Text {
   tidied = tidy(cell)
