@@ -15,7 +15,7 @@ pub table Column | heading: Str {
 }
 
 // `cells` are tidy, and in the order of `Column`. A row `spills` if it has text past the last
-// heading.
+// heading that has a name.
 pub data Row { number: Size, cells: List<Text>, spills: Bool } where cells.size == 8
 
 pub fn Row.cell(self, column: Column) -> Str { @cells[Int(column)] }
@@ -56,7 +56,8 @@ fn separator_of(text: Str) -> csv.Separator {
 
 fn are_blank(cells: [Text]) -> Bool { cells.all(cell => tidy(cell).is_empty()) }
 
-// `positions` has where each `Column` is, among `width` headings.
+// `positions` has where each `Column` is, among `width` headings. The last of those has a name,
+// since a spreadsheet pads the heading row to the widest one, even if that's shifted.
 type Layout { positions: List<Int>, width: Size }
 
 fn layout_of(headings: [Text]) -> Layout {
@@ -67,7 +68,9 @@ fn layout_of(headings: [Text]) -> Layout {
   lacking = Column.all.filter(column => not keys.has(key_of(column.heading)))
   doubled = Column.all.filter(column => keys.count(key => key == key_of(column.heading)) > 1)
   if lacking.size + doubled.size > 0 { fail Refusal.wrong_headings(lacking, doubled) }
-  Layout { positions, width: headings.size }
+  last = headings.find_last_where(heading => not tidy(heading).is_empty())
+    else panic("the columns that were found have names")
+  Layout { positions, width: last + 1 }
 }
 
 // A spreadsheet may leave the empty cells off the end of a row.
