@@ -274,6 +274,34 @@ test "a plumber who is written surname first is called by it, unless it's shared
   expect tab.is_visible("Not ranked, with under 30 jobs: Lee, Kit.")
 }
 
+test "a return is linked though its address is in Turkish capitals" {
+  street = "Sam Pumps St 2026-01"
+  tab = tab_showing(
+    january()
+      .replace("{street},Sump pump,Pumps", "Işık Sokak,Sump pump,Pumps")
+      .replace(street, "IŞIK SOKAK")
+  )
+  expect tab.texts(css(".support p")) == ["Sam: Pair with Ana on pumps."]
+  expect table_rows(tab, 7)[2] == ["Sam Lee", "Needs support", "40", "30.0%", "12", "4.0", "+8.0"]
+}
+
+// Each plumber's name, jobs and callbacks, when `second` goes back to a job of `first`.
+fn after_return(first: Str, second: Str) -> List<Text> {
+  tab = tab_showing(file_of([
+    "2026-01-05,a,b,c,{first}",
+    "2026-01-08,a,b,c,{second}",
+    "2026-06-30,z,b,c,{first}",
+  ]))
+  table_rows(tab, 7).map(cells => "{cells[0]}: {cells[2]}, {cells[4]}")
+}
+
+test "i, I, ı and İ are one letter in a plumber's name, but other accents tell names apart" {
+  expect after_return("Ali Yılmaz", "ALI YILMAZ") == ["Ali Yılmaz: 2, 1"]
+  expect after_return("Ali Demir", "ALİ DEMİR") == ["Ali Demir: 2, 1"]
+  expect after_return("José", "Jose") == ["Jose: 1, 0", "José: 1, 1"]
+  expect after_return("Νίκος", "ΝΙΚΟΣ").sorted() == ["Νίκος: 1, 1", "ΝΙΚΟΣ: 1, 0"]
+}
+
 test "a part that fifteen vans lacked twice each goes on all of them" {
   crew = "Al Bo Cy Di Ed Flo Gus Hal Ida Jo Kit Lou Max Nia Oz".words().list()
   tab = tab_showing(
