@@ -170,13 +170,16 @@ fn scrawl(facts: Facts, edit rng: Rng) -> Text {
     if facts.is_planned { "yes" } else if way == 0 { "no" } else { "" },
   ]
   cells
-    .map(cell => match rng.below(3) {
+    .map(cell => match rng.below(4) {
       0 => cell
       1 => unicode.upper(cell)
+      2 => unicode.upper(cell.replace("i", "İ"))
       else => " {cell.replace(" ", " \u{a0}")}  "
     })
     .join(",")
 }
+
+fn uncapitalized(text: Str) -> Text { unicode.lower(text.replace("İ", "i")) }
 
 test "however rows are written, each is one visit, a repeat or booked ahead" (seed: u32) {
   var rng = random.new(seed)
@@ -204,9 +207,9 @@ test "however rows are written, each is one visit, a repeat or booked ahead" (se
       visit.site.fixture,
       visit.kind.job_type.label,
       visit.plumber.full_name,
-    ].map(name => unicode.lower(name)),
+    ].map(name => uncapitalized(name)),
     age: Int(visit.kind.age == :prewar),
-    part: unicode.lower(visit.missing?.label else ""),
+    part: uncapitalized(visit.missing?.label else ""),
     is_planned: visit.is_planned,
   })
 }
@@ -216,7 +219,7 @@ fn essence(text: Str) -> Text {
   Logbook { firm, span, visits } = read(text).logbook
   books = Ledger(visits, span.last_day, 1)
   lists = "{firm.plumbers} {firm.job_types} {firm.ages} {firm.parts}"
-  unicode.lower("{counts(text)} {lists} {span} {books.visits} {books.returns} {books.jobs()}")
+  uncapitalized("{counts(text)} {lists} {span} {books.visits} {books.returns} {books.jobs()}")
 }
 
 test "neither how rows are written nor the order of the days changes anything" (seed: u32) {
