@@ -282,7 +282,7 @@ test "a return is linked though its address is in Turkish capitals" {
       .replace(street, "IŞIK SOKAK")
   )
   expect tab.texts(css(".support p")) == ["Sam: Pair with Ana on pumps."]
-  expect table_rows(tab, 7)[2] == ["Sam Lee", "Needs support", "40", "30.0%", "12", "4.0", "+8.0"]
+  expect table_rows(tab, 7)[0] == ["Sam Lee", "Needs support", "40", "30.0%", "12", "4.0", "+8.0"]
 }
 
 // Each plumber's name, jobs and callbacks, when `second` goes back to a job of `first`.
@@ -298,8 +298,8 @@ fn after_return(first: Str, second: Str) -> List<Text> {
 test "i, I, ı and İ are one letter in a plumber's name, but other accents tell names apart" {
   expect after_return("Ali Yılmaz", "ALI YILMAZ") == ["Ali Yılmaz: 2, 1"]
   expect after_return("Ali Demir", "ALİ DEMİR") == ["Ali Demir: 2, 1"]
-  expect after_return("José", "Jose") == ["Jose: 1, 0", "José: 1, 1"]
-  expect after_return("Νίκος", "ΝΙΚΟΣ").sorted() == ["Νίκος: 1, 1", "ΝΙΚΟΣ: 1, 0"]
+  expect after_return("José", "Jose") == ["José: 1, 1", "Jose: 1, 0"]
+  expect after_return("Νίκος", "ΝΙΚΟΣ") == ["Νίκος: 1, 1", "ΝΙΚΟΣ: 1, 0"]
 }
 
 test "a part that fifteen vans lacked twice each goes on all of them" {

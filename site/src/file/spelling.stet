@@ -5,7 +5,28 @@ import unicode
 pub fn tidy(text: Str) -> Text { unicode.words(text).map(word => "{word}").join(" ") }
 
 // Two tidy texts mean the same just if their keys are equal.
-pub fn key_of(text: Str) -> Text { unicode.name_key(text) }
+pub fn key_of(text: Str) -> Text {
+  key = unicode.name_key(text)
+  if key.contains("ı") or key.contains("{dot_above}") {
+    unicode.name_key(with_one_i(key))
+  } else {
+    key
+  }
+}
+
+const dot_above: Char = '\u{307}'
+
+// Turkish pairs i with İ and ı with I, and a file doesn't give its language, so all four are one
+// letter. In a key, İ is an i with a dot among the accents that follow it.
+fn with_one_i(key: Str) -> Text {
+  var plain = "", is_on_i = false
+  for c in unicode.nfd(key).replace("ı", "i").chars {
+    if unicode.mark_category(c) is none { is_on_i = c == 'i' }
+    if not (is_on_i and c == dot_above) { plain.push_char(c) }
+  }
+
+  plain
+}
 
 // Gives each name as it's first written.
 pub fn first_spellings(names: [Text]) -> List<Text> {
