@@ -1,5 +1,5 @@
 import test_tabs { BrowserTab, css, open_tab, role, wait }
-import ../file/examples { coached }
+import ../file/examples { coached, january, work }
 import ../opening { choose_file, tab_showing, table_rows }
 
 with test_tabs
@@ -98,6 +98,25 @@ test "nor is doing no work since the date" {
   tab = tab_showing(coached())
   tab.type(box, "2026-03-03")
   expect second_card(tab) == ["Too few jobs to say", "Nobody is judged on under 30 jobs."]
+}
+
+fn in_march(job_type: Str, jobs: Int, returns: Int) -> List<Text> {
+  work("Sam Lee", job_type, "2026-03", 5, jobs, returns)
+}
+
+test "being back on track has to show on 30 jobs of kinds that the others do too" {
+  boilers = work("Sam Lee", "Boilers", "2026-01", 5, 40, 8) + in_march("Boilers", 40, 0)
+  (more, callbacks, is_named) = each(
+    (in_march("Boilers", 40, 40), "40 jobs, 40 against 40.0", false),
+    (in_march("Boilers", 40, 4) + in_march("Pumps", 30, 3), "70 jobs, 7 against 7.0", true),
+    (in_march("Boilers", 40, 4) + in_march("Pumps", 29, 0), "69 jobs, 4 against 6.9", false),
+    (boilers + in_march("Pumps", 30, 3), "70 jobs, 3 against 7.0", true),
+    (boilers + in_march("Pumps", 30, 4), "70 jobs, 4 against 7.0", false),
+  )
+  tab = tab_showing(january(more: more))
+  tab.type(box, "2026-03-01")
+  expect figures(tab, "Sam Lee") == "Within luck, {callbacks}"
+  expect second_card(tab) == if is_named { nobody + ["Back on track: Sam."] } else { nobody }
 }
 
 test "the choices apply to the jobs before the date too" {
