@@ -180,6 +180,28 @@ pub fn back_on_track(earlier: [Job], since: [Score], usual: Norms) -> List<Plumb
     .map(one => one.plumber)
 }
 
+// Good news never rests on a plumber's being compared with themselves. `all` has every job that
+// counts.
+pub proof fn good_news_is_measured_against_others(
+  earlier: [Job],
+  since: [Job],
+  all: [Job],
+  firm: Firm,
+) {
+  claim if Norms.of_others(all) returns usual
+      and scores(since, usual, firm) returns found
+      and back_on_track(earlier, found, usual) returns named {
+    every plumber in named {
+      shared = done_by(plumber, since).filter(job => is_shared_work(job, all))
+      shared.size >= 30 and usual.excess(shared) < shared.size
+    }
+  }
+}
+
+pub spec fn is_shared_work(job: Job, all: [Job]) -> Bool {
+  norms.not_by(job.plumber, all).count(other => other.kind == job.kind) >= 30
+}
+
 pub data Share { key job_type: JobType, tally: Tally }
 
 pub spec fn done_by(plumber: Plumber, jobs: [Job]) -> List<Job> {
