@@ -24,7 +24,7 @@ pub live usual = Norms.of_others(@all_jobs)
 
 pub live scores = team.scores(@jobs, @usual, records.firm)
 pub live standings = team.standings(@scores)
-pub live back_on_track = team.back_on_track(@chosen.earlier(@all_jobs), @scores, @usual)
+pub live back_on_track = team.back_on_track(@chosen.earlier(@all_jobs), @jobs, @usual, records.firm)
 pub live shortages = vans.shortages(@jobs, @all_jobs, records.firm)
 pub live opened_score: Score? = @scores.first_where(one => @opened == one.plumber)
 

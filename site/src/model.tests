@@ -101,11 +101,21 @@ fn tone_against(usual: F64, done: [Done]) -> Text {
   if usual.sqrt() > F64(callbacks(done) + 1).sqrt() + 1.0 { "below" } else { "as_expected" }
 }
 
-// Ties are kept by allowing for what rounding took off.
 pub fn is_back_on_track(before: [Done], since: [Done], all: [Done]) -> Bool {
-  is_flagged(before, all)
-    and since.size >= 30
-    and (1_000_000.0 * excess(since, all)).round() < F64(since.size)
+  is_flagged(before, all) and went_well(since, all) and went_well(comparable(since, all), all)
+}
+
+// Ties are kept by allowing for what rounding took off.
+fn went_well(done: [Done], all: [Done]) -> Bool {
+  done.size >= 30 and (1_000_000.0 * excess(done, all)).round() < F64(done.size)
+}
+
+// The jobs of kinds of which the other plumbers did at least 30.
+fn comparable(done: [Done], all: [Done]) -> List<Done> {
+  done.filter(job => {
+    Visit { kind, plumber, .. } = job.visit
+    all.count(other => other.visit.kind == kind and other.visit.plumber != plumber) >= 30
+  })
 }
 
 pub data Placing { plumber: Plumber, rate: F64, ratio: F64, raw: Int, fair: Int }

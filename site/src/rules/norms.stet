@@ -57,6 +57,7 @@ pub fn Norms.of_others(jobs: [Job]) -> Norms {
     others = not_by(job.plumber, jobs)
     are_enough = others.count(other => other.kind == job.kind) >= 30
     is_record_of(result.yardstick(job), if are_enough { others } else { jobs }, job.kind)
+      and result.is_comparable(job) == are_enough
   }
 
   var set_aside = Map<(Plumber, Kind), Record>()
@@ -88,11 +89,21 @@ pub spec fn is_record_of(record: Record, jobs: [Job], kind: Kind) -> Bool {
     and record.callbacks == jobs.count(job => job.kind == kind and job.is_called_back)
 }
 
+// Whether the others did enough jobs of this one's kind to be its yardstick.
+pub fn Norms.is_comparable(self, job: Job) -> Bool {
+  are_enough_left(@record(job.kind), @own_record(job))
+}
+
+fn Norms.own_record(self, job: Job) -> Record {
+  @set_aside.get((job.plumber, job.kind)) else Record {}
+}
+
+fn are_enough_left(team: Record, own: Record) -> Bool { team.jobs - own.jobs >= fewest_by_others }
+
 // The record that this job is measured against.
 pub fn Norms.yardstick(self, job: Job) -> Record {
-  team = @record(job.kind)
-  own = @set_aside.get((job.plumber, job.kind)) else Record {}
-  if team.jobs - own.jobs < fewest_by_others { return team }
+  (team, own) = (@record(job.kind), @own_record(job))
+  if not are_enough_left(team, own) { return team }
   Record { jobs: team.jobs - own.jobs, callbacks: team.callbacks - own.callbacks }
 }
 
@@ -158,6 +169,10 @@ pub spec fn Norms.excess(self, jobs: [Job]) -> Int { actual(jobs) - @expected(jo
 
 pub spec fn Norms.earns_flag(self, jobs: [Job]) -> Bool {
   jobs.size >= 30 and is_beyond_luck(actual(jobs), @expected(jobs) + jobs.size)
+}
+
+pub spec fn Norms.are_on_track(self, jobs: [Job]) -> Bool {
+  jobs.size >= 30 and @excess(jobs) < jobs.size
 }
 
 pub spec fn Norms.is_tally_of(self, given: Tally, jobs: [Job]) -> Bool {

@@ -161,12 +161,11 @@ pub fn praise(all: [Score]) -> Praise {
   Praise { featured, others: others.map(one => one.plumber) }
 }
 
-// Those who needed support on their `earlier` jobs, and are on track in their scores `since`.
-pub fn back_on_track(earlier: [Job], since: [Score], usual: Norms) -> List<Plumber> {
-  claim result
-    == since
-      .filter(one => one.tally.is_on_track() and usual.earns_flag(done_by(one.plumber, earlier)))
-      .map(one => one.plumber)
+// Those who needed support on their `earlier` jobs, and are on track in their jobs `since`.
+pub fn back_on_track(earlier: [Job], since: [Job], usual: Norms, firm: Firm) -> List<Plumber> {
+  claim result == firm.plumbers.filter(
+    plumber => usual.earns_flag(done_by(plumber, earlier)) and has_mended(plumber, since, usual)
+  )
 
   // Nobody is said to have had a problem on a few jobs, or for doing as well as expected. So with
   // no earlier jobs, nobody is named.
@@ -175,9 +174,25 @@ pub fn back_on_track(earlier: [Job], since: [Score], usual: Norms) -> List<Plumb
     before.size >= 30 and usual.excess(before) > 0
   }
 
-  since
-    .filter(one => one.tally.is_on_track() and score(one.plumber, earlier, usual).verdict == :above)
-    .map(one => one.plumber)
+  // Nobody gets good news beside a flag.
+  claim every plumber in result { not usual.earns_flag(done_by(plumber, since)) }
+
+  firm.plumbers.filter(
+    plumber => score(plumber, earlier, usual).verdict == :above
+      and has_mended(plumber, since, usual)
+  )
+}
+
+// Work that few others do goes much as expected however bad it is, so the rest has to show it too.
+fn has_mended(plumber: Plumber, since: [Job], usual: Norms) -> Bool {
+  spec done = done_by(plumber, since)
+  claim result
+    == (usual.are_on_track(done)
+      and usual.are_on_track(done.filter(job => usual.is_comparable(job))))
+
+  own = since.filter(job => job.plumber == plumber)
+  usual.tally(own).is_on_track()
+    and usual.tally(own.filter(job => usual.is_comparable(job))).is_on_track()
 }
 
 // Good news never rests on a plumber's being compared with themselves. `all` has every job that
@@ -189,8 +204,7 @@ pub proof fn good_news_is_measured_against_others(
   firm: Firm,
 ) {
   claim if Norms.of_others(all) returns usual
-      and scores(since, usual, firm) returns found
-      and back_on_track(earlier, found, usual) returns named {
+      and back_on_track(earlier, since, usual, firm) returns named {
     every plumber in named {
       shared = done_by(plumber, since).filter(job => is_shared_work(job, all))
       shared.size >= 30 and usual.excess(shared) < shared.size

@@ -33,8 +33,7 @@ test "30 jobs by the others are a yardstick, and 29 aren't" {
 }
 
 fn mended(earlier: [Job], since: [Job], others: [Job]) -> List<Plumber> {
-  usual = Norms.of_others(earlier + since + others)
-  back_on_track(earlier, scores(since, usual, cast.firm), usual)
+  back_on_track(earlier, since, Norms.of_others(earlier + since + others), cast.firm)
 }
 
 test "being back on track takes a flag before, and 30 jobs with no extra callback since" {
@@ -52,6 +51,22 @@ test "exactly the expected callbacks are on track, though a third is rounded dow
   (bad, others) = (batch(cast.dean, easy, 40, 40), batch(cast.june, easy, 30, 10))
   expect mended(bad, batch(cast.dean, easy, 30, 10), others) == [cast.dean]
   expect mended(bad, batch(cast.dean, easy, 31, 11), others).is_empty()
+}
+
+test "jobs since can be compared once the others together did 30 of their type and age" {
+  (bad, since) = (batch(cast.dean, easy, 40, 12), batch(cast.dean, hard, 30, 0))
+  others = batch(cast.june, easy, 100, 10) + batch(cast.june, hard, 20, 2)
+  newer = Kind { ..hard, age: :modern }
+  expect mended(bad, since, others + batch(cast.walt, hard, 10, 1)) == [cast.dean]
+  expect mended(bad, since, others + batch(cast.walt, hard, 9, 1)).is_empty()
+  expect mended(bad, since, others + batch(cast.walt, newer, 10, 1)).is_empty()
+}
+
+test "good comparable jobs don't make up for extra callbacks on the rest" {
+  earlier = batch(cast.dean, easy, 40, 20) + batch(cast.dean, hard, 10, 0)
+  since = batch(cast.dean, easy, 30, 3) + batch(cast.dean, hard, 10, 1)
+  expect mended(earlier, since, batch(cast.june, easy, 100, 10)).is_empty()
+  expect mended(earlier, since[..30], batch(cast.june, easy, 100, 10)) == [cast.dean]
 }
 
 test "those who are back on track are in the roster's order" {
