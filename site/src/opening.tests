@@ -205,6 +205,19 @@ test "with that row mended the file opens, and a column with no heading is ignor
   expect table_rows(tab, 7)[1] == ["Sam Lee", "Too few jobs", "1", "0.0%", "0", "0.0", "0.0"]
 }
 
+test "a file opens with commas or semicolons, whatever is in its headings" {
+  visit = "2026-01-05;4 Elm St;Toilet;Toilets;Ana Diaz;1950;;no"
+  tab = tab_showing(
+    each(
+      "{headings.replace(",", ";")};\"Cost\n(net)\"\n{visit};80\n",
+      "\"{headings.replace(",", `"; "`)}\"\n{visit}\n",
+      "{headings},\"Cost; net; gross\"\n{visit.replace(";", ",")},80\n",
+    )
+  )
+  expect refusal_of(tab).is_empty()
+  expect tab.is_visible("Read 1 row: 1 visit, 0 repeated, 0 booked ahead.")
+}
+
 test "of many problems, the first ten are listed" {
   tab = tab_showing(file_of(["2026-01-05,a,b,c,d,,,,x"] + List.filled(600, "x,,b,c,d")))
   listed = refusal_of(tab)
