@@ -1,3 +1,4 @@
+import random { Rng }
 import ./examples { calls, file_of, headings }
 
 const line = "2026-01-31,4 Elm St,Toilet,Toilets,Ana Diaz,1950,Wax ring,no"
@@ -17,6 +18,63 @@ test "a file reads the same however a spreadsheet saved it" {
   text = "{each("", "\u{feff}")}{headings}\n{line}{each("", "\n")}"
   saved = text.replace("\n", each("\n", "\r\n", "\r")).replace(",", each(",", ";"))
   expect rows_of(saved) == [Row { number: 2, cells, spills: false }]
+}
+
+const oddities: List<Text> = [
+  "Notes",
+  "Cost\n(net)",
+  "a,b,c,d,e,f,g,h,i,j,k,l,m",
+  "a;b;c;d;e;f;g;h;i;j;k;l;m",
+  "1,5",
+  `6" pipe`,
+  "a|b|c|d|e|f|g|h|i|j|k|l|m",
+  "a\tb",
+  "Due, Date",
+  "Due; Date",
+]
+
+fn oddity(edit rng: Rng) -> Text { oddities[rng.below(oddities.size)] }
+
+// A cell is quoted if it has to be, and sometimes if it doesn't.
+fn saved_row(row: [Text], separator: Str, edit rng: Rng) -> Text {
+  (gap, share_quoted) = (" ".repeat(rng.below(2)), F64(rng.below(3)) / 2.0)
+  written = row.map(cell => {
+    needs_quotes = cell.contains(separator) or cell.contains("\"") or cell.contains("\n")
+    if needs_quotes or rng.chance(share_quoted) { "\"{cell.replace("\"", "\"\"")}\"" } else { cell }
+  })
+
+  written.join("{separator}{gap}")
+}
+
+test "any table reads back as it was written, with commas or with semicolons" (seed: u32) {
+  var rng = random.new(seed)
+  names = Column.all.map(column => "{column.heading}")
+  var top = names + List.filled_by(rng.below(3), _ => oddity(edit rng))
+  rng.shuffle(edit top)
+  body = List.filled_by(rng.below(4), _ => top.map(_ => oddity(edit rng)))
+  blanks = List.filled_by(rng.below(3), _ => List<Text>.filled(rng.between(1, 12), ""))
+  wanted = List.filled_by(body.size, at => Row {
+    number: blanks.size + at + 2,
+    cells: names.map(name => tidy(body[at][top.find(name) else panic("it was only moved")])),
+    spills: false,
+  })
+
+  for separator in [",", ";"] {
+    lines = (blanks + [top] + body).map(row => saved_row(row, separator, edit rng))
+    for ending in ["\n", "\r\n", "\r"] { expect rows_of(lines.join(ending)) == wanted }
+  }
+}
+
+test "a bad heading row is refused for the same reason with either separator" {
+  separator = each(",", ";")
+  expect rows_of(
+    `"Date", "Address", "Fixture", "Job type", "Plumber", "Planned"`.replace(",", separator)
+  ) fails Refusal.wrong_headings([:age, :missing], [])
+  expect rows_of(`"Datum","Adresse"`.replace(",", separator)) fails Refusal.no_headings
+  expect rows_of(`Date,Address,"Fixture"s`.replace(",", separator)) fails Refusal.not_csv(
+    1,
+    :text_after_quote,
+  )
 }
 
 test "capitals and extra spaces don't matter in a heading, nor spaces around quotes" {
