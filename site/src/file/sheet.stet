@@ -25,8 +25,7 @@ pub fn rows_of(text: Str) -> List<Row> {
   claim if succeeds { result.size <= 50_000 }
 
   body = text.strip_prefix("\u{feff}") else text
-  separator = separator_of(body)
-  strict = csv.repair(body, separator, csv.Leniency { trim_around_quotes: true })
+  Reading { strict, separator, .. } = best_reading(body)
   var reader = csv.reader_with_blank_lines(strict, separator)
   var layout: Layout? = none, rows = List<Row>(), number: Size = 1
   while (reader.next() catch e { fail Refusal.not_csv(number, e.kind) }) {
@@ -47,11 +46,34 @@ pub fn rows_of(text: Str) -> List<Row> {
   rows
 }
 
-// Where a decimal has a comma, a spreadsheet saves CSV with semicolons. Only the first line
-// decides, so that the order of the rows can't.
-fn separator_of(text: Str) -> csv.Separator {
+// A file as strict CSV with one separator, and how many of the columns its heading row then names.
+type Reading { strict: Text, separator: csv.Separator, columns: Size }
+
+// Where a decimal has a comma, a spreadsheet saves CSV with semicolons. A heading with quotes or
+// commas in it can mislead the guess, so the other separator wins if it finds more of the columns.
+fn best_reading(text: Str) -> Reading {
   (first_line, _) = text.trim().cut('\n')
-  if csv.guess_separator(first_line) == ';' { ';' } else { ',' }
+  has_semicolons = csv.guess_separator(first_line) == ';'
+  guessed = reading_of(text, if has_semicolons { ';' } else { ',' })
+  if guessed.columns == Column.all.size { return guessed }
+  other = reading_of(text, if has_semicolons { ',' } else { ';' })
+  if other.columns > guessed.columns { other } else { guessed }
+}
+
+fn reading_of(text: Str, separator: csv.Separator) -> Reading {
+  strict = csv.repair(text, separator, csv.Leniency { trim_around_quotes: true })
+  columns = columns_found(strict, separator)
+  Reading { strict, separator, columns }
+}
+
+// A heading row that can't be read names none. `rows_of` says why, if this reading is the best.
+fn columns_found(strict: Str, separator: csv.Separator) -> Size {
+  var reader = csv.reader(strict, separator)
+  while (reader.next() catch _ { return 0 }) {
+    if not are_blank(reader.row) { return positions_in(keys_of(reader.row)).size }
+  }
+
+  0
 }
 
 fn are_blank(cells: [Text]) -> Bool { cells.all(cell => tidy(cell).is_empty()) }
@@ -60,9 +82,15 @@ fn are_blank(cells: [Text]) -> Bool { cells.all(cell => tidy(cell).is_empty()) }
 // since a spreadsheet pads the heading row to the widest one, even if that's shifted.
 type Layout { positions: List<Int>, width: Size }
 
+fn keys_of(headings: [Text]) -> List<Text> { headings.map(heading => key_of(tidy(heading))) }
+
+fn positions_in(keys: [Text]) -> List<Int> {
+  Column.all.filter_map(column => keys.find(key_of(column.heading)))
+}
+
 fn layout_of(headings: [Text]) -> Layout {
-  keys = headings.map(heading => key_of(tidy(heading)))
-  positions = Column.all.filter_map(column => keys.find(key_of(column.heading)))
+  keys = keys_of(headings)
+  positions = positions_in(keys)
   if positions.is_empty() { fail Refusal.no_headings }
 
   lacking = Column.all.filter(column => not keys.has(key_of(column.heading)))
