@@ -89,6 +89,8 @@ fn positions_in(keys: [Text]) -> List<Int> {
 }
 
 fn layout_of(headings: [Text]) -> Layout {
+  last =
+    headings.find_last_where(heading => not tidy(heading).is_empty()) else fail Refusal.no_headings
   keys = keys_of(headings)
   positions = positions_in(keys)
   if positions.is_empty() { fail Refusal.no_headings }
@@ -96,8 +98,6 @@ fn layout_of(headings: [Text]) -> Layout {
   lacking = Column.all.filter(column => not keys.has(key_of(column.heading)))
   doubled = Column.all.filter(column => keys.count(key => key == key_of(column.heading)) > 1)
   if lacking.size + doubled.size > 0 { fail Refusal.wrong_headings(lacking, doubled) }
-  last = headings.find_last_where(heading => not tidy(heading).is_empty())
-    else panic("the columns that were found have names")
   Layout { positions, width: last + 1 }
 }
 
