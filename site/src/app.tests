@@ -1,6 +1,6 @@
 import test_tabs { css, open_tab, role }
 import ./file/examples
-import ./opening { choose_file, tab_showing }
+import ./helpers { choose_file, count_from, slider, tab_showing }
 
 with test_tabs
 
@@ -41,7 +41,7 @@ test "a file at every limit is all there, and fits a phone even with long names"
   tab = open_tab("/")
   tab.resize(360, 800)
   choose_file(tab, text, name: "{long}.csv")
-  expect tab.bounding_box("Read the records up to").width > 250.0
+  expect tab.bounding_box(slider).width > 250.0
   expect tab.is_visible("Read 50,000 rows: 50,000 visits, 0 repeated, 0 booked ahead.")
   expect (tab.count(css(".run")), tab.count(css(".choice"))) == (30, 20 + 5 + 61)
   for (topic, rows) in [("Van stock", 60), ("Visits", 25), ("How it works", 20), ("Plumbers", 30)] {
@@ -57,7 +57,7 @@ test "a file at every limit is all there, and fits a phone even with long names"
     expect name.x + name.width < pipe.x or name.x > pipe.x + pipe.width
   }
 
-  tab.type("Count jobs from", "2023-07-01")
+  tab.type(count_from, "2023-07-01")
   expect tab.is_visible("All work · from Jul 1, 2023 · 24,012 jobs")
   tab.click("Ana {long}")
   expect not tab.overflows_horizontally(css(".profile"))

@@ -1,42 +1,22 @@
-import test_tabs { BrowserTab, css, open_tab, role, wait }
+import test_tabs { css, open_tab, role, wait }
 import time
 import ./file/examples { calls, coached, file_of, headings, january, work }
+import ./helpers {
+  all_but_the_refusal, choices_in, choose_file, refusal_of, slider, tab_showing, table_rows,
+}
 
 with test_tabs
-
-const slider = "Read the records up to"
-
-pub fn choose_file(tab: BrowserTab, text: [u8], name: Str = "calls.csv") {
-  tab.add_file(name, "text/csv", text)
-  tab.type(css("input[type=file]"), name)
-}
-
-pub fn tab_showing(text: Str) -> BrowserTab {
-  tab = open_tab("/")
-  choose_file(tab, text)
-  tab
-}
-
-pub fn table_rows(tab: BrowserTab, width: Int) -> List<List<Text>> {
-  tab.texts(css(".details tbody tr > *")).chunks(width).map(cells => cells.list())
-}
-
-fn choices(tab: BrowserTab, group: Str) -> List<Text> {
-  tab.texts(css("[aria-label='{group}'] .choice > :nth-child(2)"))
-}
-
-fn refusal_of(tab: BrowserTab) -> List<Text> { tab.texts(css(".refusal p, .refusal li")) }
 
 test "a file is shown in place of the invented year" {
   tab = tab_showing(calls)
   expect tab.texts(css(".sample > *"))
     == ["calls.csv", "Read 8 rows: 6 visits, 1 repeated, 1 booked ahead."]
   expect tab.is_visible("Up to Feb 10, 2026")
-  expect choices(tab, "Job type") == ["Pumps", "Toilets"]
-  expect choices(tab, "Building age")
+  expect choices_in(tab, "Job type") == ["Pumps", "Toilets"]
+  expect choices_in(tab, "Building age")
     == ["Before 1940", "1940–1969", "1970–1999", "Since 2000", "Unknown"]
-  expect choices(tab, "Missing part") == ["Float switch", "Nothing missing"]
-  expect table_rows(tab, 7) == [
+  expect choices_in(tab, "Missing part") == ["Float switch", "Nothing missing"]
+  expect table_rows(tab) == [
     ["Ana Diaz", "Too few jobs", "2", "0.0%", "0", "0.0", "0.0"],
     ["Sam Lee", "Too few jobs", "1", "100.0%", "1", "1.0", "0.0"],
     ["Sam Ortiz", "Too few jobs", "0", "–", "0", "0.0", "0.0"],
@@ -44,7 +24,7 @@ test "a file is shown in place of the invented year" {
 
   tab.click(role(:tab, "Visits"))
   expect tab.texts(css(".totals b")) == ["2", "1", "2", "1"]
-  expect table_rows(tab, 8).map(cells => cells.join("|")) == [
+  expect table_rows(tab).map(cells => cells.join("|")) == [
     "Flat 2, 9 Oak St|Sump pump|Dec 20, 2025|Pumps|Sam Lee|Float switch|Called back|30",
     "Flat 2, 9 Oak St|Sump pump|Dec 22, 2025|Pumps|Sam Lee||Planned|",
     "4 Elm St|Toilet|Jan 5, 2026|Toilets|Ana||Held|",
@@ -69,7 +49,7 @@ test "opening clears the choices, stops a replay, goes to the last date and keep
   expect tab.count(css(".choice[aria-pressed=true]")) == 0
   expect tab.is_visible("Up to Feb 10, 2026") and tab.is_visible("Replay the records")
   expect tab.texts(css(".totals b")) == ["4", "0", "1", "1"]
-  expect table_rows(tab, 8).size == 6
+  expect table_rows(tab).size == 6
 }
 
 test "going back shows all of the first year, with the choices cleared" {
@@ -110,19 +90,14 @@ test "a replay stays within the records, however short they are" {
   wait(1s)
   expect tab.is_visible("Up to Mar 2") and tab.is_visible("Replay the records")
   expect tab.is_visible("Read 1 row: 1 visit, 0 repeated, 0 booked ahead.")
-  expect not choices(tab, "Building age").has("Unknown")
-}
-
-// Everything but the notice of a refusal.
-fn figures(tab: BrowserTab) -> List<Text> {
-  tab.texts(css(".masthead, .findings, .explorer, .details, .choice[aria-pressed=true]"))
+  expect not choices_in(tab, "Building age").has("Unknown")
 }
 
 test "a bad file is refused whole, and the page keeps what it was showing" {
   tab = tab_showing(calls)
   tab.click("Pumps")
   tab.type(slider, "45")
-  before = figures(tab)
+  before = all_but_the_refusal(tab)
   bad = calls
     .replace("2026-01-19", "2026-02-30")
     .replace(
@@ -138,7 +113,7 @@ test "a bad file is refused whole, and the page keeps what it was showing" {
     "Row 5, Plumber: write the plumber’s name.",
     "Row 9, Planned: write “yes” or “no”, or leave it empty for no.",
   ]
-  expect figures(tab) == before
+  expect all_but_the_refusal(tab) == before
   expect tab.is_visible("calls.csv") and tab.is_visible("Pumps · 1 job")
 
   tab.click("Dismiss")
@@ -165,18 +140,19 @@ test "an age may be written as unknown, or with a hyphen, but has to be one of t
 
 test "the ways of writing that nothing was missing aren't parts" {
   tab = tab_showing(january())
-  before = figures(tab)
+  before = all_but_the_refusal(tab)
   ways: List<Text> = ["N/A", "n/a", "no", "-", "NOTHING MISSING"]
   choose_file(tab, january(parts: ways))
   expect tab.texts(css(".support p")) == ["Sam: Pair with Ana on pumps."]
-  expect choices(tab, "Missing part") == ["Nothing missing"] and figures(tab) == before
+  expect choices_in(tab, "Missing part") == ["Nothing missing"]
+    and all_but_the_refusal(tab) == before
 
   again = work("Sam Lee", "Pumps", "2026-01", 5, 1, 0, parts: ["none"])
   choose_file(tab, january(parts: ways, more: again))
   expect tab.is_visible("Read 109 rows: 108 visits, 1 repeated, 0 booked ahead.")
 
   choose_file(tab, january(parts: ways + ["No. 4 washer"]))
-  expect choices(tab, "Missing part") == ["No. 4 washer", "Nothing missing"]
+  expect choices_in(tab, "Missing part") == ["No. 4 washer", "Nothing missing"]
 }
 
 const shifted = """
@@ -188,13 +164,13 @@ const shifted = """
 
 test "commas at the end of the heading row don't let a shifted row in" {
   tab = tab_showing(calls)
-  before = figures(tab)
+  before = all_but_the_refusal(tab)
   choose_file(tab, shifted.replace("Planned,", each("Planned,", "Planned,,,")))
   expect refusal_of(tab) == [
     "It has 1 problem.",
     "Row 3, past the last column: leave it empty. A cell that has a comma in it needs quotes.",
   ]
-  expect figures(tab) == before
+  expect all_but_the_refusal(tab) == before
 }
 
 test "with that row mended the file opens, and a column with no heading is ignored between others" {
@@ -202,7 +178,7 @@ test "with that row mended the file opens, and a column with no heading is ignor
   with_gap = mended.replace("Date,", "Date,,").replace(",4 Elm", ",yes,4 Elm").replace(",9", ",x,9")
   tab = tab_showing(each(mended, with_gap))
   expect tab.is_visible("Read 3 rows: 3 visits, 0 repeated, 0 booked ahead.")
-  expect table_rows(tab, 7)[1] == ["Sam Lee", "Too few jobs", "1", "0.0%", "0", "0.0", "0.0"]
+  expect table_rows(tab)[1] == ["Sam Lee", "Too few jobs", "1", "0.0%", "0", "0.0", "0.0"]
 }
 
 test "a file opens with commas or semicolons, whatever is in its headings" {
@@ -235,7 +211,7 @@ test "every other refusal says why, and changes nothing either" {
   tab = open_tab("/")
   tab.click("Toilets")
   tab.type(slider, "200")
-  before = figures(tab)
+  before = all_but_the_refusal(tab)
   cases: List<(Text, Text)> = [
     (calls.replace("Fixture", "Thing"), "Its first row has no Fixture column."),
     (calls.replace("Invoice", "date"), "Its first row has more than one Date column."),
@@ -254,11 +230,11 @@ test "every other refusal says why, and changes nothing either" {
   ]
   for (text, reason) in cases {
     choose_file(tab, text)
-    expect refusal_of(tab)[0].starts_with(reason) and figures(tab) == before
+    expect refusal_of(tab)[0].starts_with(reason) and all_but_the_refusal(tab) == before
   }
 
   choose_file(tab, [0x50, 0x4b, 0xe9, 0xff])
-  expect refusal_of(tab)[0].contains("UTF-8") and figures(tab) == before
+  expect refusal_of(tab)[0].contains("UTF-8") and all_but_the_refusal(tab) == before
 }
 
 // A job on Jan 5 at each of these addresses, of which the first `returns` come back on Feb 4.
@@ -270,7 +246,7 @@ fn jobs(plumber: Str, street: Str, count: Int, returns: Int, missing: Str = "") 
 
 test "plumbers who share a first name are judged, and named in full" {
   tab = tab_showing(file_of(jobs("Sam Lee", "Elm St", 40, 12) + jobs("Sam Ortiz", "Oak St", 30, 3)))
-  expect table_rows(tab, 7) == [
+  expect table_rows(tab) == [
     ["Sam Lee", "Needs support", "40", "30.0%", "12", "4.0", "+8.0"],
     ["Sam Ortiz", "Within luck", "30", "10.0%", "3", "9.0", "−6.0"],
   ]
@@ -295,7 +271,7 @@ test "a return is linked though its address is in Turkish capitals" {
       .replace(street, "IŞIK SOKAK")
   )
   expect tab.texts(css(".support p")) == ["Sam: Pair with Ana on pumps."]
-  expect table_rows(tab, 7)[0] == ["Sam Lee", "Needs support", "40", "30.0%", "12", "4.0", "+8.0"]
+  expect table_rows(tab)[0] == ["Sam Lee", "Needs support", "40", "30.0%", "12", "4.0", "+8.0"]
 }
 
 // Each plumber's name, jobs and callbacks, when `second` goes back to a job of `first`.
@@ -305,7 +281,7 @@ fn after_return(first: Str, second: Str) -> List<Text> {
     "2026-01-08,a,b,c,{second}",
     "2026-06-30,z,b,c,{first}",
   ]))
-  table_rows(tab, 7).map(cells => "{cells[0]}: {cells[2]}, {cells[4]}")
+  table_rows(tab).map(cells => "{cells[0]}: {cells[2]}, {cells[4]}")
 }
 
 test "i, I, ı and İ are one letter in a plumber's name, but other accents tell names apart" {
@@ -339,7 +315,7 @@ test "a part that fifteen vans lacked twice each goes on all of them" {
 test "an invented year can be downloaded, whatever is chosen, and opened again" {
   set_time_limit(120s)
   tab = open_tab("/")
-  rows = table_rows(tab, 7)
+  rows = table_rows(tab)
   tab.click("Blocked drains")
   tab.click("Download visits")
   saved = tab.downloads()[0]
@@ -348,7 +324,7 @@ test "an invented year can be downloaded, whatever is chosen, and opened again" 
   choose_file(tab, saved.body)
   expect tab.is_visible("Read 6,709 rows: 6,709 visits, 0 repeated, 0 booked ahead.")
   expect tab.is_visible("All work · 5,675 jobs") and tab.is_visible("Up to Dec 31")
-  expect table_rows(tab, 7) == rows
+  expect table_rows(tab) == rows
   expect (rows[9][0], rows[9][4], rows[9][5]) == ("Rosa Marin", "72", "129.6")
   expect (rows[0][0], rows[0][4], rows[0][5]) == ("Dean Whitlock", "113", "68.8")
   expect tab.texts(css(".load p"))[2] == "Thermocouple: June and Omar"
@@ -395,7 +371,7 @@ test "a table that's showing takes on the file's columns" {
   tab.click(role(:tab, "Van stock"))
   choose_file(tab, calls)
   expect tab.texts(css(".details th"))[5..] == ["Ana", "Sam Lee", "Sam Ortiz"]
-  expect table_rows(tab, 8) == [["Float switch", "Too few jobs", "1", "1", "0.0", "0", "1", "0"]]
+  expect table_rows(tab) == [["Float switch", "Too few jobs", "1", "1", "0.0", "0", "1", "0"]]
 
   tab.click(role(:tab, "How it works"))
   expect tab.texts(css(".details th")).last() == "Unknown"

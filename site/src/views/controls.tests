@@ -1,10 +1,9 @@
 import test_tabs { css, open_tab, wait }
+import ../helpers { slider }
 import ../model
 import ./plot { expect_plot_of }
 
 with test_tabs
-
-const slider = "Read the records up to"
 
 test "the period and the date decide which jobs and returns count" {
   tab = open_tab("/")

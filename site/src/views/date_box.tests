@@ -1,27 +1,17 @@
 import test_tabs { BrowserTab, css, open_tab, role, wait }
 import ../file/examples { coached, january, work }
-import ../opening { choose_file, tab_showing, table_rows }
+import ../helpers { choose_file, count_from, figures_of, slider, status, tab_showing }
 
 with test_tabs
 
-const box = "Count jobs from"
-
-fn status(tab: BrowserTab) -> Text { tab.texts(css(".plot [role=status]")).join("") }
-
-// A plumber's verdict, jobs, callbacks and expected callbacks.
-fn figures(tab: BrowserTab, name: Str) -> Text {
-  cells = table_rows(tab, 7).first_where(row => row[0] == name) else panic("{name} has no row")
-  "{cells[1]}, {cells[2]} jobs, {cells[4]} against {cells[5]}"
-}
-
 test "a date narrows the figures to the jobs from it on, until all work is shown again" {
   tab = open_tab("/")
-  expect tab.value(box) == ""
-  tab.type(box, "2026-07-01")
+  expect tab.value(count_from) == ""
+  tab.type(count_from, "2026-07-01")
   expect status(tab) == "All work · from Jul 1 · 2,617 jobs"
-  expect figures(tab, "Rosa Marin") == "Better than expected, 191 jobs, 30 against 58.4"
-  expect figures(tab, "Dean Whitlock").ends_with(" 47 against 32.3")
-  expect figures(tab, "Omar Haddad").ends_with(" 55 against 35.7")
+  expect figures_of(tab, "Rosa Marin") == "Better than expected, 191 jobs, 30 against 58.4"
+  expect figures_of(tab, "Dean Whitlock").ends_with(" 47 against 32.3")
+  expect figures_of(tab, "Omar Haddad").ends_with(" 55 against 35.7")
   expect tab.texts(css(".support p")) == [
     "Dean: Pair with Ines on blocked drains.",
     "Omar: Restock the van. It lacked: Mixer cartridge (51), Pipe coupling (43) and Thermocouple (18).",
@@ -30,14 +20,14 @@ test "a date narrows the figures to the jobs from it on, until all work is shown
 
   tab.click("Blocked drains")
   expect status(tab) == "Blocked drains · from Jul 1 · 536 jobs"
-  expect figures(tab, "Dean Whitlock").ends_with(" 25 against 5.7")
+  expect figures_of(tab, "Dean Whitlock").ends_with(" 25 against 5.7")
   tab.click("Show all work")
-  expect tab.value(box) == "" and status(tab) == "All work · 5,675 jobs"
+  expect tab.value(count_from) == "" and status(tab) == "All work · 5,675 jobs"
 }
 
 test "wherever the page says which jobs are showing, it adds the date" {
   tab = open_tab("/")
-  tab.type(box, "2026-07-01")
+  tab.type(count_from, "2026-07-01")
   scope = "All work · from Jul 1"
   expect tab.texts(css(".findings small")) == [scope, scope, scope]
   for topic in ["Van stock", "Plumbers"] {
@@ -55,7 +45,7 @@ test "the date leaves the visits and the download alone" {
   tab.click(role(:tab, "Visits"))
   visits = tab.texts(css(".details"))
   tab.click("Download visits")
-  tab.type(box, "2026-07-01")
+  tab.type(count_from, "2026-07-01")
   tab.click("Download visits")
   expect tab.texts(css(".details")) == visits and visits[0].contains("All 6,709 visits")
   saved = tab.downloads().map(file => file.text())
@@ -64,14 +54,14 @@ test "the date leaves the visits and the download alone" {
 
 test "a callback stays with its job, though the return came after the date" {
   tab = tab_showing(coached())
-  expect figures(tab, "Sam Lee") == "Needs support, 80 jobs, 16 against 8.0"
+  expect figures_of(tab, "Sam Lee") == "Needs support, 80 jobs, 16 against 8.0"
   expect tab.texts(css(".support p")) == ["Sam: Pair with Ana on pumps."]
-  tab.type(box, "2026-03-02")
+  tab.type(count_from, "2026-03-02")
   expect status(tab) == "All work · from Mar 2 · 99 jobs"
-  expect figures(tab, "Sam Lee") == "Within luck, 40 jobs, 4 against 4.0"
-  tab.type(box, "2026-01-10")
+  expect figures_of(tab, "Sam Lee") == "Within luck, 40 jobs, 4 against 4.0"
+  tab.type(count_from, "2026-01-10")
   expect status(tab) == "All work · from Jan 10 · 116 jobs"
-  expect figures(tab, "Sam Lee") == "Within luck, 40 jobs, 4 against 4.0"
+  expect figures_of(tab, "Sam Lee") == "Within luck, 40 jobs, 4 against 4.0"
 }
 
 const nobody: List<Text> = [
@@ -83,20 +73,20 @@ fn second_card(tab: BrowserTab) -> List<Text> { tab.texts(css(".support strong, 
 
 test "a plumber who needed support before the date, and has done as expected since, is named" {
   tab = tab_showing(coached())
-  tab.type(box, each("2026-03-02", "2026-01-10"))
+  tab.type(count_from, each("2026-03-02", "2026-01-10"))
   expect second_card(tab) == nobody + ["Back on track: Sam."]
 }
 
 test "one callback more than expected isn't back on track" {
   tab = tab_showing(coached(march_returns: 5))
-  tab.type(box, "2026-03-02")
-  expect figures(tab, "Sam Lee") == "Within luck, 40 jobs, 5 against 4.0"
+  tab.type(count_from, "2026-03-02")
+  expect figures_of(tab, "Sam Lee") == "Within luck, 40 jobs, 5 against 4.0"
   expect second_card(tab) == nobody
 }
 
 test "nor is doing no work since the date" {
   tab = tab_showing(coached())
-  tab.type(box, "2026-03-03")
+  tab.type(count_from, "2026-03-03")
   expect second_card(tab) == ["Too few jobs to say", "Nobody is judged on under 30 jobs."]
 }
 
@@ -114,14 +104,14 @@ test "being back on track has to show on 30 jobs of kinds that the others do too
     (boilers + in_march("Pumps", 30, 4), "70 jobs, 4 against 7.0", false),
   )
   tab = tab_showing(january(more: more))
-  tab.type(box, "2026-03-01")
-  expect figures(tab, "Sam Lee") == "Within luck, {callbacks}"
+  tab.type(count_from, "2026-03-01")
+  expect figures_of(tab, "Sam Lee") == "Within luck, {callbacks}"
   expect second_card(tab) == if is_named { nobody + ["Back on track: Sam."] } else { nobody }
 }
 
 test "the choices apply to the jobs before the date too" {
   tab = tab_showing(coached(parts: ["Float switch"]))
-  tab.type(box, "2026-03-02")
+  tab.type(count_from, "2026-03-02")
   expect second_card(tab) == nobody + ["Back on track: Sam."]
   tab.click("Nothing missing")
   expect second_card(tab) == nobody
@@ -133,45 +123,45 @@ test "from the first day or before it, the figures are those of the empty box" {
   all = tab.texts(shown)
   (typed, shown_as) =
     each(("2026-01-05", "Jan 5"), ("2025-06-01", "Jun 1, 2025"), ("1000-01-01", "Jan 1, 1000"))
-  tab.type(box, typed)
+  tab.type(count_from, typed)
   expect tab.texts(shown) == all and status(tab) == "All work · from {shown_as} · 206 jobs"
 }
 
 test "a date after the last job gets a sentence" {
   tab = tab_showing(coached())
   (typed, shown_as) = each(("2026-06-30", "Jun 30"), ("9999-12-31", "Dec 31, 9999"))
-  tab.type(box, typed)
+  tab.type(count_from, typed)
   expect status(tab) == "All work · from {shown_as} · 0 jobs"
   expect tab.texts(css(".nothing")) == ["No counted job was done on or after that date."]
-  tab.type(box, "")
+  tab.type(count_from, "")
   expect status(tab) == "All work · 206 jobs" and tab.is_disabled("Show all work")
 }
 
 test "showing all work, opening a file and going back each empty the box" {
   tab = tab_showing(coached())
-  tab.type(box, "2026-03-02")
+  tab.type(count_from, "2026-03-02")
   tab.click("Show all work")
-  expect tab.value(box) == "" and status(tab) == "All work · 206 jobs"
-  tab.type(box, "2026-03-02")
+  expect tab.value(count_from) == "" and status(tab) == "All work · 206 jobs"
+  tab.type(count_from, "2026-03-02")
   choose_file(tab, coached())
-  expect tab.value(box) == "" and status(tab) == "All work · 206 jobs"
-  tab.type(box, "2026-03-02")
+  expect tab.value(count_from) == "" and status(tab) == "All work · 206 jobs"
+  tab.type(count_from, "2026-03-02")
   tab.click("Back to invented visits")
-  expect tab.value(box) == "" and status(tab) == "All work · 5,675 jobs"
+  expect tab.value(count_from) == "" and status(tab) == "All work · 5,675 jobs"
 }
 
 test "the other controls leave the box alone, and so does a refused file" {
   tab = open_tab("/")
-  tab.type(box, "2026-07-01")
+  tab.type(count_from, "2026-07-01")
   for label in ["Toilets", "Toilets", "60 days", "Invent another year", "Back to the first"] {
     tab.click(label)
   }
 
   tab.click("Replay the year")
   wait(1s)
-  tab.type("Read the records up to", "100")
+  tab.type(slider, "100")
   choose_file(tab, "Dear Ana")
-  expect tab.value(box) == "2026-07-01" and status(tab) == "All work · from Jul 1 · 0 jobs"
+  expect tab.value(count_from) == "2026-07-01" and status(tab) == "All work · from Jul 1 · 0 jobs"
 }
 
 test "a date can be typed, changed and rubbed out, a key at a time" {
@@ -179,12 +169,13 @@ test "a date can be typed, changed and rubbed out, a key at a time" {
   tab = open_tab("/")
 
   // Measuring moves the test to Chromium, whose box has a month, a day and a year to fill in.
-  expect tab.bounding_box(box).width > 0.0
-  tab.focus(box)
+  expect tab.bounding_box(count_from).width > 0.0
+  tab.focus(count_from)
   for key in "07012026".chars { tab.press("{key}") }
   expect status(tab) == "All work · from Jul 1 · 2,617 jobs"
   for key in ["left", "0", "9"] { tab.press(key) }
-  expect tab.value(box) == "2026-07-09" and status(tab).starts_with("All work · from Jul 9 ·")
+  expect tab.value(count_from) == "2026-07-09"
+    and status(tab).starts_with("All work · from Jul 9 ·")
   tab.press("backspace")
   expect status(tab) == "All work · 5,675 jobs"
   for key in "2025".chars { tab.press("{key}") }
@@ -194,7 +185,7 @@ test "a date can be typed, changed and rubbed out, a key at a time" {
 test "the cards never cut the date off, however narrow they are" {
   set_time_limit(120s)
   tab = open_tab("/")
-  tab.type(box, "2025-07-01")
+  tab.type(count_from, "2025-07-01")
   for label in ["Blocked drains", "Before 1940", "Nothing missing"] { tab.click(label) }
   for width in [1440, 900, 360] {
     tab.resize(width, 900)

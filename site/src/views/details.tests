@@ -1,5 +1,6 @@
-import test_tabs { BrowserTab, css, open_tab, role }
+import test_tabs { css, open_tab, role }
 import ../sample/cast
+import ../helpers { figures_of, table_rows }
 import ../model
 import ../rules/visit { Firm, BuildingAge, JobType, Kind, Part, Plumber }
 import ./scenes { Scene }
@@ -7,13 +8,10 @@ import ./words
 
 with test_tabs
 
-fn row_texts(tab: BrowserTab, at: Int) -> List<Text> {
-  tab.texts(css(".details tbody tr:nth-child({at + 1}) > *"))
-}
-
 test "the plumbers' table has everyone's figures, with the largest excess first" {
   tab = open_tab("/")
   jobs = model.jobs()
+  rows = table_rows(tab)
   for at, plumber in cast.firm.plumbers.sorted_by(
     one => -model.excess(model.by_plumber(one, jobs), jobs)
   ) {
@@ -25,7 +23,7 @@ test "the plumbers' table has everyone's figures, with the largest excess first"
       else => "Within luck"
     }
 
-    expect row_texts(tab, at) == [
+    expect rows[at] == [
       plumber.full_name,
       verdict,
       own.size.with_commas(),
@@ -37,34 +35,27 @@ test "the plumbers' table has everyone's figures, with the largest excess first"
   }
 }
 
-// A plumber's verdict, callbacks and expected callbacks.
-fn figures(tab: BrowserTab, plumber: Plumber) -> (Text, Text, Text) {
-  row = tab.texts(css(".details tbody button")).find(plumber.full_name) else panic("no such row")
-  cells = row_texts(tab, row)
-  (cells[1], cells[4], cells[5])
-}
-
 test "each plumber is compared with the others, whatever is chosen" {
   tab = open_tab("/")
-  expect figures(tab, cast.rosa) == ("Better than expected", "72", "129.6")
-  expect figures(tab, cast.dean) == ("Needs support", "113", "68.8")
-  expect figures(tab, cast.omar) == ("Needs support", "112", "78.4")
-  expect figures(tab, cast.ines) == ("Better than expected", "72", "97.3")
+  expect figures_of(tab, "Rosa Marin") == "Better than expected, 404 jobs, 72 against 129.6"
+  expect figures_of(tab, "Dean Whitlock") == "Needs support, 834 jobs, 113 against 68.8"
+  expect figures_of(tab, "Omar Haddad") == "Needs support, 714 jobs, 112 against 78.4"
+  expect figures_of(tab, "Ines Duarte") == "Better than expected, 784 jobs, 72 against 97.3"
 
   tab.click("1940–1969")
-  expect figures(tab, cast.omar) == ("Needs support", "33", "19.5")
-  expect figures(tab, cast.carl) == ("Needs support", "25", "15.1")
+  expect figures_of(tab, "Omar Haddad") == "Needs support, 184 jobs, 33 against 19.5"
+  expect figures_of(tab, "Carl Osei") == "Needs support, 114 jobs, 25 against 15.1"
 
   tab.click("Faucets")
   tab.click("1970–1999")
-  expect figures(tab, cast.omar) == ("Needs support", "11", "3.2")
+  expect figures_of(tab, "Omar Haddad") == "Needs support, 51 jobs, 11 against 3.2"
 }
 
 test "early in the year, most jobs still carry the whole team's rate" {
   tab = Scene { today: 60 }.open()
   expect tab.is_visible("Up to Mar 2")
-  expect figures(tab, cast.rosa) is (_, "9", "11.1")
-  expect figures(tab, cast.dean) is (_, "13", "6.2")
+  expect figures_of(tab, "Rosa Marin").ends_with(" 9 against 11.1")
+  expect figures_of(tab, "Dean Whitlock").ends_with(" 13 against 6.2")
 }
 
 test "the van table has each part's cost, and each van's shortages" {
@@ -80,10 +71,11 @@ test "the van table has each part's cost, and each van's shortages" {
     (cast.trap, "No clear cost"),
   ]
 
+  rows = table_rows(tab)
   for at, (part, verdict) in advice {
     short = jobs.filter(job => job.visit.missing == part)
     extra = words.signed(model.cost(short, jobs))
-    cells = row_texts(tab, at)
+    cells = rows[at]
     expect cells[..5] == [part.label, verdict, "{short.size}", "{model.callbacks(short)}", extra]
     expect cells[5..] == cast.firm.plumbers.map(van => "{model.by_plumber(van, short).size}")
   }
@@ -104,11 +96,12 @@ test "the method gives the period and the normal rates, which a choice doesn't c
   ]
 
   jobs = model.jobs(period: 14)
+  rows = table_rows(tab)
   for at, job_type in cast.firm.job_types {
     kinds = cast.firm.ages.map(age => Kind { job_type, age })
     rates = kinds.map(kind => model.rate(jobs.filter(job => job.visit.kind == kind)))
-    expect row_texts(tab, at)[0] == job_type.label
-    expect row_texts(tab, at)[1..] == rates.map(rate => "{(100.0 * rate).to_fixed(1)}%")
+    expect rows[at][0] == job_type.label
+    expect rows[at][1..] == rates.map(rate => "{(100.0 * rate).to_fixed(1)}%")
   }
 }
 
@@ -133,10 +126,11 @@ test "the plumbers' table agrees with the model in every scene" {
   (tab, (shown, all)) = (scene.open(), scene.jobs())
   firm = scene.firm()
   order = firm.plumbers.sorted_by(one => -model.excess(model.by_plumber(one, shown), all))
+  rows = table_rows(tab)
   for at, plumber in order {
     own = model.by_plumber(plumber, shown)
     (verdict, _) = wording(model.tone(own, all))
-    expect row_texts(tab, at) == [
+    expect rows[at] == [
       plumber.full_name,
       verdict,
       own.size.with_commas(),
@@ -162,11 +156,12 @@ test "the van table agrees with the model in every scene" {
     .filter(part => not model.lacking(part, shown).is_empty())
     .sorted_by(part => -model.cost(model.lacking(part, shown), all))
   expect tab.count(css(".details tbody .verdict")) == parts.size
+  rows = table_rows(tab)
   for at, part in parts {
     short = model.lacking(part, shown)
     (_, advice) = wording(model.part_tone(short, all))
     extra = words.signed(model.cost(short, all))
-    cells = row_texts(tab, at)
+    cells = rows[at]
     expect cells[..5] == [part.label, advice, "{short.size}", "{model.callbacks(short)}", extra]
     expect cells[5..] == firm.plumbers.map(van => "{model.by_plumber(van, short).size}")
 
@@ -188,9 +183,10 @@ test "the normal rates agree with the model in every scene" {
   (tab, (_, all)) = (scene.open(), scene.jobs())
   firm = scene.firm()
   tab.click(role(:tab, "How it works"))
+  rows = table_rows(tab)
   for at, job_type in firm.job_types {
     by_age = firm.ages.map(age => all.filter(job => job.visit.kind == Kind { job_type, age }))
-    expect row_texts(tab, at)[1..]
+    expect rows[at][1..]
       == by_age.map(done => if done.is_empty() { "–" } else { scenes.percent(model.rate(done)) })
   }
 }

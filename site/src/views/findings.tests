@@ -1,8 +1,8 @@
 import test_tabs { css, open_tab }
 import ../sample/cast
 import ../file/examples { coached }
+import ../helpers { dot_of, tab_showing }
 import ../model { Done }
-import ../opening { tab_showing }
 import ../rules/visit { Firm }
 import ./scenes { Scene, names, percent }
 
@@ -143,8 +143,7 @@ test "the cards agree with the model in every scene" {
   // The first card names just those whom the plot draws as praised.
   card = tab.texts(css(".underrated")).join("")
   for one in firm.plumbers {
-    is_praised =
-      tab.count(css(".marker.tone-below[data-plumber='{one.short_name.lower_ascii()}']")) == 1
+    is_praised = tab.count(css("{dot_of(one)}.tone-below")) == 1
     expect card.contains(one.short_name) == is_praised
   }
 }

@@ -1,15 +1,13 @@
 import test_tabs { BrowserTab, css, open_tab }
 import ../sample/cast
+import ../helpers { dot_of }
 import ../model { Done }
 import ../rules/visit { Firm, Plumber }
 import ./scenes
 
 // Reads a plumber's dot off the axes, as (expected, actual).
 fn read_dot(tab: BrowserTab, plumber: Plumber) -> (F64, F64)? {
-  transform = try tab.attribute(
-    css(".marker[data-plumber='{plumber.short_name.lower_ascii()}']"),
-    "transform",
-  )
+  transform = try tab.attribute(css(dot_of(plumber)), "transform")
   (x, y) = (try (try transform.strip_prefix("translate(")).strip_suffix(")")).cut(' ')
   across = (try x.to_float() - left) / (right - left)
   up = (bottom - try (try y).to_float()) / (bottom - top)
@@ -64,8 +62,6 @@ test "the dots and their colors agree with the model in every scene" with test_t
   (tab, (shown, all)) = (scene.open(), scene.jobs())
   expect_plot_of(tab, shown, all: all, firm: scene.firm())
   for plumber, own in shown.group_by(job => job.visit.plumber) {
-    expect tab.count(
-      css(".marker.tone-{model.tone(own, all)}[data-plumber='{plumber.short_name.lower_ascii()}']")
-    ) == 1
+    expect tab.count(css("{dot_of(plumber)}.tone-{model.tone(own, all)}")) == 1
   }
 }

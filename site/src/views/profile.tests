@@ -1,5 +1,6 @@
 import test_tabs { BrowserTab, css, open_tab, wait }
 import ../sample/cast
+import ../helpers { dot_of }
 import ../model { Done }
 import ../rules/visit { Firm, JobType, Plumber }
 import ./scenes
@@ -8,7 +9,7 @@ with test_tabs
 
 test "a dot opens that plumber's figures, split by job type" {
   tab = open_tab("/")
-  tab.click(css(".marker[data-plumber=dean]"))
+  tab.click(css(dot_of(cast.dean)))
   jobs = model.jobs()
   own = model.by_plumber(cast.dean, jobs)
   expect tab.texts(css(".profile dd"))
@@ -56,7 +57,7 @@ test "a profile lists the chosen jobs that came back, and each opens its history
 
 test "the keyboard opens a dot, and the newcomer gets no verdict" {
   tab = open_tab("/")
-  tab.press_in(css(".marker[data-plumber=finn]"), "enter")
+  tab.press_in(css(dot_of(cast.finn)), "enter")
   expect tab.texts(css(".reading")) == ["Nobody is judged on under 30 jobs, however they went."]
 }
 

@@ -1,5 +1,6 @@
 import test_tabs { css, open_tab }
 import ../sample/cast
+import ../helpers { dot_of, pipe_of }
 import ../model
 import ./scenes { Scene }
 
@@ -13,7 +14,7 @@ test "each pipe runs from a plumber's raw place and rate to their fair ones" {
   rates = own.map(done => model.rate(done))
   ratios = own.map(done => F64(model.callbacks(done)) / model.expected(done, jobs))
   for at, plumber in ranked {
-    run = ".run[data-plumber='{plumber.short_name.lower_ascii()}']"
+    run = pipe_of(plumber)
     from = level(1 + rates.count(rate => rate < rates[at]))
     to = level(1 + ratios.count(ratio => ratio < ratios[at]))
     expect tab.texts(css("{run} .figure"))
@@ -28,7 +29,7 @@ test "each pipe runs from a plumber's raw place and rate to their fair ones" {
 
 test "pointing at a dot picks out its pipe, until the pointer leaves" {
   tab = open_tab("/")
-  tab.hover(css(".marker[data-plumber=rosa]"))
+  tab.hover(css(dot_of(cast.rosa)))
   expect tab.attribute(css(".run:not(.dimmed)"), "data-plumber") == "rosa"
   tab.hover(css("h1"))
   expect tab.count(css(".dimmed")) == 0
@@ -43,12 +44,11 @@ test "with too few jobs all round, there's no ranking" {
 test "two plumbers with the same record on the same work keep the roster's order in both rankings" {
   tab = Scene { sample: 8, period: 14, today: 272, choices: ["Faucets", "Before 1940"] }.open()
   for plumber in [cast.omar, cast.finn] {
-    expect tab.texts(css(".run[data-plumber='{plumber.short_name.lower_ascii()}'] .raw .figure"))
-      == ["11.1%"]
+    expect tab.texts(css("{pipe_of(plumber)} .raw .figure")) == ["11.1%"]
   }
 
-  expect tab.name_of(css(".run[data-plumber=omar]")) == "Omar: place 2 raw, and 2 against expected"
-  expect tab.name_of(css(".run[data-plumber=finn]")) == "Finn: place 3 raw, and 3 against expected"
+  expect tab.name_of(css(pipe_of(cast.omar))) == "Omar: place 2 raw, and 2 against expected"
+  expect tab.name_of(css(pipe_of(cast.finn))) == "Finn: place 3 raw, and 3 against expected"
 }
 
 test "callbacks where none were expected aren't shown as 1.00×" {
@@ -59,9 +59,9 @@ test "callbacks where none were expected aren't shown as 1.00×" {
     choices: ["Blocked drains", "Since 2000"],
   }.open()
 
-  expect tab.name_of(css(".marker[data-plumber=priya]"))
+  expect tab.name_of(css(dot_of(cast.priya)))
     == "Priya Nair: 13 callbacks against 0.0 expected, on 72 jobs"
-  expect tab.texts(css(".run[data-plumber=priya] .figure")) == ["18.1%", "∞×"]
+  expect tab.texts(css("{pipe_of(cast.priya)} .figure")) == ["18.1%", "∞×"]
 }
 
 test "the ranking agrees with the model in every scene" {
@@ -74,7 +74,7 @@ test "the ranking agrees with the model in every scene" {
   (start, end) = if scene.is_file { (122, 168) } else { (102, 188) }
   for one in placings {
     tone = model.tone(model.by_plumber(one.plumber, shown), all)
-    run = ".run.tone-{tone}[data-plumber='{one.plumber.short_name.lower_ascii()}']"
+    run = "{pipe_of(one.plumber)}.tone-{tone}"
     (name, from, to) = (one.plumber.short_name, level(one.raw), level(one.fair))
     expect tab.texts(css("{run} text"))
       == [name, scenes.percent(one.rate), name, "{one.ratio.to_fixed(2)}×"]

@@ -1,7 +1,7 @@
 // Years, periods, dates and choices at which the page tests read the page back.
 import test_tabs { BrowserTab, open_tab }
+import ../helpers { choose_file, count_from, slider }
 import ../model { Cause, Done }
-import ../opening { choose_file }
 import ../rules/logbook { Logbook }
 import ../rules/visit { Day, Firm, Plumber }
 import ../sample/cast
@@ -52,11 +52,9 @@ pub fn Scene.open(self) -> BrowserTab {
   for _ in 1..@sample { tab.click("Invent another year") }
   tab.click("{@period} days")
   if @is_file { choose_file(tab, big_firm.file()) }
-  if @from is some(day) {
-    tab.type("Count jobs from", "{@logbook().span.date_of(day)}")
-  }
+  if @from is some(day) { tab.type(count_from, "{@logbook().span.date_of(day)}") }
 
-  tab.type("Read the records up to", "{@today}")
+  tab.type(slider, "{@today}")
   for label in @choices { tab.click(label) }
   tab
 }

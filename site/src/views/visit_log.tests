@@ -1,4 +1,5 @@
-import test_tabs { BrowserTab, css, open_tab, role, wait }
+import test_tabs { css, open_tab, role, wait }
+import ../helpers { table_rows }
 import ../model
 import ../rules/visit { Visit }
 import ../sample/year
@@ -28,7 +29,7 @@ test "an address can be searched for, and opened to show its return" {
   tab.click(role(:tab, "Visits"))
   tab.type(css(".details input[type=search]"), "{job.site.address} {year.span.date_of(job.day)}")
   wait(1s)
-  cells = tab.texts(css(".details tbody tr > *"))
+  [cells] = table_rows(tab) else panic("just one visit should be found")
   expect cells[..2] == [job.site.address, job.site.fixture]
   expect cells[3..] == [
     job.kind.job_type.label,
@@ -50,7 +51,7 @@ test "an address can be searched for, and opened to show its return" {
 test "a row shows the part that its visit lacked" {
   tab = open_tab("/")
   tab.click(role(:tab, "Visits"))
-  expect rows(tab).filter(row => row[0] == "77 Fairway Loop") == [
+  expect table_rows(tab).filter(row => row[0] == "77 Fairway Loop") == [
     [
       "77 Fairway Loop", "Bathroom sink", "Jan 2, 2026", "Repiping", "Omar", "Pipe coupling",
       "Called back", "6",
@@ -76,15 +77,11 @@ test "rows of every outcome show their own visit's facts, in every column" {
     .filled_by(visits.size, at => row_for(visits, at, scene))
     .filter(row => row[6] == outcome)[..100]
     .list()
-  expect rows(tab) == wanted
+  expect table_rows(tab) == wanted
 
   // A column that's blank in all of these rows would show nothing about a slip in it.
   expect wanted.any(row => row[5] != "") == (outcome != "Planned")
   expect wanted.any(row => row[7] != "") == (outcome is "Called back" | "Too recent")
-}
-
-fn rows(tab: BrowserTab) -> List<List<Text>> {
-  tab.texts(css(".details tbody tr > *")).chunks(8).map(cells => cells.list())
 }
 
 const months: List<Text> = [
