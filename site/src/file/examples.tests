@@ -19,6 +19,14 @@ pub const calls = """
   Sam Lee,2026-06-01,7 Ash Rd,Toilet,Toilets,2000,,Yes,108
   """
 
+// The second visit has a comma too many, so its "yes" is past the last heading.
+pub const shifted = """
+  Date,Address,Fixture,Job type,Plumber,Building age,Missing part,Planned,
+  2026-01-05,4 Elm St,Toilet,Toilets,Sam Lee,1950,,no,
+  2026-01-08,4 Elm St,Toilet,Toilets,Sam Lee,1950,,,yes
+  2026-06-30,9 Oak St,Toilet,Toilets,Ana Diaz,1950,,no,
+  """
+
 // Sam has a bad January and Ana a good one, and their jobs lack `parts` in turn. `more` rows
 // follow.
 pub fn january(parts: [Text] = [""], more: [Text] = []) -> Text {
@@ -58,6 +66,13 @@ pub fn work(
     jobs,
     at => "{month}-{day.zero_pad(2)},{at} {site},{job_type},{name},1950,{parts[at % parts.size]},",
   ) + List.filled_by(returns, at => "{month}-{day + 10},{at} {site},Recalls,Kit Young,1950,,")
+}
+
+// A job on Jan 5 at each of these addresses, of which the first `returns` come back on Feb 4.
+pub fn jobs(plumber: Str, street: Str, count: Int, returns: Int, missing: Str = "") -> List<Text> {
+  job = "{street},Sump pump,Pumps,{plumber},1950"
+  List.filled_by(count, at => "2026-01-05,{at} {job},{missing},")
+    + List.filled_by(returns, at => "2026-02-04,{at} {job},,")
 }
 
 // A file at every limit, unless one is raised. One job in seven comes back, and more of those that

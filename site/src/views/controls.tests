@@ -1,5 +1,6 @@
 import test_tabs { css, open_tab, wait }
-import ../helpers { slider }
+import ../file/examples { calls, file_of }
+import ../helpers { choices_in, choose_file, slider, tab_showing, table_rows }
 import ../model
 import ./plot { expect_plot_of }
 
@@ -47,4 +48,65 @@ test "a replay can be paused, resumed and taken over by the slider" {
   tab.type(slider, "31")
   wait(5s)
   expect tab.texts(css(".today")) == ["Up to Feb 1"]
+}
+
+test "a replay stays within the records, however short they are" {
+  tab = tab_showing(calls)
+  tab.click("Replay the records")
+  expect tab.is_visible("Up to Jan 29, 2026")
+  wait(5s)
+  tab.click("90 days")
+  tab.click("Replay the records")
+  expect tab.is_visible("Up to Dec 20, 2025")
+  wait(5s)
+  expect tab.is_visible("Up to Feb 10, 2026") and tab.is_visible("Replay the records")
+
+  choose_file(tab, file_of(["2026-03-02,a,b,c,d,1999"]))
+  tab.click("Replay the records")
+  wait(1s)
+  expect tab.is_visible("Up to Mar 2") and tab.is_visible("Replay the records")
+  expect tab.is_visible("Read 1 row: 1 visit, 0 repeated, 0 booked ahead.")
+  expect not choices_in(tab, "Building age").has("Unknown")
+}
+
+test "the slider's thumb follows the records, when they get longer or shorter" {
+  set_time_limit(120s)
+  tab = tab_showing(file_of(["2021-01-01,a,b,c,d", "2026-01-04,a,b,c,d"]))
+
+  // Measuring moves the test to Chromium, which holds a slider's value within its range.
+  expect tab.bounding_box(slider).width > 0.0 and tab.value(slider) == "1829"
+  choose_file(tab, calls)
+  expect tab.value(slider) == "52"
+  tab.click("Back to invented visits")
+  expect tab.value(slider) == "364"
+}
+
+test "an invented year can be downloaded, whatever is chosen, and opened again" {
+  set_time_limit(120s)
+  tab = open_tab("/")
+  rows = table_rows(tab)
+  tab.click("Blocked drains")
+  tab.click("Download visits")
+  saved = tab.downloads()[0]
+  expect saved.name == "visits-to-2026-12-31.csv" and saved.text().lines().size == 1 + 6_709
+
+  choose_file(tab, saved.body)
+  expect tab.is_visible("Read 6,709 rows: 6,709 visits, 0 repeated, 0 booked ahead.")
+  expect tab.is_visible("All work · 5,675 jobs") and tab.is_visible("Up to Dec 31")
+  expect table_rows(tab) == rows
+  expect (rows[9][0], rows[9][4], rows[9][5]) == ("Rosa Marin", "72", "129.6")
+  expect (rows[0][0], rows[0][4], rows[0][5]) == ("Dean Whitlock", "113", "68.8")
+  expect tab.texts(css(".load p"))[2] == "Thermocouple: June and Omar"
+
+  tab.click("Back to invented visits")
+  expect tab.texts(css(".load p"))[2] == "Thermocouple: Omar and June"
+}
+
+test "a download stops at the slider's date, with the outcomes as they stood" {
+  tab = tab_showing(calls)
+  for label in ["14 days", "Toilets"] { tab.click(label) }
+  tab.type(slider, "16")
+  tab.click("Download visits")
+  expect tab.downloads()[0].text().lines().map(line => "{line.cut_last(',').1 else ""}")
+    == ["Outcome", "Held", "Planned", "Too recent"]
 }

@@ -1,6 +1,7 @@
 import test_tabs { css, open_tab, role }
 import ../sample/cast
-import ../helpers { figures_of, table_rows }
+import ../file/examples { file_of, headings }
+import ../helpers { figures_of, tab_showing, table_rows }
 import ../model
 import ../rules/visit { Firm, BuildingAge, JobType, Kind, Part, Plumber }
 import ./scenes { Scene }
@@ -85,6 +86,27 @@ test "the van table has each part's cost, and each van's shortages" {
   expect tab.is_visible("No part was missing on these jobs.")
 }
 
+test "a part that fifteen vans lacked twice each goes on all of them" {
+  crew = "Al Bo Cy Di Ed Flo Gus Hal Ida Jo Kit Lou Max Nia Oz".words().list()
+  tab = tab_showing(
+    file_of(
+      crew.reversed().flat_map(
+        name => examples.jobs(name, "{name} St", 2, 2, missing: "Float switch")
+          + examples.jobs(name, "{name} Rd", 2, 0)
+      )
+    )
+  )
+  expect tab.texts(css(".load strong, .load p")) == [
+    "Missing parts cost about 30 callbacks",
+    "Float switch: {crew[..14].map(name => "{name}").join(", ")} and Oz",
+  ]
+  expect tab.count(css(".marker")) == 15 and tab.count(css(".marker.tone-above")) == 0
+
+  tab.click(role(:tab, "Van stock"))
+  expect tab.texts(css("mark")) == List.filled(15, "2")
+  expect tab.has_text(css(".details .note"), "If none did, it goes on every van that lacked it.")
+}
+
 test "the method gives the period and the normal rates, which a choice doesn't change" {
   tab = open_tab("/")
   tab.click("14 days")
@@ -103,6 +125,15 @@ test "the method gives the period and the normal rates, which a choice doesn't c
     expect rows[at][0] == job_type.label
     expect rows[at][1..] == rates.map(rate => "{(100.0 * rate).to_fixed(1)}%")
   }
+}
+
+test "the method explains the columns and the limits" {
+  tab = open_tab("/")
+  tab.click(role(:tab, "How it works"))
+  expect tab.texts(css(".own-file dt")).join(",") == headings
+  expect tab.is_visible(
+    "A file may have up to 50,000 rows, 30 plumbers, 20 job types, 60 parts and 1,830 days."
+  )
 }
 
 test "the plumbers can be sorted by their raw rates" {
