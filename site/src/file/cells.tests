@@ -46,15 +46,15 @@ test "the ways of writing that nothing was missing aren't parts" {
   tab = tab_showing(january())
   before = all_but_the_refusal(tab)
   ways: List<Text> = ["N/A", "n/a", "no", "-", "NOTHING MISSING"]
-  choose_file(tab, january(parts: ways))
+  choose_file(tab, january(sam_lacks: ways, ana_lacks: ways))
   expect tab.texts(css(".support p")) == ["Sam: Pair with Ana on pumps."]
   expect choices_in(tab, "Missing part") == ["Nothing missing"]
     and all_but_the_refusal(tab) == before
 
   again = work("Sam Lee", "Pumps", "2026-01", 5, 1, 0, parts: ["none"])
-  choose_file(tab, january(parts: ways, more: again))
+  choose_file(tab, january(sam_lacks: ways, ana_lacks: ways, more: again))
   expect tab.is_visible("Read 109 rows: 108 visits, 1 repeated, 0 booked ahead.")
 
-  choose_file(tab, january(parts: ways + ["No. 4 washer"]))
+  choose_file(tab, january(sam_lacks: ways + ["No. 4 washer"]))
   expect choices_in(tab, "Missing part") == ["No. 4 washer", "Nothing missing"]
 }

@@ -6,7 +6,9 @@ pub const headings = "Date,Address,Fixture,Job type,Plumber,Building age,Missing
 
 pub fn file_of(rows: [Text]) -> Text { "{headings}\n{rows.join("\n")}\n" }
 
-// The ticket's first case.
+// A few rows with a little of everything: columns in another order, names in odd capitals, two
+// plumbers called Sam, a return on the period's last day, a planned visit, an unknown age, a
+// repeated row and a visit that's booked ahead.
 pub const calls = """
   Plumber,Date,Address,Fixture,Job type,Building age,Missing part,Planned,Invoice
   Sam Lee,2025-12-20,"Flat 2, 9 Oak St",Sump pump,Pumps,1939,Float switch,,101
@@ -27,31 +29,29 @@ pub const shifted = """
   2026-06-30,9 Oak St,Toilet,Toilets,Ana Diaz,1950,,no,
   """
 
-// Sam has a bad January and Ana a good one, and their jobs lack `parts` in turn. `more` rows
-// follow.
-pub fn january(parts: [Text] = [""], more: [Text] = []) -> Text {
-  file_of(
-    work("Sam Lee", "Pumps", "2026-01", 5, 40, 12, parts: parts)
-      + work("Ana Diaz", "Pumps", "2026-01", 5, 50, 5, parts: parts)
+// Sam has 12 returns on 40 jobs in January, and Ana has 5 on 50. Each one's jobs lack their parts
+// in turn. `more` rows follow.
+pub fn january(sam_lacks: [Text] = [""], ana_lacks: [Text] = [""], more: [Text] = []) -> Text {
+  half_year_of(
+    work("Sam Lee", "Pumps", "2026-01", 5, 40, 12, parts: sam_lacks)
+      + work("Ana Diaz", "Pumps", "2026-01", 5, 50, 5, parts: ana_lacks)
       + more
-      + [last_job]
   )
 }
 
-// Sam has a bad January and, by default, a good March. His January jobs lack `parts` in turn.
-pub fn coached(march_returns: Int = 4, parts: [Text] = [""]) -> Text {
-  file_of(
-    work("Sam Lee", "Pumps", "2026-01", 5, 40, 12, parts: parts)
-      + work("Ana Diaz", "Pumps", "2026-01", 5, 50, 5)
-      + work("Sam Lee", "Pumps", "2026-03", 2, 40, march_returns)
-      + work("Ana Diaz", "Pumps", "2026-03", 2, 50, 5)
-      + [last_job]
-  )
+// After that January, Ana has a March that's just the same, and by default Sam does as well as she.
+pub fn coached(march_returns: Int = 4, sam_lacks: [Text] = [""]) -> Text {
+  march = work("Sam Lee", "Pumps", "2026-03", 2, 40, march_returns)
+    + work("Ana Diaz", "Pumps", "2026-03", 2, 50, 5)
+  january(sam_lacks: sam_lacks, more: march)
 }
 
-const last_job = "2026-06-30,1 Last Lane,Sump pump,Recalls,Kit Young,1950,,"
+// A last job of Kit's ends the records on Jun 30, so that these rows have had their full period.
+pub fn half_year_of(rows: List<Text>) -> Text {
+  file_of(rows + ["2026-06-30,1 Last Lane,Sump pump,Recalls,Kit Young,1950,,"])
+}
 
-// Kit goes back to the first `returns` of these jobs, ten days later.
+// Each job has its own address. Kit goes back to the first `returns` of them, ten days later.
 pub fn work(
   name: Str,
   job_type: Str,
@@ -61,18 +61,11 @@ pub fn work(
   returns: Int,
   parts: [Text] = [""],
 ) -> List<Text> {
-  site = "{name.cut(' ').0} {job_type} St {month},Sump pump"
+  site = "{name.replace(" ", "-")} {job_type} St {month},Sump pump"
   List.filled_by(
     jobs,
     at => "{month}-{day.zero_pad(2)},{at} {site},{job_type},{name},1950,{parts[at % parts.size]},",
   ) + List.filled_by(returns, at => "{month}-{day + 10},{at} {site},Recalls,Kit Young,1950,,")
-}
-
-// A job on Jan 5 at each of these addresses, of which the first `returns` come back on Feb 4.
-pub fn jobs(plumber: Str, street: Str, count: Int, returns: Int, missing: Str = "") -> List<Text> {
-  job = "{street},Sump pump,Pumps,{plumber},1950"
-  List.filled_by(count, at => "2026-01-05,{at} {job},{missing},")
-    + List.filled_by(returns, at => "2026-02-04,{at} {job},,")
 }
 
 // A file at every limit, unless one is raised. One job in seven comes back, and more of those that

@@ -1,14 +1,17 @@
 // What the page makes of a file's names.
 import test_tabs { css }
 import ../helpers { choose_file, tab_showing, table_rows }
-import ./examples { coached, file_of, january, jobs }
+import ./examples { coached, file_of, half_year_of, january, work }
 
 with test_tabs
 
 test "plumbers who share a first name are judged, and named in full" {
-  tab = tab_showing(file_of(jobs("Sam Lee", "Elm St", 40, 12) + jobs("Sam Ortiz", "Oak St", 30, 3)))
+  lee = work("Sam Lee", "Pumps", "2026-01", 5, 40, 12)
+  ortiz = work("Sam Ortiz", "Pumps", "2026-01", 5, 30, 3)
+  tab = tab_showing(half_year_of(lee + ortiz))
   expect table_rows(tab) == [
     ["Sam Lee", "Needs support", "40", "30.0%", "12", "4.0", "+8.0"],
+    ["Kit Young", "Too few jobs", "15", "0.0%", "0", "0.0", "0.0"],
     ["Sam Ortiz", "Within luck", "30", "10.0%", "3", "9.0", "−6.0"],
   ]
   expect tab.texts(css(".support p")) == ["Sam Lee: Pair with Sam Ortiz on pumps."]
@@ -25,12 +28,12 @@ test "a plumber who is written surname first is called by it, unless it's shared
 }
 
 test "a return is linked though its address is in Turkish capitals" {
-  street = "Sam Pumps St 2026-01"
-  tab = tab_showing(
-    january()
-      .replace("{street},Sump pump,Pumps", "Işık Sokak,Sump pump,Pumps")
-      .replace(street, "IŞIK SOKAK")
-  )
+  street = "Sam-Lee Pumps St 2026-01"
+  text = january()
+    .replace("{street},Sump pump,Pumps", "Işık Sokak,Sump pump,Pumps")
+    .replace(street, "IŞIK SOKAK")
+  expect text.contains("Işık Sokak") and text.contains("IŞIK SOKAK")
+  tab = tab_showing(text)
   expect tab.texts(css(".support p")) == ["Sam: Pair with Ana on pumps."]
   expect table_rows(tab)[0] == ["Sam Lee", "Needs support", "40", "30.0%", "12", "4.0", "+8.0"]
 }

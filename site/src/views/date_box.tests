@@ -110,7 +110,7 @@ test "being back on track has to show on 30 jobs of kinds that the others do too
 }
 
 test "the choices apply to the jobs before the date too" {
-  tab = tab_showing(coached(parts: ["Float switch"]))
+  tab = tab_showing(coached(sam_lacks: ["Float switch"]))
   tab.type(count_from, "2026-03-02")
   expect second_card(tab) == nobody + ["Back on track: Sam."]
   tab.click("Nothing missing")

@@ -1,6 +1,6 @@
 import test_tabs { css, open_tab, role }
 import ../sample/cast
-import ../file/examples { file_of, headings }
+import ../file/examples { half_year_of, headings, work }
 import ../helpers { figures_of, tab_showing, table_rows }
 import ../model
 import ../rules/visit { Firm, BuildingAge, JobType, Kind, Part, Plumber }
@@ -88,14 +88,11 @@ test "the van table has each part's cost, and each van's shortages" {
 
 test "a part that fifteen vans lacked twice each goes on all of them" {
   crew = "Al Bo Cy Di Ed Flo Gus Hal Ida Jo Kit Lou Max Nia Oz".words().list()
-  tab = tab_showing(
-    file_of(
-      crew.reversed().flat_map(
-        name => examples.jobs(name, "{name} St", 2, 2, missing: "Float switch")
-          + examples.jobs(name, "{name} Rd", 2, 0)
-      )
-    )
+  rows = crew.reversed().flat_map(
+    name => work("{name} Young", "Pumps", "2026-01", 5, 2, 2, parts: ["Float switch"])
+      + work("{name} Young", "Pumps", "2026-02", 5, 2, 0)
   )
+  tab = tab_showing(half_year_of(rows))
   expect tab.texts(css(".load strong, .load p")) == [
     "Missing parts cost about 30 callbacks",
     "Float switch: {crew[..14].map(name => "{name}").join(", ")} and Oz",

@@ -86,7 +86,7 @@ test "a van's parts are counted on the jobs that are showing" {
 }
 
 test "the second card names six of a van's parts, and the profile names them all" {
-  tab = tab_showing(coached(parts: ["A", "B", "C", "D", "E", "F", "G", "H"]))
+  tab = tab_showing(coached(sam_lacks: ["A", "B", "C", "D", "E", "F", "G", "H"]))
   six = "Restock the van. It lacked: A (5), B (5), C (5), D (5), E (5), F (5)"
   expect tab.texts(css(".support p")) == ["Sam: {six} and 2 more."]
   tab.click("Sam Lee")
