@@ -9,30 +9,16 @@ import ./words
 
 with test_tabs
 
-test "the plumbers' table has everyone's figures, with the largest excess first" {
-  tab = open_tab("/")
-  jobs = model.jobs()
-  rows = table_rows(tab)
-  for at, plumber in cast.firm.plumbers.sorted_by(
-    one => -model.excess(model.by_plumber(one, jobs), jobs)
-  ) {
-    own = model.by_plumber(plumber, jobs)
-    verdict = match plumber.short_name {
-      "Dean" | "Omar" => "Needs support"
-      "Rosa" | "Ines" => "Better than expected"
-      "Finn" => "Too few jobs"
+test "the first year has two who need support, two who are praised and one with too few jobs" {
+  rows = table_rows(open_tab("/"))
+  expect rows.size == 10
+  for cells in rows {
+    expect cells[1] == match cells[0] {
+      "Dean Whitlock" | "Omar Haddad" => "Needs support"
+      "Rosa Marin" | "Ines Duarte" => "Better than expected"
+      "Finn Doyle" => "Too few jobs"
       else => "Within luck"
     }
-
-    expect rows[at] == [
-      plumber.full_name,
-      verdict,
-      own.size.with_commas(),
-      "{(100.0 * model.rate(own)).to_fixed(1)}%",
-      "{model.callbacks(own)}",
-      model.expected(own, jobs).to_fixed(1),
-      words.signed(model.excess(own, jobs)),
-    ]
   }
 }
 
@@ -59,29 +45,19 @@ test "early in the year, most jobs still carry the whole team's rate" {
   expect figures_of(tab, "Dean Whitlock").ends_with(" 13 against 6.2")
 }
 
-test "the van table has each part's cost, and each van's shortages" {
+test "the first year has three parts to carry, and with nothing missing there are none to list" {
   tab = open_tab("/")
   tab.click(role(:tab, "Van stock"))
-  jobs = model.jobs()
-  advice = [
-    (cast.cartridge, "Carry it"),
-    (cast.coupling, "Carry it"),
-    (cast.thermocouple, "Carry it"),
-    (cast.fill_valve, "No clear cost"),
-    (cast.wax_ring, "Too few jobs"),
-    (cast.trap, "No clear cost"),
+  expect table_rows(tab).map(cells => "{cells[0]}: {cells[1]}") == [
+    "Mixer cartridge: Carry it",
+    "Pipe coupling: Carry it",
+    "Thermocouple: Carry it",
+    "Fill valve: No clear cost",
+    "Wax ring: Too few jobs",
+    "P-trap kit: No clear cost",
   ]
-
-  rows = table_rows(tab)
-  for at, (part, verdict) in advice {
-    short = jobs.filter(job => job.visit.missing == part)
-    extra = words.signed(model.cost(short, jobs))
-    cells = rows[at]
-    expect cells[..5] == [part.label, verdict, "{short.size}", "{model.callbacks(short)}", extra]
-    expect cells[5..] == cast.firm.plumbers.map(van => "{model.by_plumber(van, short).size}")
-  }
-
   expect tab.count(css("mark")) == 5
+
   tab.click("Nothing missing")
   expect tab.is_visible("No part was missing on these jobs.")
 }

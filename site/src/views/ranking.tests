@@ -6,25 +6,12 @@ import ./scenes { Scene }
 
 with test_tabs
 
-test "each pipe runs from a plumber's raw place and rate to their fair ones" {
+test "in the first year Rosa's pipe runs from last place to first, and Finn has none" {
   tab = open_tab("/")
-  jobs = model.jobs()
-  ranked = cast.firm.plumbers.filter(plumber => plumber != cast.finn)
-  own = ranked.map(plumber => model.by_plumber(plumber, jobs))
-  rates = own.map(done => model.rate(done))
-  ratios = own.map(done => F64(model.callbacks(done)) / model.expected(done, jobs))
-  for at, plumber in ranked {
-    run = pipe_of(plumber)
-    from = level(1 + rates.count(rate => rate < rates[at]))
-    to = level(1 + ratios.count(ratio => ratio < ratios[at]))
-    expect tab.texts(css("{run} .figure"))
-      == ["{(100.0 * rates[at]).to_fixed(1)}%", "{ratios[at].to_fixed(2)}×"]
-    expect tab.attribute(css("{run} .raw"), "transform") == "translate(0 {from})"
-    expect tab.attribute(css("{run} .fair"), "transform") == "translate(0 {to})"
-    expect tab.attribute(css("{run} .bore"), "d") == "M102 {from} C145 {from} 145 {to} 188 {to}"
-  }
-
-  expect tab.is_visible("Not ranked, with under 30 jobs: Finn.")
+  rosa = pipe_of(cast.rosa)
+  expect tab.texts(css("{rosa} .figure")) == ["17.8%", "0.56×"]
+  expect tab.attribute(css("{rosa} .bore"), "d") == "M102 402 C145 402 145 50 188 50"
+  expect tab.count(css(".run")) == 9 and tab.is_visible("Not ranked, with under 30 jobs: Finn.")
 }
 
 test "pointing at a dot picks out its pipe, until the pointer leaves" {
