@@ -1,6 +1,6 @@
 import test_tabs { css, open_tab, wait }
-import ../file/examples { calls, file_of }
-import ../helpers { choices_in, choose_file, slider, tab_showing, table_rows }
+import ../file/examples { calls, file_of, headings, january, work }
+import ../helpers { choices_in, choose_file, count_from, slider, tab_showing, table_rows }
 import ../model
 import ./plot { expect_plot_of }
 
@@ -109,4 +109,15 @@ test "a download stops at the slider's date, with the outcomes as they stood" {
   tab.click("Download visits")
   expect tab.downloads()[0].text().lines().map(line => "{line.cut_last(',').1 else ""}")
     == ["Outcome", "Held", "Planned", "Too recent"]
+}
+
+test "a download is named for the slider's date, and has the visits before the date to count from" {
+  tab = tab_showing(january(more: work("Sam Lee", "Pumps", "2026-03", 2, 40, 4)))
+  tab.type(count_from, "2026-03-01")
+  tab.type(slider, "85")
+  tab.click("Download visits")
+  saved = tab.downloads()[0]
+  text = saved.text()
+  expect saved.name == "visits-to-2026-03-31.csv"
+  expect text.lines()[0].ends_with("{headings},Outcome") and text.lines().size == 1 + 151
 }

@@ -109,6 +109,19 @@ test "being back on track has to show on 30 jobs of kinds that the others do too
   expect second_card(tab) == if is_named { nobody + ["Back on track: Sam."] } else { nobody }
 }
 
+test "nobody is back on track until their jobs since the date have had their full period" {
+  tab = tab_showing(january(more: work("Sam Lee", "Pumps", "2026-03", 2, 40, 4)))
+  tab.type(count_from, "2026-03-01")
+  tab.type(slider, "85")
+  expect tab.is_visible("Up to Mar 31")
+  expect tab.texts(css(".nothing")) == ["No counted job was done on or after that date."]
+  expect second_card(tab) == ["Too few jobs to say", "Nobody is judged on under 30 jobs."]
+
+  tab.type(slider, "86")
+  expect tab.is_visible("Up to Apr 1") and status(tab) == "All work · from Mar 1 · 40 jobs"
+  expect second_card(tab) == nobody + ["Back on track: Sam."]
+}
+
 test "the choices apply to the jobs before the date too" {
   tab = tab_showing(coached(sam_lacks: ["Float switch"]))
   tab.type(count_from, "2026-03-02")

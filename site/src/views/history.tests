@@ -1,5 +1,5 @@
 import messages
-import test_tabs { css, role, wait }
+import test_tabs { css, open_tab, role, wait }
 import time
 import ../file/examples as files { file_of }
 import ../helpers { tab_showing }
@@ -35,4 +35,14 @@ test "the history of a fixture with hundreds of visits is drawn as it's scrolled
   tab.scroll_by(css(".history"), 0.0, 200_000.0)
   wait(1s)
   expect tab.has_text(css(".history"), "Jun 19, 2023 · Ana")
+}
+
+test "opening an address stops a replay, and closing it doesn't start it again" with test_tabs {
+  tab = open_tab("/")
+  tab.click(role(:tab, "Visits"))
+  tab.click("Replay the year")
+  tab.click(css(".details tbody tr:first-child button"))
+  tab.click("Close the history")
+  wait(5s)
+  expect tab.is_visible("Up to Feb 10") and tab.is_visible("Play on")
 }

@@ -1,6 +1,6 @@
 import test_tabs { BrowserTab, css, open_tab, wait }
 import ../sample/cast
-import ../helpers { dot_of }
+import ../helpers { dot_of, pipe_of }
 import ../model { Done }
 import ../rules/visit { Firm, JobType, Plumber }
 import ./scenes
@@ -59,6 +59,20 @@ test "the keyboard opens a dot, and the newcomer gets no verdict" {
   tab = open_tab("/")
   tab.press_in(css(dot_of(cast.finn)), "enter")
   expect tab.texts(css(".reading")) == ["Nobody is judged on under 30 jobs, however they went."]
+}
+
+fn profile_figures(tab: BrowserTab) -> List<Text> { tab.texts(css(".profile h2, .profile dd")) }
+
+test "a name in the ranking opens that plumber's figures" {
+  tab = open_tab("/")
+  tab.click(css("{pipe_of(cast.rosa)} .fair .name"))
+  expect profile_figures(tab) == ["Rosa Marin", "404", "72", "129.6"]
+}
+
+test "so does Enter or Space, on their pipe or their dot" {
+  tab = open_tab("/")
+  tab.press_in(css(each(pipe_of(cast.rosa), dot_of(cast.rosa))), each("enter", "space"))
+  expect profile_figures(tab) == ["Rosa Marin", "404", "72", "129.6"]
 }
 
 test "a profile stops a replay, and copes with a plumber who has no jobs yet" {

@@ -1,6 +1,7 @@
 import test_tabs { css, open_tab }
 import ../sample/cast
-import ../helpers { dot_of, pipe_of }
+import ../file/examples { january }
+import ../helpers { dot_of, pipe_of, tab_showing }
 import ../model
 import ./scenes { Scene }
 
@@ -20,6 +21,22 @@ test "pointing at a dot picks out its pipe, until the pointer leaves" {
   expect tab.attribute(css(".run:not(.dimmed)"), "data-plumber") == "rosa"
   tab.hover(css("h1"))
   expect tab.count(css(".dimmed")) == 0
+}
+
+test "pointing at a name in the ranking dims every dot but that plumber's" {
+  tab = open_tab("/")
+  tab.hover(css("{pipe_of(cast.rosa)} .fair .name"))
+  expect tab.count(css(".marker.dimmed")) == 9
+  expect tab.attribute(css(".marker:not(.dimmed)"), "data-plumber") == "rosa"
+}
+
+test "a long name is cut, and the whole of it is its tip" {
+  name = "Maximiliana-Wilhelmina-Josephine"
+  tab = tab_showing(january().replace("Sam Lee", "{name} Lee"))
+  for side in [".raw", ".fair"] {
+    expect tab.texts(css("{side} .name")) == ["Ana", "Maximiliana-Wilhelmina-…"]
+    expect tab.attribute(css("{side} .name[data-tip]"), "data-tip") == name
+  }
 }
 
 test "with too few jobs all round, there's no ranking" {

@@ -1,6 +1,6 @@
 import test_tabs { css, open_tab }
-import ../file/examples { calls, file_of, shifted }
-import ../helpers { all_but_the_refusal, choose_file, refusal_of, slider, tab_showing }
+import ../file/examples { calls, file_of, january, shifted }
+import ../helpers { all_but_the_refusal, choose_file, refusal_of, slider, status, tab_showing }
 
 with test_tabs
 
@@ -44,6 +44,22 @@ test "commas at the end of the heading row don't let a shifted row in" {
     "Row 3, past the last column: leave it empty. A cell that has a comma in it needs quotes.",
   ]
   expect all_but_the_refusal(tab) == before
+}
+
+test "nor do semicolons, and going back to the invented visits takes the refusal away" {
+  tab = tab_showing(january())
+  choose_file(tab, """
+    Date;Address;Fixture;Job type;Plumber;Building age;Missing part;Planned;;
+    2026-01-05;4 Elm St;Toilet;Toilets;Sam Lee;1950;;no;;
+    2026-01-08;4 Elm St;Toilet;Toilets;Sam Lee;1950;;;yes;
+    """)
+  expect refusal_of(tab) == [
+    "It has 1 problem.",
+    "Row 3, past the last column: leave it empty. A cell that has a comma in it needs quotes.",
+  ]
+
+  tab.click("Back to invented visits")
+  expect refusal_of(tab).is_empty() and status(tab) == "All work · 5,675 jobs"
 }
 
 test "of many problems, the first ten are listed" {

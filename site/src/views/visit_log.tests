@@ -1,5 +1,6 @@
 import test_tabs { css, open_tab, role, wait }
-import ../helpers { table_rows }
+import ../file/examples { january }
+import ../helpers { tab_showing, table_rows }
 import ../model
 import ../rules/visit { Visit }
 import ../sample/year
@@ -57,6 +58,14 @@ test "a row shows the part that its visit lacked" {
       "Called back", "6",
     ],
   ]
+}
+
+test "the visits can be filtered by plumber" {
+  tab = tab_showing(january())
+  tab.click(role(:tab, "Visits"))
+  tab.click("Filter by Plumber")
+  tab.click(css(".details label", showing: "Kit"))
+  expect table_rows(tab).map(cells => cells[4]) == List.filled(18, "Kit")
 }
 
 // The second is partway through another year, with a longer period.
