@@ -1,5 +1,6 @@
 // Works out how many callbacks a set of jobs would normally bring.
 import ./ledger { Job }
+import ./selections { not_by }
 import ./tally { Tally, is_beyond_luck, one_callback }
 import ./visit { Kind, Plumber }
 
@@ -78,10 +79,6 @@ pub fn Norms.of_others(jobs: [Job]) -> Norms {
   }
 
   Norms { ..Norms(jobs), set_aside }
-}
-
-pub spec fn not_by(plumber: Plumber, jobs: [Job]) -> List<Job> {
-  jobs.filter(job => job.plumber != plumber)
 }
 
 pub spec fn is_record_of(record: Record, jobs: [Job], kind: Kind) -> Bool {

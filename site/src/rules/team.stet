@@ -1,6 +1,7 @@
 // Compares the plumbers, and works out what kind of support a flagged one needs.
 import ./ledger { Job }
 import ./norms { Norms }
+import ./selections { done_by, not_by, of_type, stocked, unstocked }
 import ./tally { Tally, Verdict, one_callback }
 import ./vans { Lack }
 import ./visit { Firm, JobType, Plumber }
@@ -213,20 +214,10 @@ pub proof fn good_news_is_measured_against_others(
 }
 
 pub spec fn is_shared_work(job: Job, all: [Job]) -> Bool {
-  norms.not_by(job.plumber, all).count(other => other.kind == job.kind) >= 30
+  not_by(job.plumber, all).count(other => other.kind == job.kind) >= 30
 }
 
 pub data Share { key job_type: JobType, tally: Tally }
-
-pub spec fn done_by(plumber: Plumber, jobs: [Job]) -> List<Job> {
-  jobs.filter(job => job.plumber == plumber)
-}
-
-pub spec fn of_type(job_type: JobType, jobs: [Job]) -> List<Job> {
-  jobs.filter(job => job.kind.job_type == job_type)
-}
-
-pub spec fn stocked(jobs: [Job]) -> List<Job> { jobs.filter(job => job.missing is none) }
 
 // Splits one plumber's tally among the job types that they did.
 pub fn mix_of_work(plumber: Plumber, jobs: [Job], usual: Norms, firm: Firm) -> List<Share> {
@@ -248,32 +239,33 @@ pub fn mix_of_work(plumber: Plumber, jobs: [Job], usual: Norms, firm: Firm) -> L
   shares.filter(share => share.tally.jobs > 0)
 }
 
+// A van's `tally` is of the plumber's jobs with any part missing.
 pub type Support =
-  | restock(short: Tally, lacked: List<Lack>)
-  | check_van(short: Tally, lacked: List<Lack>)
+  | restock(tally: Tally, lacked: List<Lack>)
+  | check_van(tally: Tally, lacked: List<Lack>)
   | coach(weakest: Share, mentor: Plumber?)
   | review
 
 // Looks for the cause of a plumber's extra callbacks.
 pub fn support_for(flagged: Score, jobs: [Job], usual: Norms, firm: Firm) -> Support {
   spec done = done_by(flagged.plumber, jobs)
-  spec lacking = done_by(flagged.plumber, jobs.filter(job => job.missing is not none))
-  spec is_mostly_parts = 2 * usual.excess(lacking) > flagged.tally.excess_millionths()
+  spec parts_missing = done_by(flagged.plumber, unstocked(jobs))
+  spec is_mostly_parts = 2 * usual.excess(parts_missing) > flagged.tally.excess_millionths()
 
   // If their jobs with a part missing hold over half of the gap, the van is restocked, or just
   // checked if those wouldn't earn a flag alone. Otherwise it's their weakest job type.
-  claim (result is :restock(_, _)) == (is_mostly_parts and usual.earns_flag(lacking))
-  claim (result is :check_van(_, _)) == (is_mostly_parts and not usual.earns_flag(lacking))
+  claim (result is :restock(_, _)) == (is_mostly_parts and usual.earns_flag(parts_missing))
+  claim (result is :check_van(_, _)) == (is_mostly_parts and not usual.earns_flag(parts_missing))
   claim match result {
-    :restock(blamed, named) | :check_van(blamed, named) =>
-      usual.is_tally_of(blamed, lacking) and vans.is_order_for(flagged.plumber, named, jobs, firm)
+    :restock(blamed, named) | :check_van(blamed, named) => usual.is_tally_of(blamed, parts_missing)
+      and vans.is_order_for(flagged.plumber, named, jobs, firm)
     :coach(blamed, mentor) => is_weakest(blamed, done, usual, firm)
       and is_best_mentor(mentor, of_type(blamed.job_type, jobs), usual, firm)
     :review => is_weakest(none, done, usual, firm)
   }
 
   // Nothing is blamed on only a few jobs, and nobody is sent to learn from a novice or themselves.
-  claim if result is :restock(_, _) { lacking.size >= 30 }
+  claim if result is :restock(_, _) { parts_missing.size >= 30 }
   claim if result is :coach(blamed, _) { of_type(blamed.job_type, done).size >= 30 }
   claim if result is :coach(blamed, some(mentor)) {
     mentor != flagged.plumber and done_by(mentor, of_type(blamed.job_type, jobs)).size >= 30
@@ -283,15 +275,15 @@ pub fn support_for(flagged: Score, jobs: [Job], usual: Norms, firm: Firm) -> Sup
   claim if result is :coach(blamed, _) { usual.excess(stocked(of_type(blamed.job_type, done))) > 0 }
 
   // Nor is a plumber asked to answer for a gap that's all on jobs with a part missing.
-  claim if usual.excess(lacking) >= flagged.tally.excess_millionths() > 0 {
+  claim if usual.excess(parts_missing) >= flagged.tally.excess_millionths() > 0 {
     result is not :coach(_, _) | :review
   }
 
-  short = score(flagged.plumber, jobs.filter(job => job.missing is not none), usual)
-  if 2 * short.tally.excess_millionths() > flagged.tally.excess_millionths() {
+  without_parts = score(flagged.plumber, jobs.filter(job => job.missing is not none), usual)
+  if 2 * without_parts.tally.excess_millionths() > flagged.tally.excess_millionths() {
     lacked = vans.often_lacked(flagged.plumber, jobs, firm)
-    if short.verdict == :above { return :restock(short.tally, lacked) }
-    return :check_van(short.tally, lacked)
+    if without_parts.verdict == :above { return :restock(without_parts.tally, lacked) }
+    return :check_van(without_parts.tally, lacked)
   }
 
   weakest = weak_spot(flagged.plumber, jobs, usual, firm) else return :review
@@ -309,10 +301,10 @@ pub fn vans_to_restock(all: [Score], jobs: [Job], usual: Norms, firm: Firm) -> L
 }
 
 pub spec fn is_to_restock(one: Score, jobs: [Job], usual: Norms) -> Bool {
-  lacking = done_by(one.plumber, jobs.filter(job => job.missing is not none))
+  parts_missing = done_by(one.plumber, unstocked(jobs))
   one.verdict == :above
-    and 2 * usual.excess(lacking) > one.tally.excess_millionths()
-    and usual.earns_flag(lacking)
+    and 2 * usual.excess(parts_missing) > one.tally.excess_millionths()
+    and usual.earns_flag(parts_missing)
 }
 
 proof fn same_jobs_either_way(plumber: Plumber, job_type: JobType, jobs: [Job]) {

@@ -1,6 +1,7 @@
 // Works out which missing parts cost callbacks, and which vans should carry them.
 import ./ledger { Job }
 import ./norms { Norms }
+import ./selections { lacking }
 import ./tally { Tally }
 import ./visit { Firm, Part, Plumber }
 
@@ -16,10 +17,6 @@ pub data Shortage {
   tally: Tally,
   times_short: List<Int>,
   vans_to_load: List<Plumber>,
-}
-
-pub spec fn lacking(part: Part, jobs: [Job]) -> List<Job> {
-  jobs.filter(job => job.missing == part)
 }
 
 // Whether no van did three of these jobs, as can happen in a large crew.
@@ -63,12 +60,12 @@ fn shortage_of(part: Part, jobs: [Job], with_parts: Norms, firm: Firm) -> Shorta
   }
 
   enough = if times_short.any(times => times >= repeated_shortage) { repeated_shortage } else { 1 }
-  short = firm.plumbers.filter(van => without.count(job => job.plumber == van) >= enough)
+  vans_without = firm.plumbers.filter(van => without.count(job => job.plumber == van) >= enough)
   Shortage {
     part,
     tally,
     times_short,
-    vans_to_load: if tally.verdict() == :above { short } else { [] },
+    vans_to_load: if tally.verdict() == :above { vans_without } else { [] },
   }
 }
 

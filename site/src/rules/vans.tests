@@ -3,18 +3,18 @@ import ../sample/cast
 
 const stocked = batch(cast.june, easy, 100, 10) + batch(cast.rosa, hard, 100, 40)
 
-fn advice(short: List<Job>) -> List<(Part, F64, List<Plumber>)> {
-  shortages(short, stocked + short, cast.firm)
+fn advice(without: List<Job>) -> List<(Part, F64, List<Plumber>)> {
+  shortages(without, stocked + without, cast.firm)
     .map(one => (one.part, one.tally.excess(), one.vans_to_load))
 }
 
 expect advice([]).is_empty()
 
 test "a costly part goes on the vans that keep lacking it" {
-  short = batch(cast.omar, easy, 35, 15, missing: cast.cartridge)
+  without = batch(cast.omar, easy, 35, 15, missing: cast.cartridge)
     + batch(cast.walt, easy, 3, 1, missing: cast.cartridge)
     + batch(cast.ines, easy, 2, 0, missing: cast.cartridge)
-  expect advice(short) == [(cast.cartridge, 12.0, [cast.omar, cast.walt])]
+  expect advice(without) == [(cast.cartridge, 12.0, [cast.omar, cast.walt])]
 }
 
 test "a part isn't blamed for the hard jobs that it's used on" {
@@ -23,15 +23,15 @@ test "a part isn't blamed for the hard jobs that it's used on" {
 }
 
 test "the costliest part comes first, but isn't recommended on a few jobs" {
-  short = batch(cast.omar, easy, 90, 10, missing: cast.trap)
+  without = batch(cast.omar, easy, 90, 10, missing: cast.trap)
     + batch(cast.omar, easy, 20, 20, missing: cast.wax_ring)
-  expect advice(short) == [(cast.wax_ring, 18.0, []), (cast.trap, 1.0, [])]
+  expect advice(without) == [(cast.wax_ring, 18.0, []), (cast.trap, 1.0, [])]
 }
 
 test "thirty jobs are enough, even if they're spread over every van" {
-  short = cast.firm.plumbers.flat_map(van => batch(van, easy, 3, 2, missing: cast.trap))
-  expect advice(short) == [(cast.trap, 17.0, cast.firm.plumbers)]
-  expect advice(short[1..].list())[0].2.is_empty()
+  without = cast.firm.plumbers.flat_map(van => batch(van, easy, 3, 2, missing: cast.trap))
+  expect advice(without) == [(cast.trap, 17.0, cast.firm.plumbers)]
+  expect advice(without[1..].list())[0].2.is_empty()
 }
 
 test "a costly part that no van lacked three times goes on every van that lacked it" {
@@ -46,13 +46,13 @@ test "a costly part that no van lacked three times goes on every van that lacked
   expect vans_for(twice + once + batch(crew[4], easy, 1, 0, missing: cast.trap), firm) == [crew[4]]
 }
 
-fn vans_for(short: List<Job>, firm: Firm) -> List<Plumber> {
-  shortages(short, stocked + short, firm)[0].vans_to_load
+fn vans_for(without: List<Job>, firm: Firm) -> List<Plumber> {
+  shortages(without, stocked + without, firm)[0].vans_to_load
 }
 
 test "a part isn't recommended if no like job had its parts" {
-  short = batch(cast.omar, hard, 40, 40, missing: cast.coupling)
-  found = shortages(short, short + batch(cast.june, easy, 100, 10), cast.firm)
+  without = batch(cast.omar, hard, 40, 40, missing: cast.coupling)
+  found = shortages(without, without + batch(cast.june, easy, 100, 10), cast.firm)
   expect found.map(one => (one.tally.excess(), one.vans_to_load.size)) == [(0.0, 0)]
 }
 

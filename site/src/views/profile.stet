@@ -73,8 +73,8 @@ view Reading(score: Score) {
 
 fn evidence(support: Support) -> Text {
   match support {
-    :restock(short, _) => "Jobs with a part missing brought {words.comparison(short)}."
-    :check_van(short, _) => "Jobs with a part missing brought {words.comparison(short)}. That’s most of the gap, but too little to be sure of the cause."
+    :restock(tally, _) => "Jobs with a part missing brought {words.comparison(tally)}."
+    :check_van(tally, _) => "Jobs with a part missing brought {words.comparison(tally)}. That’s most of the gap, but too little to be sure of the cause."
     :coach(weakest, _) => "Those jobs brought {words.comparison(weakest.tally)}."
     :review => "Neither missing parts nor any one job type clearly explains the gap."
   }

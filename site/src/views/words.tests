@@ -6,14 +6,14 @@ import ../sample/year
 with Intl = messages.English {}
 
 test "advice for a van that never lacked one part three times names none" {
-  short = Tally { jobs: 4, callbacks: 4, expected_millionths: 0 }
-  expect advice(:check_van(short, [])) == "Check the van’s stock."
+  tally = Tally { jobs: 4, callbacks: 4, expected_millionths: 0 }
+  expect advice(:check_van(tally, [])) == "Check the van’s stock."
 }
 
 test "advice that's cut short counts the parts that it leaves out" {
-  short = Tally { jobs: 9, callbacks: 9, expected_millionths: 0 }
+  tally = Tally { jobs: 9, callbacks: 9, expected_millionths: 0 }
   support =
-    Support.check_van(short, ["A", "B", "C"].map(label => Lack { part: Part { label }, times: 3 }))
+    Support.check_van(tally, ["A", "B", "C"].map(label => Lack { part: Part { label }, times: 3 }))
   expect advice(support, most_parts: 2)
     == "Check the van’s stock. It lacked: A (3), B (3) and 1 more."
   expect advice(support, most_parts: 3)
