@@ -24,10 +24,10 @@ pub fn Record.add(edit self, job: Job) {
   if job.is_called_back { @callbacks += 1 }
 }
 
-// The whole team's record on each kind of job. `set_aside` has the part of it that a plumber isn't
-// compared with.
-pub type Norms { records: Map<Kind, Record>, set_aside: Map<(Plumber, Kind), Record> }
-  claim every (_, kind), own in @set_aside {
+// The whole team's record on each kind of job. `own_records` has each plumber's share of it, which
+// their yardstick leaves out only where the others did enough jobs. `Norms.new` leaves that empty.
+pub type Norms { records: Map<Kind, Record>, own_records: Map<(Plumber, Kind), Record> }
+  claim every (_, kind), own in @own_records {
     own.callbacks <= (@records.get(kind) else Record {}).callbacks
   }
 
@@ -47,7 +47,7 @@ pub fn Norms.new(jobs: [Job]) -> Norms {
     records.get_or_insert(job.kind, Record {}).add(job)
   }
 
-  Norms { records, set_aside: Map() }
+  Norms { records, own_records: Map() }
 }
 
 // Compares each job with the other plumbers', since a plumber's own would hide both weakness and
@@ -61,15 +61,15 @@ pub fn Norms.of_others(jobs: [Job]) -> Norms {
       and result.is_comparable(job) == are_enough
   }
 
-  var set_aside = Map<(Plumber, Kind), Record>()
+  var own_records = Map<(Plumber, Kind), Record>()
   for at, job in jobs {
     invariant every plumber: Plumber {
       every kind: Kind {
-        is_own_record(set_aside.get((plumber, kind)) else Record {}, plumber, jobs[..at], kind)
+        is_own_record(own_records.get((plumber, kind)) else Record {}, plumber, jobs[..at], kind)
       }
     }
 
-    set_aside.get_or_insert((job.plumber, job.kind), Record {}).add(job)
+    own_records.get_or_insert((job.plumber, job.kind), Record {}).add(job)
   }
 
   prove every plumber: Plumber {
@@ -78,7 +78,7 @@ pub fn Norms.of_others(jobs: [Job]) -> Norms {
     own_and_others_add_up(plumber, jobs, kind)
   }
 
-  Norms { ..Norms(jobs), set_aside }
+  Norms { ..Norms(jobs), own_records }
 }
 
 pub spec fn is_record_of(record: Record, jobs: [Job], kind: Kind) -> Bool {
@@ -86,13 +86,15 @@ pub spec fn is_record_of(record: Record, jobs: [Job], kind: Kind) -> Bool {
     and record.callbacks == jobs.count(job => job.kind == kind and job.is_called_back)
 }
 
-// Whether the others did enough jobs of this one's kind to be its yardstick.
+// Whether the others did enough jobs of this one's kind to be its yardstick. Ask this only of
+// norms from `Norms.of_others`. Those from `Norms.new` don't know who did what, so they would count
+// the plumber's own jobs among the others'.
 pub fn Norms.is_comparable(self, job: Job) -> Bool {
   are_enough_left(@record(job.kind), @own_record(job))
 }
 
 fn Norms.own_record(self, job: Job) -> Record {
-  @set_aside.get((job.plumber, job.kind)) else Record {}
+  @own_records.get((job.plumber, job.kind)) else Record {}
 }
 
 fn are_enough_left(team: Record, own: Record) -> Bool { team.jobs - own.jobs >= fewest_by_others }
