@@ -2,6 +2,7 @@
 import ./records
 import ./rules/filter { Choice, Filter }
 import ./rules/norms { Norms }
+import ./rules/ranking
 import ./rules/team { Score }
 import ./rules/vans
 import ./rules/visit { Plumber }
@@ -23,7 +24,7 @@ pub live previews = @chosen.previews(@all_jobs)
 pub live usual = Norms.of_others(@all_jobs)
 
 pub live scores = team.scores(@jobs, @usual, records.firm)
-pub live standings = team.standings(@scores)
+pub live standings = ranking.standings(@scores)
 pub live back_on_track = team.back_on_track(@chosen.earlier(@all_jobs), @jobs, @usual, records.firm)
 pub live shortages = vans.shortages(@jobs, @all_jobs, records.firm)
 pub live opened_score: Score? = @scores.first_where(one => @opened == one.plumber)

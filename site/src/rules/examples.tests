@@ -1,6 +1,8 @@
-// Small visits and jobs for the rules' tests to build on.
+// Small visits, jobs and scores for the rules' tests to build on.
 import ./ledger { Job }
 import ../sample/cast
+import ./norms { Norms }
+import ./team { Score }
 import ./visit { Day, Kind, Part, Plumber, Site, Visit }
 
 pub const easy = Kind { job_type: cast.faucet, age: :modern }
@@ -34,4 +36,10 @@ pub fn batch(
     missing,
     is_called_back: at < callbacks,
   })
+}
+
+pub fn scores_of(jobs: [Job]) -> List<Score> { team.scores(jobs, Norms.of_others(jobs), cast.firm) }
+
+pub fn score_of(plumber: Plumber, jobs: [Job]) -> Score {
+  scores_of(jobs).first_where(one => one.plumber == plumber) else panic("everyone has a score")
 }

@@ -1,5 +1,6 @@
 import ../rules/ledger { Ledger }
 import ../rules/norms { Norms }
+import ../rules/ranking
 import ../rules/team
 import ../rules/vans
 
@@ -19,7 +20,7 @@ test "the firm lists every name and age in a sample" {
 test "the rules find the habits that were planted in the first sample" {
   jobs = Ledger(invent(1), last_day, 30).jobs()
   scores = team.scores(jobs, Norms.of_others(jobs), cast.firm)
-  ace = team.most_underrated(team.standings(scores)) else panic("nobody is underrated")
+  ace = ranking.most_underrated(ranking.standings(scores)) else panic("nobody is underrated")
   expect (ace.score.plumber, ace.raw_place, ace.fair_place) == (cast.rosa, 9, 1)
   expect scores.filter(one => one.verdict == :above).map(one => one.plumber)
     == [cast.dean, cast.omar]

@@ -2,6 +2,7 @@
 import icons { Icon }
 import ../dashboard
 import ../records
+import ../rules/ranking
 import ../rules/tally { fewest_jobs }
 import ../rules/team
 import ./words
@@ -25,7 +26,7 @@ pub view Findings() {
 }
 
 view Underrated() {
-  live praised = team.praise(dashboard.scores)
+  live praised = ranking.praise(dashboard.scores)
 
   <section class="panel underrated tone-below">
     <h2><Icon name={icons.award}/>"Better than expected"<Scope/></h2>

@@ -1,8 +1,8 @@
 // Two league tables side by side, with a pipe from each plumber's raw place to their fair one.
 import unicode
 import ../dashboard
+import ../rules/ranking { Standing }
 import ../rules/tally { fewest_jobs }
-import ../rules/team { Standing }
 import ./words
 
 const row_height = 44
