@@ -3,6 +3,7 @@ import ./records
 import ./rules/filter { Choice, Filter }
 import ./rules/norms { Norms }
 import ./rules/ranking
+import ./rules/recovery
 import ./rules/team { Score }
 import ./rules/vans
 import ./rules/visit { Plumber }
@@ -25,7 +26,10 @@ pub live usual = Norms.of_others(@all_jobs)
 
 pub live scores = team.scores(@jobs, @usual, records.firm)
 pub live standings = ranking.standings(@scores)
-pub live back_on_track = team.back_on_track(@chosen.earlier(@all_jobs), @jobs, @usual, records.firm)
+
+pub live back_on_track =
+  recovery.back_on_track(@chosen.earlier(@all_jobs), @jobs, @usual, records.firm)
+
 pub live shortages = vans.shortages(@jobs, @all_jobs, records.firm)
 pub live opened_score: Score? = @scores.first_where(one => @opened == one.plumber)
 
