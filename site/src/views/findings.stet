@@ -2,9 +2,9 @@
 import icons { Icon }
 import ../dashboard
 import ../records
+import ../rules/advice
 import ../rules/ranking
 import ../rules/tally { fewest_jobs }
-import ../rules/team
 import ./words
 
 // With more plumbers and parts than this, the cards may have more to say than fits in them.
@@ -64,7 +64,7 @@ view NeedsSupport() {
       extra = words.roughly(@flagged.sum(one => one.tally.excess()), "extra callback")
       <strong>"{words.names(@flagged.map(one => one.plumber))} had {extra}"</strong>
       for one in @flagged {
-        support = team.support_for(one, dashboard.jobs, dashboard.usual, records.firm)
+        support = advice.support_for(one, dashboard.jobs, dashboard.usual, records.firm)
         <p><b>"{one.plumber.short_name}: "</b>{words.advice(support, most_parts: most_parts)}</p>
       }
     }
@@ -94,7 +94,7 @@ view LoadTheVans() {
       <p>
         "A part has to be missing on {fewest_jobs} of these jobs, with more callbacks than luck would explain."
       </p>
-      bare = team.vans_to_restock(dashboard.scores, dashboard.jobs, dashboard.usual, records.firm)
+      bare = advice.vans_to_restock(dashboard.scores, dashboard.jobs, dashboard.usual, records.firm)
       if not bare.is_empty() { <p>"Still to restock: {words.names(bare)}."</p> }
     } else {
       <strong>

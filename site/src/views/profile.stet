@@ -5,8 +5,9 @@ import extra/data_table { column }
 import widgets/dialog
 import ../dashboard
 import ../records
+import ../rules/advice { Support }
 import ../rules/tally { fewest_jobs }
-import ../rules/team { Score, Support }
+import ../rules/team { Score }
 import ../rules/visit { Plumber }
 import ./history { AddressButton }
 import ./team_table { VerdictBadge }
@@ -64,7 +65,7 @@ view Reading(score: Score) {
       }
       :below => "That’s clearly fewer callbacks than these kinds of jobs normally bring."
       :above => {
-        support = team.support_for(score, dashboard.jobs, dashboard.usual, records.firm)
+        support = advice.support_for(score, dashboard.jobs, dashboard.usual, records.firm)
         <b>{words.advice(support)}</b>" {evidence(support)}"
       }
     }

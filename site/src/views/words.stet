@@ -4,11 +4,11 @@ import unicode
 import ../file/intake { Intake }
 import ../file/refusal { Limit }
 import ../file/sheet { Column }
+import ../rules/advice { Support }
 import ../rules/filter { Choice, Filter }
 import ../rules/logbook { Span }
 import ../rules/norms { Record }
 import ../rules/tally { Tally, Verdict }
-import ../rules/team { Support }
 import ../rules/vans { Lack }
 import ../rules/visit { Day, JobType, Plumber }
 
