@@ -24,62 +24,74 @@ pub fn Row.cell(self, column: Column) -> Str { @cells[Int(column)] }
 pub fn rows_of(text: Str) -> List<Row> {
   claim if succeeds { result.size <= 50_000 }
 
-  body = text.strip_prefix("\u{feff}") else text
-  Reading { strict, separator, .. } = best_reading(body)
-  var reader = csv.reader_with_blank_lines(strict, separator)
-  var layout: Layout? = none, rows = List<Row>(), number: Size = 1
-  while (reader.next() catch e { fail Refusal.not_csv(number, e.kind) }) {
-    if layout is some(found) {
-      row = found.row(number, reader.row)
-      if row.spills or not are_blank(row.cells) {
-        if rows.size == Limit.rows.most { fail Refusal.too_many(:rows) }
-        rows.push(row)
-      }
-    } else if not are_blank(reader.row) {
-      layout = layout_of(reader.row)
-    }
-
-    number += 1
+  reading = best_reading(text.strip_prefix("\u{feff}") else text)
+  var reader = reading.reader()
+  layout = layout_of(read_headings(edit reader))
+  var rows = List<Row>()
+  while next_row(edit reader) {
+    row = layout.row(reader.row_number, reader.row)
+    if not row.spills and are_blank(row.cells) { continue }
+    if rows.size == Limit.rows.most { fail Refusal.too_many(:rows) }
+    rows.push(row)
   }
 
-  if layout is none { fail Refusal.no_headings }
   rows
 }
 
-// A file as strict CSV with one separator, and how many of the columns its heading row then names.
-type Reading { strict: Text, separator: csv.Separator, columns: Size }
-
-// Where a decimal has a comma, a spreadsheet saves CSV with semicolons. A heading with quotes or
-// commas in it can mislead the guess, so the other separator wins if it finds more of the columns.
-fn best_reading(text: Str) -> Reading {
-  (first_line, _) = text.trim().cut('\n')
-  has_semicolons = csv.guess_separator(first_line) == ';'
-  guessed = reading_of(text, if has_semicolons { ';' } else { ',' })
-  if guessed.columns == Column.all.size { return guessed }
-  other = reading_of(text, if has_semicolons { ',' } else { ';' })
-  if other.columns > guessed.columns { other } else { guessed }
+fn next_row(edit reader: csv.Reader) -> Bool {
+  reader.next() catch e { fail Refusal.not_csv(reader.row_number, e.kind) }
 }
 
-fn reading_of(text: Str, separator: csv.Separator) -> Reading {
-  strict = csv.repair(text, separator, csv.Leniency { trim_around_quotes: true })
-  columns = columns_found(strict, separator)
-  Reading { strict, separator, columns }
-}
-
-// A heading row that can't be read names none. `rows_of` says why, if this reading is the best.
-fn columns_found(strict: Str, separator: csv.Separator) -> Size {
-  var reader = csv.reader(strict, separator)
-  while (reader.next() catch _ { return 0 }) {
-    if not are_blank(reader.row) { return positions_in(keys_of(reader.row)).size }
+// The headings are the first row that isn't blank. If every row is, there are none.
+fn read_headings(edit reader: csv.Reader) -> List<Text> {
+  while next_row(edit reader) {
+    if not are_blank(reader.row) { return reader.row }
   }
 
-  0
+  []
+}
+
+// A file as strict CSV with one separator.
+type Reading { strict: Text, separator: csv.Separator }
+
+fn Reading.new(text: Str, separator: csv.Separator) -> Reading {
+  strict = csv.repair(text, separator, csv.Leniency { trim_around_quotes: true })
+  Reading { strict, separator }
+}
+
+fn Reading.reader(self) -> csv.Reader { csv.reader_with_blank_lines(@strict, @separator) }
+
+// A heading row that can't be read names none. `rows_of` says why, if this reading is the best.
+fn Reading.columns_found(self) -> Size {
+  var reader = @reader()
+  headings = read_headings(edit reader) catch _ { return 0 }
+  positions_in(keys_of(headings)).size
+}
+
+// The separator that finds more of the columns wins, and the likelier one wins a tie.
+fn best_reading(text: Str) -> Reading {
+  var tried = List<Reading>()
+  for separator in likeliest_first(text) {
+    reading = Reading(text, separator)
+
+    // Nothing beats all of them, so this spares a good file from being copied twice.
+    if reading.columns_found() == Column.all.size { return reading }
+    tried.push(reading)
+  }
+
+  tried.max_by(reading => reading.columns_found()) else panic("both separators were tried")
+}
+
+// Where a decimal has a comma, a spreadsheet saves CSV with semicolons. The first line is only a
+// hint, since a heading may have commas, quotes or a line break in it.
+fn likeliest_first(text: Str) -> List<csv.Separator> {
+  (first_line, _) = text.trim().cut('\n')
+  if csv.guess_separator(first_line) == ';' { [';', ','] } else { [',', ';'] }
 }
 
 fn are_blank(cells: [Text]) -> Bool { cells.all(cell => tidy(cell).is_empty()) }
 
-// `positions` has where each `Column` is, among `width` headings. The last of those has a name,
-// since a spreadsheet pads the heading row to the widest one, even if that's shifted.
+// `positions` has where each `Column` is, among the `width` headings up to the last named one.
 type Layout { positions: List<Int>, width: Size }
 
 fn keys_of(headings: [Text]) -> List<Text> { headings.map(heading => key_of(tidy(heading))) }
@@ -89,8 +101,6 @@ fn positions_in(keys: [Text]) -> List<Int> {
 }
 
 fn layout_of(headings: [Text]) -> Layout {
-  last =
-    headings.find_last_where(heading => not tidy(heading).is_empty()) else fail Refusal.no_headings
   keys = keys_of(headings)
   positions = positions_in(keys)
   if positions.is_empty() { fail Refusal.no_headings }
@@ -98,7 +108,16 @@ fn layout_of(headings: [Text]) -> Layout {
   lacking = Column.all.filter(column => not keys.has(key_of(column.heading)))
   doubled = Column.all.filter(column => keys.count(key => key == key_of(column.heading)) > 1)
   if lacking.size + doubled.size > 0 { fail Refusal.wrong_headings(lacking, doubled) }
-  Layout { positions, width: last + 1 }
+  Layout { positions, width: named_width(headings) }
+}
+
+// A spreadsheet pads the heading row to the widest one, so empty headings at its end don't count.
+fn named_width(headings: [Text]) -> Size {
+  if headings.find_last_where(heading => not tidy(heading).is_empty()) is some(last) {
+    last + 1
+  } else {
+    0
+  }
 }
 
 // A spreadsheet may leave the empty cells off the end of a row.

@@ -77,6 +77,21 @@ test "a bad heading row is refused for the same reason with either separator" {
   )
 }
 
+fn expect_to_find(found: [Column], text: Str) {
+  _ = rows_of(text) catch refusal {
+    expect refusal == :wrong_headings(Column.all.filter(column => not found.has(column)), [])
+    return
+  }
+
+  panic("the file was accepted")
+}
+
+test "the separator that finds more columns wins, and the one that parts more cells wins a tie" {
+  expect_to_find([:date, :address], "Date,Address,a;b;c;d;Plumber")
+  expect_to_find([:plumber], "Date,a;b;c;d;Plumber")
+  expect_to_find([:date], "Date,a,b,c,d;Plumber")
+}
+
 test "capitals and extra spaces don't matter in a heading, nor spaces around quotes" {
   text = "{headings.upper_ascii().replace(" ", " \u{a0}").replace(",", " , ")}\n{line}"
   expect rows_of(text.replace("4 Elm St", " \"4\tElm  St\" "))[0].cells == cells
