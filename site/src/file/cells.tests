@@ -3,7 +3,7 @@ import test_tabs { css }
 import ../helpers {
   all_but_the_refusal, choices_in, choose_file, refusal_of, tab_showing, table_rows,
 }
-import ./examples { file_of, headings, january, shifted, work }
+import ./examples { file_of, headings, january, with_stray_text, work }
 
 with test_tabs
 
@@ -20,8 +20,8 @@ test "a file opens with commas or semicolons, whatever is in its headings" {
   expect tab.is_visible("Read 1 row: 1 visit, 0 repeated, 0 booked ahead.")
 }
 
-test "with its shifted row mended a file opens, and an unnamed column between others is ignored" {
-  mended = shifted.replace("1950,,,yes", "1950,,yes,")
+test "without its stray text a file opens, and an unnamed column between others is ignored" {
+  mended = with_stray_text.replace("1950,,,yes", "1950,,yes,")
   with_gap = mended.replace("Date,", "Date,,").replace(",4 Elm", ",yes,4 Elm").replace(",9", ",x,9")
   tab = tab_showing(each(mended, with_gap))
   expect tab.is_visible("Read 3 rows: 3 visits, 0 repeated, 0 booked ahead.")

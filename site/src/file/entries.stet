@@ -75,11 +75,11 @@ fn problems_in(row: Row) -> List<Problem> {
   claim result.is_empty() == is_sound(row)
 
   unread = Column.all.filter(column => not is_readable(row.cell(column), column))
-  problems = unread.map(column => Problem { row: row.number, column })
-  if row.spills { problems + [Problem { row: row.number, column: none }] } else { problems }
+  problems = unread.map(column => Problem.unreadable(row.number, column))
+  if row.has_stray_text { problems + [Problem.stray_text(row.number)] } else { problems }
 }
 
-pub spec fn is_sound(row: Row) -> Bool { not row.spills and entry_of(row) is not none }
+pub spec fn is_sound(row: Row) -> Bool { not row.has_stray_text and entry_of(row) is not none }
 
 // One bad row refuses them all, with every problem that's in any of them.
 pub fn entries_of(rows: [Row]) -> List<Entry> {
@@ -95,7 +95,7 @@ pub fn entries_of(rows: [Row]) -> List<Entry> {
       entries.size == at and every done in 0..at { entry_of(rows[done]) == entries[done] }
     }
 
-    if not row.spills and entry_of(row) is some(entry) {
+    if not row.has_stray_text and entry_of(row) is some(entry) {
       entries.push(entry)
     } else {
       problems.append(problems_in(row))

@@ -28,9 +28,7 @@ test "an age isn't guessed" {
 
 test "a date has to exist, and be written in the one way" {
   date = each("", "2026-02-29", "2026-1-31", "31/01/2026", "2026-01-31 09:00", "46053")
-  expect entries_in(file_of(["{date},a,b,c,d"])) fails Refusal.problems([
-    Problem { row: 2, column: some(:date) },
-  ])
+  expect entries_in(file_of(["{date},a,b,c,d"])) fails Refusal.problems([:unreadable(2, :date)])
 }
 
 test "a row's facts are its own cells', with each name as it's first written" {
@@ -59,8 +57,8 @@ test "every problem is found, by row and column" {
   good = "2026-01-31,a,b,c,d,,,"
   _ = entries_in(file_of([good, "x, , , , ,x,x,x", "", "{good},x", good])) catch refusal {
     columns = Column.all.filter(column => column != :missing)
-    in_cells = columns.map(column => Problem { row: 3, column })
-    expect refusal == :problems(in_cells + [Problem { row: 5, column: none }])
+    in_cells = columns.map(column => Problem.unreadable(3, column))
+    expect refusal == :problems(in_cells + [Problem.stray_text(5)])
     return
   }
 

@@ -22,7 +22,7 @@ pub const calls = """
   """
 
 // The second visit has a comma too many, so its "yes" is past the last heading.
-pub const shifted = """
+pub const with_stray_text = """
   Date,Address,Fixture,Job type,Plumber,Building age,Missing part,Planned,
   2026-01-05,4 Elm St,Toilet,Toilets,Sam Lee,1950,,no,
   2026-01-08,4 Elm St,Toilet,Toilets,Sam Lee,1950,,,yes

@@ -80,10 +80,10 @@ test "a file opens just if no row has text past the last heading that has a name
         and not more_headings[min(last, more_headings.size)..].has("Notes") {
       // Stray text makes a row of blank cells count, so each that it needs is a problem too.
       if is_blank {
-        problems.append(Column.all[..5].map(column => Problem { row, column }))
+        problems.append(Column.all[..5].map(column => Problem.unreadable(row, column)))
       }
 
-      problems.push(Problem { row, column: none })
+      problems.push(:stray_text(row))
     }
   }
 

@@ -11,9 +11,8 @@ pub table Limit | most: Size | noun: Str {
   days          | 1_830      | "days"
 }
 
-// Rows are numbered as a spreadsheet numbers them. The column is none for a cell that's past the
-// last heading.
-pub data Problem { row: Size, column: Column? }
+// Rows are numbered as a spreadsheet numbers them.
+pub type Problem = unreadable(row: Size, column: Column) | stray_text(row: Size)
 
 pub type Refusal =
   | not_text

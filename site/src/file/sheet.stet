@@ -14,9 +14,9 @@ pub table Column | heading: Str {
   planned        | "Planned"
 }
 
-// `cells` are tidy, and in the order of `Column`. A row `spills` if it has text past the last
-// heading that has a name.
-pub data Row { number: Size, cells: List<Text>, spills: Bool } where cells.size == 8
+// `cells` are tidy, and in the order of `Column`. Stray text is any that's past the last heading
+// that has a name, as when an unquoted comma has pushed the cells along.
+pub data Row { number: Size, cells: List<Text>, has_stray_text: Bool } where cells.size == 8
 
 pub fn Row.cell(self, column: Column) -> Str { @cells[Int(column)] }
 
@@ -30,7 +30,7 @@ pub fn rows_of(text: Str) -> List<Row> {
   var rows = List<Row>()
   while next_row(edit reader) {
     row = layout.row(reader.row_number, reader.row)
-    if not row.spills and are_blank(row.cells) { continue }
+    if not row.has_stray_text and are_blank(row.cells) { continue }
     if rows.size == Limit.rows.most { fail Refusal.too_many(:rows) }
     rows.push(row)
   }
@@ -125,14 +125,14 @@ fn Layout.row(self, number: Size, cells: [Text]) -> Row {
   Row {
     number,
     cells: @positions.map(at => if cells.get(at) is some(cell) { plain(cell) } else { "" }),
-    spills: cells.size > @width and not are_blank(cells[@width..]),
+    has_stray_text: cells.size > @width and not are_blank(cells[@width..]),
   }
 }
 
-// A row spills just if it has text with no named heading above it or anywhere to its right.
-pub proof fn stray_text_always_spills(headings: [Text], number: Size, cells: [Text]) {
+// Text is stray just if there's no named heading above it or anywhere to its right.
+pub proof fn stray_text_is_always_found(headings: [Text], number: Size, cells: [Text]) {
   claim if layout_of(headings) returns layout and layout.row(number, cells) returns row {
-    row.spills == any at, cell in cells {
+    row.has_stray_text == any at, cell in cells {
       tidy(cell) != "" and every later in at..headings.size { tidy(headings[later]) == "" }
     }
   }

@@ -10,14 +10,14 @@ test "the columns are found in any order, and others are ignored" {
     cells: [
       "2026-01-19", "flat 2, 9 OAK st", "sump pump", "pumps", "Sam Ortiz", "1939", "None", "no",
     ],
-    spills: false,
+    has_stray_text: false,
   }
 }
 
 test "a file reads the same however a spreadsheet saved it" {
   text = "{each("", "\u{feff}")}{headings}\n{line}{each("", "\n")}"
   saved = text.replace("\n", each("\n", "\r\n", "\r")).replace(",", each(",", ";"))
-  expect rows_of(saved) == [Row { number: 2, cells, spills: false }]
+  expect rows_of(saved) == [Row { number: 2, cells, has_stray_text: false }]
 }
 
 const oddities: List<Text> = [
@@ -56,7 +56,7 @@ test "any table reads back as it was written, with commas or with semicolons" (s
   wanted = List.filled_by(body.size, at => Row {
     number: blanks.size + at + 2,
     cells: names.map(name => tidy(body[at][top.find(name) else panic("it was only moved")])),
-    spills: false,
+    has_stray_text: false,
   })
 
   for separator in [",", ";"] {
@@ -102,10 +102,10 @@ test "rows are numbered as in a spreadsheet, where blank rows count and a cell's
   expect rows_of(text).map(row => row.number) == [3, 7]
 }
 
-test "a short row has empty cells, and a long one spills only if there's text in the rest" {
+test "a short row has empty cells, and a long one has stray text unless the rest is blank" {
   rows = rows_of(file_of(["2026-01-31,4 Elm St", "{line},, ", "{line},,x"]))
   expect rows[0].cells == ["2026-01-31", "4 Elm St", "", "", "", "", "", ""]
-  expect rows.map(row => row.spills) == [false, false, true]
+  expect rows.map(row => row.has_stray_text) == [false, false, true]
 }
 
 test "every column that's lacking or doubled is named, but other columns may be doubled" {

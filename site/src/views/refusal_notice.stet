@@ -31,11 +31,14 @@ pub view RefusalNotice() {
 
 view Entry(problem: Problem) {
   <li>
-    if problem.column is some(column) {
-      <b>"Row {problem.row}, {column.heading}: "</b>"write {words.wanted(column)}."
-    } else {
-      <b>"Row {problem.row}, past the last column: "</b>
-      "leave it empty. A cell that has a comma in it needs quotes."
+    match problem {
+      :unreadable(row, column) => {
+        <b>"Row {row}, {column.heading}: "</b>"write {words.wanted(column)}."
+      }
+      :stray_text(row) => {
+        <b>"Row {row}, past the last column: "</b>
+        "leave it empty. A cell that has a comma in it needs quotes."
+      }
     }
   </li>
 }

@@ -1,5 +1,5 @@
 import test_tabs { css, open_tab }
-import ../file/examples { calls, file_of, january, shifted }
+import ../file/examples { calls, file_of, january, with_stray_text }
 import ../helpers { all_but_the_refusal, choose_file, refusal_of, slider, status, tab_showing }
 
 with test_tabs
@@ -35,10 +35,10 @@ test "a bad file is refused whole, and the page keeps what it was showing" {
   expect refusal_of(tab).is_empty() and tab.is_visible("copy.csv")
 }
 
-test "commas at the end of the heading row don't let a shifted row in" {
+test "commas at the end of the heading row don't let stray text in" {
   tab = tab_showing(calls)
   before = all_but_the_refusal(tab)
-  choose_file(tab, shifted.replace("Planned,", each("Planned,", "Planned,,,")))
+  choose_file(tab, with_stray_text.replace("Planned,", each("Planned,", "Planned,,,")))
   expect refusal_of(tab) == [
     "It has 1 problem.",
     "Row 3, past the last column: leave it empty. A cell that has a comma in it needs quotes.",
