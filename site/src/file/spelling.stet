@@ -7,11 +7,9 @@ pub fn tidy(text: Str) -> Text { unicode.words(text).map(word => "{word}").join(
 // Two tidy texts mean the same just if their keys are equal.
 pub fn key_of(text: Str) -> Text {
   key = unicode.name_key(text)
-  if key.contains("ı") or key.contains("{dot_above}") {
-    unicode.name_key(with_one_i(key))
-  } else {
-    key
-  }
+
+  // `with_one_i` would leave any other key as it is, and is too slow to run on every cell.
+  if key.contains("ı") or key.contains("{dot_above}") { with_one_i(key) } else { key }
 }
 
 const dot_above: Char = '\u{307}'
@@ -25,7 +23,8 @@ fn with_one_i(key: Str) -> Text {
     if not (is_on_i and c == dot_above) { plain.push_char(c) }
   }
 
-  plain
+  // A key has each letter joined to its accents, which `nfd` took apart.
+  unicode.nfc(plain)
 }
 
 // Gives each name as it's first written.
