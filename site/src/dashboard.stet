@@ -1,4 +1,5 @@
 // Which jobs the dispatcher has chosen, and the figures that follow from them.
+import time
 import ./records
 import ./rules/filter { Choice, Filter }
 import ./rules/norms { Norms }
@@ -7,13 +8,17 @@ import ./rules/recovery
 import ./rules/team { Score }
 import ./rules/vans
 import ./rules/visit { Plumber }
-import ./views/date_box
 
 var clicked = Filter()
+
+// The date to count jobs from. It's none while its box is empty or half filled in, and then all the
+// records count.
+var from_date: time.Date? = none
+
 var pointed_at: Plumber? = none
 var opened: Plumber? = none
 
-pub live chosen = @clicked.counting_from(date_box.date.map(date => records.span.day_of(date)))
+pub live chosen = @clicked.counting_from(@from_date.map(date => records.span.day_of(date)))
 
 // `all_jobs` has every job that counts, and `jobs` has those that fit the choices and the date.
 pub live all_jobs = records.books.jobs()
@@ -37,7 +42,14 @@ pub fn toggle(choice: Choice) { @clicked = @clicked.toggling(choice) }
 
 pub fn show_all_jobs() {
   @clicked = Filter()
-  date_box.clear()
+  @from_date = none
+}
+
+// The date's field is here because only a var's own file can tie a field to it, and an untied one
+// would keep the old date while a new one is half typed. Half-typed text isn't in the var, so
+// `show_all_jobs` can't rub it out. The key does that when other records are shown.
+pub view FromDateField(...input) {
+  <input key={records.openings} type="date" value={edit @from_date} .../>
 }
 
 // A replay stops, so that the figures hold still while they're read.

@@ -54,9 +54,9 @@ pub spec fn Choice.group(self) -> Int {
   }
 }
 
-// A job has to fit all of the choices, and be done on or after any `first_day`. That may be outside
+// A job has to fit all of the choices, and be done on or after any `from_day`. That may be outside
 // the records, and is negative if it's before them.
-pub type Filter { pub readonly choices: List<Choice>, pub readonly first_day: Int? }
+pub type Filter { pub readonly choices: List<Choice>, pub readonly from_day: Int? }
   // Two choices from one group would hide every job.
   claim every later in 0..@choices.size {
     every earlier in 0..later { @choices[earlier].group() != @choices[later].group() }
@@ -67,21 +67,21 @@ pub spec fn Filter.describes(self, job: Job) -> Bool {
 }
 
 pub spec fn Filter.shows(self, job: Job) -> Bool {
-  @describes(job) and (if @first_day is some(first) { job.day >= first })
+  @describes(job) and (if @from_day is some(from) { job.day >= from })
 }
 
 pub fn Filter.new() -> Filter {
-  claim result.choices.is_empty() and result.first_day is none
+  claim result.choices.is_empty() and result.from_day is none
 
-  Filter { choices: [], first_day: none }
+  Filter { choices: [], from_day: none }
 }
 
-pub fn Filter.is_empty(self) -> Bool { @choices.is_empty() and @first_day is none }
+pub fn Filter.is_empty(self) -> Bool { @choices.is_empty() and @from_day is none }
 
-pub fn Filter.counting_from(self, first_day: Int?) -> Filter {
-  claim result.first_day == first_day and result.choices == @choices
+pub fn Filter.counting_from(self, from_day: Int?) -> Filter {
+  claim result.from_day == from_day and result.choices == @choices
 
-  Filter { ..self, first_day }
+  Filter { ..self, from_day }
 }
 
 // Adds a choice, in place of any other from its group.
@@ -91,7 +91,7 @@ pub fn Filter.choosing(self, choice: Choice) -> Filter {
       == if other.group() == choice.group() { other == choice } else { @choices.has(other) }
   }
 
-  claim result.first_day == @first_day
+  claim result.from_day == @from_day
 
   Filter { ..self, choices: @choices.filter(other => not other.is_rival_of(choice)) + [choice] }
 }
@@ -101,7 +101,7 @@ pub fn Filter.toggling(self, choice: Choice) -> Filter {
   claim result.choices.has(choice) == not @choices.has(choice)
   claim every other in result.choices { other == choice or @choices.has(other) }
   claim every other in @choices { other.group() == choice.group() or result.choices.has(other) }
-  claim result.first_day == @first_day
+  claim result.from_day == @from_day
 
   if not @choices.has(choice) { return @choosing(choice) }
   Filter { ..self, choices: @choices.filter(other => other != choice) }
@@ -113,10 +113,9 @@ pub fn Filter.apply(self, jobs: [Job]) -> List<Job> {
   jobs.filter(job => not @is_too_early(job) and @fits(job))
 }
 
-// The jobs that fit the choices, but were done before the first day.
+// The jobs that fit the choices, but were done before `from_day`.
 pub fn Filter.earlier(self, jobs: [Job]) -> List<Job> {
-  claim result
-    == jobs.filter(job => @describes(job) and @first_day is some(first) and job.day < first)
+  claim result == jobs.filter(job => @describes(job) and @from_day is some(from) and job.day < from)
 
   jobs.filter(job => @is_too_early(job) and @fits(job))
 }
@@ -138,7 +137,7 @@ pub proof fn a_day_splits_the_totals(filter: Filter, plumber: Plumber, jobs: [Jo
 
 fn Filter.fits(self, job: Job) -> Bool { @choices.all(choice => choice.fits(job)) }
 
-pub fn Filter.is_too_early(self, job: Job) -> Bool { @first_day is some(first) and job.day < first }
+pub fn Filter.is_too_early(self, job: Job) -> Bool { @from_day is some(from) and job.day < from }
 
 // For each choice, the record of the jobs that would show if it were made. There may be 86 choices,
 // so they're all counted in one pass. One that would show no jobs is left out.

@@ -42,23 +42,23 @@ const dated = batch(cast.rosa, hard, 1, 1, day: 9)
   + batch(cast.dean, easy, 4, 3, day: 10)
   + batch(cast.dean, hard, 8, 0, day: 11)
 
-// How many jobs come before the first day, and how many from it on.
+// How many jobs come before the day to count from, and how many from it on.
 fn split_by(filter: Filter) -> (Int, Int) { (filter.earlier(dated).size, filter.apply(dated).size) }
 
-test "the first day itself is counted, and may be outside the records" {
+test "the day to count from is itself counted, and may be outside the records" {
   splits = [-5, 9, 10, 11, 12].map(day => split_by(Filter().counting_from(day)))
   expect splits == [(0, 15), (0, 15), (3, 12), (7, 8), (15, 0)]
   expect split_by(Filter().counting_from(10).counting_from(none)) == (0, 15)
 }
 
-test "the choices apply on both sides of the first day, and leave it alone" {
+test "the choices apply on both sides of that day, and leave it alone" {
   modern = Filter().counting_from(10).toggling(:age(:modern))
   expect split_by(modern) == (2, 4)
   expect split_by(modern.counting_from(11)) == (6, 0)
   expect split_by(modern.toggling(:age(:modern))) == (3, 12)
 }
 
-test "a preview counts from the first day" {
+test "a preview counts from that day too" {
   previews = Filter().counting_from(10).previews(dated)
   expect previews.get(:age(:modern)) == Record { jobs: 4, callbacks: 3 }
 }

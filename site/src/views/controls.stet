@@ -1,4 +1,5 @@
-// The controls for the callback period, the sample and the date.
+// The masthead, which sets the callback period, invents a year and opens or downloads visits, and
+// the timeline, whose slider and replay set how far the records are read.
 import icons { Icon }
 import uploads
 import ../file/download

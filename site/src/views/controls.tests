@@ -6,7 +6,7 @@ import ./plot { expect_plot_of }
 
 with test_tabs
 
-test "the period and the date decide which jobs and returns count" {
+test "the period and the slider decide which jobs and returns count" {
   tab = open_tab("/")
   tab.click("90 days")
   expect_plot_of(tab, model.jobs(period: 90))

@@ -195,6 +195,17 @@ test "a date can be typed, changed and rubbed out, a key at a time" {
   expect status(tab) == "All work · from Jul 9, 2025 · 5,675 jobs"
 }
 
+test "opening a file rubs out a half-typed date" {
+  set_time_limit(120s)
+  tab = open_tab("/")
+  expect tab.bounding_box(count_from).width > 0.0
+  tab.focus(count_from)
+  for key in "0701".chars { tab.press("{key}") }
+  expect tab.count(css("input[type=date]:invalid")) == 1
+  choose_file(tab, january())
+  expect tab.count(css("input[type=date]:invalid")) == 0
+}
+
 test "the cards never cut the date off, however narrow they are" {
   set_time_limit(120s)
   tab = open_tab("/")

@@ -17,7 +17,7 @@ pub view Findings() {
   <div
     class="findings"
     class.crowded={records.firm.plumbers.size + records.firm.parts.size > roomy}
-    class.dated={dashboard.chosen.first_day is not none}
+    class.dated={dashboard.chosen.from_day is not none}
   >
     <Underrated/>
     <NeedsSupport/>

@@ -53,8 +53,7 @@ pub view Plot() {
     }
     <Legend/>
     <Timeline/>
-    // A box that's being typed in would otherwise keep its text when a file opens.
-    <DateBox key={records.openings}/>
+    <DateBox/>
   </section>
 }
 

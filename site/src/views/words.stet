@@ -50,7 +50,7 @@ pub fn scope(chosen: Filter, span: Span) -> Text {
     chosen.choices.map(choice_in_full).join(" · ")
   }
 
-  if chosen.first_day is some(day) { "{work} · from {any_date(day, span)}" } else { work }
+  if chosen.from_day is some(day) { "{work} · from {any_date(day, span)}" } else { work }
 }
 
 // A date outside the records always shows its year.
