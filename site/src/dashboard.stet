@@ -1,7 +1,7 @@
 // Which jobs the dispatcher has chosen, and the figures that follow from them.
 import time
 import ./records
-import ./rules/filter { Choice, Filter }
+import ./rules/filter { Choice, Choices, Filter }
 import ./rules/norms { Norms }
 import ./rules/ranking
 import ./rules/recovery
@@ -9,7 +9,7 @@ import ./rules/team { Score }
 import ./rules/vans
 import ./rules/visit { Plumber }
 
-var clicked = Filter()
+var clicked = Choices()
 
 // The date to count jobs from. It's none while its box is empty or half filled in, and then all the
 // records count.
@@ -18,7 +18,10 @@ var from_date: time.Date? = none
 var pointed_at: Plumber? = none
 var opened: Plumber? = none
 
-pub live chosen = @clicked.counting_from(@from_date.map(date => records.span.day_of(date)))
+pub live chosen = Filter {
+  choices: @clicked,
+  from_day: @from_date.map(date => records.span.day_of(date)),
+}
 
 // `all_jobs` has every job that counts, and `jobs` has those that fit the choices and the date.
 pub live all_jobs = records.books.jobs()
@@ -41,7 +44,7 @@ pub live opened_score: Score? = @scores.first_where(one => @opened == one.plumbe
 pub fn toggle(choice: Choice) { @clicked = @clicked.toggling(choice) }
 
 pub fn show_all_jobs() {
-  @clicked = Filter()
+  @clicked = Choices()
   @from_date = none
 }
 

@@ -54,58 +54,52 @@ pub spec fn Choice.group(self) -> Int {
   }
 }
 
-// A job has to fit all of the choices, and be done on or after any `from_day`. That may be outside
-// the records, and is negative if it's before them.
-pub type Filter { pub readonly choices: List<Choice>, pub readonly from_day: Int? }
+// The choices that have been clicked, in that order.
+pub type Choices { pub readonly made: List<Choice> }
   // Two choices from one group would hide every job.
-  claim every later in 0..@choices.size {
-    every earlier in 0..later { @choices[earlier].group() != @choices[later].group() }
+  claim every later in 0..@made.size {
+    every earlier in 0..later { @made[earlier].group() != @made[later].group() }
   }
 
+pub fn Choices.new() -> Choices {
+  claim result.made.is_empty()
+
+  Choices { made: [] }
+}
+
+// Adds a choice, in place of any other from its group.
+pub fn Choices.choosing(self, choice: Choice) -> Choices {
+  claim every other: Choice {
+    result.made.has(other)
+      == if other.group() == choice.group() { other == choice } else { @made.has(other) }
+  }
+
+  Choices { made: @made.filter(other => not other.is_rival_of(choice)) + [choice] }
+}
+
+// What a click does. It makes a choice, or takes it back if it's already made.
+pub fn Choices.toggling(self, choice: Choice) -> Choices {
+  claim result.made.has(choice) == not @made.has(choice)
+  claim every other in result.made { other == choice or @made.has(other) }
+  claim every other in @made { other.group() == choice.group() or result.made.has(other) }
+
+  if not @made.has(choice) { return @choosing(choice) }
+  Choices { made: @made.filter(other => other != choice) }
+}
+
+// A job has to fit all of the choices, and be done on or after any `from_day`. That may be outside
+// the records, and is negative if it's before them.
+pub data Filter { choices: Choices = Choices(), from_day: Int? = none }
+
 pub spec fn Filter.describes(self, job: Job) -> Bool {
-  every choice in @choices { choice.describes(job) }
+  every choice in @choices.made { choice.describes(job) }
 }
 
 pub spec fn Filter.shows(self, job: Job) -> Bool {
   @describes(job) and (if @from_day is some(from) { job.day >= from })
 }
 
-pub fn Filter.new() -> Filter {
-  claim result.choices.is_empty() and result.from_day is none
-
-  Filter { choices: [], from_day: none }
-}
-
-pub fn Filter.is_empty(self) -> Bool { @choices.is_empty() and @from_day is none }
-
-pub fn Filter.counting_from(self, from_day: Int?) -> Filter {
-  claim result.from_day == from_day and result.choices == @choices
-
-  Filter { ..self, from_day }
-}
-
-// Adds a choice, in place of any other from its group.
-pub fn Filter.choosing(self, choice: Choice) -> Filter {
-  claim every other: Choice {
-    result.choices.has(other)
-      == if other.group() == choice.group() { other == choice } else { @choices.has(other) }
-  }
-
-  claim result.from_day == @from_day
-
-  Filter { ..self, choices: @choices.filter(other => not other.is_rival_of(choice)) + [choice] }
-}
-
-// What a click does. It makes a choice, or takes it back if it's already made.
-pub fn Filter.toggling(self, choice: Choice) -> Filter {
-  claim result.choices.has(choice) == not @choices.has(choice)
-  claim every other in result.choices { other == choice or @choices.has(other) }
-  claim every other in @choices { other.group() == choice.group() or result.choices.has(other) }
-  claim result.from_day == @from_day
-
-  if not @choices.has(choice) { return @choosing(choice) }
-  Filter { ..self, choices: @choices.filter(other => other != choice) }
-}
+pub fn Filter.is_empty(self) -> Bool { @choices.made.is_empty() and @from_day is none }
 
 pub fn Filter.apply(self, jobs: [Job]) -> List<Job> {
   claim result == jobs.filter(job => @shows(job))
@@ -125,7 +119,7 @@ pub fn Filter.earlier(self, jobs: [Job]) -> List<Job> {
 pub proof fn a_day_splits_the_totals(filter: Filter, plumber: Plumber, jobs: [Job], usual: Norms) {
   spec before = filter.earlier(jobs).filter(job => job.plumber == plumber)
   spec since = filter.apply(jobs).filter(job => job.plumber == plumber)
-  spec whole = filter.counting_from(none).apply(jobs).filter(job => job.plumber == plumber)
+  spec whole = Filter { ..filter, from_day: none }.apply(jobs).filter(job => job.plumber == plumber)
   claim before.size + since.size == whole.size
   claim norms.actual(before) + norms.actual(since) == norms.actual(whole)
   claim usual.expected(before) + usual.expected(since) == usual.expected(whole)
@@ -135,7 +129,7 @@ pub proof fn a_day_splits_the_totals(filter: Filter, plumber: Plumber, jobs: [Jo
   }
 }
 
-fn Filter.fits(self, job: Job) -> Bool { @choices.all(choice => choice.fits(job)) }
+fn Filter.fits(self, job: Job) -> Bool { @choices.made.all(choice => choice.fits(job)) }
 
 pub fn Filter.is_too_early(self, job: Job) -> Bool { @from_day is some(from) and job.day < from }
 
@@ -143,7 +137,7 @@ pub fn Filter.is_too_early(self, job: Job) -> Bool { @from_day is some(from) and
 // so they're all counted in one pass. One that would show no jobs is left out.
 pub fn Filter.previews(self, jobs: [Job]) -> Map<Choice, Record> {
   claim every choice: Choice {
-    shown = @choosing(choice).apply(jobs)
+    shown = Filter { ..self, choices: @choices.choosing(choice) }.apply(jobs)
     record = result.get(choice) else Record {}
     record.jobs == shown.size and record.callbacks == shown.count(job => job.is_called_back)
   }
@@ -172,7 +166,7 @@ pub fn Filter.previews(self, jobs: [Job]) -> Map<Choice, Record> {
 }
 
 fn Filter.credit(self, edit records: Map<Choice, Record>, choice: Choice, job: Job) {
-  if @choices.all(other => other.is_rival_of(choice) or other.fits(job)) {
+  if @choices.made.all(other => other.is_rival_of(choice) or other.fits(job)) {
     records.get_or_insert(choice, Record {}).add(job)
   }
 }

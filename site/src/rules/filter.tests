@@ -6,11 +6,13 @@ const jobs = batch(cast.rosa, hard, 1, 1)
   + batch(cast.dean, easy, 4, 0)
   + batch(cast.dean, easy, 8, 3, missing: cast.cartridge)
 
-fn count_after(clicks: [Choice]) -> Int {
-  var filter = Filter()
-  for choice in clicks { filter = filter.toggling(choice) }
-  filter.apply(jobs).size
+fn filter_after(clicks: [Choice], from_day: Int? = none) -> Filter {
+  var choices = Choices()
+  for choice in clicks { choices = choices.toggling(choice) }
+  Filter { choices, from_day }
 }
+
+fn count_after(clicks: [Choice]) -> Int { filter_after(clicks).apply(jobs).size }
 
 test "each choice picks out its own jobs" {
   expect count_after([]) == 15
@@ -31,8 +33,7 @@ test "a second click takes back only that choice" {
 }
 
 test "a preview keeps the other groups' choices" {
-  filter = Filter().choosing(:supply(:stocked)).choosing(:age(:modern))
-  previews = filter.previews(jobs)
+  previews = filter_after([:supply(:stocked), :age(:modern)]).previews(jobs)
   expect previews.get(:supply(:missing(cast.cartridge))) == Record { jobs: 8, callbacks: 3 }
   expect previews.get(:supply(:missing(cast.coupling))) is none
 }
@@ -46,19 +47,18 @@ const dated = batch(cast.rosa, hard, 1, 1, day: 9)
 fn split_by(filter: Filter) -> (Int, Int) { (filter.earlier(dated).size, filter.apply(dated).size) }
 
 test "the day to count from is itself counted, and may be outside the records" {
-  splits = [-5, 9, 10, 11, 12].map(day => split_by(Filter().counting_from(day)))
+  splits = [-5, 9, 10, 11, 12].map(day => split_by(Filter { from_day: day }))
   expect splits == [(0, 15), (0, 15), (3, 12), (7, 8), (15, 0)]
-  expect split_by(Filter().counting_from(10).counting_from(none)) == (0, 15)
+  expect split_by(Filter {}) == (0, 15)
 }
 
-test "the choices apply on both sides of that day, and leave it alone" {
-  modern = Filter().counting_from(10).toggling(:age(:modern))
-  expect split_by(modern) == (2, 4)
-  expect split_by(modern.counting_from(11)) == (6, 0)
-  expect split_by(modern.toggling(:age(:modern))) == (3, 12)
+test "the choices apply on both sides of that day" {
+  expect split_by(filter_after([:age(:modern)], from_day: 10)) == (2, 4)
+  expect split_by(filter_after([:age(:modern)], from_day: 11)) == (6, 0)
+  expect split_by(filter_after([:age(:modern), :age(:modern)], from_day: 10)) == (3, 12)
 }
 
 test "a preview counts from that day too" {
-  previews = Filter().counting_from(10).previews(dated)
+  previews = Filter { from_day: 10 }.previews(dated)
   expect previews.get(:age(:modern)) == Record { jobs: 4, callbacks: 3 }
 }

@@ -36,7 +36,7 @@ view Option(choice: Choice) {
     class="plain choice"
     class.thin={@record.jobs < fewest_jobs}
     aria-label={choice.label()}
-    aria-pressed={dashboard.chosen.choices.has(choice)}
+    aria-pressed={dashboard.chosen.choices.made.has(choice)}
     data-tip={words.record(@record)}
     on.click={dashboard.toggle(choice)}
   >

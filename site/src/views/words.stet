@@ -44,10 +44,10 @@ pub fn ratio(tally: Tally) -> Text {
 
 // Says which jobs are showing.
 pub fn scope(chosen: Filter, span: Span) -> Text {
-  work = if chosen.choices.is_empty() {
+  work = if chosen.choices.made.is_empty() {
     "All work"
   } else {
-    chosen.choices.map(choice_in_full).join(" · ")
+    chosen.choices.made.map(choice_in_full).join(" · ")
   }
 
   if chosen.from_day is some(day) { "{work} · from {any_date(day, span)}" } else { work }

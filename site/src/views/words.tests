@@ -1,5 +1,6 @@
 import messages
 import time
+import ../rules/filter { Choices }
 import ../rules/visit { Part }
 import ../sample/year
 
@@ -31,21 +32,20 @@ test "names needn't be in ASCII" {
 }
 
 test "an unknown age isn't worded as a date" {
-  expect scope(Filter().choosing(:age(:unknown)), year.span) == "Building age unknown"
+  choices = Choices().choosing(:age(:unknown))
+  expect scope(Filter { choices }, year.span) == "Building age unknown"
 }
 
 test "the date that's counted from shows its year outside the records, or if they span years" {
   span = Span { first_date: time.Date { year: 2026, month: 1, day: 5 }, last_day: 10 }
-  expect [-1, 0, 10, 11].map(day => scope(Filter().counting_from(day), span)) == [
+  expect [-1, 0, 10, 11].map(day => scope(Filter { from_day: day }, span)) == [
     "All work · from Jan 4, 2026",
     "All work · from Jan 5",
     "All work · from Jan 15",
     "All work · from Jan 16, 2026",
   ]
-  expect scope(Filter().counting_from(0).choosing(:supply(:stocked)), Span {
-    ..span,
-    last_day: 400,
-  }) == "Nothing missing · from Jan 5, 2026"
+  stocked = Filter { choices: Choices().choosing(:supply(:stocked)), from_day: 0 }
+  expect scope(stocked, Span { ..span, last_day: 400 }) == "Nothing missing · from Jan 5, 2026"
 }
 
 test "dates show their year just if the records span calendar years" {
