@@ -6,6 +6,7 @@ import ../rules/team { Score }
 import ./controls { Timeline }
 import ./date_box { DateBox }
 import ./plot_layout { Point, Scale, bottom, dot_radius, height, left, right, top, width }
+import ./plumber_mark { PlumberMark }
 import ./words
 
 // With more dots than this, they're drawn smaller.
@@ -119,27 +120,19 @@ view Marker(dot: Dot) {
   live plumber = dot.score.plumber
   live summary = "{@plumber.full_name}: {words.comparison(dot.score.tally)}, on {words.count(dot.score.tally.jobs, "job")}"
 
-  <g
-    class="marker tone-{dot.score.verdict.name}"
-    class.dimmed={dashboard.is_dimmed(@plumber)}
+  <PlumberMark
+    score={dot.score}
+    class="marker"
     transform="translate({dot.center.x} {dot.center.y})"
-    role="button"
-    tabindex="0"
     aria-label={@summary}
     data-tip={@summary}
-    data-plumber={words.tag(@plumber)}
-    on.click={dashboard.open_profile(@plumber)}
-    on.keydown.enter.prevent={dashboard.open_profile(@plumber)}
-    on.keydown.space.prevent={dashboard.open_profile(@plumber)}
-    on.pointerenter={dashboard.point_at(@plumber)}
-    on.pointerleave={dashboard.point_at(none)}
   >
     <circle r={dot_radius}/>
     <text class="initial">{words.initial(@plumber)}</text>
     if dot.name_offset is some(offset) {
       <text class="name" x={offset.x} y={offset.y}>{@plumber.short_name}</text>
     }
-  </g>
+  </PlumberMark>
 }
 
 view Legend() {

@@ -3,6 +3,7 @@ import unicode
 import ../dashboard
 import ../rules/ranking { Standing }
 import ../rules/tally { fewest_jobs }
+import ./plumber_mark { PlumberMark }
 import ./words
 
 const row_height = 44
@@ -59,18 +60,10 @@ view Run(standing: Standing, is_stacked: Bool) {
   live (start, end) = if is_stacked { (122, 168) } else { (102, 188) }
   live pipe = "M{@start} {@from} C145 {@from} 145 {@to} {@end} {@to}"
 
-  <g
-    class="run tone-{standing.score.verdict.name}"
-    class.dimmed={dashboard.is_dimmed(@plumber)}
-    role="button"
-    tabindex="0"
+  <PlumberMark
+    score={standing.score}
+    class="run"
     aria-label="{@plumber.short_name}: place {standing.raw_place} raw, and {standing.fair_place} against expected"
-    data-plumber={words.tag(@plumber)}
-    on.click={dashboard.open_profile(@plumber)}
-    on.keydown.enter.prevent={dashboard.open_profile(@plumber)}
-    on.keydown.space.prevent={dashboard.open_profile(@plumber)}
-    on.pointerenter={dashboard.point_at(@plumber)}
-    on.pointerleave={dashboard.point_at(none)}
   >
     <path class="casing" d={@pipe}/>
     <path class="bore" d={@pipe}/>
@@ -86,7 +79,7 @@ view Run(standing: Standing, is_stacked: Bool) {
         {words.ratio(@tally)}
       </text>
     </g>
-  </g>
+  </PlumberMark>
 }
 
 view Name(name: Str, x: Int) {
