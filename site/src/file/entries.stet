@@ -39,8 +39,12 @@ fn read_planned(cell: Str) -> Bool? {
   }
 }
 
+// An empty cell means the same. "How it works" lists these as they're written here.
+pub const words_for_no_part: List<Text> = ["none", "Nothing missing", "N/A", "no", "-"]
+const keys_for_no_part = words_for_no_part.map(word => key_of(word))
+
 fn read_missing(cell: Str) -> Text {
-  if key_of(cell) is "none" | "nothing missing" | "n/a" | "no" | "-" { "" } else { "{cell}" }
+  if keys_for_no_part.has(key_of(cell)) { "" } else { "{cell}" }
 }
 
 fn read_name(cell: Str) -> Text? {

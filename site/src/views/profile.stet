@@ -41,7 +41,7 @@ pub view Profile() {
     <dl class="figures">
       <div><dt>"Jobs"</dt><dd>{score.tally.jobs.with_commas()}</dd></div>
       <div><dt>"Callbacks"</dt><dd>"{score.tally.callbacks}"</dd></div>
-      <div><dt>"Expected"</dt><dd>{score.tally.expected().to_fixed(1)}</dd></div>
+      <div><dt>"Expected"</dt><dd>{words.expected(score.tally)}</dd></div>
     </dl>
     <Reading score={score}/>
     if score.tally.jobs > 0 {
@@ -97,7 +97,7 @@ view MixOfWork(plumber: Plumber) {
             <i class="actual" style.width="{percent_of(F64(tally.callbacks), @longest)}%"></i>
             <i class="expected" style.left="{percent_of(tally.expected(), @longest)}%"></i>
           </span>
-          <span class="counts"><b>"{tally.callbacks}"</b>" vs {tally.expected().to_fixed(1)}"</span>
+          <span class="counts"><b>"{tally.callbacks}"</b>" vs {words.expected(tally)}"</span>
         </li>
       }
     </ul>

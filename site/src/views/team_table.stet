@@ -65,7 +65,7 @@ pub view TeamTable() {
         "verdict" => <VerdictBadge verdict={line.verdict}/>
         "tally.jobs" => "{line.tally.jobs.with_commas()}"
         "rate" => "{words.rate(line.tally.callbacks, line.tally.jobs)}"
-        "tally.expected_millionths" => "{line.tally.expected().to_fixed(1)}"
+        "tally.expected_millionths" => "{words.expected(line.tally)}"
         "excess" => <b class="toned tone-{line.verdict.name}">{words.signed(line.excess)}</b>
         else => "{@table.cell_text(line, field)}"
       }

@@ -1,6 +1,7 @@
 // How figures and verdicts are put into words.
 import locale
 import unicode
+import ../file/entries { words_for_no_part }
 import ../file/intake { Intake }
 import ../file/refusal { Limit }
 import ../file/sheet { Column }
@@ -27,8 +28,10 @@ pub fn record(of: Record) -> Text {
   "{count(of.callbacks, "callback")} on {count(of.jobs, "job")}"
 }
 
+pub fn expected(tally: Tally) -> Text { tally.expected().to_fixed(1) }
+
 pub fn comparison(tally: Tally) -> Text {
-  "{count(tally.callbacks, "callback")} against {tally.expected().to_fixed(1)} expected"
+  "{count(tally.callbacks, "callback")} against {expected(tally)} expected"
 }
 
 pub fn rate(callbacks: Int, jobs: Int) -> Text { percent(F64(callbacks), jobs) }
@@ -69,9 +72,9 @@ fn choice_in_full(choice: Choice) -> Text {
 }
 
 // Joins items as in "a, b and c".
-pub fn series(items: [Text]) -> Text {
+pub fn series(items: [Text], conjunction: Str = "and") -> Text {
   last = items.last() else return ""
-  if items.size == 1 { last } else { "{items[..items.size - 1].join(", ")} and {last}" }
+  if items.size == 1 { last } else { "{items[..items.size - 1].join(", ")} {conjunction} {last}" }
 }
 
 pub fn names(plumbers: [Plumber]) -> Text { series(plumbers.map(one => "{one.short_name}")) }
@@ -137,13 +140,15 @@ pub fn notice(of: Intake) -> Text {
 pub fn limit(of: Limit) -> Text { "{of.most.with_commas()} {of.noun}" }
 
 // What belongs in each column of a file.
-pub table wanted(column: Column) -> Str {
+pub table wanted(column: Column) -> Text {
   :date     => "a real date, in the form 2026-01-31"
   :address  => "the address"
   :fixture  => "the fixture, such as Kitchen sink"
   :job_type => "the type of job, such as Faucets"
   :plumber  => "the plumber’s name"
   :age      => "a four-digit year, “Before 1940”, “1940–1969”, “1970–1999”, “Since 2000” or “Unknown”, or leave it empty"
-  :missing  => "the name of one part that the van lacked, or else “none”, “Nothing missing”, “N/A”, “no” or “-”, or leave it empty"
+  :missing  => "the name of one part that the van lacked, or else {any_of(words_for_no_part)}, or leave it empty"
   :planned  => "“yes” or “no”, or leave it empty for no"
 }
+
+fn any_of(options: [Text]) -> Text { series(options.map(one => "“{one}”"), conjunction: "or") }

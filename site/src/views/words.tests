@@ -31,6 +31,11 @@ test "names needn't be in ASCII" {
   expect in_sentence(JobType { label: "Égouts" }) == "égouts"
 }
 
+test "the help on a missing part lists every word for no part" {
+  expect wanted(:missing)
+    == "the name of one part that the van lacked, or else “none”, “Nothing missing”, “N/A”, “no” or “-”, or leave it empty"
+}
+
 test "an unknown age isn't worded as a date" {
   choices = Choices().choosing(:age(:unknown))
   expect scope(Filter { choices }, year.span) == "Building age unknown"
