@@ -5,6 +5,7 @@ text { dominant-baseline: central; fill: var(--verdict) }
 .figure { text-anchor: end; font-variant-numeric: tabular-nums }
 .stacked .name { translate: 0 -8px; font-size: 12px }
 .stacked .figure { translate: 0 8px }
+/* 110px is `name_room` in ranking.stet. */
 .stacked .raw .name { translate: 110px -8px; text-anchor: end }
 .stacked .fair .figure { text-anchor: start }
 .empty { margin-block: auto }

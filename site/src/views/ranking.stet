@@ -6,18 +6,41 @@ import ../rules/tally { fewest_jobs }
 import ./plumber_mark { PlumberMark }
 import ./words
 
+// These are in the units of the drawing's viewBox.
+const width = 290
+const middle = width / 2
+const heading_level = 12
 const row_height = 44
 
-// These are widths in letters. A short name fits beside its figure, and a long one above it. One
-// that's longer still is squeezed, and in the end cut.
-const short_name = 6
-const long_name = 16
-const longest_name = 24
+// The room that's added under the headings, and left under the last row.
+const top_margin = 6
+const bottom_margin = 12
+
+// How far a pipe reaches to each side of the middle. It's shorter between stacked names.
+const reach = 43
+const stacked_reach = 23
+
+// The space between a pipe's end and the text beside it.
+const gap = 12
+
+// What that leaves for a stacked name. ranking.css moves the raw names over by as much.
+const name_room = middle - stacked_reach - gap
+
+// A flange caps each end of a pipe, and laps over it so that no seam shows.
+const flange_width = 5
+const flange_height = 12
+const flange_lap = 1
+
+// These are in letters. If any name is too wide to go beside its figure, they're all stacked above
+// theirs. A wider one is squeezed into its room, and in the end cut.
+const widest_beside = 6
+const widest_unsqueezed = 16
+const widest_uncut = 24
 
 pub view Ranking() {
   live unranked = dashboard.scores.filter(one => one.verdict == :too_few).map(one => one.plumber)
-  live is_stacked =
-    dashboard.standings.any(one => unicode.display_width(one.score.plumber.short_name) > short_name)
+  live names = dashboard.standings.map(one => one.score.plumber.short_name)
+  live is_stacked = @names.any(name => unicode.display_width(name) > widest_beside)
 
   <section class="panel ranking">
     <hgroup>
@@ -30,12 +53,14 @@ pub view Ranking() {
       <div class="league">
         <svg
           class.stacked={@is_stacked}
-          viewBox="0 0 290 {level(dashboard.standings.size) + 12}"
+          viewBox="0 0 {width} {level(dashboard.standings.size) + bottom_margin}"
           role="group"
           aria-label="Raw and fair rankings"
         >
-          <text class="heading" x="0" y="12">"Raw callback rate"</text>
-          <text class="heading" x="290" y="12" text-anchor="end">"Actual ÷ expected"</text>
+          <text class="heading" x="0" y={heading_level}>"Raw callback rate"</text>
+          <text class="heading" x={width} y={heading_level} text-anchor="end">
+            "Actual ÷ expected"
+          </text>
           for standing in dashboard.standings key standing.score.plumber {
             <Run standing={standing} is_stacked={@is_stacked}/>
           }
@@ -48,7 +73,7 @@ pub view Ranking() {
   </section>
 }
 
-fn level(place: Int) -> Int { place * row_height + 6 }
+fn level(place: Int) -> Int { place * row_height + top_margin }
 
 view Run(standing: Standing, is_stacked: Bool) {
   live plumber = standing.score.plumber
@@ -56,9 +81,9 @@ view Run(standing: Standing, is_stacked: Bool) {
   live from = level(standing.raw_place)
   live to = level(standing.fair_place)
 
-  // The pipe runs from `start` to `end`, and is shorter between long names.
-  live (start, end) = if is_stacked { (122, 168) } else { (102, 188) }
-  live pipe = "M{@start} {@from} C145 {@from} 145 {@to} {@end} {@to}"
+  live half_length = if is_stacked { stacked_reach } else { reach }
+  live (start, end) = (middle - @half_length, middle + @half_length)
+  live pipe = "M{@start} {@from} C{middle} {@from} {middle} {@to} {@end} {@to}"
 
   <PlumberMark
     score={standing.score}
@@ -69,29 +94,33 @@ view Run(standing: Standing, is_stacked: Bool) {
     <path class="bore" d={@pipe}/>
     <g class="raw" transform="translate(0 {@from})">
       <Name name={@plumber.short_name} x={0}/>
-      <text class="figure" x={@start - 12}>{words.rate(@tally.callbacks, @tally.jobs)}</text>
-      <rect x={@start - 4} y="-6" width="5" height="12" rx="1.5"/>
+      <text class="figure" x={@start - gap}>{words.rate(@tally.callbacks, @tally.jobs)}</text>
+      <Flange x={@start + flange_lap - flange_width}/>
     </g>
     <g class="fair" transform="translate(0 {@to})">
-      <rect x={@end - 1} y="-6" width="5" height="12" rx="1.5"/>
-      <Name name={@plumber.short_name} x={@end + 12}/>
-      <text class="figure" x={if is_stacked { @end + 12 } else { 290 }}>
+      <Flange x={@end - flange_lap}/>
+      <Name name={@plumber.short_name} x={@end + gap}/>
+      <text class="figure" x={if is_stacked { @end + gap } else { width }}>
         {words.ratio(@tally)}
       </text>
     </g>
   </PlumberMark>
 }
 
+view Flange(x: Int) {
+  <rect x={x} y={-flange_height / 2} width={flange_width} height={flange_height} rx="1.5"/>
+}
+
 view Name(name: Str, x: Int) {
-  width = unicode.display_width(name)
+  letters = unicode.display_width(name)
 
   <text
     class="name"
     x={x}
-    textLength={if width > long_name { some(110) } else { none }}
+    textLength={if letters > widest_unsqueezed { some(name_room) } else { none }}
     lengthAdjust="spacingAndGlyphs"
-    data-tip={if width > longest_name { some(name) } else { none }}
+    data-tip={if letters > widest_uncut { some(name) } else { none }}
   >
-    {unicode.truncate(name, longest_name)}
+    {unicode.truncate(name, widest_uncut)}
   </text>
 }
