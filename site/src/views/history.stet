@@ -7,6 +7,9 @@ import ../rules/logbook { Span }
 import ../rules/visit { Site }
 import ./words
 
+// A file may have thousands of visits to one fixture, which are slow to draw. So a long story is
+// drawn only as it's scrolled to. A short one is drawn whole, since a screen reader and a phone's
+// Find see only what's drawn.
 const longest_drawn_whole = 200
 
 var opened: Site? = none
@@ -36,6 +39,8 @@ pub view History() {
         if story.size <= longest_drawn_whole {
           for at in story { <Entry at={at}/> }
         } else {
+          // A typical entry is 84 pixels high. `row_height` takes only a number, and not a
+          // constant.
           for at in story row_height 84 { <Entry at={at}/> }
         }
       </ol>
@@ -76,7 +81,8 @@ fn consequence_of(books: Ledger, span: Span, at: Size) -> Text {
   match books.outcome(at) {
     :held => "It held for the full {books.period} days."
     :called_back => "It came back, which counts as a callback for {visit.plumber.short_name}."
-    :too_recent => "It isn’t counted as a job until {words.date(visit.day + books.period, span)}."
+    :too_recent =>
+      "It isn’t counted as a job until {words.end_of_period(visit.day, books.period, span)}."
     :planned => "It never counts."
   }
 }

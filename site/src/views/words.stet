@@ -128,8 +128,13 @@ expect [signed(2.26), signed(-0.04), signed(-3.0)] == ["+2.3", "0.0", "−3.0"]
 expect series(["a", "b", "c"]) == "a, b and c"
 
 pub fn date(day: Day, span: Span) -> Text {
-  found = span.try_date_of(day) else return "the year 10000"
-  locale.date(found, style: if span.crosses_years() { :medium } else { :month_and_day })
+  locale.date(span.date_of(day), style: if span.crosses_years() { :medium } else { :month_and_day })
+}
+
+// A file's dates may go up to 9999-12-31, which is the last that a Date can hold. So a job's
+// callback period can end on a day that has none.
+pub fn end_of_period(day: Day, period: Size, span: Span) -> Text {
+  if span.try_date_of(day + period) is none { "the year 10000" } else { date(day + period, span) }
 }
 
 pub fn notice(of: Intake) -> Text {

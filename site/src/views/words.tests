@@ -61,5 +61,5 @@ test "dates show their year just if the records span calendar years" {
 
 test "a callback period may end past the last date that can be written" {
   first_date = time.Date { year: 9999, month: 12, day: 31 }
-  expect date(30, Span { first_date, last_day: 0 }) == "the year 10000"
+  expect end_of_period(0, 30, Span { first_date, last_day: 0 }) == "the year 10000"
 }
