@@ -26,6 +26,11 @@ test "an age isn't guessed" {
   expect read_age(each("1940-1970", "1940 - 1969", "1940—1969", "-", "Not known")) is none
 }
 
+test "what only looks like a word for no part is a part" {
+  cell = each("NA", "--", "–", "—")
+  expect read_missing(cell) == cell
+}
+
 test "a date has to exist, and be written in the one way" {
   date = each("", "2026-02-29", "2026-1-31", "31/01/2026", "2026-01-31 09:00", "46053")
   expect entries_in(file_of(["{date},a,b,c,d"])) fails Refusal.problems([:unreadable(2, :date)])
